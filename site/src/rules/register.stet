@@ -1,0 +1,69 @@
+// The building's apartments, with their owners and shares.
+import json { Json }
+import unicode
+
+// People are known by their names, so apartments with the same owner's name vote with one hand.
+pub type Name = Text
+
+// The upper limit keeps a building's total, times any denominator, far from overflowing.
+pub type Share = Int where 1 <= it <= 1_000_000_000
+
+pub data Apartment { key label: Text, owner: Name, share: Share }
+pub Apartment is Json
+
+pub data ListedTwice { label: Text }
+
+pub spec fn has_no_repeats(apartments: [Apartment]) -> Bool {
+  every later in 0..apartments.size {
+    every earlier in 0..later { apartments[earlier].label != apartments[later].label }
+  }
+}
+
+pub type Register { pub readonly apartments: List<Apartment> }
+  // allow(slow-guard): a building has hundreds of apartments, and not millions.
+  claim has_no_repeats(@apartments)
+
+pub Register is Json
+
+pub fn Register.new() -> Register { Register { apartments: [] } }
+
+// Whether two labels or names differ only as "3a" and "3A " do.
+pub fn is_same_text(a: Str, b: Str) -> Bool { a == b or unicode.name_key(a) == unicode.name_key(b) }
+
+pub fn Register.add(edit self, apartment: Apartment) {
+  claim if fails { identical(self, old self) } else { @apartments == old @apartments + [apartment] }
+
+  if @apartments.any(other => is_same_text(other.label, apartment.label)) {
+    fail ListedTwice { label: apartment.label }
+  }
+
+  @apartments.push(apartment)
+}
+
+// Corrects the apartment that has this label, if there still is one.
+pub fn Register.correct(edit self, label: Str, corrected: Apartment) {
+  claim if fails { identical(self, old self) }
+
+  position = @apartments.find_where(other => other.label == label) else return
+  if @apartments.any(other => other.label != label and is_same_text(other.label, corrected.label)) {
+    fail ListedTwice { label: corrected.label }
+  }
+
+  @apartments[position] = corrected
+}
+
+pub fn Register.remove(edit self, label: Str) {
+  position = @apartments.find_where(apartment => apartment.label == label) else return
+  _ = @apartments.remove(position)
+}
+
+pub fn Register.total(self) -> Int { @apartments.sum(apartment => apartment.share) }
+
+pub fn Register.is_owner(self, name: Str) -> Bool {
+  @apartments.any(apartment => apartment.owner == name)
+}
+
+// Each owner once, in the register's order.
+pub fn Register.owners(self) -> List<Name> {
+  Map.of(@apartments, apartment => (apartment.owner, true)).keys()
+}

@@ -1,0 +1,113 @@
+// Who is in the room, and who votes for the owners who aren't.
+import json { Json }
+import ./register { Name }
+
+// An owner's proxy slip. It has a substitute while its proxy has left and passed it on.
+pub data Slip { proxy: Name, substitute: Name? = none }
+pub Slip is Json
+
+// The right by which someone votes for an apartment.
+pub type Capacity = owner | proxy | substitute(for_proxy: Name)
+pub data Voter { name: Name, capacity: Capacity }
+pub Voter is Json
+
+pub type DoorRefusal = not_here(Name) | owner_is_here(Name) | own_proxy
+
+pub type Room { pub readonly present: Set<Name>, pub readonly slips: Map<Name, Slip> }
+  // An owner who is in the room has no proxy.
+  claim every owner, _ in @slips { not @present.has(owner) }
+
+pub Room is Json
+
+pub fn Room.new() -> Room { Room { present: Set(), slips: Map() } }
+
+// The one person whose hand carries this owner's apartments now. Slips don't chain: a proxy who
+// stays at home can't send the slips that she holds along with her own.
+pub fn Room.voter_for(self, owner: Str) -> Voter? {
+  claim if @present.has(owner) { result == Voter { name: owner, capacity: :owner } }
+
+  // Nobody votes from outside the room, or for an owner whose slip doesn't name them.
+  claim if result is some(voter) {
+    @present.has(voter.name) and @may_vote_for(voter.name, owner)
+  }
+
+  // An owner is left out only if nobody who could vote for her is here.
+  claim if result is none {
+    every name in @present { not @may_vote_for(name, owner) }
+  }
+
+  if @present.has(owner) { return Voter { name: owner, capacity: :owner } }
+  slip = try @slips.get(owner)
+  if @present.has(slip.proxy) { return Voter { name: slip.proxy, capacity: :proxy } }
+  substitute = try slip.substitute
+  if not @present.has(substitute) { return none }
+  Voter { name: substitute, capacity: :substitute(slip.proxy) }
+}
+
+spec fn Room.may_vote_for(self, name: Str, owner: Str) -> Bool {
+  name == owner
+    or (@slips.get(owner) is some(slip) and (slip.proxy == name or slip.substitute == name))
+}
+
+// Whoever arrives takes back her own proxy, and any slips that she had passed to a substitute.
+pub fn Room.arrive(edit self, name: Str) {
+  claim @present.has(name) and not @slips.has(name)
+  claim every other: Name {
+    other == name or @present.has(other) == old @present.has(other)
+  }
+
+  _ = @slips.swap_remove(name)
+  for _, edit slip in @slips {
+    if slip.proxy == name { slip.substitute = none }
+  }
+
+  _ = @present.add(name)
+}
+
+pub fn Room.leave(edit self, name: Str) {
+  claim every other: Name {
+    @present.has(other) == (other != name and old @present.has(other))
+  }
+
+  _ = @present.swap_remove(name)
+}
+
+// The leaver's own apartments go to the receiver, and so do the slips that she carries if
+// substitutes are allowed.
+pub fn Room.hand_over(edit self, leaver: Str, receiver: Str, allows_substitutes: Bool) {
+  claim if fails {
+    identical(self, old self)
+  } else {
+    every other: Name {
+      @present.has(other) == (other != leaver and old @present.has(other))
+    }
+  }
+
+  if not @present.has(leaver) { fail DoorRefusal.not_here(leaver) }
+  if not @present.has(receiver) { fail DoorRefusal.not_here(receiver) }
+  if leaver == receiver { fail DoorRefusal.own_proxy }
+
+  for _, edit slip in @slips {
+    is_carried = slip.proxy == leaver or slip.substitute == leaver
+    if is_carried and allows_substitutes { slip.substitute = receiver }
+  }
+
+  _ = @present.swap_remove(leaver)
+  @slips[leaver] = Slip { proxy: receiver }
+}
+
+// A later slip replaces the owner's earlier one.
+pub fn Room.give_proxy(edit self, owner: Str, proxy: Str) {
+  claim identical(@present, old @present)
+  claim if fails { identical(self, old self) } else { @slips.get(owner) == Slip { proxy } }
+
+  if owner == proxy { fail DoorRefusal.own_proxy }
+  if @present.has(owner) { fail DoorRefusal.owner_is_here(owner) }
+  @slips[owner] = Slip { proxy }
+}
+
+pub fn Room.withdraw_proxy(edit self, owner: Str) {
+  claim identical(@present, old @present) and not @slips.has(owner)
+
+  _ = @slips.swap_remove(owner)
+}
