@@ -1,0 +1,143 @@
+// A whole meeting, and the one function that changes it.
+import json { Json }
+import ./bylaws { Bylaws, Majority }
+import ./register { Name, Register }
+import ./room { DoorRefusal, Room, Voter }
+import ./step { DoorStep, FloorStep, Step }
+import ./vote { Seat, Vote }
+
+pub data Entry { at: Moment, text: Text }
+
+pub type MeetingRefusal = already_here(Name) | vote_is_open | no_open_vote
+
+pub type Meeting {
+  pub readonly building: Text,
+  pub readonly register: Register,
+  pub readonly bylaws: Bylaws,
+  pub readonly room: Room,
+  pub readonly open_vote: Vote?,
+  pub readonly closed_votes: List<Vote>,
+  pub readonly journal: List<Entry>,
+}
+  // The open vote always knows which of its voters have left the room.
+  claim if @open_vote is some(vote) {
+    every seat in vote.roll {
+      if seat.voter is some(voter) { vote.gone.has(voter.name) != @room.present.has(voter.name) }
+    }
+  }
+
+pub Meeting is Json
+
+pub fn Meeting.new(building: Str, register: Register, bylaws: Bylaws) -> Meeting {
+  Meeting {
+    building,
+    register,
+    bylaws,
+    room: Room(),
+    open_vote: none,
+    closed_votes: [],
+    journal: [],
+  }
+}
+
+pub fn Meeting.apply(edit self, step: Step, now: Moment) {
+  claim if fails { identical(self, old self) }
+
+  // Closing a vote files it as it stands, and no step changes one that has been filed.
+  claim if succeeds and step is :floor(:close_vote) {
+    (old @open_vote) is some(vote) and identical(@closed_votes, old @closed_votes + [vote])
+  } else {
+    identical(@closed_votes, old @closed_votes)
+  }
+
+  // While a vote is open, no step changes who speaks for an apartment, or what it takes to pass.
+  claim if (old @open_vote) is some(before) and @open_vote is some(after) {
+    step is :floor(:restart_vote) or has_same_terms(before, after)
+  }
+
+  // A new vote has no hands, and seats every apartment as the room stands.
+  claim if succeeds and step is :floor(:open_vote(_, _) | :restart_vote) {
+    @open_vote is some(vote) and vote.hands.is_empty() and @is_seated_in(vote)
+  }
+
+  // An owner who arrives speaks for herself from now on, and leaves every raised hand as it was.
+  claim if succeeds and step is :door(:arrive(name)) {
+    @room.voter_for(name) == Voter { name, capacity: :owner }
+      and not @room.slips.has(name)
+      and @open_vote?.hands == (old @open_vote)?.hands
+  }
+
+  line = @journal_line(step)
+  match step {
+    :door(door_step) => @apply_at_door(door_step)
+    :floor(floor_step) => @apply_on_floor(floor_step, now)
+  }
+
+  if line is some(text) { @journal.push(Entry { at: now, text }) }
+}
+
+spec fn has_same_terms(before: Vote, after: Vote) -> Bool {
+  after.roll == before.roll and after.quorum == before.quorum and after.majority == before.majority
+}
+
+spec fn Meeting.is_seated_in(self, vote: Vote) -> Bool {
+  vote.quorum == @bylaws.quorum
+    and vote.roll.size == @register.apartments.size
+    and every position, apartment in @register.apartments {
+      vote.roll[position] == Seat { apartment, voter: @room.voter_for(apartment.owner) }
+    }
+}
+
+fn Meeting.apply_at_door(edit self, step: DoorStep) {
+  match step {
+    :arrive(name) => {
+      if @room.present.has(name) { fail MeetingRefusal.already_here(name) }
+      @room.arrive(name)
+      if edit @open_vote is some(vote) { vote.note_arrival(name) }
+    }
+    :leave(name) => {
+      if not @room.present.has(name) { fail DoorRefusal.not_here(name) }
+      @room.leave(name)
+      if edit @open_vote is some(vote) { vote.note_departure(name) }
+    }
+    :hand_over(leaver, receiver) => {
+      @room.hand_over(leaver, receiver, @bylaws.allows_substitutes)
+
+      // A guest has no apartment of her own to write a slip for.
+      if not @register.is_owner(leaver) { @room.withdraw_proxy(leaver) }
+      if edit @open_vote is some(vote) { vote.note_departure(leaver) }
+    }
+    :give_proxy(owner, proxy) => @room.give_proxy(owner, proxy)
+    :withdraw_proxy(owner) => @room.withdraw_proxy(owner)
+  }
+}
+
+fn Meeting.apply_on_floor(edit self, step: FloorStep, now: Moment) {
+  if step is :open_vote(motion, majority) and @open_vote is none {
+    @open_vote = Vote(motion, majority, @bylaws.quorum, @register, @room, now)
+    return
+  }
+
+  edit vote = @open_vote else fail MeetingRefusal.no_open_vote
+  match step {
+    :open_vote(_, _) => fail MeetingRefusal.vote_is_open
+    :set_hand(name, hand) => vote.set_hand(name, hand)
+    :set_remaining_hands(hand) => vote.set_remaining_hands(hand)
+    :restart_vote => vote = Vote(vote.motion, vote.majority, @bylaws.quorum, @register, @room, now)
+    :cancel_vote => @open_vote = none
+    :close_vote => {
+      @closed_votes.push(vote)
+      @open_vote = none
+    }
+  }
+}
+
+// Hands are left out of the journal, since each vote's own record has them.
+fn Meeting.journal_line(self, step: Step) -> Text? {
+  match step {
+    :floor(:set_hand(_, _) | :set_remaining_hands(_)) => none
+    :door(:arrive(name)) if @room.slips.get(name) is some(slip) =>
+      "{step.words()}, and took back the proxy from {slip.proxy}"
+    else => step.words()
+  }
+}

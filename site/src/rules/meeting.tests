@@ -1,0 +1,118 @@
+import ./register { Apartment }
+import ./tally
+import ./vote { Hand }
+
+// Ana has 50 shares, Ben 30 and Cy 20.
+fn small_meeting() -> Meeting {
+  var register = Register()
+  register.add(Apartment { label: "1", owner: "Ana", share: 45 })
+  register.add(Apartment { label: "2", owner: "Ben", share: 30 })
+  register.add(Apartment { label: "3", owner: "Cy", share: 20 })
+  register.add(Apartment { label: "4", owner: "Ana", share: 5 })
+  Meeting("Elm House", register, bylaws.usual())
+}
+
+fn Meeting.door(edit self, step: DoorStep) { @apply(:door(step), Moment.epoch()) }
+fn Meeting.floor(edit self, step: FloorStep) { @apply(:floor(step), Moment.epoch()) }
+fn Meeting.open(edit self) { @floor(:open_vote("Roof", bylaws.usual().majorities[0])) }
+
+fn voters(vote: Vote) -> List<Text> { vote.roll.map(seat => seat.voter?.name else "nobody") }
+
+test "an owner who arrives during a vote takes back her proxy for the next one" {
+  var meeting = small_meeting()
+  meeting.door(:give_proxy("Ana", "Ben"))
+  meeting.door(:arrive("Ben"))
+  meeting.open()
+  meeting.door(:arrive("Ana"))
+  expect meeting.floor(:set_hand("Ana", :against)) fails vote.HandRefusal.carries_nothing("Ana")
+  meeting.floor(:set_hand("Ben", :in_favor))
+  meeting.floor(:close_vote)
+  meeting.open()
+  meeting.floor(:set_hand("Ben", :in_favor))
+  meeting.floor(:close_vote)
+
+  expect voters(meeting.closed_votes[0]) == ["Ben", "Ben", "nobody", "Ben"]
+  expect voters(meeting.closed_votes[1]) == ["Ana", "Ben", "nobody", "Ana"]
+  expect meeting.closed_votes.map(vote => tally.count(vote).in_favor) == [80, 30]
+  expect meeting.journal[3].text == "Ana arrived, and took back the proxy from Ben"
+}
+
+test "a restarted vote drops its hands, and seats the latecomers" {
+  var meeting = small_meeting()
+  meeting.door(:arrive("Ben"))
+  meeting.open()
+  meeting.floor(:set_hand("Ben", :in_favor))
+  meeting.door(:arrive("Cy"))
+  meeting.floor(:restart_vote)
+  meeting.floor(:close_vote)
+  expect voters(meeting.closed_votes[0]) == ["nobody", "Ben", "Cy", "nobody"]
+  expect tally.count(meeting.closed_votes[0]).silent == 50
+}
+
+test "a step that's taken twice is refused the second time" {
+  var meeting = small_meeting()
+  meeting.door(:arrive("Ana"))
+  expect meeting.door(:arrive("Ana")) fails MeetingRefusal.already_here("Ana")
+  meeting.open()
+  expect meeting.open() fails MeetingRefusal.vote_is_open
+  meeting.floor(:close_vote)
+  expect meeting.floor(:close_vote) fails MeetingRefusal.no_open_vote
+  meeting.door(:leave("Ana"))
+  expect meeting.door(:leave("Ana")) fails DoorRefusal.not_here("Ana")
+}
+
+// With only four people, random steps often meet. Gus is a guest.
+table Someone | called: Str {
+  ana         | "Ana"
+  ben         | "Ben"
+  cy          | "Cy"
+  gus         | "Gus"
+}
+
+type Move =
+  | arrive(Someone)
+  | leave(Someone)
+  | hand_over(Someone, Someone)
+  | slip(Someone, Someone)
+  | raise(Someone, Hand)
+  | next_vote
+
+fn Meeting.make(edit self, move: Move) {
+  match move {
+    :arrive(who) => @door(:arrive(who.called))
+    :leave(who) => @door(:leave(who.called))
+    :hand_over(who, to) => @door(:hand_over(who.called, to.called))
+    :slip(who, to) => @door(:give_proxy(who.called, to.called))
+    :raise(who, hand) => @floor(:set_hand(who.called, hand))
+    :next_vote => {
+      @floor(:close_vote)
+      @open()
+    }
+  }
+}
+
+test "a vote is valid just when most shares have voted or have their voter in the room" (
+  moves: List<Move>,
+) {
+  var meeting = small_meeting()
+  for name in ["Ana", "Ben", "Gus"] { meeting.door(:arrive(name)) }
+  meeting.open()
+  for move in moves {
+    before = copy meeting
+    meeting.make(move) catch _ { expect meeting == before }
+
+    vote = meeting.open_vote else panic("a vote is always open here")
+    var represented = 0
+    for seat in vote.roll {
+      name = seat.voter?.name else continue
+      if meeting.room.present.has(name) or vote.hands.has(name) {
+        represented += seat.apartment.share
+      }
+    }
+
+    expect tally.count(vote).represented == represented
+    expect (tally.count(vote).outcome == :no_quorum) == (represented <= 50)
+  }
+
+  expect json.try_decode<Meeting>(json.encode(meeting)) == meeting
+}
