@@ -27,6 +27,14 @@ pub Register is Json
 
 pub fn Register.new() -> Register { Register { apartments: [] } }
 
+// A typed label or name, without stray spaces.
+pub fn tidy(typed: Str) -> Text {
+  unicode.trim(typed).replace("\u{a0}", " ").words().list().join(" ")
+}
+
+// Each name once, in the order in which they first appear.
+pub fn distinct(names: [Name]) -> List<Name> { Map.of(names, name => (name, true)).keys() }
+
 // Whether two labels or names differ only as "3a" and "3A " do.
 pub fn is_same_text(a: Str, b: Str) -> Bool { a == b or unicode.name_key(a) == unicode.name_key(b) }
 
@@ -63,7 +71,6 @@ pub fn Register.is_owner(self, name: Str) -> Bool {
   @apartments.any(apartment => apartment.owner == name)
 }
 
-// Each owner once, in the register's order.
 pub fn Register.owners(self) -> List<Name> {
-  Map.of(@apartments, apartment => (apartment.owner, true)).keys()
+  distinct(@apartments.map(apartment => apartment.owner))
 }

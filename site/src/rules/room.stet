@@ -16,6 +16,8 @@ pub type DoorRefusal = not_here(Name) | owner_is_here(Name) | own_proxy
 pub type Room { pub readonly present: Set<Name>, pub readonly slips: Map<Name, Slip> }
   // An owner who is in the room has no proxy.
   claim every owner, _ in @slips { not @present.has(owner) }
+  // A proxy who is in the room has no substitute.
+  claim every _, slip in @slips { slip.substitute is none or not @present.has(slip.proxy) }
 
 pub Room is Json
 

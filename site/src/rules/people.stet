@@ -1,0 +1,121 @@
+// A meeting person by person: whose shares each hand carries, and how they add up to a quorum.
+import ./meeting { Meeting }
+import ./register { Apartment, Name, distinct, is_same_text }
+import ./room { Slip, Voter }
+import ./threshold { meets }
+import ./vote { Seat }
+
+// The roll that a vote would have if it opened now.
+pub fn roll_now(meeting: Meeting) -> List<Seat> {
+  meeting.register.apartments.map(apartment => Seat {
+    apartment,
+    voter: meeting.room.voter_for(apartment.owner),
+  })
+}
+
+// What one person's hand carries.
+pub data Load { key name: Name, seats: List<Seat>, shares: Int }
+
+pub fn load_of(roll: [Seat], name: Str) -> Load {
+  claim every seat in roll { result.seats.has(seat) == (seat.voter?.name == name) }
+  claim result.shares
+    == roll.sum(seat => if seat.voter?.name == name { seat.apartment.share } else { 0 })
+
+  var seats = List<Seat>(), shares = 0
+  for seat in roll {
+    if seat.is_voted_by(name) {
+      seats.push(seat)
+      shares += seat.apartment.share
+    }
+  }
+
+  Load { name, seats, shares }
+}
+
+// A load for each person who is on the roll.
+pub fn loads(roll: [Seat]) -> List<Load> { voters_on(roll).map(name => load_of(roll, name)) }
+
+fn voters_on(roll: [Seat]) -> List<Name> { distinct(roll.filter_map(seat => seat.voter?.name)) }
+
+pub data Attendance { in_person: Int, by_proxy: Int, building: Int, needed: Int }
+
+pub fn Attendance.represented(self) -> Int { @in_person + @by_proxy }
+
+pub fn Attendance.is_quorate(self) -> Bool { @represented() >= @needed }
+
+pub fn attendance(meeting: Meeting) -> Attendance {
+  spec apartments = meeting.register.apartments
+  claim result.building == apartments.sum(apartment => apartment.share)
+  claim result.represented()
+    == apartments.sum(apartment => if meeting.room.voter_for(apartment.owner) is none {
+      0
+    } else {
+      apartment.share
+    })
+
+  claim result.is_quorate() == meets(result.represented(), result.building, meeting.bylaws.quorum)
+
+  var in_person = 0, by_proxy = 0
+  for apartment in meeting.register.apartments {
+    voter = meeting.room.voter_for(apartment.owner) else continue
+    if voter.capacity is :owner {
+      in_person += apartment.share
+    } else {
+      by_proxy += apartment.share
+    }
+  }
+
+  building = meeting.register.total()
+  Attendance { in_person, by_proxy, building, needed: meeting.bylaws.quorum.needed(building) }
+}
+
+// The owners, and any guest who is in the room, is named on a slip or is on the open vote's roll.
+pub fn names(meeting: Meeting) -> List<Name> {
+  var found = meeting.register.owners()
+  for name in meeting.room.present { found.push(name) }
+  for _, slip in meeting.room.slips {
+    found.push(slip.proxy)
+    if slip.substitute is some(substitute) { found.push(substitute) }
+  }
+
+  if meeting.open_vote is some(vote) { found.append(voters_on(vote.roll)) }
+  distinct(found)
+}
+
+// The name as the meeting already spells it, so that "ana ortega" doesn't become a second person.
+pub fn spelling(meeting: Meeting, typed: Str) -> Name {
+  name = register.tidy(typed)
+  names(meeting).first_where(known => is_same_text(known, name)) else name
+}
+
+pub data Person {
+  key name: Name,
+  is_here: Bool,
+  owns: List<Apartment>,
+  // The slip that she gave, and whoever votes for her own apartments now.
+  slip: Slip?,
+  voter: Voter?,
+  // Other owners' apartments that she carries, or would carry if she came in.
+  holds: List<Apartment>,
+}
+
+pub fn Person.shares(self) -> Int { (@owns + @holds).sum(apartment => apartment.share) }
+
+pub fn everyone(meeting: Meeting) -> List<Person> {
+  var owned = Map<Name, List<Apartment>>(), held = Map<Name, List<Apartment>>()
+  for apartment in meeting.register.apartments {
+    owned.get_or_insert(apartment.owner, []).push(apartment)
+    slip = meeting.room.slips.get(apartment.owner) else continue
+    held.get_or_insert(slip.proxy, []).push(apartment)
+    if slip.substitute is some(substitute) { held.get_or_insert(substitute, []).push(apartment) }
+  }
+
+  names(meeting).map(name => Person {
+    name,
+    is_here: meeting.room.present.has(name),
+    owns: owned.get(name) else [],
+    slip: meeting.room.slips.get(name),
+    voter: meeting.room.voter_for(name),
+    holds: held.get(name) else [],
+  })
+}
