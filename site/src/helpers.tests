@@ -1,0 +1,18 @@
+import test_tabs { BrowserTab, css, open_tab }
+
+pub fn open_sample() -> BrowserTab {
+  tab = open_tab("/")
+  tab.click("Try a sample meeting")
+  tab
+}
+
+pub fn verdict(tab: BrowserTab) -> Text { tab.texts(css(".gauge .verdict")).join("|") }
+
+pub fn legend(tab: BrowserTab) -> List<Text> { tab.texts(css(".gauge .legend li")) }
+
+// The line under a person's name.
+pub fn standing(tab: BrowserTab, name: Str) -> Text {
+  position = tab.texts(css(".who strong")).find_where(shown => shown == name)
+    else panic("that person isn't listed")
+  tab.texts(css(".who small"))[position]
+}

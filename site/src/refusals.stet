@@ -1,0 +1,21 @@
+// What the manager is told when the rules refuse a step.
+import ./rules/meeting { MeetingRefusal }
+import ./rules/room { DoorRefusal }
+import ./rules/vote { HandRefusal }
+
+pub table at_door(refusal: DoorRefusal) -> Text {
+  :not_here(name)      => "{name} isn't in the room."
+  :owner_is_here(name) => "{name} is in the room, and can hand over on leaving."
+  :own_proxy           => "Nobody can be their own proxy."
+}
+
+pub table of_hand(refusal: HandRefusal) -> Text {
+  :carries_nothing(name) => "{name} carries no shares in this vote."
+  :has_left(name)        => "{name} has left the room."
+}
+
+pub table of_step(refusal: MeetingRefusal) -> Text {
+  :already_here(name) => "{name} is already in the room."
+  :vote_is_open       => "Close or cancel the open vote first."
+  :no_open_vote       => "No vote is open."
+}

@@ -1,0 +1,49 @@
+import test_tabs { css }
+import ../helpers { legend, open_sample, verdict }
+
+with test_tabs
+
+const search_box = "Find a name or an apartment"
+
+test "the quorum follows arrivals and departures, to the share" {
+  tab = open_sample()
+  expect verdict(tab) == "No quorum: 90 shares short"
+  expect legend(tab) == ["In person 296", "By proxy 115", "Not represented 589"]
+  tab.click("Check in Bruno Keller")
+  tab.click("Check in Imani Okafor")
+  expect tab.texts(css(".figure")) == ["500 of 1,000 shares, 50%"]
+  expect verdict(tab) == "No quorum: 1 share short"
+  tab.click("Check in Tariq Rahman")
+  expect verdict(tab) == "Quorum reached"
+  expect legend(tab) == ["In person 385", "By proxy 185", "Not represented 430"]
+  expect tab.is_visible("8 people in the room") and tab.is_visible("Quorum: 501")
+  expect tab.attribute(css(".part.tone-proxy"), "style") == "width: 18.5%;"
+  expect tab.attribute(css(".mark"), "style") == "left: 50.1%;"
+  tab.click("Leave: Ana Ortega")
+  expect verdict(tab) == "No quorum: 84 shares short"
+}
+
+test "an owner who arrives takes her shares out of her proxy's hand" {
+  tab = open_sample()
+  expect helpers.standing(tab, "Ana Ortega") == "Here, with 153 shares"
+  expect helpers.standing(tab, "Ruth Adler") == "Represented by Ana Ortega"
+  expect helpers.standing(tab, "Oscar Silva") == "Proxy Elena Rossi isn't here"
+  tab.click("Check in Ruth Adler")
+  expect helpers.standing(tab, "Ana Ortega") == "Here, with 68 shares"
+  expect legend(tab) == ["In person 381", "By proxy 30", "Not represented 589"]
+}
+
+test "Enter checks in a single match, and nobody if there are several" {
+  tab = open_sample()
+  tab.type(search_box, "rahman")
+  tab.press_in(search_box, "enter")
+  expect tab.texts(css(".who small")) == ["Proxy Tariq Rahman isn't here", "Guest, not here"]
+  tab.type(search_box, "chloe")
+  tab.press_in(search_box, "enter")
+  expect tab.value(search_box) == ""
+    and helpers.standing(tab, "Chloé Martin") == "Here, with 32 shares"
+  tab.type(search_box, "1a")
+  tab.press_in(search_box, "enter")
+  expect tab.texts(css(".tag")) == ["1A", "for 2C", "for 6A"]
+  expect tab.is_visible("Ana Ortega is already in the room.")
+}

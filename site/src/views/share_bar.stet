@@ -1,0 +1,35 @@
+// The building's shares as one bar in several colors, with a mark to reach and a legend.
+
+// What a color stands for, on a bar, a window or a tag. style.css has a class for each.
+pub type Tone = owner | proxy | absent | in_favor | against | abstain | silent
+
+pub data Part { key label: Text, shares: Int, tone: Tone }
+
+pub view ShareBar(parts: [Part], mark: Int, mark_label: Str) {
+  whole = parts.sum(part => part.shares)
+  mark_at = percent_of(mark, whole)
+
+  <div class="bar">
+    <p class="mark-label" style.left="{mark_at}%" style.translate="{-mark_at}%">
+      "{mark_label}: {mark.with_commas()}"
+    </p>
+    <div class="track">
+      for part in parts {
+        <div
+          class="part tone-{part.tone.name}"
+          style.width="{percent_of(part.shares, whole)}%"
+        ></div>
+      }
+    </div>
+    <div class="mark" style.left="{mark_at}%"></div>
+  </div>
+  <ul class="legend">
+    for part in parts {
+      <li class="tone-{part.tone.name}">"{part.label} "<b>{part.shares.with_commas()}</b></li>
+    }
+  </ul>
+}
+
+fn percent_of(part: Int, whole: Int) -> F64 {
+  if whole == 0 { 0.0 } else { F64(part * 100) / F64(whole) }
+}
