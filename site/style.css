@@ -59,7 +59,13 @@
 .work { display: grid; grid-template-columns: minmax(0, 1fr); gap: 1rem; }
 .work > header { display: flex; flex-wrap: wrap; align-items: center; gap: 0.5rem; }
 .work > header hgroup { flex: 1 1 11rem; min-width: 0; }
-.work h2 { font-size: 1.6rem; line-height: 1.2; overflow-wrap: anywhere; }
+
+.work h2 {
+  font-family: var(--font-heading);
+  font-size: 1.6rem;
+  line-height: 1.2;
+  overflow-wrap: anywhere;
+}
 
 /* A person, at the door or in a vote */
 .person {

@@ -4,6 +4,7 @@ import text_search
 import ../desk
 import ../rules/people { Person }
 import ../wording
+import ./facade
 import ./tags { Tags }
 
 pub view Door() {
@@ -47,7 +48,12 @@ fn is_match(person: Person, search: Str) -> Bool {
 }
 
 view PersonCard(person: Person) {
-  <li class="person" class.is-here={person.is_here}>
+  <li
+    class="person"
+    class.is-here={person.is_here}
+    on.pointerenter={facade.point_at(person.name)}
+    on.pointerleave={facade.point_at(none)}
+  >
     <Avatar name={person.name} aria-hidden="true"/>
     <div class="who">
       <strong>{person.name}</strong>

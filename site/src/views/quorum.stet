@@ -2,6 +2,8 @@
 import icons { Icon }
 import ../desk
 import ../wording
+import ../rules/people
+import ./facade { Facade }
 import ./share_bar { Part, ShareBar }
 
 pub view Quorum() {
@@ -13,6 +15,7 @@ pub view Quorum() {
     Part { label: "Not represented", shares: found.building - represented, tone: :absent },
   ]
 
+  <Facade lights={facade.lit_by_attendance(people.roll_now(desk.current))}/>
   <section class="gauge">
     <p class="verdict" class.is-met={found.is_quorate()} role="status">
       if found.is_quorate() {
