@@ -16,3 +16,14 @@ pub fn standing(tab: BrowserTab, name: Str) -> Text {
     else panic("that person isn't listed")
   tab.texts(css(".who small"))[position]
 }
+
+pub fn leave(tab: BrowserTab, name: Str) {
+  tab.click("Leave: {name}")
+  tab.click("Just leave")
+}
+
+pub fn hand_over(tab: BrowserTab, leaver: Str, receiver: Str) {
+  tab.click("Leave: {leaver}")
+  tab.type("Hand the votes to", receiver)
+  tab.press("enter")
+}

@@ -119,3 +119,8 @@ pub fn everyone(meeting: Meeting) -> List<Person> {
     holds: held.get(name) else [],
   })
 }
+
+pub fn named(among: [Person], typed: Str) -> Person? {
+  name = register.tidy(typed)
+  among.first_where(person => is_same_text(person.name, name))
+}

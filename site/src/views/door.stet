@@ -1,15 +1,21 @@
 // The door: everyone who may come, with a button to check each of them in or out.
 import avatar { Avatar }
-import text_search
+import icons { Icon }
 import ../desk
 import ../rules/people { Person }
+import ../rules/register { Name }
 import ../wording
 import ./facade
+import ./leaving { LeavingDialog }
+import ./name_field { is_match }
+import ./slips { SlipsDialog }
 import ./tags { Tags }
 
 pub view Door() {
   var search = ""
-  live found = desk.everyone.filter(person => is_match(person, @search.trim()))
+  var shows_slips = false
+  var leaver: Name? = none
+  live found = desk.everyone.filter(person => is_match(person, @search))
   live inside = desk.current.room.present.size
 
   // Enter only ever checks someone in, so pressing it twice does no harm.
@@ -25,6 +31,10 @@ pub view Door() {
         <h2>"At the door"</h2>
         <p>"{@inside.with_noun("person", "people")} in the room"</p>
       </hgroup>
+      <button on.click={@shows_slips = true}>
+        <Icon name={icons.signature}/>
+        "Proxy slips ({desk.current.room.slips.size})"
+      </button>
     </header>
     <input
       type="search"
@@ -34,20 +44,21 @@ pub view Door() {
       on.keydown.enter={check_in_only_match()}
     />
     <ul class="people">
-      for person in @found { <PersonCard person={person}/> }
+      for person in @found {
+        <PersonCard person={person} on.leave={@leaver = person.name}/>
+      }
     </ul>
     if @found.is_empty() {
       <p class="empty">"Nobody matches. A guest is listed once a proxy slip names them."</p>
     }
   </section>
+  if @shows_slips { <SlipsDialog on.close={@shows_slips = false}/> }
+  if desk.everyone.first_where(person => person.name == @leaver) is some(person) {
+    <LeavingDialog leaver={person} on.close={@leaver = none}/>
+  }
 }
 
-fn is_match(person: Person, search: Str) -> Bool {
-  text_search.contains(person.name, search)
-    or person.owns.any(apartment => text_search.contains(apartment.label, search))
-}
-
-view PersonCard(person: Person) {
+view PersonCard(person: Person, on.leave) {
   <li
     class="person"
     class.is-here={person.is_here}
@@ -58,25 +69,20 @@ view PersonCard(person: Person) {
     <div class="who">
       <strong>{person.name}</strong>
       <Tags own={person.owns} held={person.holds} is_lit={person.is_here}/>
-      <small>{standing(person)}</small>
+      <small>{standing_of(person)}</small>
     </div>
-    if person.is_here {
-      <button aria-label="Leave: {person.name}" on.click={desk.perform(:door(:leave(person.name)))}>
-        "Leave"
-      </button>
-    } else {
-      <button
-        class="check-in"
-        aria-label="Check in {person.name}"
-        on.click={desk.perform(:door(:arrive(person.name)))}
-      >
-        "Check in"
-      </button>
-    }
+    // One button does both jobs, so that it keeps the keyboard's focus.
+    <button
+      class.check-in={not person.is_here}
+      aria-label={if person.is_here { "Leave: {person.name}" } else { "Check in {person.name}" }}
+      on.click={if person.is_here { on.leave() } else { desk.perform(:door(:arrive(person.name))) }}
+    >
+      if person.is_here { "Leave" } else { "Check in" }
+    </button>
   </li>
 }
 
-fn standing(person: Person) -> Text {
+fn standing_of(person: Person) -> Text {
   if person.is_here { return "Here, with {wording.shares(person.shares())}" }
   if person.owns.is_empty() { return "Guest, not here" }
   slip = person.slip else return "Not here"

@@ -1,5 +1,5 @@
 import test_tabs { css }
-import ../helpers { legend, open_sample, verdict }
+import ../helpers { legend, leave, open_sample, standing, verdict }
 
 with test_tabs
 
@@ -19,17 +19,17 @@ test "the quorum follows arrivals and departures, to the share" {
   expect tab.is_visible("8 people in the room") and tab.is_visible("Quorum: 501")
   expect tab.attribute(css(".part.tone-proxy"), "style") == "width: 18.5%;"
   expect tab.attribute(css(".mark"), "style") == "left: 50.1%;"
-  tab.click("Leave: Ana Ortega")
+  leave(tab, "Ana Ortega")
   expect verdict(tab) == "No quorum: 84 shares short"
 }
 
 test "an owner who arrives takes her shares out of her proxy's hand" {
   tab = open_sample()
-  expect helpers.standing(tab, "Ana Ortega") == "Here, with 153 shares"
-  expect helpers.standing(tab, "Ruth Adler") == "Represented by Ana Ortega"
-  expect helpers.standing(tab, "Oscar Silva") == "Proxy Elena Rossi isn't here"
+  expect standing(tab, "Ana Ortega") == "Here, with 153 shares"
+  expect standing(tab, "Ruth Adler") == "Represented by Ana Ortega"
+  expect standing(tab, "Oscar Silva") == "Proxy Elena Rossi isn't here"
   tab.click("Check in Ruth Adler")
-  expect helpers.standing(tab, "Ana Ortega") == "Here, with 68 shares"
+  expect standing(tab, "Ana Ortega") == "Here, with 68 shares"
   expect legend(tab) == ["In person 381", "By proxy 30", "Not represented 589"]
 }
 
@@ -40,8 +40,7 @@ test "Enter checks in a single match, and nobody if there are several" {
   expect tab.texts(css(".who small")) == ["Proxy Tariq Rahman isn't here", "Guest, not here"]
   tab.type(search_box, "chloe")
   tab.press_in(search_box, "enter")
-  expect tab.value(search_box) == ""
-    and helpers.standing(tab, "Chloé Martin") == "Here, with 32 shares"
+  expect tab.value(search_box) == "" and standing(tab, "Chloé Martin") == "Here, with 32 shares"
   tab.type(search_box, "1a")
   tab.press_in(search_box, "enter")
   expect tab.texts(css(".tag")) == ["1A", "for 2C", "for 6A"]

@@ -1,0 +1,65 @@
+// Checking someone out, with or without handing her votes to someone who stays.
+import widgets/dialog { Dialog }
+import ../desk
+import ../rules/people { Person }
+import ../rules/register { Apartment }
+import ../rules/step { DoorStep }
+import ../wording
+import ./name_field { NameField }
+
+pub view LeavingDialog(leaver: Person, on.close) {
+  var typed = ""
+  live staying = desk.everyone.filter(person => person.is_here and person.name != leaver.name)
+  live receiver = people.named(@staying, @typed)
+  live allows_substitutes = desk.current.bylaws.allows_substitutes
+  live passable: List<Apartment> = if @allows_substitutes {
+    leaver.owns + leaver.holds
+  } else {
+    leaver.owns
+  }
+
+  fn finish(door_step: DoorStep) {
+    if desk.perform(:door(door_step)) { on.close() }
+  }
+
+  <Dialog aria-label="{leaver.name} is leaving" on.close={on.close()}>
+    <form on.submit={if @receiver is some(person) { finish(:hand_over(leaver.name, person.name)) }}>
+      <h2>"{leaver.name} is leaving"</h2>
+      <Warnings leaver={leaver}/>
+      if not @allows_substitutes and not leaver.holds.is_empty() {
+        <p class="alert">
+          "This building allows no substitutes, so nobody will represent {wording.labels(leaver.holds)}."
+        </p>
+      }
+      if not @passable.is_empty() {
+        <NameField
+          id="receiver"
+          label="Hand the votes to"
+          typed={edit @typed}
+          among={@staying}
+          hint={receiver_hint(@receiver, @passable)}
+        />
+      }
+      <footer>
+        <button type="button" class="ghost" on.click={on.close()}>"Cancel"</button>
+        <button type="button" on.click={finish(:leave(leaver.name))}>"Just leave"</button>
+        <button class="primary" disabled={@receiver is none}>"Hand over and leave"</button>
+      </footer>
+    </form>
+  </Dialog>
+}
+
+fn receiver_hint(receiver: Person?, passable: [Apartment]) -> Text {
+  person = receiver else return "Choose someone who is in the room."
+  "{person.name} will vote for {wording.labels(passable)}."
+}
+
+view Warnings(leaver: Person) {
+  remaining = desk.attendance.represented() - leaver.shares()
+
+  if desk.attendance.is_quorate() and remaining < desk.attendance.needed {
+    <p class="alert warning">
+      "Without these {wording.shares(leaver.shares())}, the meeting loses its quorum."
+    </p>
+  }
+}

@@ -1,0 +1,39 @@
+import test_tabs
+import ../helpers { hand_over, legend, open_sample, standing }
+
+with test_tabs
+
+test "a leaver hands over all that she carries, and takes it back when she returns" {
+  tab = open_sample()
+  hand_over(tab, "Ana Ortega", "Jonas Weber")
+  expect standing(tab, "Jonas Weber") == "Here, with 203 shares"
+  expect standing(tab, "Ruth Adler") == "Represented by Jonas Weber"
+  expect legend(tab) == ["In person 258", "By proxy 153", "Not represented 589"]
+  tab.click("Check in Ana Ortega")
+  expect standing(tab, "Jonas Weber") == "Here, with 50 shares"
+  expect standing(tab, "Ana Ortega") == "Here, with 153 shares"
+}
+
+test "votes can't be handed to someone who isn't here, and Escape changes nothing" {
+  tab = open_sample()
+  tab.click("Leave: Ana Ortega")
+  tab.type("Hand the votes to", "Mei Chen")
+  expect tab.is_disabled("Hand over and leave")
+  tab.press_in("Cancel", "escape")
+  expect standing(tab, "Ana Ortega") == "Here, with 153 shares"
+  tab.click("Leave: Dev Patel")
+  expect tab.value("Hand the votes to") == ""
+}
+
+test "the manager is warned only if a departure would cost the quorum" {
+  tab = open_sample()
+  tab.click("Check in Elena Rossi")
+  tab.click("Check in Hiro Tanaka")
+  tab.click("Leave: Dev Patel")
+  expect tab.is_visible("Without these 86 shares, the meeting loses its quorum.")
+  tab.click("Cancel")
+
+  // That leaves exactly the 501 shares that are needed.
+  tab.click("Leave: Liam Byrne")
+  expect not tab.screen().contains("loses its quorum")
+}

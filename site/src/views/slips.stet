@@ -1,0 +1,102 @@
+// Recording proxy slips. The dialog stays open, since they tend to come in a pile.
+import widgets/dialog { Dialog }
+import ../desk
+import ../rules/people { Person }
+import ../wording
+import ./name_field { NameField }
+
+pub view SlipsDialog(on.close) {
+  <Dialog aria-label="Record proxy slips" on.close={on.close()}>
+    <div class="stack">
+      <h2>"Proxy slips"</h2>
+      <SlipForm on.done={on.close()}/>
+      <SlipsOnFile/>
+    </div>
+  </Dialog>
+}
+
+view SlipForm(on.done) {
+  var typed_owner = ""
+  var typed_proxy = ""
+  live absent_owners =
+    desk.everyone.filter(person => not person.is_here and not person.owns.is_empty())
+  live owner = people.named(desk.everyone, @typed_owner)
+  live proxy = people.spelling(desk.current, @typed_proxy)
+  live is_complete =
+    @owner is some(person) and @absent_owners.has(person) and @proxy != "" and @proxy != person.name
+
+  fn record() {
+    person = @owner else return
+    if desk.perform(:door(:give_proxy(person.name, @proxy))) {
+      @typed_owner = ""
+      @typed_proxy = ""
+      Window.focus("slip-owner")
+    }
+  }
+
+  <form on.submit={record()}>
+    <NameField
+      id="slip-owner"
+      label="Absent owner"
+      typed={edit @typed_owner}
+      among={@absent_owners}
+      hint={owner_hint(@typed_owner, @owner)}
+    />
+    <NameField
+      id="slip-proxy"
+      label="Proxy"
+      typed={edit @typed_proxy}
+      among={desk.everyone.filter(person => @owner?.name != person.name)}
+      hint={proxy_hint(@proxy, @owner, desk.everyone)}
+    />
+    <footer>
+      <button type="button" on.click={on.done()}>"Close"</button>
+      <button class="primary" disabled={not @is_complete}>"Record slip"</button>
+    </footer>
+  </form>
+}
+
+fn owner_hint(typed: Str, found: Person?) -> Text {
+  if typed.is_blank() { return "" }
+  owner = found else return "Choose an owner from the list."
+  if owner.owns.is_empty() { return "{owner.name} owns no apartment." }
+  if owner.is_here {
+    return "{owner.name} is in the room, and can hand over on leaving."
+  }
+
+  if owner.slip is some(slip) { return "This replaces the slip that names {slip.proxy}." }
+  "The slip covers {wording.labels(owner.owns)}."
+}
+
+fn proxy_hint(name: Str, owner: Person?, everyone: [Person]) -> Text {
+  if name.is_empty() { return "Another owner, or a guest's full name." }
+  if owner?.name == name { return "Nobody can be their own proxy." }
+  proxy = people.named(everyone, name) else return "“{name}” will be added as a guest, to check in."
+  if proxy.is_here { "{name} is in the room." } else { "The slip counts once {name} checks in." }
+}
+
+view SlipsOnFile() {
+  <h3>"On file"</h3>
+  if desk.current.room.slips.is_empty() { <p class="muted">"There are no slips yet."</p> }
+  <ul class="list slips" tabindex="-1">
+    for owner in desk.everyone {
+      slip = owner.slip else continue
+      <li>
+        <div>
+          <span>"{owner.name} → {slip.proxy}"</span>
+          <small>
+            {wording.labels(owner.owns)}
+            if slip.substitute is some(substitute) { ", passed on to {substitute}" }
+          </small>
+        </div>
+        <button
+          class="ghost small"
+          aria-label="Withdraw the slip from {owner.name}"
+          on.click={desk.perform(:door(:withdraw_proxy(owner.name)))}
+        >
+          "Withdraw"
+        </button>
+      </li>
+    }
+  </ul>
+}
