@@ -44,6 +44,16 @@
   font-size: 1.15rem;
 }
 
+.top-bar [role="tablist"] {
+  flex: none;
+  align-self: stretch;
+  margin: 0;
+  border: 0;
+  box-shadow: none;
+}
+
+.top-bar [role="tab"] { height: auto; min-height: 2.75rem; font-size: 1rem; }
+[role="tabpanel"] { margin: 0; padding: 0; }
 .top-bar h1 span { overflow: hidden; text-overflow: ellipsis; white-space: nowrap; }
 
 .with-scene {
@@ -126,5 +136,7 @@
 @media (max-width: 52rem) {
   .top-bar { flex-wrap: wrap; gap: 0 0.5rem; padding: 0.4rem 0.75rem 0; }
   .with-scene { grid-template-columns: minmax(0, 1fr); gap: 1rem; padding: 0.75rem; }
+  .top-bar h1 { flex: 1; font-size: 1rem; }
+  .top-bar [role="tablist"] { flex-basis: 100%; justify-content: space-around; order: 1; }
   .scene { position: static; max-height: none; }
 }

@@ -1,29 +1,46 @@
-import icons { Icon }
+import widgets/dialog
+import widgets/tabs
 import widgets/toasts
 import widgets/tooltips
 import ./desk
 import ./sample
+import ./screens
 import ./views/door { Door }
+import ./views/hands { Hands }
+import ./views/motion { NextMotion }
 import ./views/quorum { Quorum }
+import ./views/running_count { RunningCount }
+import ./views/top_bar { TopBar }
 
 view Page() {
-  if desk.current.building.is_empty() {
-    <button on.click={desk.replace_with(sample.meeting_at(Clock.now()))}>
-      "Try a sample meeting"
-    </button>
-  } else {
-    <Desk/>
-  }
-  <toasts.ToastList/>
-  <tooltips.Tooltips/>
+  <div id="top">
+    if desk.current.building.is_empty() {
+      <button on.click={desk.replace_with(sample.meeting_at(Clock.now()))}>
+        "Try a sample meeting"
+      </button>
+    } else {
+      <TopBar/>
+      <main><tabs.Panel id="screens"><CurrentScreen/></tabs.Panel></main>
+    }
+    <dialog.ConfirmDialog/>
+    <toasts.ToastList/>
+    <tooltips.Tooltips/>
+  </div>
 }
 
-view Desk() {
-  <header class="top-bar">
-    <h1><Icon name={icons.building_2}/><span>{desk.current.building}</span></h1>
-  </header>
-  <main class="with-scene">
-    <aside class="scene dark" aria-label="Attendance"><Quorum/></aside>
-    <Door/>
-  </main>
+view CurrentScreen() {
+  match screens.showing {
+    :door => <div class="with-scene"><Quorum/><Door/></div>
+    :vote => <div class="with-scene"><Voting/></div>
+  }
+}
+
+view Voting() {
+  if desk.current.open_vote is some(vote) {
+    <RunningCount vote={vote}/>
+    <Hands vote={vote}/>
+  } else {
+    <Quorum/>
+    <NextMotion/>
+  }
 }

@@ -1,4 +1,4 @@
-import test_tabs { BrowserTab, css, open_tab }
+import test_tabs { BrowserTab, css, open_tab, role }
 
 pub fn open_sample() -> BrowserTab {
   tab = open_tab("/")
@@ -26,4 +26,20 @@ pub fn hand_over(tab: BrowserTab, leaver: Str, receiver: Str) {
   tab.click("Leave: {leaver}")
   tab.type("Hand the votes to", receiver)
   tab.press("enter")
+}
+
+// Ana carries 153 shares, Dev 86, Elena 94, Jonas 50, Liam 64 and Priya 58, which makes 505.
+pub fn open_quorate_sample() -> BrowserTab {
+  tab = open_sample()
+  tab.click("Check in Elena Rossi")
+  tab
+}
+
+pub fn go_to(tab: BrowserTab, screen: Str) { tab.click(role(:tab, screen)) }
+
+pub fn open_vote(tab: BrowserTab, motion: Str, majority: Str) {
+  go_to(tab, "Vote")
+  tab.type("Motion", motion)
+  tab.click(majority)
+  tab.click("Open the vote")
 }

@@ -36,6 +36,11 @@ pub view Door() {
         "Proxy slips ({desk.current.room.slips.size})"
       </button>
     </header>
+    if desk.current.open_vote is not none {
+      <p class="alert primary">
+        "A vote is open. Arrivals and new proxies count from the next one."
+      </p>
+    }
     <input
       type="search"
       aria-label="Find a name or an apartment"

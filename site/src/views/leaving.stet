@@ -55,6 +55,15 @@ fn receiver_hint(receiver: Person?, passable: [Apartment]) -> Text {
 }
 
 view Warnings(leaver: Person) {
+  if desk.current.open_vote is some(vote)
+      and not vote.hands.has(leaver.name)
+      and vote.roll.any(seat => seat.is_voted_by(leaver.name)) {
+    <p class="alert danger">
+      "{leaver.name} has no hand in the open vote. Record it first, or these shares drop out of "
+      "that vote. A handover counts from the next one."
+    </p>
+  }
+
   remaining = desk.attendance.represented() - leaver.shares()
 
   if desk.attendance.is_quorate() and remaining < desk.attendance.needed {

@@ -15,21 +15,23 @@ pub view Quorum() {
     Part { label: "Not represented", shares: found.building - represented, tone: :absent },
   ]
 
-  <Facade lights={facade.lit_by_attendance(people.roll_now(desk.current))}/>
-  <section class="gauge">
-    <p class="verdict" class.is-met={found.is_quorate()} role="status">
-      if found.is_quorate() {
-        <Icon name={icons.circle_check}/>
-        "Quorum reached"
-      } else {
-        <Icon name={icons.hourglass}/>
-        "No quorum: {wording.shares(found.needed - represented)} short"
-      }
-    </p>
-    <p class="figure">
-      <strong>{represented.with_commas()}</strong>
-      " of {wording.shares(found.building)}, {wording.percent(represented, found.building)}"
-    </p>
-    <ShareBar parts={parts} mark={found.needed} mark_label="Quorum"/>
-  </section>
+  <aside class="scene dark" aria-label="Attendance">
+    <Facade lights={facade.lit_by_attendance(people.roll_now(desk.current))}/>
+    <section class="gauge">
+      <p class="verdict" class.is-met={found.is_quorate()} role="status">
+        if found.is_quorate() {
+          <Icon name={icons.circle_check}/>
+          "Quorum reached"
+        } else {
+          <Icon name={icons.hourglass}/>
+          "No quorum: {wording.shares(found.needed - represented)} short"
+        }
+      </p>
+      <p class="figure">
+        <strong>{represented.with_commas()}</strong>
+        " of {wording.shares(found.building)}, {wording.percent(represented, found.building)}"
+      </p>
+      <ShareBar parts={parts} mark={found.needed} mark_label="Quorum"/>
+    </section>
+  </aside>
 }

@@ -1,0 +1,152 @@
+// Tapping in the hands of an open vote.
+import avatar { Avatar }
+import icons { Icon }
+import locale
+import widgets/dialog
+import ../desk
+import ../rules/people { Load }
+import ../rules/step { FloorStep }
+import ../rules/tally
+import ../rules/vote { Hand, Vote }
+import ../wording
+import ./facade
+import ./tags { Tags }
+
+pub view Hands(vote: Vote) {
+  live loads = by_name(people.loads(vote.roll))
+  live waiting =
+    @loads.count(load => not vote.hands.has(load.name) and not vote.gone.has(load.name))
+
+  action close() {
+    skip if running
+
+    silent = tally.count(vote).silent
+    detail = "No hand is recorded for {wording.shares(silent)}. Those count as represented, but neither for nor against."
+    if silent == 0
+        or await dialog.confirm(
+          "Close with hands missing?",
+          detail: detail,
+          accept: "Close anyway",
+        ) {
+      desk.perform(:floor(:close_vote))
+    }
+  }
+
+  action drop_hands(floor_step: FloorStep) {
+    skip if running
+
+    if vote.hands.is_empty()
+        or await dialog.confirm(
+          "Discard the hands counted so far?",
+          accept: "Discard",
+          decline: "Keep counting",
+          is_destructive: true,
+        ) {
+      desk.perform(:floor(floor_step))
+    }
+  }
+
+  <section class="work">
+    <header>
+      <hgroup>
+        <h2>{vote.motion}</h2>
+        <p>
+          "Vote {desk.current.closed_votes.size + 1} · {vote.majority.name}: {vote.majority.words()}"
+        </p>
+      </hgroup>
+      <button class="ghost" on.click={drop_hands(:cancel_vote)}>"Cancel the vote"</button>
+    </header>
+    <RollNotice vote={vote} on.restart={drop_hands(:restart_vote)}/>
+    <ul class="voters">
+      for load in @loads {
+        <VoterCard load={load} hand={vote.hands.get(load.name)} is_gone={vote.gone.has(load.name)}/>
+      }
+    </ul>
+    <footer class="row">
+      <span class="waiting">
+        if @waiting == 0 { "Every hand is in" } else { "Everyone else ({@waiting}):" }
+      </span>
+      for hand in Hand.all {
+        <button
+          aria-label="Everyone else: {hand.label}"
+          disabled={@waiting == 0}
+          on.click={desk.perform(:floor(:set_remaining_hands(hand)))}
+        >
+          {hand.label}
+        </button>
+      }
+      <button class="primary end" on.click={close()}>
+        <Icon name={icons.gavel}/>"Close the vote"
+      </button>
+    </footer>
+  </section>
+}
+
+fn by_name(take loads: List<Load>) -> List<Load> {
+  locale.sort_by(edit loads, load => load.name)
+  loads
+}
+
+view RollNotice(vote: Vote, on.restart) {
+  live changed =
+    vote.roll.filter(seat => seat.voter != desk.current.room.voter_for(seat.apartment.owner))
+
+  if not @changed.is_empty() {
+    <div class="roll-notice row">
+      <p>
+        "The door has changed who speaks for {wording.labels(@changed.map(seat => seat.apartment))}. Arrivals and new proxies count from the next vote."
+      </p>
+      <button class="small" on.click={on.restart()}>"Start this vote again"</button>
+    </div>
+  }
+}
+
+view VoterCard(load: Load, hand: Hand?, is_gone: Bool) {
+  fn set_hand(to: Hand?) { desk.perform(:floor(:set_hand(load.name, to))) }
+
+  apartments = load.seats.map(seat => seat.apartment)
+
+  <li
+    class="person"
+    on.pointerenter={facade.point_at(load.name)}
+    on.pointerleave={facade.point_at(none)}
+  >
+    <Avatar name={load.name} class="wide-only" aria-hidden="true"/>
+    <div class="who">
+      <strong>{load.name}</strong>
+      <Tags
+        own={apartments.filter(it => it.owner == load.name)}
+        held={apartments.filter(it => it.owner != load.name)}
+        is_lit={hand is not none or not is_gone}
+      />
+      <small>"{wording.shares(load.shares)}{departure_note(is_gone, hand)}"</small>
+    </div>
+    <div class="choices">
+      for choice in Hand.all {
+        <button
+          class="hand tone-{choice.name}"
+          aria-label="{load.name}: {choice.label}"
+          aria-pressed={hand == choice}
+          disabled={is_gone}
+          on.click={set_hand(choice)}
+        >
+          {choice.label}
+        </button>
+      }
+      <button
+        class="ghost icon"
+        aria-label="Clear the hand of {load.name}"
+        disabled={is_gone or hand is none}
+        on.click={set_hand(none)}
+      >
+        <Icon name={icons.x}/>
+      </button>
+    </div>
+  </li>
+}
+
+table departure_note(is_gone: Bool, hand: Hand?) -> Str {
+  false | _       => ""
+  true  | none    => ", not represented: left without voting"
+  true  | some(_) => ", counted: left after voting"
+}

@@ -1,0 +1,88 @@
+import test_tabs { css }
+import ../helpers {
+  go_to, hand_over, leave, legend, open_quorate_sample, open_vote, standing, verdict,
+}
+
+with test_tabs
+
+test "each hand carries its person's shares once, however often it's tapped" {
+  tab = open_quorate_sample()
+  open_vote(tab, "Roof", "Simple majority")
+  expect verdict(tab) == "Waiting for hands"
+  tab.double_click("Ana Ortega: For")
+  tab.click("Dev Patel: For")
+  tab.click("Dev Patel: Against")
+  tab.click("Liam Byrne: Abstain")
+  tab.click("Priya Nair: For")
+  tab.click("Clear the hand of Priya Nair")
+  expect legend(tab)
+    == ["For 153", "Against 86", "Abstained 64", "No hand 202", "Not represented 495"]
+  expect tab.texts(css(".figure")) == ["153 for, 86 against"] and tab.is_visible("To carry: 120")
+  expect tab.texts(css(".window.tone-in_favor")) == ["1A", "2C", "6A"]
+  expect tab.texts(css(".window.tone-against")) == ["1D", "3C"]
+  expect tab.texts(css(".hand[aria-pressed=true]")) == ["For", "Against", "Abstain"]
+  expect verdict(tab) == "Would be carried as it stands" and tab.is_visible("Everyone else (3):")
+  tab.click("Everyone else: Against")
+  expect legend(tab)[..2] == ["For 153", "Against 288"]
+  expect verdict(tab) == "Would be rejected as it stands"
+}
+
+test "an owner who arrives during a vote has no hand in it, unless it starts again" {
+  tab = open_quorate_sample()
+  open_vote(tab, "Roof", "Simple majority")
+  go_to(tab, "Door")
+  tab.click("Check in Ruth Adler")
+  go_to(tab, "Vote")
+  tab.click("Ana Ortega: For")
+  expect legend(tab)[0] == "For 153" and not tab.is_visible("Ruth Adler: For")
+  expect tab.has_text(css(".roll-notice"), "who speaks for 6A.")
+  tab.click("Start this vote again")
+  tab.click("Discard")
+  tab.click("Ruth Adler: For")
+  expect legend(tab)[0] == "For 85" and standing(tab, "Ana Ortega") == "68 shares"
+}
+
+test "a hand stands after its person leaves, but leaving without one can cost the quorum" {
+  tab = open_quorate_sample()
+  open_vote(tab, "Roof", "Simple majority")
+  tab.click("Ana Ortega: For")
+  go_to(tab, "Door")
+  leave(tab, "Ana Ortega")
+  go_to(tab, "Vote")
+  expect verdict(tab) == "Would be carried as it stands" and tab.is_disabled("Ana Ortega: Against")
+
+  go_to(tab, "Door")
+  tab.click("Leave: Jonas Weber")
+  expect tab.screen().contains("Jonas Weber has no hand in the open vote.")
+  tab.click("Cancel")
+  hand_over(tab, "Jonas Weber", "Dev Patel")
+  go_to(tab, "Vote")
+  expect verdict(tab) == "No quorum: 46 shares short" and standing(tab, "Dev Patel") == "86 shares"
+  expect standing(tab, "Jonas Weber") == "50 shares, not represented: left without voting"
+}
+
+test "a half-typed motion waits while the manager sees to the door" {
+  tab = open_quorate_sample()
+  go_to(tab, "Vote")
+  expect tab.is_disabled("Open the vote")
+  tab.type("Motion", "New boil")
+  tab.click("Two thirds")
+  go_to(tab, "Door")
+  go_to(tab, "Vote")
+  expect tab.value("Motion") == "New boil" and tab.is_checked("Two thirds")
+}
+
+test "hands aren't discarded, or a vote closed early, without asking" {
+  tab = open_quorate_sample()
+  open_vote(tab, "Roof", "Simple majority")
+  tab.click("Ana Ortega: For")
+  tab.click("Close the vote")
+  expect tab.screen().contains("No hand is recorded for 352 shares.")
+  tab.click("Cancel")
+  tab.click("Cancel the vote")
+  tab.click("Keep counting")
+  expect legend(tab)[0] == "For 153"
+  tab.click("Cancel the vote")
+  tab.click("Discard")
+  expect tab.is_visible("Put a motion")
+}

@@ -1,0 +1,57 @@
+// The open vote as it stands: each window in the color of its hand, and the shares so far.
+import ../rules/tally { Tally }
+import ../rules/vote { Stance, Vote }
+import ../wording
+import ./facade { Facade, Light }
+import ./share_bar { Part, ShareBar, Tone }
+
+pub table tone_of(stance: Stance) -> Tone {
+  :in_favor => :in_favor
+  :against  => :against
+  :abstain  => :abstain
+  :silent   => :silent
+  :absent   => :absent
+}
+
+pub view RunningCount(vote: Vote) {
+  live counted = tally.count(vote)
+
+  <aside class="scene dark" aria-label="The count so far">
+    <Facade lights={vote.roll.map(seat => Light { seat, tone: tone_of(vote.stance(seat)) })}/>
+    <section class="gauge">
+      <p class="verdict" class.is-met={@counted.outcome is :carried} role="status">
+        {forecast(@counted)}
+      </p>
+      <p class="figure">
+        <strong>{@counted.in_favor.with_commas()}</strong>
+        " for, {@counted.against.with_commas()} against"
+      </p>
+      <TallyBar counted={@counted}/>
+    </section>
+  </aside>
+}
+
+fn forecast(counted: Tally) -> Text {
+  match counted.outcome {
+    :no_quorum =>
+      "No quorum: {wording.shares(counted.needed_for_quorum - counted.represented)} short"
+    :rejected if counted.silent == counted.represented => "Waiting for hands"
+    :rejected => "Would be rejected as it stands"
+    :carried => "Would be carried as it stands"
+  }
+}
+
+// Without a quorum no majority is enough, so the mark is then the quorum's.
+pub view TallyBar(counted: Tally) {
+  parts = Stance.all.map(stance => Part {
+    label: stance.label,
+    shares: counted.shares(stance),
+    tone: tone_of(stance),
+  })
+
+  if counted.outcome is :no_quorum {
+    <ShareBar parts={parts} mark={counted.needed_for_quorum} mark_label="Quorum"/>
+  } else {
+    <ShareBar parts={parts} mark={counted.needed_to_carry} mark_label="To carry"/>
+  }
+}
