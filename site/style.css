@@ -10,7 +10,9 @@
 }
 
 @media (prefers-reduced-motion: reduce) { :root { --ease: 0s; } }
-@media screen { body { background: light-dark(#f7f4ee, #14151b); } }
+@media screen { html, body { background: light-dark(#f7f4ee, #14151b); } }
+
+.alert { margin: 0; }
 
 /* Each of share_bar.Tone's cases has a color. */
 .tone-owner { --tone: #ffd166; }
@@ -46,6 +48,7 @@
 
 .top-bar [role="tablist"] {
   flex: none;
+  gap: 1.75rem;
   align-self: stretch;
   margin: 0;
   border: 0;

@@ -26,6 +26,7 @@ pub fn hand_over(tab: BrowserTab, leaver: Str, receiver: Str) {
   tab.click("Leave: {leaver}")
   tab.type("Hand the votes to", receiver)
   tab.press("enter")
+  tab.click("Hand over and leave")
 }
 
 // Ana carries 153 shares, Dev 86, Elena 94, Jonas 50, Liam 64 and Priya 58, which makes 505.

@@ -120,7 +120,9 @@ pub fn everyone(meeting: Meeting) -> List<Person> {
   })
 }
 
+// The person who has this name, or else who owns the apartment with this label.
 pub fn named(among: [Person], typed: Str) -> Person? {
   name = register.tidy(typed)
   among.first_where(person => is_same_text(person.name, name))
+    else among.first_where(person => person.owns.any(owned => is_same_text(owned.label, name)))
 }

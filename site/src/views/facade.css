@@ -71,13 +71,14 @@
 .is-crowded span { display: none; }
 
 .window {
+  --glazing-bars: linear-gradient(90deg, #0002 1px, transparent 0) center / 1.7rem;
   display: grid;
   flex-basis: 0;
   place-content: center;
   min-width: 2px;
   overflow: hidden;
   border-radius: 0.4rem 0.4rem 0.1rem 0.1rem;
-  background: linear-gradient(#fff4, transparent 60%) var(--tone);
+  background: var(--glazing-bars), linear-gradient(#fff4, transparent 60%) var(--tone);
   box-shadow: 0 0 0.9rem -0.1rem var(--tone);
   color: var(--night);
   font-size: 0.75rem;
@@ -86,7 +87,7 @@
   transition: background-color var(--ease), box-shadow var(--ease);
 }
 
-.window.tone-absent { background: #20264a; box-shadow: none; color: #a3aad0; }
+.window.tone-absent { background: var(--glazing-bars) #20264a; box-shadow: none; color: #a3aad0; }
 .window.is-carried { outline: 2px solid #fff; outline-offset: 2px; }
 
 .entrance {

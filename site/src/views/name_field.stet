@@ -20,6 +20,7 @@ pub view NameField(id: HtmlName, label: Str, edit typed: Text, among: [Person], 
       placeholder="Name or apartment"
       text={@typed}
       options={@matches}
+      mode={:auto_highlight}
       no_options=""
       on.input={@typed = value}
       on.pick={@typed = value.name}

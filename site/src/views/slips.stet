@@ -2,6 +2,7 @@
 import widgets/dialog { Dialog }
 import ../desk
 import ../rules/people { Person }
+import ../rules/register
 import ../wording
 import ./name_field { NameField }
 
@@ -21,7 +22,7 @@ view SlipForm(on.done) {
   live absent_owners =
     desk.everyone.filter(person => not person.is_here and not person.owns.is_empty())
   live owner = people.named(desk.everyone, @typed_owner)
-  live proxy = people.spelling(desk.current, @typed_proxy)
+  live proxy = people.named(desk.everyone, @typed_proxy)?.name else register.tidy(@typed_proxy)
   live is_complete =
     @owner is some(person) and @absent_owners.has(person) and @proxy != "" and @proxy != person.name
 

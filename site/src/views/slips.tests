@@ -14,8 +14,9 @@ test "a slip covers all of its owner's apartments, until it's withdrawn" {
   tab.click("Proxy slips (4)")
   tab.type("Absent owner", "5b")
   tab.click(role(:option))
-  tab.type("Proxy", "liam byrne")
+  tab.type("Proxy", "liam")
   tab.press("enter")
+  tab.click("Record slip")
   expect tab.value("Absent owner") == "" and tab.is_disabled("Record slip")
   expect tab.texts(css(".slips span"))[1] == "Mei Chen → Liam Byrne"
   tab.click("Close")
@@ -47,6 +48,7 @@ test "a slip that can't be right says why, and isn't taken" {
     ("Dev Patel", "Ana Ortega", "Dev Patel is in the room, and can hand over on leaving."),
     ("Tariq Rahman", "Ana Ortega", "Tariq Rahman owns no apartment."),
     ("Mei Chen", "mei chen", "Nobody can be their own proxy."),
+    ("4b", "5B", "Nobody can be their own proxy."),
     ("Mei Chen", " ", "Another owner, or a guest's full name."),
   ] {
     fill_slip(tab, owner, proxy)
