@@ -5,6 +5,7 @@ import widgets/tooltips
 import ./desk
 import ./sample
 import ./screens
+import ./views/announcement { Announcement }
 import ./views/door { Door }
 import ./views/hands { Hands }
 import ./views/motion { NextMotion }
@@ -21,6 +22,7 @@ view Page() {
     } else {
       <TopBar/>
       <main><tabs.Panel id="screens"><CurrentScreen/></tabs.Panel></main>
+      <Announcement/>
     }
     <dialog.ConfirmDialog/>
     <toasts.ToastList/>

@@ -9,6 +9,7 @@ import ../rules/step { FloorStep }
 import ../rules/tally
 import ../rules/vote { Hand, Vote }
 import ../wording
+import ./announcement { announce }
 import ./facade
 import ./tags { Tags }
 
@@ -28,7 +29,7 @@ pub view Hands(vote: Vote) {
           detail: detail,
           accept: "Close anyway",
         ) {
-      desk.perform(:floor(:close_vote))
+      if desk.perform(:floor(:close_vote)) { announce(desk.current.closed_votes.size - 1) }
     }
   }
 

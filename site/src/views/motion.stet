@@ -1,5 +1,6 @@
 // Putting the next motion to a vote.
 import ../desk
+import ./announcement { ResultsSoFar }
 
 // These outlast the screen, since someone often comes to the door while a motion is half typed.
 var typed_motion = ""
@@ -57,5 +58,6 @@ pub view NextMotion() {
         </button>
       </footer>
     </form>
+    <ResultsSoFar/>
   </section>
 }

@@ -1,0 +1,64 @@
+// A closed vote's result, large enough to turn toward the room.
+import widgets/dialog { AlertDialog }
+import ../desk
+import ../reading
+import ../rules/tally { Outcome }
+import ./running_count { TallyBar }
+
+// The position of the closed vote that's being announced.
+var announced: Int? = none
+
+pub fn announce(position: Int) { @announced = position }
+
+// A click outside doesn't dismiss it, since that may be the second half of a double tap.
+pub view Announcement() {
+  position = @announced else return
+  vote = desk.current.closed_votes.get(position) else return
+  counted = tally.count(vote)
+
+  <AlertDialog class="announcement dark" aria-label="The result" on.close={@announced = none}>
+    <p class="number-line">"Vote {position + 1} · {vote.majority.name}"</p>
+    <h2>{vote.motion}</h2>
+    <p class="outcome is-{counted.outcome.name}">{counted.outcome.label}</p>
+    <TallyBar counted={counted}/>
+    <div class="reading">
+      for sentence in reading.sentences(vote) { <p>{sentence}</p> }
+    </div>
+    <button class="primary" on.click={@announced = none}>"Done"</button>
+  </AlertDialog>
+}
+
+pub view OutcomeBadge(outcome: Outcome) {
+  <span
+    class="badge"
+    class.success={outcome is :carried}
+    class.danger={outcome is :rejected}
+    class.warning={outcome is :no_quorum}
+  >
+    {outcome.label}
+  </span>
+}
+
+pub view ResultsSoFar() {
+  if desk.current.closed_votes.is_empty() { return }
+
+  <section class="card">
+    <h3>"Results so far"</h3>
+    <ol class="list results">
+      for position, vote in desk.current.closed_votes key position {
+        counted = tally.count(vote)
+        <li>
+          <div>
+            <button class="link" on.click={announce(position)}>
+              "{position + 1}. {vote.motion}"
+            </button>
+            <small>
+              "{counted.in_favor.with_commas()} for, {counted.against.with_commas()} against"
+            </small>
+          </div>
+          <OutcomeBadge outcome={counted.outcome}/>
+        </li>
+      }
+    </ol>
+  </section>
+}
