@@ -143,3 +143,5 @@
   .top-bar [role="tablist"] { flex-basis: 100%; justify-content: space-around; order: 1; }
   .scene { position: static; max-height: none; }
 }
+
+@media print { .top-bar { display: none; } }

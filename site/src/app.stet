@@ -8,6 +8,7 @@ import ./screens
 import ./views/announcement { Announcement }
 import ./views/door { Door }
 import ./views/hands { Hands }
+import ./views/minutes { Minutes }
 import ./views/motion { NextMotion }
 import ./views/quorum { Quorum }
 import ./views/running_count { RunningCount }
@@ -34,6 +35,7 @@ view CurrentScreen() {
   match screens.showing {
     :door => <div class="with-scene"><Quorum/><Door/></div>
     :vote => <div class="with-scene"><Voting/></div>
+    :minutes => <Minutes/>
   }
 }
 

@@ -3,6 +3,7 @@
 pub table Screen | label: Str {
   door           | "Door"
   vote           | "Vote"
+  minutes        | "Minutes"
 }
 
 pub var showing = Screen.door

@@ -1,0 +1,69 @@
+// Who represented each apartment at a vote, as it's printed and as it's exported.
+import csv
+import fields
+import ./tally
+import ./vote { Seat, Vote }
+
+pub data Line {
+  apartment: Text,
+  owner: Text,
+  share: Int,
+  represented_by: Text,
+  capacity: Text,
+  counted_as: Text,
+}
+
+pub Line is fields.Fields
+
+pub fn lines(vote: Vote) -> List<Line> {
+  vote.roll.map(seat => Line {
+    apartment: seat.apartment.label,
+    owner: seat.apartment.owner,
+    share: seat.apartment.share,
+    represented_by: representative(vote, seat),
+    capacity: capacity(vote, seat),
+    counted_as: vote.stance(seat).label,
+  })
+}
+
+fn representative(vote: Vote, seat: Seat) -> Text {
+  voter = seat.voter else return "Nobody"
+  if vote.stance(seat) is :absent { "Nobody: {voter.name} left without voting" } else { voter.name }
+}
+
+fn capacity(vote: Vote, seat: Seat) -> Text {
+  if vote.stance(seat) is :absent { return "" }
+  match seat.voter?.capacity {
+    some(:owner) => "Owner"
+    some(:proxy) => "Proxy"
+    some(:substitute(proxy)) => "Substitute for {proxy}"
+    none => ""
+  }
+}
+
+// One row for each apartment at each vote.
+pub fn spreadsheet(votes: [Vote]) -> Text {
+  var sheet = csv.Writer.for_people(',', columns: [:general, :words, :general, :words])
+  sheet.write_row([
+    "Vote", "Motion", "Result", "Apartment", "Owner", "Share", "Represented by", "As", "Counted as",
+  ])
+  for position, closed in votes {
+    outcome = tally.count(closed).outcome
+    for line in lines(closed) {
+      sheet.write_row([
+        "{position + 1}",
+        closed.motion,
+        outcome.label,
+        line.apartment,
+        line.owner,
+        "{line.share}",
+        line.represented_by,
+        line.capacity,
+        line.counted_as,
+      ])
+    }
+  }
+
+  // Excel needs the byte-order mark to read accents.
+  "\u{feff}{sheet.take_text()}"
+}

@@ -1,0 +1,75 @@
+import test_tabs { BrowserTab, css }
+import ../helpers { go_to, hand_over, leave, open_quorate_sample, open_vote }
+
+with test_tabs
+
+fn close_with(tab: BrowserTab, dissenter: Str) {
+  go_to(tab, "Vote")
+  tab.click("{dissenter}: Against")
+  tab.click("Everyone else: For")
+  tab.click("Close the vote")
+  tab.click("Done")
+}
+
+// An apartment's line at each vote.
+fn lines_for(tab: BrowserTab, label: Str) -> List<Text> {
+  var found = List<Text>()
+  for cells in tab.texts(css("tbody td")).chunks(6) {
+    if cells[0] == label { found.push(cells[1..].join("|")) }
+  }
+
+  found
+}
+
+// Ruth arrives during the first vote. Ana then hands over, and Priya walks out of the second.
+fn hold_two_votes() -> BrowserTab {
+  tab = open_quorate_sample()
+  open_vote(tab, "Roof", "Simple majority")
+  go_to(tab, "Door")
+  tab.click("Check in Ruth Adler")
+  close_with(tab, "Ana Ortega")
+  go_to(tab, "Door")
+  hand_over(tab, "Ana Ortega", "Dev Patel")
+  open_vote(tab, "Bikes, indoors", "Two thirds")
+  go_to(tab, "Door")
+  leave(tab, "Priya Nair")
+  close_with(tab, "Dev Patel")
+  go_to(tab, "Minutes")
+  tab
+}
+
+test "the minutes say who represented each apartment at every vote" {
+  tab = hold_two_votes()
+  expect tab.count(css("tbody tr")) == 40
+  expect tab.texts(css(".result .badge")) == ["Carried", "Not valid"]
+  expect lines_for(tab, "6A")
+    == ["Ruth Adler|85|Ana Ortega|Proxy|Against", "Ruth Adler|85|Ruth Adler|Owner|For"]
+  expect lines_for(tab, "2C")[1] == "Greta Lindqvist|30|Dev Patel|Substitute for Ana Ortega|Against"
+  expect lines_for(tab, "5C")[1]
+    == "Priya Nair|58|Nobody: Priya Nair left without voting||Not represented"
+  expect lines_for(tab, "4C")[0] == "Noor Rahman|70|Nobody||Not represented"
+  expect tab.texts(css(".journal span"))[10..14] == [
+    "A vote opened on “Roof”",
+    "Ruth Adler arrived, and took back the proxy from Ana Ortega",
+    "The vote closed",
+    "Ana Ortega left, handing over to Dev Patel",
+  ]
+}
+
+test "the spreadsheet has the same lines" {
+  tab = hold_two_votes()
+  tab.click("Spreadsheet")
+  sheet = tab.downloads()[0].text()
+  expect sheet.lines().size == 41
+  expect sheet.lines()[19] == "1,Roof,Carried,6A,Ruth Adler,85,Ana Ortega,Proxy,Against"
+  expect sheet.lines()[39] == `2,"Bikes, indoors",Not valid,6A,Ruth Adler,85,Ruth Adler,Owner,For`
+}
+
+test "a vote that's still open isn't in the minutes" {
+  tab = open_quorate_sample()
+  open_vote(tab, "Roof", "Simple majority")
+  go_to(tab, "Minutes")
+  expect tab.is_visible("The vote on “Roof” is still open, and isn't recorded here.")
+  expect tab.count(css(".result")) == 0 and tab.is_disabled("Spreadsheet")
+  expect tab.texts(css(".summary")) == ["20 apartments · 1,000 shares"]
+}
