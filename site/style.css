@@ -14,6 +14,9 @@
 
 .alert { margin: 0; }
 
+/* On the right they would cover the button that closes a vote. */
+.toasts { --toasts-inset: auto auto 1rem 1rem; }
+
 /* Each of share_bar.Tone's cases has a color. */
 .tone-owner { --tone: #ffd166; }
 .tone-proxy { --tone: #8ed5f5; }

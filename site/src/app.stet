@@ -13,9 +13,10 @@ import ./views/motion { NextMotion }
 import ./views/quorum { Quorum }
 import ./views/running_count { RunningCount }
 import ./views/top_bar { TopBar }
+import ./views/undoing
 
 view Page() {
-  <div id="top">
+  <div id="top" on.keydown={undoing.press(event)}>
     if desk.current.building.is_empty() {
       <button on.click={desk.replace_with(sample.meeting_at(Clock.now()))}>
         "Try a sample meeting"

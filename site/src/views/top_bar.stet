@@ -2,6 +2,7 @@ import icons { Icon }
 import widgets/tabs { Tabs }
 import ../desk
 import ../screens { Screen }
+import ./undoing { UndoButtons }
 
 pub view TopBar() {
   <header class="top-bar">
@@ -20,5 +21,6 @@ pub view TopBar() {
         }
       }
     </Tabs>
+    <UndoButtons/>
   </header>
 }

@@ -1,0 +1,48 @@
+import test_tabs { css, open_tab }
+import ../helpers { legend, open_quorate_sample, open_sample, open_vote, standing }
+
+with test_tabs
+
+test "undoing a wrong check-in gives the proxy back" {
+  tab = open_sample()
+  expect tab.is_disabled("Undo")
+  tab.click("Check in Ruth Adler")
+  tab.press("ctrl+z")
+  expect standing(tab, "Ruth Adler") == "Represented by Ana Ortega"
+  expect tab.is_visible("Undone: Ruth Adler arrived") and tab.is_disabled("Undo")
+  tab.click("Redo")
+  expect standing(tab, "Ruth Adler") == "Here, with 85 shares"
+}
+
+test "a result is withdrawn only after asking, and a double tap is one step" {
+  tab = open_quorate_sample()
+  open_vote(tab, "Roof", "Simple majority")
+  tab.double_click("Ana Ortega: Against")
+  tab.click("Everyone else: For")
+  tab.click("Close the vote")
+  tab.click("Done")
+  tab.click("Undo")
+  tab.click("Cancel")
+  expect tab.count(css(".results li")) == 1
+  tab.click("Undo")
+  tab.click("Reopen")
+  expect legend(tab)[..2] == ["For 352", "Against 153"]
+  tab.click("Undo")
+  tab.click("Undo")
+  expect legend(tab)[..2] == ["For 0", "Against 0"]
+}
+
+test "Undo can't erase what another tab has done" {
+  tab = open_quorate_sample()
+  open_tab("/").click("Check in Mei Chen")
+  expect tab.is_disabled("Undo")
+}
+
+test "nor can it erase a change that this tab hasn't heard of yet" {
+  tab = open_quorate_sample()
+  saved = tab.stored(:unsent, "meeting") else panic("the meeting is saved")
+  tab.store(:unsent, "meeting", saved.replace("Linden", "Maple"), is_heard: false)
+  tab.click("Undo")
+  expect tab.texts(css("h1")) == ["Maple Court (sample)"]
+  expect standing(tab, "Elena Rossi") == "Here, with 94 shares"
+}
