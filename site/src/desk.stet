@@ -7,7 +7,7 @@ import ./refusals
 import ./rules/bylaws
 import ./rules/meeting { Meeting, MeetingRefusal }
 import ./rules/people
-import ./rules/register { Register }
+import ./rules/register { ListedTwice, Register }
 import ./rules/room { DoorRefusal }
 import ./rules/step { Step }
 import ./rules/vote { HandRefusal }
@@ -46,6 +46,7 @@ pub fn perform(step: Step) -> ignorable Bool {
     reason = match refusal {
       DoorRefusal(at_door) => refusals.at_door(at_door)
       HandRefusal(of_hand) => refusals.of_hand(of_hand)
+      ListedTwice(repeat) => refusals.of_repeat(repeat)
       MeetingRefusal(of_step) => refusals.of_step(of_step)
     }
 

@@ -1,5 +1,6 @@
 // What the manager is told when the rules refuse a step.
 import ./rules/meeting { MeetingRefusal }
+import ./rules/register { ListedTwice }
 import ./rules/room { DoorRefusal }
 import ./rules/vote { HandRefusal }
 
@@ -7,6 +8,7 @@ pub table at_door(refusal: DoorRefusal) -> Text {
   :not_here(name)      => "{name} isn't in the room."
   :owner_is_here(name) => "{name} is in the room, and can hand over on leaving."
   :own_proxy           => "Nobody can be their own proxy."
+  :name_taken(name)    => "Someone else is already called {name}."
 }
 
 pub table of_hand(refusal: HandRefusal) -> Text {
@@ -19,3 +21,5 @@ pub table of_step(refusal: MeetingRefusal) -> Text {
   :vote_is_open       => "Close or cancel the open vote first."
   :no_open_vote       => "No vote is open."
 }
+
+pub fn of_repeat(repeat: ListedTwice) -> Text { "Apartment {repeat.label} is already listed." }

@@ -1,9 +1,10 @@
 // A whole meeting, and the one function that changes it.
 import json { Json }
 import ./bylaws { Bylaws, Majority }
-import ./register { Name, Register }
+import ./people
+import ./register { Name, Register, is_same_text }
 import ./room { DoorRefusal, Room, Voter }
-import ./step { DoorStep, FloorStep, Step }
+import ./step { Amendment, DoorStep, FloorStep, Step }
 import ./vote { Seat, Vote }
 
 pub data Entry { at: Moment, text: Text }
@@ -71,6 +72,7 @@ pub fn Meeting.apply(edit self, step: Step, now: Moment) {
   match step {
     :door(door_step) => @apply_at_door(door_step)
     :floor(floor_step) => @apply_on_floor(floor_step, now)
+    :amend(amendment) => @amend(amendment)
   }
 
   if line is some(text) { @journal.push(Entry { at: now, text }) }
@@ -132,10 +134,36 @@ fn Meeting.apply_on_floor(edit self, step: FloorStep, now: Moment) {
   }
 }
 
-// Hands are left out of the journal, since each vote's own record has them.
+fn Meeting.amend(edit self, amendment: Amendment) {
+  if @open_vote is not none { fail MeetingRefusal.vote_is_open }
+
+  match amendment {
+    :name_building(name) => @building = name
+    :add_apartment(apartment) => @register.add(apartment)
+    :correct_apartment(label, corrected) => @register.correct(label, corrected)
+    :remove_apartment(label) => @register.remove(label)
+    :replace_register(imported) => @register = imported
+    :respell(name, corrected) => {
+      if people.names(self).any(other => other != name and is_same_text(other, corrected)) {
+        fail DoorRefusal.name_taken(corrected)
+      }
+
+      @room.respell(name, corrected)
+      @register.respell(name, corrected)
+    }
+    :set_bylaws(changed) => @bylaws = changed
+  }
+
+  @room.keep_slips_from(@register.owners())
+}
+
+// Hands are left out of the journal, since each vote's own record has them. So is setting up the
+// building, until there's a vote from which a later one could differ.
 fn Meeting.journal_line(self, step: Step) -> Text? {
   match step {
     :floor(:set_hand(_, _) | :set_remaining_hands(_)) => none
+    :amend(:respell(_, _)) if not @journal.is_empty() => step.words()
+    :amend(_) if @closed_votes.is_empty() => none
     :door(:arrive(name)) if @room.slips.get(name) is some(slip) =>
       "{step.words()}, and took back the proxy from {slip.proxy}"
     else => step.words()

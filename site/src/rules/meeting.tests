@@ -61,6 +61,31 @@ test "a step that's taken twice is refused the second time" {
   expect meeting.door(:leave("Ana")) fails DoorRefusal.not_here("Ana")
 }
 
+test "the building can't change during a vote, and changing it later leaves the result" {
+  var meeting = small_meeting()
+  meeting.door(:arrive("Ana"))
+  meeting.open()
+  meeting.floor(:set_hand("Ana", :in_favor))
+  expect meeting.amend(:remove_apartment("2")) fails MeetingRefusal.vote_is_open
+  meeting.floor(:close_vote)
+  meeting.apply(:amend(:remove_apartment("2")), Moment.epoch())
+  expect tally.count(meeting.closed_votes[0]).outcome == :no_quorum
+  expect meeting.journal.last()?.text == "Apartment 2 was removed"
+}
+
+test "a corrected name keeps its slips, but a new owner doesn't inherit one" {
+  var meeting = small_meeting()
+  meeting.door(:give_proxy("Cy", "Ana"))
+  meeting.door(:arrive("Ana"))
+  meeting.amend(:respell("Ana", "Anna"))
+  meeting.amend(:respell("Cy", "Sy"))
+  expect meeting.register.owners() == ["Anna", "Ben", "Sy"]
+  expect meeting.room.voter_for("Sy") == Voter { name: "Anna", capacity: :proxy }
+  expect meeting.amend(:respell("Sy", "ben")) fails DoorRefusal.name_taken("ben")
+  meeting.amend(:correct_apartment("3", Apartment { label: "3", owner: "Dee", share: 20 }))
+  expect meeting.room.slips.is_empty()
+}
+
 // With only four people, random steps often meet. Gus is a guest.
 table Someone | called: Str {
   ana         | "Ana"

@@ -11,6 +11,8 @@ pub type Share = Int where 1 <= it <= 1_000_000_000
 pub data Apartment { key label: Text, owner: Name, share: Share }
 pub Apartment is Json
 
+pub fn Apartment.words(self) -> Text { "{@label} ({@owner}, share {@share})" }
+
 pub data ListedTwice { label: Text }
 
 pub spec fn has_no_repeats(apartments: [Apartment]) -> Bool {
@@ -63,6 +65,12 @@ pub fn Register.correct(edit self, label: Str, corrected: Apartment) {
 pub fn Register.remove(edit self, label: Str) {
   position = @apartments.find_where(apartment => apartment.label == label) else return
   _ = @apartments.remove(position)
+}
+
+pub fn Register.respell(edit self, name: Str, corrected: Str) {
+  for edit apartment in @apartments {
+    if apartment.owner == name { apartment.owner = corrected }
+  }
 }
 
 pub fn Register.total(self) -> Int { @apartments.sum(apartment => apartment.share) }

@@ -11,7 +11,7 @@ pub type Capacity = owner | proxy | substitute(for_proxy: Name)
 pub data Voter { name: Name, capacity: Capacity }
 pub Voter is Json
 
-pub type DoorRefusal = not_here(Name) | owner_is_here(Name) | own_proxy
+pub type DoorRefusal = not_here(Name) | owner_is_here(Name) | own_proxy | name_taken(Name)
 
 pub type Room { pub readonly present: Set<Name>, pub readonly slips: Map<Name, Slip> }
   // An owner who is in the room has no proxy.
@@ -112,4 +112,26 @@ pub fn Room.withdraw_proxy(edit self, owner: Str) {
   claim identical(@present, old @present) and not @slips.has(owner)
 
   _ = @slips.swap_remove(owner)
+}
+
+// The same person goes on under a corrected name, with her place in the room and her slips.
+pub fn Room.respell(edit self, name: Str, corrected: Str) {
+  claim if fails { identical(self, old self) }
+
+  if @present.has(corrected)
+      or @slips.any((owner, slip) => owner == corrected or slip.proxy == corrected) {
+    fail DoorRefusal.name_taken(corrected)
+  }
+
+  for _, edit slip in @slips {
+    if slip.proxy == name { slip.proxy = corrected }
+    if slip.substitute == name { slip.substitute = corrected }
+  }
+
+  if @slips.swap_remove(name) is some(slip) { @slips[corrected] = slip }
+  if @present.swap_remove(name) { _ = @present.add(corrected) }
+}
+
+pub fn Room.keep_slips_from(edit self, owners: [Name]) {
+  @slips.retain((owner, _) => owners.has(owner))
 }

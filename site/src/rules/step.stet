@@ -1,9 +1,9 @@
 // Everything that the manager can do to a meeting.
-import ./bylaws { Majority }
-import ./register { Name }
+import ./bylaws { Bylaws, Majority }
+import ./register { Apartment, Name, Register }
 import ./vote { Hand }
 
-pub type Step = door(DoorStep) | floor(FloorStep)
+pub type Step = door(DoorStep) | floor(FloorStep) | amend(Amendment)
 
 pub type DoorStep =
   | arrive(Name)
@@ -20,6 +20,15 @@ pub type FloorStep =
   | cancel_vote
   | close_vote
 
+pub type Amendment =
+  | name_building(Text)
+  | add_apartment(Apartment)
+  | correct_apartment(label: Text, corrected: Apartment)
+  | remove_apartment(label: Text)
+  | replace_register(Register)
+  | respell(name: Name, corrected: Name)
+  | set_bylaws(Bylaws)
+
 // The step as the journal and the Undo button put it.
 pub fn Step.words(self) -> Text {
   match self {
@@ -35,5 +44,12 @@ pub fn Step.words(self) -> Text {
     :floor(:restart_vote) => "The vote was abandoned, and opened afresh"
     :floor(:cancel_vote) => "The vote was canceled"
     :floor(:close_vote) => "The vote closed"
+    :amend(:name_building(name)) => "The building was named {name}"
+    :amend(:add_apartment(added)) => "Apartment {added.words()} was added"
+    :amend(:correct_apartment(label, corrected)) => "Apartment {label} became {corrected.words()}"
+    :amend(:remove_apartment(label)) => "Apartment {label} was removed"
+    :amend(:replace_register(_)) => "A new list of apartments was imported"
+    :amend(:respell(name, corrected)) => "The name {name} was corrected to {corrected}"
+    :amend(:set_bylaws(_)) => "The building's rules were changed"
   }
 }
