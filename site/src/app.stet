@@ -6,6 +6,7 @@ import ./desk
 import ./sample
 import ./screens
 import ./views/announcement { Announcement }
+import ./views/building { Building }
 import ./views/door { Door }
 import ./views/hands { Hands }
 import ./views/minutes { Minutes }
@@ -37,6 +38,7 @@ view CurrentScreen() {
     :door => <div class="with-scene"><Quorum/><Door/></div>
     :vote => <div class="with-scene"><Voting/></div>
     :minutes => <Minutes/>
+    :building => <Building/>
   }
 }
 

@@ -4,6 +4,7 @@ pub table Screen | label: Str {
   door           | "Door"
   vote           | "Vote"
   minutes        | "Minutes"
+  building       | "Building"
 }
 
 pub var showing = Screen.door

@@ -1,4 +1,5 @@
 // The building's apartments, with their owners and shares.
+import fields
 import json { Json }
 import unicode
 
@@ -10,6 +11,7 @@ pub type Share = Int where 1 <= it <= 1_000_000_000
 
 pub data Apartment { key label: Text, owner: Name, share: Share }
 pub Apartment is Json
+pub Apartment is fields.Fields
 
 pub fn Apartment.words(self) -> Text { "{@label} ({@owner}, share {@share})" }
 

@@ -1,0 +1,82 @@
+// The register as a table, with a menu to change each row.
+import icons { Icon }
+import extra/data_table { column }
+import widgets/menus { Menu, MenuItem }
+import ../desk
+import ../rules/register { Apartment, Name }
+import ../wording
+import ./apartment_forms { ApartmentDialog, RespellDialog }
+
+type Job = add | change(Apartment) | respell(Name)
+
+pub view Apartments() {
+  var doing: Job? = none
+  live listed = desk.current.register
+
+  <section class="work">
+    <header>
+      <hgroup>
+        <h2>"Apartments"</h2>
+        <p>
+          "{@listed.apartments.size.with_noun("apartment", "apartments")} with {wording.shares(@listed.total())}"
+        </p>
+      </hgroup>
+      <button class="primary" on.click={@doing = :add}>
+        <Icon name={icons.plus}/>"Add apartments"
+      </button>
+    </header>
+    <RegisterTable on.choose={@doing = value}/>
+  </section>
+  match @doing {
+    some(:add) => <ApartmentDialog key="new" original={none} on.close={@doing = none}/>
+    some(:change(apartment)) => <ApartmentDialog
+      key={apartment.label}
+      original={apartment}
+      on.close={@doing = none}
+    />
+    some(:respell(name)) => <RespellDialog name={name} on.close={@doing = none}/>
+    none => {}
+  }
+}
+
+view RegisterTable(on.choose: Job) {
+  live total = desk.current.register.total()
+  live columns = [
+    column("label", "Apartment"),
+    column("owner", "Owner", cell_class: "wrap"),
+    column("share", "Share"),
+    column("part", "Of the building", numeric: true, cell_class: "wide-only", has_data: false),
+    data_table.actions_column("Changes"),
+  ]
+  live table =
+    data_table.table(desk.current.register.apartments, apartment => apartment.label, @columns)
+
+  <div class="card stack">
+    <data_table.Search table={@table}/>
+    <data_table.Table
+      table={@table}
+      label="Apartments"
+      empty="Add the apartments one by one, or import a list."
+    >
+      view cell(apartment, field) {
+        match field {
+          "part" => "{wording.percent(apartment.share, @total)}"
+          "actions" => <RowMenu apartment={apartment} on.choose={on.choose(value)}/>
+          else => "{@table.cell_text(apartment, field)}"
+        }
+      }
+    </data_table.Table>
+    if desk.current.register.apartments.size > 10 { <data_table.Footer table={@table}/> }
+  </div>
+}
+
+view RowMenu(apartment: Apartment, on.choose: Job) {
+  <Menu class="ghost icon small" aria-label="Change {apartment.label}">
+    view label() { <Icon name={icons.ellipsis}/> }
+    <MenuItem on.click={on.choose(:change(apartment))}>"Edit the apartment"</MenuItem>
+    <MenuItem on.click={on.choose(:respell(apartment.owner))}>"Correct the owner's name"</MenuItem>
+    <MenuItem class="danger" on.click={desk.perform(:amend(:remove_apartment(apartment.label)))}>
+      "Remove"
+    </MenuItem>
+  </Menu>
+}

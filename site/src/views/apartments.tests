@@ -1,0 +1,64 @@
+import test_tabs { BrowserTab, css }
+import ../helpers { go_to, open_quorate_sample, open_sample, open_vote, standing, verdict }
+
+with test_tabs
+
+fn fill_apartment(tab: BrowserTab, label: Str, owner: Str, share: Str) {
+  tab.type("Number or label", label)
+  tab.type("Owner's name", owner)
+  tab.type("Share, as a whole number", share)
+}
+
+test "an added apartment joins its owner's hand, and moves the quorum" {
+  tab = open_sample()
+  go_to(tab, "Building")
+  tab.click("Add apartments")
+  fill_apartment(tab, "Shop", "liam byrne", "200")
+  tab.click("Save")
+  expect tab.value("Number or label") == "" and tab.is_disabled("Save")
+  tab.click("Close")
+  expect tab.is_visible("21 apartments with 1,200 shares")
+  expect tab.texts(css("tbody td"))[100..104] == ["Shop", "Liam Byrne", "200", "16.6%"]
+  go_to(tab, "Door")
+  expect standing(tab, "Liam Byrne") == "Here, with 264 shares" and tab.is_visible("Quorum: 601")
+}
+
+test "a repeated apartment, or a share that isn't a whole number, isn't saved" {
+  tab = open_sample()
+  go_to(tab, "Building")
+  tab.click("Add apartments")
+  fill_apartment(tab, "1a ", "Zoe", "5")
+  tab.click("Save")
+  expect tab.is_visible("Apartment 1a is already listed.")
+  for share in ["12.5", "0", "-3", ""] {
+    fill_apartment(tab, "7A", "Zoe", share)
+    expect tab.is_disabled("Save")
+  }
+}
+
+test "apartments are edited and removed, and a respelled owner stays in the room" {
+  tab = open_sample()
+  go_to(tab, "Building")
+  tab.click("Change 1A")
+  tab.click("Correct the owner's name")
+  tab.type("Name", "Anna Ortega")
+  tab.click("Save")
+  tab.click("Change 6A")
+  tab.click("Edit the apartment")
+  tab.type("Share, as a whole number", "100")
+  tab.click("Save")
+  tab.click("Change 2C")
+  tab.click("Remove")
+  go_to(tab, "Door")
+  expect standing(tab, "Anna Ortega") == "Here, with 138 shares"
+
+  // There are now 985 shares, of which 493 are needed and 396 are here.
+  expect verdict(tab) == "No quorum: 97 shares short"
+}
+
+test "the building is locked while a vote is open" {
+  tab = open_quorate_sample()
+  open_vote(tab, "Roof", "Simple majority")
+  go_to(tab, "Building")
+  expect tab.is_disabled("Add apartments") and tab.is_disabled("Change 1A")
+}
