@@ -2,6 +2,7 @@
 import ../desk
 import ../rules/register { tidy }
 import ./apartments { Apartments }
+import ./thresholds { Thresholds }
 
 pub view Building() {
   live is_locked = desk.current.open_vote is not none
@@ -16,6 +17,7 @@ pub view Building() {
         <label class="card">
           "Building's name" <input value={desk.current.building} on.change={rename(tidy(value))}/>
         </label>
+        <Thresholds/>
       </fieldset>
     </div>
   </div>
