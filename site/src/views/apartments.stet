@@ -6,8 +6,9 @@ import ../desk
 import ../rules/register { Apartment, Name }
 import ../wording
 import ./apartment_forms { ApartmentDialog, RespellDialog }
+import ./importing { ImportDialog }
 
-type Job = add | change(Apartment) | respell(Name)
+type Job = add | import_list | change(Apartment) | respell(Name)
 
 pub view Apartments() {
   var doing: Job? = none
@@ -18,9 +19,12 @@ pub view Apartments() {
       <hgroup>
         <h2>"Apartments"</h2>
         <p>
-          "{@listed.apartments.size.with_noun("apartment", "apartments")} with {wording.shares(@listed.total())}"
+          "{wording.apartments(@listed.apartments.size)} with {wording.shares(@listed.total())}"
         </p>
       </hgroup>
+      <button on.click={@doing = :import_list}>
+        <Icon name={icons.clipboard_paste}/>"Import a list"
+      </button>
       <button class="primary" on.click={@doing = :add}>
         <Icon name={icons.plus}/>"Add apartments"
       </button>
@@ -35,6 +39,7 @@ pub view Apartments() {
       on.close={@doing = none}
     />
     some(:respell(name)) => <RespellDialog name={name} on.close={@doing = none}/>
+    some(:import_list) => <ImportDialog on.close={@doing = none}/>
     none => {}
   }
 }

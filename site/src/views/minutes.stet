@@ -56,7 +56,7 @@ view Heading() {
       if desk.current.closed_votes.first() is some(first) {
         "{locale.moment_date(first.opened_at, style: :long)} · "
       }
-      "{listed.apartments.size.with_noun("apartment", "apartments")} · {wording.shares(listed.total())}"
+      "{wording.apartments(listed.apartments.size)} · {wording.shares(listed.total())}"
     </p>
   </header>
 }

@@ -1,0 +1,69 @@
+// Reads a register from cells that were pasted from a spreadsheet, or from a CSV file.
+import csv
+import unicode
+import ./register { Apartment, Name, Register, Share, tidy }
+
+pub data BadLine { number: Int, reason: Text }
+
+pub data Imported { register: Register, has_headings: Bool }
+
+// Owners are spelled as they are among the known names, or else as they first appear.
+pub fn parse(text: Str, known: [Name]) -> Imported fails BadLine {
+  var spellings = Map.of(known, name => (unicode.name_key(name), copy name))
+  var listed = Register(), has_headings = false
+  for position, (number, cells) in filled_rows(text) {
+    if position == 0 and is_headings(cells) {
+      has_headings = true
+      continue
+    }
+
+    typed = apartment_in(cells, number)
+    owner = spellings.get_or_insert(unicode.name_key(typed.owner), typed.owner)
+    listed.add(Apartment { ..typed, owner }) catch _ {
+      fail BadLine { number, reason: "apartment {typed.label} is listed twice" }
+    }
+  }
+
+  Imported { register: listed, has_headings }
+}
+
+// The rows that have something in them, with their line numbers.
+fn filled_rows(text: Str) -> List<(Int, List<Text>)> fails BadLine {
+  separator = csv.guess_separator(text)
+  repaired = csv.repair(text, separator, leniency: csv.Leniency { quotes: :allow_bare })
+  var reader = csv.reader(repaired, separator), rows = List<(Int, List<Text>)>()
+  loop {
+    has_row = reader.next() catch problem {
+      fail BadLine { number: problem.line, reason: "a quotation mark is out of place" }
+    }
+
+    if not has_row { return rows }
+
+    var cells = reader.row.map(cell => tidy(cell))
+    while cells.last() == "" { _ = cells.pop() }
+    if not cells.is_empty() { rows.push((reader.line, cells)) }
+  }
+}
+
+// A first row that could be an apartment with a mistyped share mustn't be skipped as headings.
+fn is_headings(cells: [Text]) -> Bool {
+  [label, _, share] = cells else return false
+  not label.bytes.any(byte => byte.is_digit()) and share[0] is not '0'..='9' | '-' | '.'
+}
+
+fn apartment_in(cells: [Text], number: Int) -> Apartment fails BadLine {
+  [label, owner, typed_share] = cells
+    else fail BadLine { number, reason: "it needs just an apartment, an owner and a share" }
+  if label.is_empty() or owner.is_empty() {
+    fail BadLine { number, reason: "the apartment or its owner is missing" }
+  }
+
+  share = share_in(typed_share) else fail BadLine {
+    number,
+    reason: "“{typed_share}” isn't a whole number from 1 to a billion, in plain digits",
+  }
+
+  Apartment { label, owner, share }
+}
+
+fn share_in(text: Str) -> Share? { Share.of(try text.to_int()) }

@@ -1,0 +1,33 @@
+fn listed_in(text: Str) -> List<Text> {
+  parse(text, ["Ben Ito"]).register.apartments.map(apartment => apartment.words())
+}
+
+test "commas, semicolons and tabs all work, with or without headings" {
+  for text in [
+    "1A,\"Ortega, Ana\",40\n\n1B, ben ito ,60,\n",
+    "Lot;Owner;Share of 100\r\n1A;Ortega, Ana;40\r\n1B;Ben Ito;60\r\n;;\r\n",
+    "1A\tOrtega, Ana\t40\n1B\tBEN ITO\t60",
+  ] {
+    expect listed_in(text) == ["1A (Ortega, Ana, share 40)", "1B (Ben Ito, share 60)"]
+  }
+}
+
+test "an owner who is spelled in two ways is one person" {
+  expect parse("1,Ana,1\n2,ANA,2", []).register.owners() == ["Ana"]
+}
+
+test "a bad line is named, and never skipped" {
+  expect listed_in("1A,Ana,12.5") fails BadLine { number: 1, .. }
+  expect listed_in("1A,Ana,forty") fails BadLine { number: 1, .. }
+  expect listed_in("Shop,Ana,-4") fails BadLine { number: 1, .. }
+  expect listed_in("1A,Ana,1,200") fails BadLine { number: 1, .. }
+  expect listed_in("1A,Ana,4\n\n1B,,5") fails BadLine { number: 3, .. }
+  expect listed_in("1A,Ana,4\n1a,Ben,5") fails BadLine {
+    number: 2,
+    reason: "apartment 1a is listed twice",
+  }
+}
+
+test "no text makes the reader panic" (text: Text) {
+  _ = parse(text, []) catch _ { return }
+}

@@ -1,0 +1,28 @@
+import test_tabs { css }
+import ../helpers { go_to, open_sample }
+
+with test_tabs
+
+test "a pasted list is checked before it replaces the register, which can be undone" {
+  tab = open_sample()
+  go_to(tab, "Building")
+  tab.click("Import a list")
+  expect tab.is_disabled("Use this list")
+  tab.type("Apartment, owner, share", "1,Ana,60\n1,Ben,40")
+  expect tab.is_visible("Line 2: apartment 1 is listed twice.") and tab.is_disabled("Use this list")
+  tab.type("Apartment, owner, share", "1,Ana,60\n2,Ben,40\n3,ana,5")
+  expect tab.is_visible("3 apartments, 2 owners and 105 shares.")
+  tab.click("Use this list")
+  expect tab.is_visible("3 apartments with 105 shares")
+  tab.click("Undo")
+  expect tab.is_visible("20 apartments with 1,000 shares")
+}
+
+test "a dropped file is read" {
+  tab = open_sample()
+  go_to(tab, "Building")
+  tab.click("Import a list")
+  tab.add_file("flats.csv", "text/csv", "Flat;Owner;Share\n1;Ana;60".bytes)
+  tab.drop_files(css(".drop-zone"), ["flats.csv"])
+  expect tab.is_visible("1 apartment, 1 owner and 60 shares. The first line is taken as headings.")
+}
