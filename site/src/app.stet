@@ -1,9 +1,9 @@
+import site
 import widgets/dialog
 import widgets/tabs
 import widgets/toasts
 import widgets/tooltips
 import ./desk
-import ./sample
 import ./screens
 import ./views/announcement { Announcement }
 import ./views/building { Building }
@@ -15,15 +15,18 @@ import ./views/quorum { Quorum }
 import ./views/running_count { RunningCount }
 import ./views/top_bar { TopBar }
 import ./views/undoing
+import ./views/welcome { SampleBanner, Welcome }
+
+// The built site works from any folder of a host.
+const config = site.Config { base: "./" }
 
 view Page() {
   <div id="top" on.keydown={undoing.press(event)}>
-    if desk.current.building.is_empty() {
-      <button on.click={desk.replace_with(sample.meeting_at(Clock.now()))}>
-        "Try a sample meeting"
-      </button>
+    if desk.is_clear {
+      <Welcome/>
     } else {
       <TopBar/>
+      <SampleBanner/>
       <main><tabs.Panel id="screens"><CurrentScreen/></tabs.Panel></main>
       <Announcement/>
     }
@@ -35,6 +38,7 @@ view Page() {
 
 view CurrentScreen() {
   match screens.showing {
+    :door | :vote if desk.current.register.apartments.is_empty() => <NoApartments/>
     :door => <div class="with-scene"><Quorum/><Door/></div>
     :vote => <div class="with-scene"><Voting/></div>
     :minutes => <Minutes/>
@@ -50,4 +54,11 @@ view Voting() {
     <Quorum/>
     <NextMotion/>
   }
+}
+
+view NoApartments() {
+  <div class="empty">
+    <p>"The desk needs the building's apartments before anyone can check in."</p>
+    <button class="primary" on.click={screens.show(:building)}>"List the apartments"</button>
+  </div>
 }

@@ -13,12 +13,7 @@ import ./rules/step { Step }
 import ./rules/vote { HandRefusal }
 
 // The :unsent area outlasts a browser that's killed in the middle of a meeting.
-live saved = storage.slot(
-  "meeting",
-  Meeting("", Register(), bylaws.usual()),
-  area: :unsent,
-  on.outside_change: forget_history(),
-)
+live saved = storage.slot("meeting", blank(""), area: :unsent, on.outside_change: forget_history())
 
 // A state of the meeting, and the change that led to it.
 data Version { meeting: Meeting, change: Text }
@@ -30,8 +25,12 @@ pub live can_undo = @history.can_undo()
 pub live can_redo = @history.can_redo()
 
 pub live current = @saved.value
+pub live is_clear = @current.building.is_empty()
+pub live is_unreadable = @saved.is_unreadable
 pub live attendance = people.attendance(@current)
 pub live everyone = by_name(people.everyone(@current))
+
+pub fn blank(building: Str) -> Meeting { Meeting(building, Register(), bylaws.usual()) }
 
 fn by_name(take found: List<people.Person>) -> List<people.Person> {
   locale.sort_by(edit found, person => person.name)

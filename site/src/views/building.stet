@@ -2,6 +2,7 @@
 import ../desk
 import ../rules/register { tidy }
 import ./apartments { Apartments }
+import ./keeping { Keeping }
 import ./thresholds { Thresholds }
 
 pub view Building() {
@@ -19,6 +20,7 @@ pub view Building() {
         </label>
         <Thresholds/>
       </fieldset>
+      <Keeping/>
     </div>
   </div>
 }

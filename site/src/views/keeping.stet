@@ -1,0 +1,67 @@
+// Saving a meeting to a file, opening one, and clearing the desk.
+import browser
+import icons { Icon }
+import json
+import uploads { FileButton }
+import widgets/dialog
+import widgets/toasts
+import ../desk
+import ../rules/meeting { Meeting }
+import ../screens
+
+fn save_copy() {
+  Files.download(File([json.encode(desk.current)], "{desk.current.building} meeting.json"))
+}
+
+action open_copy(files: List<File>) {
+  skip if running
+
+  file = files.first() else return
+  text = await Files.read_text(file) else ""
+  opened = json.try_decode<Meeting>(text)
+    else return toasts.show("That isn't a saved meeting, or it's damaged.", kind: :error)
+
+  if desk.is_clear or await agrees_to("Replace the meeting on the desk?", "Replace") {
+    screens.begin(opened)
+  }
+}
+
+action start_next_meeting() {
+  skip if running
+
+  if await agrees_to("Clear the check-ins, slips and votes, and keep the building?", "Clear") {
+    screens.begin(Meeting(desk.current.building, desk.current.register, desk.current.bylaws))
+  }
+}
+
+pub action erase_everything() {
+  skip if running
+
+  if await agrees_to("Erase this building and its meeting?", "Erase") {
+    screens.begin(desk.blank(""))
+  }
+}
+
+fn agrees_to(question: Str, verb: Str) -> Bool {
+  detail = "This can't be undone. To keep what's here, first save a copy from the Building screen."
+  await dialog.confirm(question, detail: detail, accept: verb, is_destructive: true)
+}
+
+pub view OpenButton() {
+  <FileButton accept=".json" multiple={false} on.files={open_copy(value)}>
+    <Icon name={icons.folder_open}/>"Open a saved copy"
+  </FileButton>
+}
+
+pub view Keeping() {
+  <section class="card stack">
+    <h3>"This meeting"</h3>
+    <small class="muted">"Every tap is saved in this browser, and nothing is sent anywhere."</small>
+    <div class="row">
+      <button on.click={save_copy()}><Icon name={icons.download}/>"Save a copy"</button>
+      <OpenButton/>
+      <button on.click={start_next_meeting()}>"Start the next meeting"</button>
+      <button class="ghost danger" on.click={erase_everything()}>"Erase everything"</button>
+    </div>
+  </section>
+}

@@ -1,0 +1,41 @@
+import test_tabs { css, open_tab }
+import ../helpers { go_to, legend, open_quorate_sample, open_sample, open_vote, verdict }
+
+with test_tabs
+
+test "a copy saved in the middle of a vote goes on in another browser" {
+  tab = open_quorate_sample()
+  open_vote(tab, "Roof", "Simple majority")
+  tab.click("Ana Ortega: For")
+  go_to(tab, "Building")
+  tab.click("Save a copy")
+
+  other = open_tab("/", browser: "phone")
+  other.add_file("copy.json", "application/json", tab.downloads()[0].body)
+  other.type(css("input[type=file]"), "copy.json")
+  other.click("Dev Patel: For")
+  expect legend(other)[0] == "For 239"
+}
+
+test "a file that isn't a meeting leaves the desk as it was" {
+  tab = open_sample()
+  go_to(tab, "Building")
+  tab.add_file("other.json", "application/json", `{"building": "Elm"}`.bytes)
+  tab.type(css("input[type=file]"), "other.json")
+  expect tab.is_visible("That isn't a saved meeting, or it's damaged.")
+  expect tab.is_visible("20 apartments with 1,000 shares")
+}
+
+test "the next meeting keeps the building, and nothing is erased without a yes" {
+  tab = open_quorate_sample()
+  go_to(tab, "Building")
+  tab.click("Erase everything")
+  tab.click("Cancel")
+  tab.click("Start the next meeting")
+  tab.click("Clear")
+  expect verdict(tab) == "No quorum: 501 shares short" and tab.is_visible("Proxy slips (0)")
+  expect tab.is_disabled("Undo")
+  tab.click("Leave the sample")
+  tab.click("Erase")
+  expect tab.is_visible("Try a sample meeting")
+}

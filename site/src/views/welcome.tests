@@ -1,0 +1,29 @@
+import test_tabs { css, open_tab }
+import ../helpers { go_to, open_sample, verdict }
+
+with test_tabs
+
+test "a new building goes from its name to its first check-in" {
+  tab = open_tab("/")
+  expect tab.is_disabled("Set it up")
+  tab.type("Your building's name", " Elm House ")
+  tab.click("Set it up")
+  expect tab.texts(css("h1")) == ["Elm House"] and tab.is_visible("0 apartments with 0 shares")
+  go_to(tab, "Door")
+  tab.click("List the apartments")
+  tab.click("Import a list")
+  tab.type("Apartment, owner, share", "1,Ana,60\n2,Ben,40")
+  tab.click("Use this list")
+  go_to(tab, "Door")
+  expect verdict(tab) == "No quorum: 51 shares short"
+  tab.click("Check in Ana")
+  expect verdict(tab) == "Quorum reached"
+}
+
+test "a saved meeting that lists an apartment twice isn't believed" {
+  tab = open_sample()
+  saved = tab.stored(:unsent, "meeting") else panic("the meeting is saved")
+  tab.store(:unsent, "meeting", saved.replace(`"1B"`, `"1A"`))
+  tab.reload()
+  expect tab.is_visible("The meeting that was saved in this browser can't be read.")
+}
