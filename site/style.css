@@ -10,9 +10,10 @@
 }
 
 @media (prefers-reduced-motion: reduce) { :root { --ease: 0s; } }
-@media screen { html, body { background: light-dark(#f7f4ee, #14151b); } }
+@media screen { html, body { background: light-dark(#f7f4ee, #11100e); } }
 
 .alert { margin: 0; }
+.list small { white-space: normal; }
 
 /* On the right they would cover the button that closes a vote. */
 .toasts { --toasts-inset: auto auto 1rem 1rem; }
@@ -27,6 +28,8 @@
 .tone-silent { --tone: light-dark(#a5a9b8, #e6e3d8); }
 
 /* The frame */
+#top { outline: none; }
+
 .top-bar {
   position: sticky;
   top: 0;
@@ -74,7 +77,7 @@
 
 .work { display: grid; grid-template-columns: minmax(0, 1fr); gap: 1rem; }
 .work > header { display: flex; flex-wrap: wrap; align-items: center; gap: 0.5rem; }
-.work > header hgroup { flex: 1 1 11rem; min-width: 0; }
+.work > header hgroup { flex: 1 1 auto; min-width: 0; }
 
 .work h2 {
   font-family: var(--font-heading);
@@ -144,7 +147,11 @@
   .with-scene { grid-template-columns: minmax(0, 1fr); gap: 1rem; padding: 0.75rem; }
   .top-bar h1 { flex: 1; font-size: 1rem; }
   .top-bar [role="tablist"] { flex-basis: 100%; justify-content: space-around; order: 1; }
+  .scene .figure strong { font-size: 1.7rem; }
   .scene { position: static; max-height: none; }
 }
 
-@media print { .top-bar { display: none; } }
+@media print {
+  .top-bar { display: none; }
+  :focus-visible { outline: none; }
+}

@@ -50,7 +50,7 @@ view RegisterTable(on.choose: Job) {
     column("label", "Apartment"),
     column("owner", "Owner", cell_class: "wrap"),
     column("share", "Share"),
-    column("part", "Of the building", numeric: true, cell_class: "wide-only", has_data: false),
+    column("part", "Part", numeric: true, has_data: false),
     data_table.actions_column("Changes"),
   ]
   live table =
@@ -61,6 +61,7 @@ view RegisterTable(on.choose: Job) {
     <data_table.Table
       table={@table}
       label="Apartments"
+      cards={false}
       empty="Add the apartments one by one, or import a list."
     >
       view cell(apartment, field) {

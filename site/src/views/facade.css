@@ -68,6 +68,7 @@
 }
 
 .is-crowded .story { gap: 2px; height: 1.4rem; padding-block: 1px; border: 0; }
+.is-crowded .window { border-radius: 1px; }
 .is-crowded span { display: none; }
 
 .window {

@@ -25,3 +25,10 @@ footer {
   background: var(--card);
   box-shadow: 0 0.25rem 1.5rem #0003;
 }
+
+@media (max-width: 34rem) {
+  footer { gap: 0.35rem; padding: 0.5rem; font-size: 0.85rem; }
+  footer button { padding-inline: 0.6rem; }
+  .waiting { flex: 1; }
+  footer .primary { flex-basis: 100%; }
+}

@@ -1,5 +1,5 @@
 .minutes { max-width: 62rem; margin: 0 auto; }
-.paper { overflow-wrap: anywhere; print-color-adjust: exact; }
+.paper { --background: var(--card); overflow-wrap: anywhere; print-color-adjust: exact; }
 .paper > * + * { margin-top: 2.25rem; }
 
 header { padding-bottom: 1.25rem; border-bottom: 3px double var(--input); text-align: center; }
@@ -10,6 +10,8 @@ h3 { margin: 0; font-size: 1.2rem; }
 
 .result { margin-bottom: 1rem; break-inside: avoid; break-after: avoid; }
 .result p { max-width: none; margin: 0.5rem 0; }
+
+.paper :global(td) { height: auto; padding-block: 0.3rem; }
 
 .journal { margin: 0.5rem 0 0; padding: 0; font-size: 0.9rem; }
 
@@ -36,7 +38,7 @@ h3 { margin: 0; font-size: 1.2rem; }
 }
 
 @media print {
-  .screen-only { display: none; }
+  .screen-only, .paper :global(th [aria-hidden]) { display: none; }
   .vote-record + .vote-record { break-before: page; }
 
   .paper :global(td), .paper :global(th) {

@@ -80,6 +80,8 @@ view VoteRecord(number: Int, vote: Vote) {
 }
 
 view Roll(label: Str, lines: List<Line>) {
+  // One page holds every row, so that every row is printed.
+  var query = data_table.Query { page_size: 1_000_000 }
   live columns = [
     column("apartment", "Apartment"),
     column("owner", "Owner", cell_class: "wrap"),
@@ -88,21 +90,19 @@ view Roll(label: Str, lines: List<Line>) {
     column("capacity", "As", cell_class: "wrap"),
     column("counted_as", "Counted as"),
   ]
-  live table = data_table.table(lines, line => line.apartment, @columns, is_paged: false)
+  live table = data_table.table(
+    lines,
+    line => line.apartment,
+    @columns,
+    query: @query,
+    on.query: @query = value,
+  )
 
   <data_table.Table table={@table} label={label} cards={false}>
-    // The table would draw only the rows in view, and a record has to have them all.
-    view body() {
-      for index, position in @table.positions key position {
-        row = @table.row_at(position) else continue
-        <data_table.TableRow table={@table} index={index} row={row}>
-          view cell(line, field) {
-            <span class.muted={line.counted_as == Stance.absent.label}>
-              {@table.cell_text(line, field)}
-            </span>
-          }
-        </data_table.TableRow>
-      }
+    view cell(line, field) {
+      <span class.muted={line.counted_as == Stance.absent.label}>
+        {@table.cell_text(line, field)}
+      </span>
     }
   </data_table.Table>
 }

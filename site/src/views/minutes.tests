@@ -73,3 +73,21 @@ test "a vote that's still open isn't in the minutes" {
   expect tab.count(css(".result")) == 0 and tab.is_disabled("Spreadsheet")
   expect tab.texts(css(".summary")) == ["20 apartments · 1,000 shares"]
 }
+
+test "a large building's minutes have every apartment" {
+  set_time_limit(120s)
+  tab = open_quorate_sample()
+  go_to(tab, "Building")
+  tab.click("Import a list")
+  tab.type(
+    "Apartment, owner, share",
+    List.filled_by(150, number => "{number},Ana Ortega,7").join("\n"),
+  )
+  tab.click("Use this list")
+  open_vote(tab, "Roof", "Unanimity")
+  tab.click("Ana Ortega: For")
+  tab.click("Close the vote")
+  tab.click("Done")
+  go_to(tab, "Minutes")
+  expect tab.count(css("tbody tr")) == 150 and tab.texts(css(".result .badge")) == ["Carried"]
+}

@@ -13,6 +13,7 @@ fn open_vote() {
   if desk.perform(:floor(:open_vote(@typed_motion.trim(), @majority))) {
     @typed_motion = ""
     @chosen_majority = ""
+    Window.scroll_to("top")
   }
 }
 

@@ -52,6 +52,8 @@ pub view TallyBar(counted: Tally) {
   if counted.outcome is :no_quorum {
     <ShareBar parts={parts} mark={counted.needed_for_quorum} mark_label="Quorum"/>
   } else {
-    <ShareBar parts={parts} mark={counted.needed_to_carry} mark_label="To carry"/>
+    // A majority of the votes cast has no size until someone has voted.
+    mark: Int? = if counted.base > 0 { counted.needed_to_carry } else { none }
+    <ShareBar parts={parts} mark={mark} mark_label="To carry"/>
   }
 }

@@ -5,14 +5,10 @@ pub type Tone = owner | proxy | absent | in_favor | against | abstain | silent
 
 pub data Part { key label: Text, shares: Int, tone: Tone }
 
-pub view ShareBar(parts: [Part], mark: Int, mark_label: Str) {
+pub view ShareBar(parts: [Part], mark: Int?, mark_label: Str) {
   whole = parts.sum(part => part.shares)
-  mark_at = percent_of(mark, whole)
 
   <div class="bar">
-    <p class="mark-label" style.left="{mark_at}%" style.translate="{-mark_at}%">
-      "{mark_label}: {mark.with_commas()}"
-    </p>
     <div class="track">
       for part in parts {
         <div
@@ -21,7 +17,13 @@ pub view ShareBar(parts: [Part], mark: Int, mark_label: Str) {
         ></div>
       }
     </div>
-    <div class="mark" style.left="{mark_at}%"></div>
+    if mark is some(needed) {
+      mark_at = percent_of(needed, whole)
+      <p class="mark-label" style.left="{mark_at}%" style.translate="{-mark_at}%">
+        "{mark_label}: {needed.with_commas()}"
+      </p>
+      <div class="mark" style.left="{mark_at}%"></div>
+    }
   </div>
   <ul class="legend">
     for part in parts {

@@ -23,7 +23,7 @@
 h1 { font-size: clamp(2.1rem, 6vw, 3.3rem); line-height: 1.08; }
 .lead { color: var(--muted-foreground); font-size: 1.15rem; }
 form { display: grid; grid-template-columns: minmax(0, 1fr) auto; align-items: end; gap: 0.5rem; }
-form > * { margin: 0; }
+form > * { align-self: end; margin: 0; }
 
 figure {
   flex: 0 1 26rem;

@@ -49,7 +49,7 @@ pub view SampleBanner() {
   if desk.current.building != sample.building { return }
 
   <p class="sample-banner">
-    "Check in a few people to reach the quorum, and then hold a vote. "
+    "For practice: check people in, hold a vote and read the minutes. "
     <button class="link" on.click={keeping.erase_everything()}>"Leave the sample"</button>
   </p>
 }
