@@ -62,6 +62,7 @@
 }
 
 .top-bar [role="tab"] { height: auto; min-height: 2.75rem; font-size: 1rem; }
+.unsaved { max-width: none; border-radius: 0; }
 [role="tabpanel"] { margin: 0; padding: 0; }
 .top-bar h1 span { overflow: hidden; text-overflow: ellipsis; white-space: nowrap; }
 
@@ -152,6 +153,6 @@
 }
 
 @media print {
-  .top-bar { display: none; }
+  .top-bar, .unsaved { display: none; }
   :focus-visible { outline: none; }
 }

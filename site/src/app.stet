@@ -49,7 +49,8 @@ view CurrentScreen() {
 view Voting() {
   if desk.current.open_vote is some(vote) {
     <RunningCount vote={vote}/>
-    <Hands vote={vote}/>
+    // The key drops any question about one vote if another tab moves on to the next.
+    <Hands key={vote.opened_at.ms()} vote={vote}/>
   } else {
     <Quorum/>
     <NextMotion/>

@@ -27,3 +27,25 @@ test "every screen fits a phone" {
     expect not tab.overflows_horizontally(css("html"))
   }
 }
+
+test "the meeting goes on when the browser can't save it, and the manager is told" {
+  tab = open_sample()
+  tab.set_storage_full(true)
+  tab.click("Check in Mei Chen")
+  tab.click("Check in Hiro Tanaka")
+  expect tab.texts(css(".figure")) == ["547 of 1,000 shares, 54.7%"]
+  expect tab.screen().contains("This browser isn't saving the meeting.")
+  tab.set_storage_full(false)
+  tab.click("Check in Sam Whitfield")
+  expect not tab.screen().contains("This browser isn't saving the meeting.")
+  tab.reload()
+  expect tab.texts(css(".figure")) == ["607 of 1,000 shares, 60.7%"]
+}
+
+test "random tapping never breaks the page" {
+  set_time_limit(300s)
+  tab = open_quorate_sample()
+  if each(false, true) { open_vote(tab, "Roof", "Simple majority") }
+  go_to(tab, each("Door", "Vote", "Building"))
+  tab.run_random_steps(80)
+}

@@ -27,6 +27,7 @@ pub live can_redo = @history.can_redo()
 pub live current = @saved.value
 pub live is_clear = @current.building.is_empty()
 pub live is_unreadable = @saved.is_unreadable
+pub live is_unsaved = @saved.has_failed
 pub live attendance = people.attendance(@current)
 pub live everyone = by_name(people.everyone(@current))
 

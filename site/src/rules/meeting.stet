@@ -61,6 +61,11 @@ pub fn Meeting.apply(edit self, step: Step, now: Moment) {
     @open_vote is some(vote) and vote.hands.is_empty() and @is_seated_in(vote)
   }
 
+  claim if succeeds and step is :floor(:open_vote(_, majority)) { @open_vote?.majority == majority }
+
+  // Nobody is ever turned away at the door.
+  claim if step is :door(:arrive(name)) { @room.present.has(name) }
+
   // An owner who arrives speaks for herself from now on, and leaves every raised hand as it was.
   claim if succeeds and step is :door(:arrive(name)) {
     @room.voter_for(name) == Voter { name, capacity: :owner }
@@ -155,6 +160,7 @@ fn Meeting.amend(edit self, amendment: Amendment) {
   }
 
   @room.keep_slips_from(@register.owners())
+  if not @bylaws.allows_substitutes { @room.dismiss_substitutes() }
 }
 
 // Hands are left out of the journal, since each vote's own record has them. So is setting up the

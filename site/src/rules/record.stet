@@ -16,6 +16,17 @@ pub data Line {
 pub Line is fields.Fields
 
 pub fn lines(vote: Vote) -> List<Line> {
+  claim result.size == vote.roll.size
+  claim every position, seat in vote.roll {
+    result[position].apartment == seat.apartment.label
+      and result[position].share == seat.apartment.share
+  }
+
+  // Whenever a share was represented, its line names the person who carried it.
+  claim every position, seat in vote.roll {
+    vote.stance(seat) == :absent or seat.voter?.name == result[position].represented_by
+  }
+
   vote.roll.map(seat => Line {
     apartment: seat.apartment.label,
     owner: seat.apartment.owner,

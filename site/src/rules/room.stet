@@ -135,3 +135,7 @@ pub fn Room.respell(edit self, name: Str, corrected: Str) {
 pub fn Room.keep_slips_from(edit self, owners: [Name]) {
   @slips.retain((owner, _) => owners.has(owner))
 }
+
+pub fn Room.dismiss_substitutes(edit self) {
+  for _, edit slip in @slips { slip.substitute = none }
+}

@@ -56,6 +56,11 @@ pub fn count(vote: Vote) -> Tally {
   claim (result.outcome != :no_quorum) == is_quorate
   claim (result.outcome == :carried) == (is_quorate and has_majority(vote))
 
+  // The figures that are announced are the ones that decided it.
+  claim result.building == building_shares(vote) and result.represented == represented_shares(vote)
+  claim (result.represented >= result.needed_for_quorum) == is_quorate
+  claim (result.in_favor >= result.needed_to_carry) == has_majority(vote)
+
   // Whatever the bylaws say, nothing is carried that nobody voted for.
   claim if result.outcome == :carried { result.in_favor > 0 }
 

@@ -78,6 +78,7 @@ pub fn Seat.is_voted_by(self, name: Str) -> Bool { @voter is some(voter) and vot
 
 // Records a person's hand in place of any earlier one, or with none, takes it down.
 pub fn Vote.set_hand(edit self, name: Str, hand: Hand?) {
+  claim succeeds == (@roll.any(seat => seat.voter?.name == name) and not @gone.has(name))
   claim if fails { identical(self, old self) } else { @hands.get(name) == hand }
   claim identical(self, Vote { ..old self, hands: @hands })
   claim every other: Name { other == name or @hands.get(other) == old @hands.get(other) }

@@ -62,3 +62,14 @@ test "the building is locked while a vote is open" {
   go_to(tab, "Building")
   expect tab.is_disabled("Add apartments") and tab.is_disabled("Change 1A")
 }
+
+test "the building is renamed by its button, and not by a click elsewhere" {
+  tab = open_sample()
+  go_to(tab, "Building")
+  tab.type("Building's name", "Elm House")
+  tab.click("Change 1D")
+  tab.press("escape")
+  expect tab.texts(css("h1")) == ["Linden Court (sample)"]
+  tab.click("Rename")
+  expect tab.texts(css("h1")) == ["Elm House"]
+}

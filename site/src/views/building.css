@@ -18,6 +18,9 @@ fieldset {
   margin: 0;
 }
 
+form { grid-template-columns: minmax(0, 1fr) auto; gap: 0.5rem; max-width: none; }
+form > * { align-self: end; }
+
 @media (max-width: 64rem) {
   .setup { grid-template-columns: minmax(0, 1fr); }
 }

@@ -15,9 +15,7 @@ pub view Building() {
     <fieldset aria-label="Register" disabled={@is_locked}><Apartments/></fieldset>
     <div class="stack">
       <fieldset aria-label="Name and rules" disabled={@is_locked}>
-        <label class="card">
-          "Building's name" <input value={desk.current.building} on.change={rename(tidy(value))}/>
-        </label>
+        <NameForm key={desk.current.building}/>
         <Thresholds/>
       </fieldset>
       <Keeping/>
@@ -25,6 +23,12 @@ pub view Building() {
   </div>
 }
 
-fn rename(name: Str) {
-  if not name.is_empty() { desk.perform(:amend(:name_building(name))) }
+view NameForm() {
+  var typed = desk.current.building
+  live name = tidy(@typed)
+
+  <form class="card" on.submit={desk.perform(:amend(:name_building(@name)))}>
+    <label>"Building's name" <input value={edit @typed}/></label>
+    <button disabled={@name.is_empty() or @name == desk.current.building}>"Rename"</button>
+  </form>
 }

@@ -37,3 +37,11 @@ test "the manager is warned only if a departure would cost the quorum" {
   tab.click("Leave: Liam Byrne")
   expect not tab.screen().contains("loses its quorum")
 }
+
+test "a guest who hands over passes on his slips, and leaves none of his own" {
+  tab = open_sample()
+  tab.click("Check in Tariq Rahman")
+  hand_over(tab, "Tariq Rahman", "Jonas Weber")
+  expect standing(tab, "Noor Rahman") == "Represented by Jonas Weber"
+  expect tab.is_visible("Proxy slips (4)")
+}

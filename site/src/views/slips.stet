@@ -1,5 +1,6 @@
 // Recording proxy slips. The dialog stays open, since they tend to come in a pile.
 import widgets/dialog { Dialog }
+import widgets/toasts
 import ../desk
 import ../rules/people { Person }
 import ../rules/register
@@ -76,6 +77,11 @@ fn proxy_hint(name: Str, owner: Person?, everyone: [Person]) -> Text {
   if proxy.is_here { "{name} is in the room." } else { "The slip counts once {name} checks in." }
 }
 
+// The next slip moves under the finger, so a double tap could otherwise withdraw it unnoticed.
+fn withdraw(owner: Str) {
+  if desk.perform(:door(:withdraw_proxy(owner))) { toasts.show(desk.last_change) }
+}
+
 view SlipsOnFile() {
   <h3>"On file"</h3>
   if desk.current.room.slips.is_empty() { <p class="muted">"There are no slips yet."</p> }
@@ -93,7 +99,7 @@ view SlipsOnFile() {
         <button
           class="ghost small"
           aria-label="Withdraw the slip from {owner.name}"
-          on.click={desk.perform(:door(:withdraw_proxy(owner.name)))}
+          on.click={withdraw(owner.name)}
         >
           "Withdraw"
         </button>

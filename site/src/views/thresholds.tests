@@ -57,3 +57,12 @@ test "a building can forbid substitutes" {
   hand_over(tab, "Ana Ortega", "Jonas Weber")
   expect standing(tab, "Jonas Weber") == "Here, with 88 shares"
 }
+
+test "forbidding substitutes also ends those that have already been named" {
+  tab = open_sample()
+  hand_over(tab, "Ana Ortega", "Jonas Weber")
+  go_to(tab, "Building")
+  tab.click("A proxy who leaves may pass slips on")
+  go_to(tab, "Door")
+  expect standing(tab, "Jonas Weber") == "Here, with 88 shares"
+}

@@ -23,4 +23,9 @@ pub view TopBar() {
     </Tabs>
     <UndoButtons/>
   </header>
+  if desk.is_unsaved {
+    <p class="alert danger unsaved" role="alert">
+      "This browser isn't saving the meeting. Keep the page open, and save a copy from Building."
+    </p>
+  }
 }
