@@ -9,6 +9,7 @@ test "a window is lit for each apartment that's represented" {
   expect tab.texts(css(".window.tone-owner")) == ["1A", "1D", "3B", "3C", "4A", "5C", "6A"]
   expect tab.texts(css(".window.tone-proxy")) == ["2C"]
   expect tab.count(css(".window.tone-absent")) == 12
+  expect tab.attribute(css(".window.tone-proxy"), "style") == "flex-grow: 30;"
   expect tab.attribute(css(".window.tone-proxy"), "data-tip")
     == "2C: Greta Lindqvist, 30 shares, represented by Ana Ortega"
 }

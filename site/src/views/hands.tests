@@ -9,6 +9,7 @@ test "each hand carries its person's shares once, however often it's tapped" {
   tab = open_quorate_sample()
   open_vote(tab, "Roof", "Simple majority")
   expect verdict(tab) == "Waiting for hands"
+  expect tab.texts(css(".tag"))[..5] == ["1A", "for 2C", "for 6A", "1D", "3C"]
   tab.double_click("Ana Ortega: For")
   tab.click("Dev Patel: For")
   tab.click("Dev Patel: Against")
@@ -59,6 +60,7 @@ test "a hand stands after its person leaves, but leaving without one can cost th
   go_to(tab, "Vote")
   expect verdict(tab) == "No quorum: 46 shares short" and standing(tab, "Dev Patel") == "86 shares"
   expect standing(tab, "Jonas Weber") == "50 shares, not represented: left without voting"
+  expect tab.is_visible("Quorum: 501") and tab.is_visible("Everyone else (4):")
 }
 
 test "a half-typed motion waits while the manager sees to the door" {

@@ -41,6 +41,10 @@ fn hold_two_votes() -> BrowserTab {
 test "the minutes say who represented each apartment at every vote" {
   tab = hold_two_votes()
   expect tab.count(css("tbody tr")) == 40
+  expect tab.texts(css(".result h3 :first-child")) == ["Vote 1: Roof", "Vote 2: Bikes, indoors"]
+  expect tab.texts(css(".result > p"))[0].ends_with("for or against (505), and it had 352.")
+  expect tab.texts(css(".legend b"))
+    == ["352", "153", "0", "0", "495", "293", "154", "0", "0", "553"]
   expect tab.texts(css(".result .badge")) == ["Carried", "Not valid"]
   expect lines_for(tab, "6A")
     == ["Ruth Adler|85|Ana Ortega|Proxy|Against", "Ruth Adler|85|Ruth Adler|Owner|For"]
