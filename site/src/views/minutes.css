@@ -1,5 +1,5 @@
 .minutes { max-width: 62rem; margin: 0 auto; }
-.paper { --background: var(--card); overflow-wrap: anywhere; print-color-adjust: exact; }
+.paper { overflow-wrap: anywhere; print-color-adjust: exact; }
 .paper > * + * { margin-top: 2.25rem; }
 
 header { padding-bottom: 1.25rem; border-bottom: 3px double var(--input); text-align: center; }
