@@ -44,3 +44,37 @@ pub fn open_vote(tab: BrowserTab, motion: Str, majority: Str) {
   tab.click(majority)
   tab.click("Open the vote")
 }
+
+pub fn open_building(list: Str) -> BrowserTab {
+  tab = open_tab("/")
+  tab.type("Your building's name", "Elm House")
+  tab.press("enter")
+  tab.click("Import a list")
+  tab.type("Apartment, owner, share", list)
+  tab.click("Use this list")
+  go_to(tab, "Door")
+  tab
+}
+
+// Some of these labels and names are inside others. Only Ben Cole is in the room.
+pub fn open_lookalikes() -> BrowserTab {
+  tab = open_building(
+    """
+    1,Zoe Quinn,10
+    2,Yuri Pak,20
+    3,Ben Cole,15
+    4,Mary Lee,5
+    10,Ana Ruiz,30
+    12,Dov Stern,12
+    13,Eva Holm,5
+    14,Anne-Mary Lee,3
+    """
+  )
+  tab.click("Check in Ben Cole")
+  tab
+}
+
+pub fn type_and_press(tab: BrowserTab, field: Str, text: Str, key: Str) {
+  tab.type(field, text)
+  tab.press(key)
+}

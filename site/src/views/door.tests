@@ -1,5 +1,5 @@
 import test_tabs { css }
-import ../helpers { legend, leave, open_sample, standing, verdict }
+import ../helpers { leave, legend, open_lookalikes, open_sample, standing, verdict }
 
 with test_tabs
 
@@ -45,4 +45,13 @@ test "Enter checks in a single match, and nobody if there are several" {
   tab.press_in(search_box, "enter")
   expect tab.texts(css(".tag")) == ["1A", "for 2C", "for 6A"]
   expect tab.is_visible("Ana Ortega is already in the room.")
+}
+
+test "the owner of a whole label is listed first, and Enter checks in her alone" {
+  tab = open_lookalikes()
+  tab.type(search_box, "1")
+  expect tab.texts(css(".who strong"))
+    == ["Zoe Quinn", "Ana Ruiz", "Anne-Mary Lee", "Dov Stern", "Eva Holm"]
+  tab.press("enter")
+  expect legend(tab)[0] == "In person 25" and tab.is_visible("2 people in the room")
 }

@@ -1,5 +1,5 @@
 import test_tabs
-import ../helpers { hand_over, legend, open_sample, standing }
+import ../helpers { hand_over, legend, open_lookalikes, open_sample, standing, type_and_press }
 
 with test_tabs
 
@@ -44,4 +44,30 @@ test "a guest who hands over passes on his slips, and leaves none of his own" {
   hand_over(tab, "Tariq Rahman", "Jonas Weber")
   expect standing(tab, "Noor Rahman") == "Represented by Jonas Weber"
   expect tab.is_visible("Proxy slips (4)")
+}
+
+test "votes handed to apartment 2 go to its owner, and not to the owner of 12" {
+  tab = open_lookalikes()
+  tab.click("Check in Yuri Pak")
+  tab.click("Check in Dov Stern")
+  tab.click("Leave: Ben Cole")
+  type_and_press(tab, "Hand the votes to", "2", "enter")
+  tab.press("enter")
+  expect standing(tab, "Ben Cole") == "Represented by Yuri Pak"
+  expect standing(tab, "Yuri Pak") == "Here, with 35 shares"
+  expect standing(tab, "Dov Stern") == "Here, with 12 shares"
+}
+
+test "someone who can't take the votes is named, and nobody takes them instead" {
+  (typed, reason) =
+    each(("2", "Yuri Pak isn't in the room."), ("3", "Ben Cole is the one who is leaving."))
+  tab = open_lookalikes()
+  tab.click("Check in Dov Stern")
+  if typed == "3" { tab.click("Check in Eva Holm") }
+  tab.click("Leave: Ben Cole")
+  type_and_press(tab, "Hand the votes to", typed, "enter")
+  tab.press("enter")
+  expect standing(tab, "Ben Cole") == "Here, with 15 shares"
+  expect standing(tab, "Dov Stern") == "Here, with 12 shares"
+  expect tab.is_visible(reason) and tab.is_disabled("Hand over and leave")
 }

@@ -1,5 +1,5 @@
 import test_tabs { BrowserTab, css, role }
-import ../helpers { legend, open_sample, standing }
+import ../helpers { legend, open_lookalikes, open_sample, standing, type_and_press, verdict }
 
 with test_tabs
 
@@ -54,4 +54,50 @@ test "a slip that can't be right says why, and isn't taken" {
     fill_slip(tab, owner, proxy)
     expect tab.is_visible(reason) and tab.is_disabled("Record slip")
   }
+}
+
+test "a slip from apartment 1 is its owner's, and not that of the owner of 10" {
+  tab = open_lookalikes()
+  tab.click("Proxy slips (0)")
+  type_and_press(tab, "Absent owner", "1", "enter")
+  type_and_press(tab, "Proxy", "3", "enter")
+  tab.click("Record slip")
+  expect tab.texts(css(".slips span")) == ["Zoe Quinn → Ben Cole"]
+  tab.click("Close")
+  expect legend(tab) == ["In person 15", "By proxy 10", "Not represented 75"]
+  expect verdict(tab) == "No quorum: 26 shares short"
+}
+
+test "Enter and Tab agree on a whole name that's inside another" {
+  key = each("enter", "tab")
+  tab = open_lookalikes()
+  tab.click("Proxy slips (0)")
+  type_and_press(tab, "Absent owner", "mary lee", key)
+  type_and_press(tab, "Proxy", "2", key)
+  tab.click("Record slip")
+  expect tab.texts(css(".slips span")) == ["Mary Lee → Yuri Pak"]
+}
+
+test "an owner who is in the room doesn't become another, but another can be tapped" {
+  tab = open_lookalikes()
+  tab.click("Proxy slips (0)")
+  type_and_press(tab, "Proxy", "Yuri Pak", "enter")
+  type_and_press(tab, "Absent owner", "3", "enter")
+  expect tab.value("Absent owner") == "3"
+  expect tab.is_visible("Ben Cole is in the room, and can hand over on leaving.")
+  expect tab.is_disabled("Record slip") and tab.is_visible("There are no slips yet.")
+  tab.type("Absent owner", "1")
+  tab.click(role(:option, "Ana Ruiz 10"))
+  expect tab.value("Absent owner") == "Ana Ruiz"
+}
+
+test "with part of a name, Enter takes the suggestion and Tab keeps what was typed" {
+  tab = open_lookalikes()
+  tab.click("Proxy slips (0)")
+  type_and_press(tab, "Absent owner", "holm", "enter")
+  type_and_press(tab, "Proxy", "Ana Ru", "tab")
+  tab.click("Record slip")
+  expect tab.texts(css(".slips span")) == ["Eva Holm → Ana Ru"]
+  tab.click("Close")
+  expect standing(tab, "Ana Ru") == "Guest, not here"
 }
