@@ -58,8 +58,7 @@ pub fn open_building(list: Str) -> BrowserTab {
 
 // Some of these labels and names are inside others. Only Ben Cole is in the room.
 pub fn open_lookalikes() -> BrowserTab {
-  tab = open_building(
-    """
+  tab = open_building("""
     1,Zoe Quinn,10
     2,Yuri Pak,20
     3,Ben Cole,15
@@ -68,8 +67,7 @@ pub fn open_lookalikes() -> BrowserTab {
     12,Dov Stern,12
     13,Eva Holm,5
     14,Anne-Mary Lee,3
-    """
-  )
+    """)
   tab.click("Check in Ben Cole")
   tab
 }

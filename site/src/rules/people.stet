@@ -119,10 +119,3 @@ pub fn everyone(meeting: Meeting) -> List<Person> {
     holds: held.get(name) else [],
   })
 }
-
-// The person who has this name, or else who owns the apartment with this label.
-pub fn named(among: [Person], typed: Str) -> Person? {
-  name = register.tidy(typed)
-  among.first_where(person => is_same_text(person.name, name))
-    else among.first_where(person => person.owns.any(owned => is_same_text(owned.label, name)))
-}

@@ -4,10 +4,10 @@ import icons { Icon }
 import ../desk
 import ../rules/people { Person }
 import ../rules/register { Name }
+import ../rules/search { suggest }
 import ../wording
 import ./facade
 import ./leaving { LeavingDialog }
-import ./name_field { is_match }
 import ./slips { SlipsDialog }
 import ./tags { Tags }
 
@@ -15,7 +15,7 @@ pub view Door() {
   var search = ""
   var shows_slips = false
   var leaver: Name? = none
-  live found = desk.everyone.filter(person => is_match(person, @search))
+  live found = suggest(desk.everyone, desk.everyone, @search).people
   live inside = desk.current.room.present.size
 
   // Enter only ever checks someone in, so pressing it twice does no harm.

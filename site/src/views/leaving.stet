@@ -3,6 +3,7 @@ import widgets/dialog { Dialog }
 import ../desk
 import ../rules/people { Person }
 import ../rules/register { Apartment }
+import ../rules/search
 import ../rules/step { DoorStep }
 import ../wording
 import ./name_field { NameField }
@@ -10,7 +11,7 @@ import ./name_field { NameField }
 pub view LeavingDialog(leaver: Person, on.close) {
   var typed = ""
   live staying = desk.everyone.filter(person => person.is_here and person.name != leaver.name)
-  live receiver = people.named(@staying, @typed)
+  live receiver = search.named(@staying, @typed)
   live allows_substitutes = desk.current.bylaws.allows_substitutes
   live passable: List<Apartment> = if @allows_substitutes {
     leaver.owns + leaver.holds

@@ -1,17 +1,12 @@
-import text_search
 import widgets/combobox { Combobox }
+import ../desk
 import ../rules/people { Person }
+import ../rules/search
 import ../wording
-
-// Whether a search finds this person, by her name or by an apartment that she owns.
-pub fn is_match(person: Person, search: Str) -> Bool {
-  text_search.contains(person.name, search.trim())
-    or person.owns.any(apartment => text_search.contains(apartment.label, search.trim()))
-}
 
 // A field for a name, which suggests some people as it's typed.
 pub view NameField(id: HtmlName, label: Str, edit typed: Text, among: [Person], hint: Str) {
-  live matches = among.filter(person => is_match(person, @typed))
+  live suggestions = search.suggest(desk.everyone, among, @typed)
 
   <div class="name-field">
     <label for={id}>{label}</label>
@@ -19,8 +14,8 @@ pub view NameField(id: HtmlName, label: Str, edit typed: Text, among: [Person], 
       id={id}
       placeholder="Name or apartment"
       text={@typed}
-      options={@matches}
-      mode={:auto_highlight}
+      options={@suggestions.people}
+      mode={if @suggestions.highlights_first { :auto_highlight } else { :suggest }}
       no_options=""
       on.input={@typed = value}
       on.pick={@typed = value.name}

@@ -4,6 +4,7 @@ import widgets/toasts
 import ../desk
 import ../rules/people { Person }
 import ../rules/register
+import ../rules/search
 import ../wording
 import ./name_field { NameField }
 
@@ -22,8 +23,8 @@ view SlipForm(on.done) {
   var typed_proxy = ""
   live absent_owners =
     desk.everyone.filter(person => not person.is_here and not person.owns.is_empty())
-  live owner = people.named(desk.everyone, @typed_owner)
-  live proxy = people.named(desk.everyone, @typed_proxy)?.name else register.tidy(@typed_proxy)
+  live owner = search.named(desk.everyone, @typed_owner)
+  live proxy = search.named(desk.everyone, @typed_proxy)?.name else register.tidy(@typed_proxy)
   live is_complete =
     @owner is some(person) and @absent_owners.has(person) and @proxy != "" and @proxy != person.name
 
@@ -73,7 +74,7 @@ fn owner_hint(typed: Str, found: Person?) -> Text {
 fn proxy_hint(name: Str, owner: Person?, everyone: [Person]) -> Text {
   if name.is_empty() { return "Another owner, or a guest's full name." }
   if owner?.name == name { return "Nobody can be their own proxy." }
-  proxy = people.named(everyone, name) else return "“{name}” will be added as a guest, to check in."
+  proxy = search.named(everyone, name) else return "“{name}” will be added as a guest, to check in."
   if proxy.is_here { "{name} is in the room." } else { "The slip counts once {name} checks in." }
 }
 

@@ -1,0 +1,68 @@
+// Whom a typed name or apartment means, and whom else to suggest for it.
+import text_search
+import ./people { Person }
+import ./register { is_same_text, tidy }
+
+// The person who has this whole name, or else who owns the apartment with this whole label. Give it
+// everyone in the meeting, since a text means the same person whether or not she can be chosen.
+pub fn named(everyone: [Person], typed: Str) -> Person? {
+  claim (result is none) == every person in everyone {
+    not is_name_of(person, typed) and not is_label_of(person, typed)
+  }
+
+  // A name wins over a label.
+  claim if result is some(meant) {
+    everyone.has(meant)
+      and if any person in everyone { is_name_of(person, typed) } {
+        is_name_of(meant, typed)
+      } else {
+        is_label_of(meant, typed)
+      }
+  }
+
+  name = tidy(typed)
+  everyone.first_where(person => is_same_text(person.name, name))
+    else everyone.first_where(person => person.owns.any(owned => is_same_text(owned.label, name)))
+}
+
+spec fn is_name_of(person: Person, typed: Str) -> Bool { is_same_text(person.name, tidy(typed)) }
+
+spec fn is_label_of(person: Person, typed: Str) -> Bool {
+  any apartment in person.owns { is_same_text(apartment.label, tidy(typed)) }
+}
+
+pub data Suggestions { people: List<Person>, highlights_first: Bool }
+
+// Whom Enter takes, unless the manager moves to someone else.
+spec fn Suggestions.highlighted(self) -> Person? {
+  if @highlights_first { @people.first() } else { none }
+}
+
+// What to list for this text, in a place where only the eligible people can be chosen.
+pub fn suggest(everyone: [Person], eligible: [Person], typed: Str) -> Suggestions {
+  claim every person in result.people { eligible.has(person) }
+
+  // A whole name or label never becomes another person.
+  claim if named(everyone, typed) is some(meant) and result.highlighted() is some(taken) {
+    taken == meant
+  }
+
+  // Wherever she can be chosen, she's first and Enter takes her.
+  claim if named(everyone, typed) is some(meant) and eligible.has(meant) {
+    result.highlighted() == meant
+  }
+
+  // Every other match can still be picked, and with any other text Enter takes the first.
+  claim every person in eligible { not is_match(person, typed) or result.people.has(person) }
+  claim if named(everyone, typed) is none {
+    result.highlights_first and result.people == eligible.filter(person => is_match(person, typed))
+  }
+
+  Suggestions { people: eligible.filter(person => is_match(person, typed)), highlights_first: true }
+}
+
+// Whether the text is any part of this person's name, or of the label of an apartment of hers.
+fn is_match(person: Person, typed: Str) -> Bool {
+  text_search.contains(person.name, typed.trim())
+    or person.owns.any(apartment => text_search.contains(apartment.label, typed.trim()))
+}
