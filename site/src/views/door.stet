@@ -4,7 +4,7 @@ import icons { Icon }
 import ../desk
 import ../rules/people { Person }
 import ../rules/register { Name }
-import ../rules/search { suggest }
+import ../rules/search { named, suggest }
 import ../wording
 import ./facade
 import ./leaving { LeavingDialog }
@@ -19,9 +19,10 @@ pub view Door() {
   live inside = desk.current.room.present.size
 
   // Enter only ever checks someone in, so pressing it twice does no harm.
-  fn check_in_only_match() {
+  fn check_in_match() {
     if @search.is_blank() { return }
-    [person] = @found else return
+    only_match = if @found is [only] { only } else { none }
+    person = named(desk.everyone, @search) else only_match else return
     if desk.perform(:door(:arrive(person.name))) { @search = "" }
   }
 
@@ -44,9 +45,9 @@ pub view Door() {
     <input
       type="search"
       aria-label="Find a name or an apartment"
-      placeholder="Find a name or an apartment. Enter checks in a single match."
+      placeholder="Find a name or an apartment. Enter checks in an exact or a single match."
       value={edit @search}
-      on.keydown.enter={check_in_only_match()}
+      on.keydown.enter={check_in_match()}
     />
     <ul class="people">
       for person in @found {

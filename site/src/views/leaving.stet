@@ -11,7 +11,8 @@ import ./name_field { NameField }
 pub view LeavingDialog(leaver: Person, on.close) {
   var typed = ""
   live staying = desk.everyone.filter(person => person.is_here and person.name != leaver.name)
-  live receiver = search.named(@staying, @typed)
+  live meant = search.named(desk.everyone, @typed)
+  live receiver = @staying.first_where(person => person == @meant)
   live allows_substitutes = desk.current.bylaws.allows_substitutes
   live passable: List<Apartment> = if @allows_substitutes {
     leaver.owns + leaver.holds
@@ -38,7 +39,7 @@ pub view LeavingDialog(leaver: Person, on.close) {
           label="Hand the votes to"
           typed={edit @typed}
           among={@staying}
-          hint={receiver_hint(@receiver, @passable)}
+          hint={receiver_hint(@meant, leaver, @passable)}
         />
       }
       <footer>
@@ -50,8 +51,10 @@ pub view LeavingDialog(leaver: Person, on.close) {
   </Dialog>
 }
 
-fn receiver_hint(receiver: Person?, passable: [Apartment]) -> Text {
-  person = receiver else return "Choose someone who is in the room."
+fn receiver_hint(meant: Person?, leaver: Person, passable: [Apartment]) -> Text {
+  person = meant else return "Choose someone who is in the room."
+  if person.name == leaver.name { return "{person.name} is the one who is leaving." }
+  if not person.is_here { return "{person.name} isn't in the room." }
   "{person.name} will vote for {wording.labels(passable)}."
 }
 

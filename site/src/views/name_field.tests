@@ -1,6 +1,6 @@
-import test_tabs { BrowserTab, css }
+import test_tabs { BrowserTab, css, open_tab, role }
 import unicode
-import ../helpers { open_building, type_and_press }
+import ../helpers { leave, open_building, open_lookalikes, type_and_press }
 
 with test_tabs
 
@@ -83,4 +83,53 @@ test "a whole name or label gives that person or nobody, in every field and by e
   }
 
   expect tab.texts(css(".last-change")) == if is_allowed { [change] } else { before }
+}
+
+fn highlighted(tab: BrowserTab) -> List<Text> {
+  tab.texts(css("[role=option][aria-selected=true]"))
+}
+
+test "the arrow keys reach another suggestion, whether or not the one meant can be chosen" {
+  tab = open_lookalikes()
+  tab.click("Proxy slips (0)")
+  tab.type("Absent owner", "2")
+  expect tab.texts(role(:option)) == ["Yuri Pak 2", "Dov Stern 12"]
+  expect highlighted(tab) == ["Yuri Pak 2"]
+  tab.press("down")
+  tab.press("enter")
+  expect tab.value("Absent owner") == "Dov Stern"
+
+  tab.type("Absent owner", "3")
+  expect tab.texts(role(:option)) == ["Eva Holm 13"] and highlighted(tab).is_empty()
+  tab.press("down")
+  tab.press("enter")
+  expect tab.value("Absent owner") == "Eva Holm"
+}
+
+test "a highlight doesn't outlast more typing" {
+  tab = open_lookalikes()
+  tab.click("Check in Mary Lee")
+  tab.click("Proxy slips (0)")
+  type_and_press(tab, "Absent owner", "Mary Le", "down")
+  expect highlighted(tab) == ["Anne-Mary Lee 14"]
+  type_and_press(tab, "Absent owner", "Mary Lee", "enter")
+  expect tab.value("Absent owner") == "Mary Lee"
+}
+
+test "the highlight doesn't pass to someone else when another tab checks her out" {
+  tab = open_lookalikes()
+  tab.click("Check in Yuri Pak")
+  tab.click("Check in Dov Stern")
+  second = open_tab("/")
+  tab.click("Leave: Ben Cole")
+  tab.type("Hand the votes to", "2")
+  if each(false, true) {
+    tab.press("down")
+    tab.press("up")
+  }
+
+  expect highlighted(tab) == ["Yuri Pak 2"]
+  leave(second, "Yuri Pak")
+  tab.press("enter")
+  expect tab.value("Hand the votes to") == "2" and tab.is_visible("Yuri Pak isn't in the room.")
 }

@@ -73,7 +73,7 @@ fn owner_hint(typed: Str, found: Person?) -> Text {
 
 fn proxy_hint(name: Str, owner: Person?, everyone: [Person]) -> Text {
   if name.is_empty() { return "Another owner, or a guest's full name." }
-  if owner?.name == name { return "Nobody can be their own proxy." }
+  if owner?.name == name { return "{name} is the owner. Nobody can be their own proxy." }
   proxy = search.named(everyone, name) else return "“{name}” will be added as a guest, to check in."
   if proxy.is_here { "{name} is in the room." } else { "The slip counts once {name} checks in." }
 }

@@ -47,8 +47,8 @@ test "a slip that can't be right says why, and isn't taken" {
     ("Nobody", "Ana Ortega", "Choose an owner from the list."),
     ("Dev Patel", "Ana Ortega", "Dev Patel is in the room, and can hand over on leaving."),
     ("Tariq Rahman", "Ana Ortega", "Tariq Rahman owns no apartment."),
-    ("Mei Chen", "mei chen", "Nobody can be their own proxy."),
-    ("4b", "5B", "Nobody can be their own proxy."),
+    ("Mei Chen", "mei chen", "Mei Chen is the owner. Nobody can be their own proxy."),
+    ("4b", "5B", "Mei Chen is the owner. Nobody can be their own proxy."),
     ("Mei Chen", " ", "Another owner, or a guest's full name."),
   ] {
     fill_slip(tab, owner, proxy)
