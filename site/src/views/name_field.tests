@@ -4,85 +4,99 @@ import ../helpers { leave, open_building, open_lookalikes, type_and_press }
 
 with test_tabs
 
-// Each name and label is inside one above it, and "Lée" is both a name and a label.
-const nested = """
-  112a,Anne-Mary Lée,1
-  Lée,Anne-Mary Lée,2
-  12a,Mary Lée,4
-  2a,Lée,8
-  2,Ry,16
-  """
+// Each name and label is inside the one before it.
+const nested: List<(Text, Text)> = [
+  ("Anne-Mary Lée", "112a"),
+  ("Mary Lée", "12a"),
+  ("Lée", "2a"),
+  ("Lé", "2"),
+]
 
-table Owner | called: Str     | apartment: Str {
-  anne      | "Anne-Mary Lée" | "112a"
-  mary      | "Mary Lée"      | "12a"
-  lee       | "Lée"           | "2a"
-  ry        | "Ry"            | "2"
+// "Lée" is a label here too. Ben is the other person in each form.
+fn open_nested() -> BrowserTab {
+  lines = nested.map(((name, label)) => "{label},{name},1\n").join("")
+  open_building("{lines}Lée,Anne-Mary Lée,1\n7,Ben,1")
 }
 
-// A way to type the whole of someone's name or label.
-data Typing { meant: Owner, is_label: Bool, in_capitals: Bool, has_stray_spaces: Bool }
+fn carelessly(text: Str) -> Text { " {unicode.upper(text).replace(" ", "  ")}\u{a0}" }
 
-fn Typing.text(self) -> Text {
-  var text: Text = if @is_label { @meant.apartment } else { @meant.called }
-  if @in_capitals { text = unicode.upper(text) }
-  if @has_stray_spaces { " {text.replace(" ", "  ")}\u{a0}" } else { text }
+table Field | label: Str                    | button: Str? {
+  search    | "Find a name or an apartment" | none
+  owner     | "Absent owner"                | "Record slip"
+  proxy     | "Proxy"                       | "Record slip"
+  receiver  | "Hand the votes to"           | "Hand over and leave"
 }
 
-// Where it's typed, with the other person in that form.
-type Field = search | slip_owner(proxy: Owner) | slip_proxy(owner: Owner) | receiver(leaver: Owner)
-
-type Finish = enter | tab | button
-
-fn fill_and_send(tab: BrowserTab, field: Str, text: Str, finish: Finish, button: Str) {
-  tab.type(field, text)
-  if finish != :button { tab.press(finish.name) }
-  if not tab.is_disabled(button) { tab.press_in(button, "enter") }
+table change_made(field: Field, name: Str) -> Text {
+  :search   | _ => "{name} arrived"
+  :owner    | _ => "{name} named Ben as proxy"
+  :proxy    | _ => "Ben named {name} as proxy"
+  :receiver | _ => "Ben left, handing over to {name}"
 }
 
-test "a whole name or label gives that person or nobody, in every field and by every key" (
-  present: Set<Owner>,
-  field: Field,
-  typing: Typing,
-  finish: Finish,
-) {
-  set_time_limit(300s)
-  tab = open_building(nested)
-  for owner in present { tab.click("Check in {owner.called}") }
-  if field is :receiver(leaver) and not present.has(leaver) {
-    tab.click("Check in {leaver.called}")
+// The key to press after typing, if any, before the form's button.
+const ways: List<(Field, Text?)> = [
+  (:search, "enter"),
+  (:owner, "enter"), (:owner, "tab"), (:owner, none),
+  (:proxy, "enter"), (:proxy, "tab"), (:proxy, none),
+  (:receiver, "enter"), (:receiver, "tab"), (:receiver, none),
+]
+
+// Starts with everyone able to be chosen, so that a mistake always has someone to fall on.
+fn open_for(field: Field) -> BrowserTab {
+  tab = open_nested()
+  if field is :receiver {
+    tab.click("Check in Ben")
+    for (name, _) in nested { tab.click("Check in {name}") }
   }
 
-  meant = typing.meant
-  before = tab.texts(css(".last-change"))
-  (is_allowed, change) = match field {
-    :search => {
-      type_and_press(tab, "Find a name or an apartment", typing.text(), "enter")
-      (not present.has(meant), "{meant.called} arrived")
-    }
-    :slip_owner(proxy) => {
-      tab.click("Proxy slips (0)")
-      tab.type("Proxy", proxy.called)
-      fill_and_send(tab, "Absent owner", typing.text(), finish, "Record slip")
-      (not present.has(meant) and meant != proxy, "{meant.called} named {proxy.called} as proxy")
-    }
-    :slip_proxy(owner) => {
-      tab.click("Proxy slips (0)")
-      tab.type("Absent owner", owner.called)
-      fill_and_send(tab, "Proxy", typing.text(), finish, "Record slip")
-      (not present.has(owner) and meant != owner, "{owner.called} named {meant.called} as proxy")
-    }
-    :receiver(leaver) => {
-      tab.click("Leave: {leaver.called}")
-      fill_and_send(tab, "Hand the votes to", typing.text(), finish, "Hand over and leave")
-      (
-        present.has(meant) and meant != leaver,
-        "{leaver.called} left, handing over to {meant.called}",
-      )
-    }
+  tab
+}
+
+fn send(tab: BrowserTab, field: Field, text: Str, key: Text?, other: Str = "Ben") {
+  if field is :receiver { tab.click("Leave: {other}") }
+  if field is :owner | :proxy {
+    tab.click("Proxy slips (0)")
+    tab.type(if field is :owner { "Proxy" } else { "Absent owner" }, other)
   }
 
-  expect tab.texts(css(".last-change")) == if is_allowed { [change] } else { before }
+  tab.type(field.label, text)
+  if key is some(pressed) { tab.press(pressed) }
+  if field.button is some(button) and not tab.is_disabled(button) { tab.press_in(button, "enter") }
+  if tab.is_visible(css("dialog")) { tab.press_in(css("dialog footer :first-child"), "enter") }
+}
+
+fn last_change(tab: BrowserTab) -> Text { tab.texts(css(".last-change"))[0] }
+
+test "a whole name or label gives that person, in every field and by every key" {
+  set_time_limit(120s)
+  (field, key) = ways[each(0..ways.size)]
+  tab = open_for(field)
+  for (name, label) in nested {
+    for text in [name, label, carelessly(name), carelessly(label)] {
+      send(tab, field, text, key)
+      expect last_change(tab) == change_made(field, name)
+      tab.click("Undo")
+    }
+  }
+}
+
+test "a whole name or label gives nobody if she can't be chosen, in every field and by every key" {
+  set_time_limit(120s)
+  (field, key) = ways[each(0..ways.size)]
+  tab = open_for(field)
+  for (name, label) in nested {
+    if field is :search | :owner { tab.click("Check in {name}") }
+    if field is :receiver { leave(tab, name) }
+    before = last_change(tab)
+    for text in [name, label, carelessly(name), carelessly(label)] {
+      send(tab, field, text, key, other: if field is :proxy { name } else { "Ben" })
+      expect last_change(tab) == before
+    }
+
+    if field is :search { tab.type(field.label, "") }
+    if field is not :proxy { tab.click("Undo") }
+  }
 }
 
 fn highlighted(tab: BrowserTab) -> List<Text> {
