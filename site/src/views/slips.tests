@@ -101,3 +101,14 @@ test "with part of a name, Enter takes the suggestion and Tab keeps what was typ
   tab.click("Close")
   expect standing(tab, "Ana Ru") == "Guest, not here"
 }
+
+test "a mistyped apartment is refused, and doesn't become a guest" {
+  tab = open_lookalikes()
+  tab.click("Proxy slips (0)")
+  type_and_press(tab, "Absent owner", "holm", "enter")
+  type_and_press(tab, "Proxy", each("21", " 21 "), each("enter", "tab"))
+  expect tab.texts(css(".slips span")) == []
+  expect tab.is_visible("There's no such apartment as “21”.") and tab.is_disabled("Record slip")
+  tab.click("Close")
+  expect tab.count(css(".person")) == 8
+}
