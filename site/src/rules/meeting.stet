@@ -2,7 +2,7 @@
 import json { Json }
 import ./bylaws { Bylaws, Majority }
 import ./people
-import ./register { Name, Register, is_same_text }
+import ./register { Name, Register, begins_with_digit, is_same_text }
 import ./room { DoorRefusal, Room, Voter }
 import ./step { Amendment, DoorStep, FloorStep, Step }
 import ./vote { Seat, Vote }
@@ -71,6 +71,12 @@ pub fn Meeting.apply(edit self, step: Step, now: Moment) {
     @room.voter_for(name) == Voter { name, capacity: :owner }
       and not @room.slips.has(name)
       and @open_vote?.hands == (old @open_vote)?.hands
+  }
+
+  // An absent owner's slip may name anyone else, except a stranger whose name begins with a digit.
+  claim if step is :door(:give_proxy(owner, proxy)) {
+    is_someone = people.names(old self).has(proxy) or not begins_with_digit(proxy)
+    succeeds == (is_someone and proxy != owner and not old @room.present.has(owner))
   }
 
   line = @journal_line(step)

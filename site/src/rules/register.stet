@@ -42,6 +42,10 @@ pub fn distinct(names: [Name]) -> List<Name> { Map.of(names, name => (name, true
 // Whether two labels or names differ only as "3a" and "3A " do.
 pub fn is_same_text(a: Str, b: Str) -> Bool { a == b or unicode.name_key(a) == unicode.name_key(b) }
 
+pub fn begins_with_digit(text: Str) -> Bool {
+  not unicode.split_prefix_where(text, unicode.is_digit).0.is_empty()
+}
+
 pub fn Register.add(edit self, apartment: Apartment) {
   claim if fails { identical(self, old self) } else { @apartments == old @apartments + [apartment] }
 

@@ -25,3 +25,6 @@ test "a correction keeps the apartment's place, and a removal takes its share aw
   expect register.apartments.map(apartment => apartment.label) == ["1b", "2A"]
   expect register.total() == 53
 }
+
+expect begins_with_digit(each("21", "0", "9b", "3 A", "２１"))
+expect not begins_with_digit(each("", "Ana", "B7", "Émile 2"))

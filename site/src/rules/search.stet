@@ -60,8 +60,14 @@ pub fn suggest(everyone: [Person], eligible: [Person], typed: Str) -> Suggestion
 
   matches = eligible.filter(person => is_match(person, typed))
   meant = named(everyone, typed) else return Suggestions { people: matches, highlights_first: true }
-  if not eligible.has(meant) { return Suggestions { people: matches, highlights_first: false } }
-  Suggestions { people: [meant] + matches.filter(person => person != meant), highlights_first: true }
+  if not eligible.has(meant) {
+    return Suggestions { people: matches, highlights_first: false }
+  }
+
+  Suggestions {
+    people: [meant] + matches.filter(person => person != meant),
+    highlights_first: true,
+  }
 }
 
 // Whether the text is any part of this person's name, or of the label of an apartment of hers.
