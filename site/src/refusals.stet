@@ -17,9 +17,10 @@ pub table of_hand(refusal: HandRefusal) -> Text {
 }
 
 pub table of_step(refusal: MeetingRefusal) -> Text {
-  :already_here(name) => "{name} is already in the room."
-  :vote_is_open       => "Close or cancel the open vote first."
-  :no_open_vote       => "No vote is open."
+  :already_here(name)       => "{name} is already in the room."
+  :no_such_apartment(label) => "There's no such apartment as “{label}”."
+  :vote_is_open             => "Close or cancel the open vote first."
+  :no_open_vote             => "No vote is open."
 }
 
 pub fn of_repeat(repeat: ListedTwice) -> Text { "Apartment {repeat.label} is already listed." }

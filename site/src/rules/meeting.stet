@@ -9,7 +9,7 @@ import ./vote { Seat, Vote }
 
 pub data Entry { at: Moment, text: Text }
 
-pub type MeetingRefusal = already_here(Name) | vote_is_open | no_open_vote
+pub type MeetingRefusal = already_here(Name) | no_such_apartment(Text) | vote_is_open | no_open_vote
 
 pub type Meeting {
   pub readonly building: Text,
@@ -120,7 +120,10 @@ fn Meeting.apply_at_door(edit self, step: DoorStep) {
       if not @register.is_owner(leaver) { @room.withdraw_proxy(leaver) }
       if edit @open_vote is some(vote) { vote.note_departure(leaver) }
     }
-    :give_proxy(owner, proxy) => @room.give_proxy(owner, proxy)
+    :give_proxy(owner, proxy) => {
+      if people.is_mistyped_apartment(self, proxy) { fail MeetingRefusal.no_such_apartment(proxy) }
+      @room.give_proxy(owner, proxy)
+    }
     :withdraw_proxy(owner) => @room.withdraw_proxy(owner)
   }
 }

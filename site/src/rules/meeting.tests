@@ -86,6 +86,14 @@ test "a corrected name keeps its slips, but a new owner doesn't inherit one" {
   expect meeting.room.slips.is_empty()
 }
 
+test "a slip can't add a guest whose name begins with a digit, but can name such an owner" {
+  var meeting = small_meeting()
+  expect meeting.door(:give_proxy("Cy", "3M Ltd")) fails MeetingRefusal.no_such_apartment("3M Ltd")
+  meeting.amend(:respell("Ben", "3M Ltd"))
+  meeting.door(:give_proxy("Cy", "3M Ltd"))
+  expect meeting.room.slips.get("Cy")?.proxy == "3M Ltd"
+}
+
 // With only four people, random steps often meet. Gus is a guest.
 table Someone | called: Str {
   ana         | "Ana"

@@ -1,5 +1,8 @@
 import test_tabs { css, open_tab }
-import ../helpers { go_to, legend, open_quorate_sample, open_sample, open_vote, verdict }
+import ../helpers {
+  go_to, legend, open_lookalikes, open_quorate_sample, open_sample, open_vote, standing,
+  type_and_press, verdict,
+}
 
 with test_tabs
 
@@ -38,4 +41,29 @@ test "the next meeting keeps the building, and nothing is erased without a yes" 
   tab.click("Leave the sample")
   tab.click("Erase")
   expect tab.is_visible("Try a sample meeting")
+}
+
+test "a saved meeting with a guest called 21 opens, and that guest can still be named" {
+  tab = open_lookalikes()
+  tab.click("Proxy slips (0)")
+  type_and_press(tab, "Absent owner", "Eva Holm", "enter")
+  type_and_press(tab, "Proxy", "Gus", "enter")
+  tab.click("Close")
+  go_to(tab, "Building")
+  tab.click("Save a copy")
+
+  other = open_tab("/", browser: "phone")
+  other.add_file(
+    "old.json",
+    "application/json",
+    tab.downloads()[0].text().replace("Gus", "21").bytes,
+  )
+  other.type(css("input[type=file]"), "old.json")
+  other.reload()
+  type_and_press(other, "Find a name or an apartment", "21", "enter")
+  other.click("Proxy slips (1)")
+  type_and_press(other, "Absent owner", "1", "enter")
+  type_and_press(other, "Proxy", "21", "tab")
+  other.click("Record slip")
+  expect standing(other, "21") == "Here, with 15 shares"
 }

@@ -2,6 +2,7 @@
 import widgets/dialog { Dialog }
 import widgets/toasts
 import ../desk
+import ../refusals
 import ../rules/people { Person }
 import ../rules/register
 import ../rules/search
@@ -25,8 +26,12 @@ view SlipForm(on.done) {
     desk.everyone.filter(person => not person.is_here and not person.owns.is_empty())
   live owner = search.named(desk.everyone, @typed_owner)
   live proxy = search.named(desk.everyone, @typed_proxy)?.name else register.tidy(@typed_proxy)
-  live is_complete =
-    @owner is some(person) and @absent_owners.has(person) and @proxy != "" and @proxy != person.name
+  live is_mistyped = people.is_mistyped_apartment(desk.current, @proxy)
+  live is_complete = @owner is some(person)
+    and @absent_owners.has(person)
+    and @proxy != ""
+    and @proxy != person.name
+    and not @is_mistyped
 
   fn record() {
     person = @owner else return
@@ -50,7 +55,7 @@ view SlipForm(on.done) {
       label="Proxy"
       typed={edit @typed_proxy}
       among={desk.everyone.filter(person => @owner?.name != person.name)}
-      hint={proxy_hint(@proxy, @owner, desk.everyone)}
+      hint={proxy_hint(@proxy, @is_mistyped, @owner, desk.everyone)}
     />
     <footer>
       <button type="button" on.click={on.done()}>"Close"</button>
@@ -71,8 +76,9 @@ fn owner_hint(typed: Str, found: Person?) -> Text {
   "The slip covers {wording.labels(owner.owns)}."
 }
 
-fn proxy_hint(name: Str, owner: Person?, everyone: [Person]) -> Text {
+fn proxy_hint(name: Str, is_mistyped: Bool, owner: Person?, everyone: [Person]) -> Text {
   if name.is_empty() { return "Another owner, or a guest's full name." }
+  if is_mistyped { return refusals.of_step(:no_such_apartment(name)) }
   if owner?.name == name { return "{name} is the owner. Nobody can be their own proxy." }
   proxy = search.named(everyone, name) else return "“{name}” will be added as a guest, to check in."
   if proxy.is_here { "{name} is in the room." } else { "The slip counts once {name} checks in." }
