@@ -147,3 +147,11 @@ test "the highlight doesn't pass to someone else when another tab checks her out
   tab.press("enter")
   expect tab.value("Hand the votes to") == "2" and tab.is_visible("Yuri Pak isn't in the room.")
 }
+
+test "the suggestions leave the field's sentence readable" {
+  tab = open_lookalikes()
+  tab.click("Proxy slips (0)")
+  tab.type("Absent owner", "3")
+  sentence = tab.bounding_box(css(".name-field:focus-within .hint"))
+  expect not tab.bounding_box(css(".floating-panel")).overlaps(sentence)
+}
