@@ -148,10 +148,18 @@ test "the highlight doesn't pass to someone else when another tab checks her out
   expect tab.value("Hand the votes to") == "2" and tab.is_visible("Yuri Pak isn't in the room.")
 }
 
-test "the suggestions leave the field's sentence readable" {
+// On a phone a sentence can grow to two lines, and in a short window the list opens upward.
+test "the suggestions leave the field's sentence readable, in every field and window" {
+  set_time_limit(120s)
+  field = each(Field.owner, Field.proxy, Field.receiver)
+  (width, height) = each((1280, 800), (360, 740), (740, 360))
   tab = open_lookalikes()
-  tab.click("Proxy slips (0)")
-  tab.type("Absent owner", "3")
-  sentence = tab.bounding_box(css(".name-field:focus-within .hint"))
-  expect not tab.bounding_box(css(".floating-panel")).overlaps(sentence)
+  tab.resize(width, height)
+  for name in ["Ana Ruiz", "Dov Stern", "Anne-Mary Lee"] { tab.click("Check in {name}") }
+  tab.click(if field is :receiver { "Leave: Ben Cole" } else { "Proxy slips (0)" })
+  for text in ["e", "1", if field is :owner { "3" } else { "Mary Le" }, "4"] {
+    tab.type(field.label, text)
+    sentence = tab.bounding_box(css(".name-field:focus-within .hint"))
+    expect not tab.bounding_box(css(".floating-panel")).overlaps(sentence)
+  }
 }
