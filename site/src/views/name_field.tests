@@ -130,6 +130,19 @@ test "a highlight doesn't outlast more typing" {
   expect tab.value("Absent owner") == "Mary Lee"
 }
 
+test "a list that's opened again highlights the person in the field" {
+  tab = open_lookalikes()
+  tab.click("Proxy slips (0)")
+  type_and_press(tab, "Absent owner", "mary", "down")
+  tab.press("enter")
+  tab.click("Absent owner")
+  expect highlighted(tab) == ["Mary Lee 4"]
+  tab.press("down")
+  tab.press(each("escape", "tab"))
+  tab.click("Absent owner")
+  expect highlighted(tab) == ["Mary Lee 4"]
+}
+
 test "the highlight doesn't pass to someone else when another tab checks her out" {
   tab = open_lookalikes()
   tab.click("Check in Yuri Pak")

@@ -72,8 +72,12 @@ fn owner_hint(typed: Str, found: Person?) -> Text {
     return "{owner.name} is in the room, and can hand over on leaving."
   }
 
-  if owner.slip is some(slip) { return "This replaces the slip that names {slip.proxy}." }
-  "The slip covers {wording.labels(owner.owns)}."
+  who = "The owner is {owner.name}."
+  if owner.slip is some(slip) {
+    return "{who} This replaces the slip that names {slip.proxy}."
+  }
+
+  "{who} The slip covers {wording.labels(owner.owns)}."
 }
 
 fn proxy_hint(name: Str, is_mistyped: Bool, owner: Person?, everyone: [Person]) -> Text {

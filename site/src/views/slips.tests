@@ -32,7 +32,7 @@ test "a second slip replaces the first, and a new guest counts once checked in" 
   tab = open_sample()
   tab.click("Proxy slips (4)")
   fill_slip(tab, "Ruth Adler", "Zoe Quinn")
-  expect tab.is_visible("This replaces the slip that names Ana Ortega.")
+  expect tab.is_visible("The owner is Ruth Adler. This replaces the slip that names Ana Ortega.")
   tab.click("Record slip")
   tab.click("Close")
   expect legend(tab)[1] == "By proxy 30"
@@ -73,6 +73,7 @@ test "Enter and Tab agree on a whole name that's inside another" {
   tab = open_lookalikes()
   tab.click("Proxy slips (0)")
   type_and_press(tab, "Absent owner", "mary lee", key)
+  expect tab.is_visible("The owner is Mary Lee. The slip covers 4.")
   type_and_press(tab, "Proxy", "2", key)
   tab.click("Record slip")
   expect tab.texts(css(".slips span")) == ["Mary Lee → Yuri Pak"]
