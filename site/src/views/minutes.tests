@@ -1,5 +1,5 @@
 import test_tabs { BrowserTab, css }
-import ../helpers { go_to, hand_over, leave, open_quorate_sample, open_vote }
+import ../helpers { go_to, hand_over, leave, open_lookalikes, open_quorate_sample, open_vote }
 
 with test_tabs
 
@@ -94,4 +94,23 @@ test "a large building's minutes have every apartment" {
   tab.click("Done")
   go_to(tab, "Minutes")
   expect tab.count(css("tbody tr")) == 150 and tab.texts(css(".result .badge")) == ["Carried"]
+}
+
+test "a share has thousands commas in the minutes, and plain digits in the spreadsheet" {
+  (digits, shown) = each(("1250", "1,250"), ("1000000000", "1,000,000,000"))
+  tab = open_lookalikes()
+  go_to(tab, "Building")
+  tab.click("Change 3")
+  tab.click("Edit the apartment")
+  tab.type("Share, as a whole number", digits)
+  tab.click("Save")
+  open_vote(tab, "Roof", "Simple majority")
+  tab.click("Ben Cole: For")
+  tab.click("Close the vote")
+  tab.click("Done")
+  go_to(tab, "Minutes")
+  expect lines_for(tab, "3") == ["Ben Cole|{shown}|Ben Cole|Owner|For"]
+  tab.click("Spreadsheet")
+  expect tab.downloads()[0].text().lines()[3]
+    == "1,Roof,Carried,3,Ben Cole,{digits},Ben Cole,Owner,For"
 }
