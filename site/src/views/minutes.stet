@@ -101,7 +101,11 @@ view Roll(label: Str, lines: List<Line>) {
   <data_table.Table table={@table} label={label} cards={false}>
     view cell(line, field) {
       <span class.muted={line.counted_as == Stance.absent.label}>
-        {@table.cell_text(line, field)}
+        if field == "share" {
+          "{line.share.with_commas()}"
+        } else {
+          "{@table.cell_text(line, field)}"
+        }
       </span>
     }
   </data_table.Table>
