@@ -1,6 +1,7 @@
 // A whole meeting, and the one function that changes it.
 import json { Json }
 import ./bylaws { Bylaws, Majority }
+import ./expected
 import ./people
 import ./register { Name, Register, begins_with_digit, is_same_text }
 import ./room { DoorRefusal, Room, Voter }
@@ -77,6 +78,45 @@ pub fn Meeting.apply(edit self, step: Step, now: Moment) {
   claim if step is :door(:give_proxy(owner, proxy)) {
     is_someone = people.names(old self).has(proxy) or not begins_with_digit(proxy)
     succeeds == (is_someone and proxy != owner and not old @room.present.has(owner))
+  }
+
+  // A step at the door moves just the people and the slips that it's about.
+  claim if succeeds and step is :door(door_step) {
+    every name: Name {
+      @room.present.has(name) == expected.is_present_after(old self, door_step, name)
+    }
+  }
+
+  claim if succeeds and step is :door(door_step) {
+    every owner: Name {
+      @room.slips.get(owner) == expected.slip_after(old self, door_step, owner)
+    }
+  }
+
+  claim if step is :floor(_) { identical(@room, old @room) }
+
+  // Nobody gets a proxy that she didn't name herself, so a slip that was taken back stays gone.
+  claim if step is not :amend(:respell(_, _)) {
+    every owner, slip in @room.slips {
+      (old @room.slips).get(owner)?.proxy == slip.proxy
+        or step == :door(:give_proxy(owner, slip.proxy))
+        or step == :door(:hand_over(owner, slip.proxy))
+    }
+  }
+
+  // A handover gives the receiver all that the leaver may pass on, and moves nobody else's vote.
+  claim if succeeds and step is :door(:hand_over(leaver, receiver)) {
+    every apartment in @register.apartments {
+      voter_before = (old @room).voter_for(apartment.owner)?.name
+      voter_now = @room.voter_for(apartment.owner)?.name
+      if voter_before != leaver {
+        voter_now == voter_before
+      } else if apartment.owner == leaver or @bylaws.allows_substitutes {
+        voter_now == receiver
+      } else {
+        voter_now is none
+      }
+    }
   }
 
   line = @journal_line(step)

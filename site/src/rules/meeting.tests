@@ -94,6 +94,35 @@ test "a slip can't add a guest whose name begins with a digit, but can name such
   expect meeting.room.slips.get("Cy")?.proxy == "3M Ltd"
 }
 
+test "a handover passes on just the leaver's slips, and a guest leaves no slip of her own" {
+  var meeting = small_meeting()
+  meeting.door(:give_proxy("Ana", "Gus"))
+  meeting.door(:give_proxy("Cy", "Hal"))
+  for name in ["Ben", "Gus"] { meeting.door(:arrive(name)) }
+  meeting.door(:hand_over("Gus", "Ben"))
+  meeting.open()
+  meeting.floor(:close_vote)
+  expect voters(meeting.closed_votes[0]) == ["Ben", "Ben", "nobody", "Ben"]
+  expect meeting.room.slips.keys() == ["Ana", "Cy"]
+}
+
+test "a slip that was withdrawn or taken back isn't passed on by its former proxy" {
+  var meeting = small_meeting()
+  meeting.door(:give_proxy("Ana", "Ben"))
+  for name in ["Ben", "Cy"] { meeting.door(:arrive(name)) }
+  if each(false, true) {
+    meeting.door(:withdraw_proxy("Ana"))
+  } else {
+    meeting.door(:arrive("Ana"))
+    meeting.door(:leave("Ana"))
+  }
+
+  meeting.door(:hand_over("Ben", "Cy"))
+  expect meeting.room.voter_for("Ana") is none
+  meeting.door(:arrive("Ben"))
+  expect meeting.room.voter_for("Ana") is none
+}
+
 // With only four people, random steps often meet. Gus is a guest.
 table Someone | called: Str {
   ana         | "Ana"

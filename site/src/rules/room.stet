@@ -33,6 +33,15 @@ pub fn Room.voter_for(self, owner: Str) -> Voter? {
     @present.has(voter.name) and @may_vote_for(voter.name, owner)
   }
 
+  // She votes by the right that she really has.
+  claim if result is some(voter) {
+    match voter.capacity {
+      :owner => voter.name == owner
+      :proxy => @slips.get(owner) == Slip { proxy: voter.name }
+      :substitute(proxy) => @slips.get(owner) == Slip { proxy, substitute: voter.name }
+    }
+  }
+
   // An owner is left out only if nobody who could vote for her is here.
   claim if result is none {
     every name in @present { not @may_vote_for(name, owner) }

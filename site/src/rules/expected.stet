@@ -1,0 +1,40 @@
+// What each step has to do to a meeting, one person at a time. `Meeting.apply` is proved to agree.
+// This calls none of the code that takes the steps, or a mistake there would be a mistake here too.
+import ./meeting { Meeting }
+import ./register { Name }
+import ./room { Slip }
+import ./step { DoorStep }
+
+pub spec fn owns_apartment(meeting: Meeting, name: Name) -> Bool {
+  any apartment in meeting.register.apartments { apartment.owner == name }
+}
+
+pub spec fn is_present_after(before: Meeting, step: DoorStep, name: Name) -> Bool {
+  was_present = before.room.present.has(name)
+  match step {
+    :arrive(comer) => was_present or name == comer
+    :leave(leaver) | :hand_over(leaver, _) => was_present and name != leaver
+    :give_proxy(_, _) | :withdraw_proxy(_) => was_present
+  }
+}
+
+pub spec fn slip_after(before: Meeting, step: DoorStep, owner: Name) -> Slip? {
+  on_file = before.room.slips.get(owner)
+  match step {
+    :arrive(comer) if comer == owner => none
+    :arrive(comer) if on_file?.proxy == comer => Slip { proxy: comer }
+    :hand_over(leaver, receiver) if leaver == owner => if owns_apartment(before, owner) {
+      Slip { proxy: receiver }
+    } else {
+      none
+    }
+    :hand_over(leaver, receiver) if before.bylaws.allows_substitutes => {
+      slip = try on_file
+      is_hers = slip.proxy == leaver or slip.substitute == leaver
+      if is_hers { Slip { proxy: slip.proxy, substitute: receiver } } else { slip }
+    }
+    :give_proxy(giver, proxy) if giver == owner => Slip { proxy }
+    :withdraw_proxy(giver) if giver == owner => none
+    else => on_file
+  }
+}
