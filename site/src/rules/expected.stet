@@ -3,7 +3,8 @@
 import ./meeting { Meeting }
 import ./register { Name }
 import ./room { Slip }
-import ./step { DoorStep }
+import ./step { DoorStep, Step }
+import ./vote { Hand, Vote }
 
 pub spec fn owns_apartment(meeting: Meeting, name: Name) -> Bool {
   any apartment in meeting.register.apartments { apartment.owner == name }
@@ -36,5 +37,22 @@ pub spec fn slip_after(before: Meeting, step: DoorStep, owner: Name) -> Slip? {
     :give_proxy(giver, proxy) if giver == owner => Slip { proxy }
     :withdraw_proxy(giver) if giver == owner => none
     else => on_file
+  }
+}
+
+// This asks the room itself who is here, and not the vote's own note of who has left.
+pub spec fn can_raise_hand(meeting: Meeting, vote: Vote, name: Name) -> Bool {
+  meeting.room.present.has(name) and any seat in vote.roll { seat.voter?.name == name }
+}
+
+// For a step that leaves this vote open.
+pub spec fn hand_after(before: Meeting, vote: Vote, step: Step, name: Name) -> Hand? {
+  raised = vote.hands.get(name)
+  match step {
+    :floor(:set_hand(tapped, hand)) if tapped == name => hand
+    :floor(:set_remaining_hands(hand)) if raised is none and can_raise_hand(before, vote, name) =>
+      hand
+    :floor(:restart_vote) => none
+    else => raised
   }
 }

@@ -52,7 +52,7 @@ pub fn Meeting.apply(edit self, step: Step, now: Moment) {
     identical(@closed_votes, old @closed_votes)
   }
 
-  // While a vote is open, no step changes who speaks for an apartment, or what it takes to pass.
+  // While a vote is open, no step changes its motion, its roll or what it takes to pass.
   claim if (old @open_vote) is some(before) and @open_vote is some(after) {
     step is :floor(:restart_vote) or has_same_terms(before, after)
   }
@@ -62,7 +62,39 @@ pub fn Meeting.apply(edit self, step: Step, now: Moment) {
     @open_vote is some(vote) and vote.hands.is_empty() and @is_seated_in(vote)
   }
 
-  claim if succeeds and step is :floor(:open_vote(_, majority)) { @open_vote?.majority == majority }
+  claim if succeeds and step is :floor(:open_vote(motion, majority)) {
+    @open_vote?.motion == motion and @open_vote?.majority == majority
+  }
+
+  // A vote that's started again puts the same question.
+  claim if step is :floor(:restart_vote) and (old @open_vote) is some(before) {
+    @open_vote?.motion == before.motion and @open_vote?.majority == before.majority
+  }
+
+  // A vote is open from the step that opens it until one that closes or cancels it.
+  claim if succeeds {
+    @open_vote?.opened_at == match step {
+      :floor(:open_vote(_, _) | :restart_vote) => some(now)
+      :floor(:cancel_vote | :close_vote) => none
+      else => (old @open_vote)?.opened_at
+    }
+  }
+
+  // A hand is recorded as it was tapped, and nothing at the door raises, changes or lowers one.
+  claim if succeeds and (old @open_vote) is some(before) and @open_vote is some(after) {
+    every name: Name {
+      after.hands.get(name) == expected.hand_after(old self, before, step, name)
+    }
+  }
+
+  // A share that has dropped out of a vote comes back into it only when its voter does.
+  claim if (old @open_vote) is some(before) and @open_vote is some(after) {
+    every seat in before.roll {
+      if before.stance(seat) == :absent and after.stance(seat) != :absent {
+        step is :floor(:restart_vote) or (step is :door(:arrive(name)) and seat.voter?.name == name)
+      }
+    }
+  }
 
   // Nobody is ever turned away at the door.
   claim if step is :door(:arrive(name)) { @room.present.has(name) }
@@ -130,7 +162,10 @@ pub fn Meeting.apply(edit self, step: Step, now: Moment) {
 }
 
 spec fn has_same_terms(before: Vote, after: Vote) -> Bool {
-  after.roll == before.roll and after.quorum == before.quorum and after.majority == before.majority
+  after.motion == before.motion
+    and after.roll == before.roll
+    and after.quorum == before.quorum
+    and after.majority == before.majority
 }
 
 spec fn Meeting.is_seated_in(self, vote: Vote) -> Bool {

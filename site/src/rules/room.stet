@@ -6,6 +6,8 @@ import ./register { Name }
 pub data Slip { proxy: Name, substitute: Name? = none }
 pub Slip is Json
 
+spec fn Slip.names(self, name: Str) -> Bool { @proxy == name or @substitute == name }
+
 // The right by which someone votes for an apartment.
 pub type Capacity = owner | proxy | substitute(for_proxy: Name)
 pub data Voter { name: Name, capacity: Capacity }
@@ -56,8 +58,7 @@ pub fn Room.voter_for(self, owner: Str) -> Voter? {
 }
 
 spec fn Room.may_vote_for(self, name: Str, owner: Str) -> Bool {
-  name == owner
-    or (@slips.get(owner) is some(slip) and (slip.proxy == name or slip.substitute == name))
+  name == owner or (@slips.get(owner) is some(slip) and slip.names(name))
 }
 
 // Whoever arrives takes back her own proxy, and any slips that she had passed to a substitute.
@@ -65,6 +66,12 @@ pub fn Room.arrive(edit self, name: Str) {
   claim @present.has(name) and not @slips.has(name)
   claim every other: Name {
     other == name or @present.has(other) == old @present.has(other)
+  }
+
+  claim every owner: Name {
+    was = (old @slips).get(owner)
+    owner == name
+      or @slips.get(owner) == if was?.proxy == name { some(Slip { proxy: name }) } else { was }
   }
 
   _ = @slips.swap_remove(name)
@@ -91,6 +98,19 @@ pub fn Room.hand_over(edit self, leaver: Str, receiver: Str, allows_substitutes:
   } else {
     every other: Name {
       @present.has(other) == (other != leaver and old @present.has(other))
+    }
+  }
+
+  claim if succeeds {
+    every owner: Name {
+      was = (old @slips).get(owner)
+      if owner == leaver {
+        @slips.get(owner) == Slip { proxy: receiver }
+      } else if allows_substitutes and was is some(slip) and slip.names(leaver) {
+        @slips.get(owner) == Slip { proxy: slip.proxy, substitute: receiver }
+      } else {
+        @slips.get(owner) == was
+      }
     }
   }
 

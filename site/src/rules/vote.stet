@@ -66,7 +66,7 @@ pub fn Vote.new(
     result.roll[position] == Seat { apartment, voter: room.voter_for(apartment.owner) }
   }
 
-  claim result.majority == majority and result.quorum == quorum
+  claim result.motion == motion and result.majority == majority and result.quorum == quorum
   claim result.hands.is_empty() and result.gone.is_empty()
 
   roll =
@@ -92,6 +92,10 @@ pub fn Vote.set_hand(edit self, name: Str, hand: Hand?) {
 pub fn Vote.set_remaining_hands(edit self, hand: Hand) {
   claim identical(self, Vote { ..old self, hands: @hands })
   claim every name, raised in old @hands { @hands.get(name) == raised }
+  claim every name: Name {
+    is_waiting = not @gone.has(name) and any seat in @roll { seat.voter?.name == name }
+    (old @hands).has(name) or @hands.get(name) == if is_waiting { some(hand) } else { none }
+  }
 
   for seat in @roll {
     voter = seat.voter else continue
