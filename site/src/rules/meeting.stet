@@ -27,6 +27,21 @@ pub type Meeting {
       if seat.voter is some(voter) { vote.gone.has(voter.name) != @room.present.has(voter.name) }
     }
   }
+  // The open vote is about the building as it stands.
+  claim if @open_vote is some(vote) {
+    vote.quorum == @bylaws.quorum
+      and vote.roll.size == @register.apartments.size
+      and every position, seat in vote.roll { seat.apartment == @register.apartments[position] }
+  }
+  // There are no substitutes where the building forbids them, in the room or in the open vote.
+  claim @bylaws.allows_substitutes or every _, slip in @room.slips { slip.substitute is none }
+  claim if not @bylaws.allows_substitutes and @open_vote is some(vote) {
+    every seat in vote.roll { seat.voter?.capacity is not some(:substitute(_)) }
+  }
+  // The minutes only ever grow, whatever methods are added later.
+  claim every pub method {
+    @closed_votes.starts_with(old @closed_votes) and @journal.starts_with(old @journal)
+  }
 
 pub Meeting is Json
 
@@ -149,6 +164,11 @@ pub fn Meeting.apply(edit self, step: Step, now: Moment) {
         voter_now is none
       }
     }
+  }
+
+  // Only an amendment changes the building, and never during a vote.
+  claim if step is not :amend(_) or (old @open_vote) is not none {
+    @building == old @building and @register == old @register and @bylaws == old @bylaws
   }
 
   line = @journal_line(step)

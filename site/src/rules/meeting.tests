@@ -123,6 +123,46 @@ test "a slip that was withdrawn or taken back isn't passed on by its former prox
   expect meeting.room.voter_for("Ana") is none
 }
 
+test "forbidding substitutes dismisses them, and allowing them again doesn't bring them back" {
+  var meeting = small_meeting()
+  meeting.door(:give_proxy("Ana", "Ben"))
+  for name in ["Ben", "Cy"] { meeting.door(:arrive(name)) }
+  meeting.door(:hand_over("Ben", "Cy"))
+  meeting.amend(:set_bylaws(Bylaws { ..bylaws.usual(), allows_substitutes: false }))
+  meeting.amend(:set_bylaws(bylaws.usual()))
+  expect meeting.room.slips.get("Ana") == room.Slip { proxy: "Ben" }
+}
+
+// An earlier version of the page saved this, so don't regenerate it. Gus voted for Ana, and handed
+// over to Ben. In the second vote, Ben is against and Cy has walked out.
+const mid_vote: Str = embed "golden/mid_vote.json"
+
+test "a meeting that an earlier version saved goes on with the same votes" {
+  var meeting = json.decode<Meeting>(mid_vote)
+  meeting.floor(:set_remaining_hands(:in_favor))
+  meeting.floor(:close_vote)
+  [roof, bikes] = meeting.closed_votes else panic("two votes have closed")
+  expect voters(roof) == ["Gus", "Ben", "Cy", "Gus"]
+  expect voters(bikes) == ["Ben", "Ben", "Cy", "Ben"]
+  expect vote.Stance.all.map(stance => tally.count(roof).shares(stance)) == [50, 30, 20, 0, 0]
+  expect vote.Stance.all.map(stance => tally.count(bikes).shares(stance)) == [0, 80, 0, 0, 20]
+}
+
+table Damage              | sound: Str                   | damaged: Str {
+  forbidden_substitute    | `"allows_substitutes": true` | `"allows_substitutes": false`
+  apartment_twice         | `"label": "4"`               | `"label": "1"`
+  share_of_zero           | `"share": 5}`                | `"share": 0}`
+  share_unlike_the_roll   | "\"share\": 45},\n"          | "\"share\": 46},\n"
+  owner_here_with_a_proxy | `"present": ["Ben"]`         | `"present": ["Ben", "Ana"]`
+  leaver_still_counted    | `"gone": ["Cy"]`             | `"gone": []`
+  quorum_out_of_reach     | `"denominator": 2`           | `"denominator": 0`
+}
+
+test "a saved meeting that breaks a rule can't be read" {
+  damage = each(Damage.all)
+  expect json.try_decode<Meeting>(mid_vote.replace(damage.sound, damage.damaged)) is none
+}
+
 // With only four people, random steps often meet. Gus is a guest.
 table Someone | called: Str {
   ana         | "Ana"
