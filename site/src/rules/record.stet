@@ -19,12 +19,47 @@ pub fn lines(vote: Vote) -> List<Line> {
   claim result.size == vote.roll.size
   claim every position, seat in vote.roll {
     result[position].apartment == seat.apartment.label
+      and result[position].owner == seat.apartment.owner
       and result[position].share == seat.apartment.share
   }
 
   // Whenever a share was represented, its line names the person who carried it.
   claim every position, seat in vote.roll {
     vote.stance(seat) == :absent or seat.voter?.name == result[position].represented_by
+  }
+
+  // It says by what right she carried it, and how her hand counted.
+  claim every position, seat in vote.roll {
+    if vote.stance(seat) != :absent and seat.voter is some(voter) {
+      result[position].capacity == match voter.capacity {
+        :owner => "Owner"
+        :proxy => "Proxy"
+        :substitute(proxy) => "Substitute for {proxy}"
+      }
+    }
+  }
+
+  claim every position, seat in vote.roll {
+    if vote.stance(seat) != :absent and seat.voter is some(voter) {
+      result[position].counted_as == match vote.hands.get(voter.name) {
+        some(:in_favor) => "For"
+        some(:against) => "Against"
+        some(:abstain) => "Abstained"
+        none => "No hand"
+      }
+    }
+  }
+
+  // Any other line credits nobody, though it tells of a voter who walked out.
+  claim every position, seat in vote.roll {
+    if vote.stance(seat) == :absent {
+      result[position].capacity == ""
+        and result[position].counted_as == "Not represented"
+        and result[position].represented_by == match seat.voter {
+          some(voter) => "Nobody: {voter.name} left without voting"
+          none => "Nobody"
+        }
+    }
   }
 
   vote.roll.map(seat => Line {

@@ -33,15 +33,16 @@ spec fn represented_shares(vote: Vote) -> Int {
   building_shares(vote) - shares_that_are(vote, :absent)
 }
 
-spec fn has_majority(vote: Vote) -> Bool {
-  in_favor = shares_that_are(vote, :in_favor)
-  base = match vote.majority.base {
-    :cast => in_favor + shares_that_are(vote, :against)
+spec fn base_shares(vote: Vote) -> Int {
+  match vote.majority.base {
+    :cast => shares_that_are(vote, :in_favor) + shares_that_are(vote, :against)
     :represented => represented_shares(vote)
     :building => building_shares(vote)
   }
+}
 
-  meets(in_favor, base, vote.majority.threshold)
+spec fn has_majority(vote: Vote) -> Bool {
+  meets(shares_that_are(vote, :in_favor), base_shares(vote), vote.majority.threshold)
 }
 
 pub fn count(vote: Vote) -> Tally {
@@ -60,6 +61,18 @@ pub fn count(vote: Vote) -> Tally {
   claim result.building == building_shares(vote) and result.represented == represented_shares(vote)
   claim (result.represented >= result.needed_for_quorum) == is_quorate
   claim (result.in_favor >= result.needed_to_carry) == has_majority(vote)
+  claim result.in_favor == shares_that_are(vote, :in_favor)
+  claim result.against == shares_that_are(vote, :against)
+  claim result.base == base_shares(vote)
+
+  // Each figure that's announced as needed is the least that would do.
+  claim every shares: Int {
+    (shares >= result.needed_for_quorum) == meets(shares, building_shares(vote), vote.quorum)
+  }
+
+  claim every shares: Int {
+    (shares >= result.needed_to_carry) == meets(shares, base_shares(vote), vote.majority.threshold)
+  }
 
   // Whatever the bylaws say, nothing is carried that nobody voted for.
   claim if result.outcome == :carried { result.in_favor > 0 }
