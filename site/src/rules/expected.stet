@@ -56,3 +56,24 @@ pub spec fn hand_after(before: Meeting, vote: Vote, step: Step, name: Name) -> H
     else => raised
   }
 }
+
+// An owner, or anyone who is in the room, is named on a slip or is on the open vote's roll.
+pub spec fn is_known(meeting: Meeting, name: Name) -> Bool {
+  owns_apartment(meeting, name)
+    or meeting.room.present.has(name)
+    or (any _, slip in meeting.room.slips { slip.proxy == name or slip.substitute == name })
+    or (meeting.open_vote is some(vote) and any seat in vote.roll { seat.voter?.name == name })
+}
+
+// What someone is called once `name` has been corrected.
+pub spec fn respelled(someone: Name, name: Name, corrected: Name) -> Name {
+  if someone == name { corrected } else { someone }
+}
+
+pub spec fn respelled_slip(on_file: Slip?, name: Name, corrected: Name) -> Slip? {
+  slip = try on_file
+  Slip {
+    proxy: if slip.proxy == name { corrected } else { slip.proxy },
+    substitute: if slip.substitute == name { some(corrected) } else { slip.substitute },
+  }
+}

@@ -3,7 +3,7 @@ import json { Json }
 import ./bylaws { Bylaws, Majority }
 import ./expected
 import ./people
-import ./register { Name, Register, begins_with_digit, is_same_text }
+import ./register { Apartment, Name, Register, begins_with_digit, is_same_text }
 import ./room { DoorRefusal, Room, Voter }
 import ./step { Amendment, DoorStep, FloorStep, Step }
 import ./vote { Seat, Vote }
@@ -169,6 +169,44 @@ pub fn Meeting.apply(edit self, step: Step, now: Moment) {
   // Only an amendment changes the building, and never during a vote.
   claim if step is not :amend(_) or (old @open_vote) is not none {
     @building == old @building and @register == old @register and @bylaws == old @bylaws
+  }
+
+  // A corrected name keeps its apartments, its place in the room and its slips.
+  claim if succeeds and step is :amend(:respell(name, corrected)) {
+    @register.apartments.size == old @register.apartments.size
+      and every position, was in old @register.apartments {
+        @register.apartments[position]
+          == Apartment { ..was, owner: expected.respelled(was.owner, name, corrected) }
+      }
+  }
+
+  claim if succeeds and step is :amend(:respell(name, corrected)) {
+    @room.present.has(corrected) == old @room.present.has(name) and every other: Name {
+      other == corrected
+        or @room.present.has(other) == (other != name and old @room.present.has(other))
+    }
+  }
+
+  claim if succeeds and step is :amend(:respell(name, corrected)) {
+    every was in old @register.apartments {
+      @room.slips.get(expected.respelled(was.owner, name, corrected))
+        == expected.respelled_slip((old @room.slips).get(was.owner), name, corrected)
+    }
+  }
+
+  // It never makes two people one, and every apartment keeps the voter that it had.
+  claim if succeeds and step is :amend(:respell(name, corrected)) {
+    every other: Name {
+      other == name or not expected.is_known(old self, other) or not is_same_text(other, corrected)
+    }
+  }
+
+  claim if succeeds and step is :amend(:respell(name, corrected)) {
+    every was in old @register.apartments {
+      @room.voter_for(expected.respelled(was.owner, name, corrected))?.name
+        == (old @room).voter_for(was.owner)
+          .map(voter => expected.respelled(voter.name, name, corrected))
+    }
   }
 
   line = @journal_line(step)

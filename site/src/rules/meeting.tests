@@ -86,6 +86,18 @@ test "a corrected name keeps its slips, but a new owner doesn't inherit one" {
   expect meeting.room.slips.is_empty()
 }
 
+test "a corrected substitute keeps her slips, and nobody can be respelled as her" {
+  var meeting = small_meeting()
+  meeting.door(:give_proxy("Ana", "Ben"))
+  for name in ["Ben", "Gus"] { meeting.door(:arrive(name)) }
+  meeting.door(:hand_over("Ben", "Gus"))
+  meeting.door(:withdraw_proxy("Ben"))
+  meeting.door(:leave("Gus"))
+  expect meeting.amend(:respell("Cy", "Gus")) fails DoorRefusal.name_taken("Gus")
+  meeting.amend(:respell("Gus", "GUS"))
+  expect meeting.room.slips.get("Ana") == room.Slip { proxy: "Ben", substitute: "GUS" }
+}
+
 test "a slip can't add a guest whose name begins with a digit, but can name such an owner" {
   var meeting = small_meeting()
   expect meeting.door(:give_proxy("Cy", "3M Ltd")) fails MeetingRefusal.no_such_apartment("3M Ltd")

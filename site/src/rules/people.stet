@@ -1,4 +1,5 @@
 // A meeting person by person: whose shares each hand carries, and how they add up to a quorum.
+import ./expected
 import ./meeting { Meeting }
 import ./register { Apartment, Name, begins_with_digit, distinct, is_same_text }
 import ./room { Slip, Voter }
@@ -35,7 +36,13 @@ pub fn load_of(roll: [Seat], name: Str) -> Load {
 // A load for each person who is on the roll.
 pub fn loads(roll: [Seat]) -> List<Load> { voters_on(roll).map(name => load_of(roll, name)) }
 
-fn voters_on(roll: [Seat]) -> List<Name> { distinct(roll.filter_map(seat => seat.voter?.name)) }
+fn voters_on(roll: [Seat]) -> List<Name> {
+  claim every name: Name {
+    result.has(name) == any seat in roll { seat.voter?.name == name }
+  }
+
+  distinct(roll.filter_map(seat => seat.voter?.name))
+}
 
 pub data Attendance { in_person: Int, by_proxy: Int, building: Int, needed: Int }
 
@@ -71,15 +78,27 @@ pub fn attendance(meeting: Meeting) -> Attendance {
 
 // The owners, and any guest who is in the room, is named on a slip or is on the open vote's roll.
 pub fn names(meeting: Meeting) -> List<Name> {
+  claim every name: Name { result.has(name) == expected.is_known(meeting, name) }
+
   var found = meeting.register.owners()
   for name in meeting.room.present { found.push(name) }
-  for _, slip in meeting.room.slips {
+  found.append(named_on(meeting.room.slips.values()))
+  if meeting.open_vote is some(vote) { found.append(voters_on(vote.roll)) }
+  distinct(found)
+}
+
+fn named_on(slips: [Slip]) -> List<Name> {
+  claim every name: Name {
+    result.has(name) == any slip in slips { slip.proxy == name or slip.substitute == name }
+  }
+
+  var found = List<Name>()
+  for slip in slips {
     found.push(slip.proxy)
     if slip.substitute is some(substitute) { found.push(substitute) }
   }
 
-  if meeting.open_vote is some(vote) { found.append(voters_on(vote.roll)) }
-  distinct(found)
+  found
 }
 
 // The name as the meeting already spells it, so that "ana ortega" doesn't become a second person.

@@ -37,7 +37,11 @@ pub fn tidy(typed: Str) -> Text {
 }
 
 // Each name once, in the order in which they first appear.
-pub fn distinct(names: [Name]) -> List<Name> { Map.of(names, name => (name, true)).keys() }
+pub fn distinct(names: [Name]) -> List<Name> {
+  claim every name: Name { result.has(name) == names.has(name) }
+
+  Map.of(names, name => (name, true)).keys()
+}
 
 // Whether two labels or names differ only as "3a" and "3A " do.
 pub fn is_same_text(a: Str, b: Str) -> Bool { a == b or unicode.name_key(a) == unicode.name_key(b) }
@@ -74,6 +78,12 @@ pub fn Register.remove(edit self, label: Str) {
 }
 
 pub fn Register.respell(edit self, name: Str, corrected: Str) {
+  claim @apartments.size == old @apartments.size
+  claim every position, was in old @apartments {
+    @apartments[position]
+      == if was.owner == name { Apartment { ..was, owner: corrected } } else { was }
+  }
+
   for edit apartment in @apartments {
     if apartment.owner == name { apartment.owner = corrected }
   }
@@ -86,5 +96,9 @@ pub fn Register.is_owner(self, name: Str) -> Bool {
 }
 
 pub fn Register.owners(self) -> List<Name> {
+  claim every name: Name {
+    result.has(name) == any apartment in @apartments { apartment.owner == name }
+  }
+
   distinct(@apartments.map(apartment => apartment.owner))
 }

@@ -1,5 +1,6 @@
 // Who is in the room, and who votes for the owners who aren't.
 import json { Json }
+import ./expected { respelled_slip }
 import ./register { Name }
 
 // An owner's proxy slip. It has a substitute while its proxy has left and passed it on.
@@ -146,6 +147,23 @@ pub fn Room.withdraw_proxy(edit self, owner: Str) {
 // The same person goes on under a corrected name, with her place in the room and her slips.
 pub fn Room.respell(edit self, name: Str, corrected: Str) {
   claim if fails { identical(self, old self) }
+  claim if succeeds { not @present.has(name) and not @slips.has(name) }
+  claim if succeeds { @present.has(corrected) == old @present.has(name) }
+  claim if succeeds {
+    @slips.get(corrected) == respelled_slip(old @slips.get(name), name, corrected)
+  }
+
+  claim every other: Name {
+    other == name or other == corrected or @present.has(other) == old @present.has(other)
+  }
+
+  claim if succeeds {
+    every other: Name {
+      other == name
+        or other == corrected
+        or @slips.get(other) == respelled_slip(old @slips.get(other), name, corrected)
+    }
+  }
 
   if @present.has(corrected)
       or @slips.any((owner, slip) => owner == corrected or slip.proxy == corrected) {
@@ -162,9 +180,18 @@ pub fn Room.respell(edit self, name: Str, corrected: Str) {
 }
 
 pub fn Room.keep_slips_from(edit self, owners: [Name]) {
+  claim identical(@present, old @present)
+  claim every owner: Name {
+    @slips.get(owner) == if owners.has(owner) { old @slips.get(owner) } else { none }
+  }
+
   @slips.retain((owner, _) => owners.has(owner))
 }
 
 pub fn Room.dismiss_substitutes(edit self) {
+  claim identical(@present, old @present)
+  claim every owner: Name { @slips.get(owner)?.proxy == (old @slips).get(owner)?.proxy }
+  claim every _, slip in @slips { slip.substitute is none }
+
   for _, edit slip in @slips { slip.substitute = none }
 }
