@@ -1,9 +1,9 @@
 // What each step has to do to a meeting, one person at a time. `Meeting.apply` is proved to agree.
 // This calls none of the code that takes the steps, or a mistake there would be a mistake here too.
 import ./meeting { Meeting }
-import ./register { Name }
+import ./register { Apartment, Name }
 import ./room { Slip }
-import ./step { DoorStep, Step }
+import ./step { Amendment, DoorStep, Step }
 import ./vote { Hand, Vote }
 
 pub spec fn owns_apartment(meeting: Meeting, name: Name) -> Bool {
@@ -63,6 +63,29 @@ pub spec fn is_known(meeting: Meeting, name: Name) -> Bool {
     or meeting.room.present.has(name)
     or (any _, slip in meeting.room.slips { slip.proxy == name or slip.substitute == name })
     or (meeting.open_vote is some(vote) and any seat in vote.roll { seat.voter?.name == name })
+}
+
+pub spec fn is_amended(before: [Apartment], amendment: Amendment, after: [Apartment]) -> Bool {
+  match amendment {
+    :name_building(_) | :set_bylaws(_) => after == before
+    :add_apartment(added) => after == before + [added]
+    :correct_apartment(label, corrected) =>
+      after == before.map(was => if was.label == label { corrected } else { was })
+    :remove_apartment(label) => every apartment: Apartment {
+      after.has(apartment) == (apartment.label != label and before.has(apartment))
+    }
+    :replace_register(imported) => after == imported.apartments
+    :respell(name, corrected) => after.size == before.size and every position, was in before {
+      after[position] == Apartment { ..was, owner: respelled(was.owner, name, corrected) }
+    }
+  }
+}
+
+// An owner's slip, once the building has been amended.
+pub spec fn kept_slip(before: Meeting, amended: Meeting, owner: Name) -> Slip? {
+  slip = try before.room.slips.get(owner)
+  if not owns_apartment(amended, owner) { return none }
+  if amended.bylaws.allows_substitutes { slip } else { Slip { proxy: slip.proxy } }
 }
 
 // What someone is called once `name` has been corrected.

@@ -3,7 +3,7 @@ import json { Json }
 import ./bylaws { Bylaws, Majority }
 import ./expected
 import ./people
-import ./register { Apartment, Name, Register, begins_with_digit, is_same_text }
+import ./register { Name, Register, begins_with_digit, is_same_text }
 import ./room { DoorRefusal, Room, Voter }
 import ./step { Amendment, DoorStep, FloorStep, Step }
 import ./vote { Seat, Vote }
@@ -171,15 +171,24 @@ pub fn Meeting.apply(edit self, step: Step, now: Moment) {
     @building == old @building and @register == old @register and @bylaws == old @bylaws
   }
 
-  // A corrected name keeps its apartments, its place in the room and its slips.
-  claim if succeeds and step is :amend(:respell(name, corrected)) {
-    @register.apartments.size == old @register.apartments.size
-      and every position, was in old @register.apartments {
-        @register.apartments[position]
-          == Apartment { ..was, owner: expected.respelled(was.owner, name, corrected) }
-      }
+  // An amendment changes what it names, and no other part of the building.
+  claim if succeeds and step is :amend(amendment) {
+    @building == (if amendment is :name_building(name) { name } else { old @building })
+      and @bylaws == (if amendment is :set_bylaws(changed) { changed } else { old @bylaws })
   }
 
+  claim if succeeds and step is :amend(amendment) {
+    expected.is_amended(old @register.apartments, amendment, @register.apartments)
+  }
+
+  // It moves nobody, and drops only a former owner's slip or a forbidden substitute.
+  claim if succeeds and step is :amend(amendment) and amendment is not :respell(_, _) {
+    identical(@room.present, old @room.present) and every owner: Name {
+      @room.slips.get(owner) == expected.kept_slip(old self, self, owner)
+    }
+  }
+
+  // A corrected name keeps its place in the room and its slips.
   claim if succeeds and step is :amend(:respell(name, corrected)) {
     @room.present.has(corrected) == old @room.present.has(name) and every other: Name {
       other == corrected

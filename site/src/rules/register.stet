@@ -23,9 +23,22 @@ pub spec fn has_no_repeats(apartments: [Apartment]) -> Bool {
   }
 }
 
+// No two labels are as alike as "3a" and "3A".
+pub spec fn has_no_lookalikes(apartments: [Apartment]) -> Bool {
+  every later in 0..apartments.size {
+    every earlier in 0..later {
+      not is_same_text(apartments[earlier].label, apartments[later].label)
+    }
+  }
+}
+
 pub type Register { pub readonly apartments: List<Apartment> }
   // allow(slow-guard): a building has hundreds of apartments, and not millions.
   claim has_no_repeats(@apartments)
+  // This one is on the methods, since it's too slow to test whenever a saved meeting is read.
+  claim every pub method {
+    if has_no_lookalikes(old @apartments) { has_no_lookalikes(@apartments) }
+  }
 
 pub Register is Json
 
@@ -51,6 +64,7 @@ pub fn begins_with_digit(text: Str) -> Bool {
 }
 
 pub fn Register.add(edit self, apartment: Apartment) {
+  claim fails == any other in old @apartments { is_same_text(other.label, apartment.label) }
   claim if fails { identical(self, old self) } else { @apartments == old @apartments + [apartment] }
 
   if @apartments.any(other => is_same_text(other.label, apartment.label)) {
@@ -62,7 +76,16 @@ pub fn Register.add(edit self, apartment: Apartment) {
 
 // Corrects the apartment that has this label, if there still is one.
 pub fn Register.correct(edit self, label: Str, corrected: Apartment) {
+  spec is_listed = any other in old @apartments { other.label == label }
+  spec clashes = any other in old @apartments {
+    other.label != label and is_same_text(other.label, corrected.label)
+  }
+
+  claim fails == (is_listed and clashes)
   claim if fails { identical(self, old self) }
+  claim if succeeds {
+    @apartments == (old @apartments).map(was => if was.label == label { corrected } else { was })
+  }
 
   position = @apartments.find_where(other => other.label == label) else return
   if @apartments.any(other => other.label != label and is_same_text(other.label, corrected.label)) {
@@ -73,6 +96,10 @@ pub fn Register.correct(edit self, label: Str, corrected: Apartment) {
 }
 
 pub fn Register.remove(edit self, label: Str) {
+  claim every apartment: Apartment {
+    @apartments.has(apartment) == (apartment.label != label and old @apartments.has(apartment))
+  }
+
   position = @apartments.find_where(apartment => apartment.label == label) else return
   _ = @apartments.remove(position)
 }

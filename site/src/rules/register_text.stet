@@ -9,6 +9,8 @@ pub data Imported { register: Register, has_headings: Bool }
 
 // Owners are spelled as they are among the known names, or else as they first appear.
 pub fn parse(text: Str, known: [Name]) -> Imported fails BadLine {
+  claim if succeeds { register.has_no_lookalikes(result.register.apartments) }
+
   var spellings = Map.of(known, name => (unicode.name_key(name), copy name))
   var listed = Register(), has_headings = false
   for position, (number, cells) in filled_rows(text) {
