@@ -1,13 +1,27 @@
 // What each step has to do to a meeting, one person at a time. `Meeting.apply` is proved to agree.
 // This calls none of the code that takes the steps, or a mistake there would be a mistake here too.
 import ./meeting { Meeting }
-import ./register { Apartment, Name }
+import ./register { Apartment, Name, begins_with_digit, is_same_text }
 import ./room { Slip }
-import ./step { Amendment, DoorStep, Step }
+import ./step { Amendment, DoorStep, FloorStep, Step }
 import ./vote { Hand, Vote }
 
 pub spec fn owns_apartment(meeting: Meeting, name: Name) -> Bool {
   any apartment in meeting.register.apartments { apartment.owner == name }
+}
+
+pub spec fn is_fair_at_door(meeting: Meeting, step: DoorStep) -> Bool {
+  present = meeting.room.present
+  match step {
+    :arrive(comer) => not present.has(comer)
+    :leave(leaver) => present.has(leaver)
+    :hand_over(leaver, receiver) =>
+      leaver != receiver and present.has(leaver) and present.has(receiver)
+    :give_proxy(owner, proxy) => owner != proxy
+      and not present.has(owner)
+      and (is_known(meeting, proxy) or not begins_with_digit(proxy))
+    :withdraw_proxy(_) => true
+  }
 }
 
 pub spec fn is_present_after(before: Meeting, step: DoorStep, name: Name) -> Bool {
@@ -45,6 +59,15 @@ pub spec fn can_raise_hand(meeting: Meeting, vote: Vote, name: Name) -> Bool {
   meeting.room.present.has(name) and any seat in vote.roll { seat.voter?.name == name }
 }
 
+pub spec fn is_fair_on_floor(meeting: Meeting, step: FloorStep) -> Bool {
+  vote = meeting.open_vote else return step is :open_vote(_, _)
+  match step {
+    :open_vote(_, _) => false
+    :set_hand(name, _) => can_raise_hand(meeting, vote, name)
+    :set_remaining_hands(_) | :restart_vote | :cancel_vote | :close_vote => true
+  }
+}
+
 // For a step that leaves this vote open.
 pub spec fn hand_after(before: Meeting, vote: Vote, step: Step, name: Name) -> Hand? {
   raised = vote.hands.get(name)
@@ -63,6 +86,22 @@ pub spec fn is_known(meeting: Meeting, name: Name) -> Bool {
     or meeting.room.present.has(name)
     or (any _, slip in meeting.room.slips { slip.proxy == name or slip.substitute == name })
     or (meeting.open_vote is some(vote) and any seat in vote.roll { seat.voter?.name == name })
+}
+
+pub spec fn is_fair_amendment(meeting: Meeting, amendment: Amendment) -> Bool {
+  listed = meeting.register.apartments
+  meeting.open_vote is none and match amendment {
+    :add_apartment(added) => every other in listed { not is_same_text(other.label, added.label) }
+    :correct_apartment(label, corrected) => (every other in listed { other.label != label })
+      or every other in listed {
+        other.label == label or not is_same_text(other.label, corrected.label)
+      }
+    // Even a slip from someone who owns nothing mustn't become another person's.
+    :respell(name, corrected) => not meeting.room.slips.has(corrected) and every other: Name {
+      other == name or not is_known(meeting, other) or not is_same_text(other, corrected)
+    }
+    :name_building(_) | :remove_apartment(_) | :replace_register(_) | :set_bylaws(_) => true
+  }
 }
 
 pub spec fn is_amended(before: [Apartment], amendment: Amendment, after: [Apartment]) -> Bool {

@@ -46,6 +46,10 @@ pub type Meeting {
 pub Meeting is Json
 
 pub fn Meeting.new(building: Str, register: Register, bylaws: Bylaws) -> Meeting {
+  claim result.building == building and result.register == register and result.bylaws == bylaws
+  claim result.room.present.is_empty() and result.room.slips.is_empty()
+  claim result.open_vote is none and result.closed_votes.is_empty() and result.journal.is_empty()
+
   Meeting {
     building,
     register,
@@ -58,6 +62,18 @@ pub fn Meeting.new(building: Str, register: Register, bylaws: Bylaws) -> Meeting
 }
 
 pub fn Meeting.apply(edit self, step: Step, now: Moment) {
+  // Every fair step is taken, and no other.
+  claim if step is :door(door_step) { succeeds == expected.is_fair_at_door(old self, door_step) }
+  claim if step is :floor(floor_step) {
+    succeeds == expected.is_fair_on_floor(old self, floor_step)
+  }
+
+  // The page never asks to correct a name to itself, so that may go either way.
+  claim if step is :amend(amendment) {
+    (amendment is :respell(name, corrected) and name == corrected)
+      or succeeds == expected.is_fair_amendment(old self, amendment)
+  }
+
   claim if fails { identical(self, old self) }
 
   // Closing a vote files it as it stands, and no step changes one that has been filed.
@@ -84,6 +100,12 @@ pub fn Meeting.apply(edit self, step: Step, now: Moment) {
   // A vote that's started again puts the same question.
   claim if step is :floor(:restart_vote) and (old @open_vote) is some(before) {
     @open_vote?.motion == before.motion and @open_vote?.majority == before.majority
+  }
+
+  // The journal notes every step at the door, and every vote that opens, ends or starts again.
+  claim if succeeds
+      and step is :door(_) | :floor(:open_vote(_, _) | :restart_vote | :cancel_vote | :close_vote) {
+    @journal.size == old @journal.size + 1 and @journal.last()?.at == now
   }
 
   // A vote is open from the step that opens it until one that closes or cancels it.

@@ -8,6 +8,11 @@ import ./vote { Seat }
 
 // The roll that a vote would have if it opened now.
 pub fn roll_now(meeting: Meeting) -> List<Seat> {
+  claim result.size == meeting.register.apartments.size
+  claim every position, apartment in meeting.register.apartments {
+    result[position] == Seat { apartment, voter: meeting.room.voter_for(apartment.owner) }
+  }
+
   meeting.register.apartments.map(apartment => Seat {
     apartment,
     voter: meeting.room.voter_for(apartment.owner),
@@ -18,6 +23,7 @@ pub fn roll_now(meeting: Meeting) -> List<Seat> {
 pub data Load { key name: Name, seats: List<Seat>, shares: Int }
 
 pub fn load_of(roll: [Seat], name: Str) -> Load {
+  claim result.name == name
   claim every seat in roll { result.seats.has(seat) == (seat.voter?.name == name) }
   claim result.shares
     == roll.sum(seat => if seat.voter?.name == name { seat.apartment.share } else { 0 })
@@ -34,7 +40,23 @@ pub fn load_of(roll: [Seat], name: Str) -> Load {
 }
 
 // A load for each person who is on the roll.
-pub fn loads(roll: [Seat]) -> List<Load> { voters_on(roll).map(name => load_of(roll, name)) }
+pub fn loads(roll: [Seat]) -> List<Load> {
+  // Every voter has a hand to tap, and nobody has two.
+  claim every seat in roll {
+    if seat.voter is some(voter) {
+      any load in result { load.name == voter.name and load.seats.has(seat) }
+    }
+  }
+
+  claim every later in 0..result.size {
+    every earlier in 0..later { result[earlier].name != result[later].name }
+  }
+
+  voters = voters_on(roll)
+  found = voters.map(name => load_of(roll, name))
+  prove every position, name in voters { found[position].name == name }
+  found
+}
 
 fn voters_on(roll: [Seat]) -> List<Name> {
   claim every name: Name {

@@ -52,6 +52,9 @@ pub fn tidy(typed: Str) -> Text {
 // Each name once, in the order in which they first appear.
 pub fn distinct(names: [Name]) -> List<Name> {
   claim every name: Name { result.has(name) == names.has(name) }
+  claim every later in 0..result.size {
+    every earlier in 0..later { result[earlier] != result[later] }
+  }
 
   Map.of(names, name => (name, true)).keys()
 }
