@@ -4,6 +4,7 @@ import widgets/tabs
 import widgets/toasts
 import widgets/tooltips
 import ./desk
+import ./rules/trail
 import ./screens
 import ./views/announcement { Announcement }
 import ./views/building { Building }
@@ -19,6 +20,9 @@ import ./views/welcome { SampleBanner, Welcome }
 
 // The built site works from any folder of a host.
 const config = site.Config { base: "./" }
+
+// Whatever handlers are added, Undo withdraws a result only after the manager has said yes.
+claim before trail.Trail.undo(_, _, may_reopen) { not may_reopen or dialog.confirm returned true }
 
 view Page() {
   <div id="top" on.keydown={undoing.press(event)}>

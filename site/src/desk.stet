@@ -1,7 +1,6 @@
 // The meeting that's on the desk. Every change is saved in the browser at once.
 import locale
 import storage
-import extra/undo { History }
 import widgets/toasts
 import ./refusals
 import ./rules/bylaws
@@ -10,17 +9,15 @@ import ./rules/people
 import ./rules/register { ListedTwice, Register }
 import ./rules/room { DoorRefusal }
 import ./rules/step { Step }
+import ./rules/trail { Trail, Undoing }
 import ./rules/vote { HandRefusal }
 
 // The :unsent area outlasts a browser that's killed in the middle of a meeting.
 live saved = storage.slot("meeting", blank(""), area: :unsent, on.outside_change: forget_history())
 
-// A state of the meeting, and the change that led to it.
-data Version { meeting: Meeting, change: Text }
+var history = Trail()
 
-var history = History<Version>.new(max_steps: 100)
-
-pub var last_change = ""
+pub live last_change = @history.last_change
 pub live can_undo = @history.can_undo()
 pub live can_redo = @history.can_redo()
 
@@ -41,7 +38,7 @@ fn by_name(take found: List<people.Person>) -> List<people.Person> {
 // Returns false, and tells the manager why, if the step is refused.
 pub fn perform(step: Step) -> ignorable Bool {
   now = Clock.now()
-  before = this_version()
+  before = newest()
   @saved.change(it => it.apply(step, now)) catch refusal {
     reason = match refusal {
       DoorRefusal(at_door) => refusals.at_door(at_door)
@@ -54,7 +51,7 @@ pub fn perform(step: Step) -> ignorable Bool {
     return false
   }
 
-  remember(before, step.words())
+  @history.record(before, @current, step.words())
   true
 }
 
@@ -63,38 +60,25 @@ pub fn replace_with(other: Meeting) {
   forget_history()
 }
 
-pub fn undo_change() -> Bool {
-  var version = this_version()
-  if not @history.undo(edit version) { return false }
-  restore(version)
-  true
+pub fn undo_change(may_reopen: Bool = false) -> Undoing {
+  var restored = newest()
+  undoing = @history.undo(edit restored, may_reopen)
+  if undoing is :undone { @saved.set(restored) }
+  undoing
 }
 
 pub fn redo_change() -> Bool {
-  var version = this_version()
-  if not @history.redo(edit version) { return false }
-  restore(version)
+  var restored = newest()
+  if not @history.redo(edit restored) { return false }
+  @saved.set(restored)
   true
 }
 
-fn this_version() -> Version {
+// This tab may not have heard yet of what another has saved.
+fn newest() -> Meeting {
   @saved.read_again()
-  Version { meeting: @current, change: @last_change }
-}
-
-fn remember(take before: Version, change: Str) {
-  if before.meeting == @current { return }
-  @history.record(before)
-  @last_change = change
-}
-
-fn restore(version: Version) {
-  @saved.set(version.meeting)
-  @last_change = version.change
+  @current
 }
 
 // Once another tab has changed the meeting, an Undo here would erase that tab's work.
-fn forget_history() {
-  @history.clear()
-  @last_change = ""
-}
+fn forget_history() { @history = Trail() }

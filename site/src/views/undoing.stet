@@ -4,7 +4,6 @@ import widgets/dialog
 import widgets/shortcuts { Command }
 import widgets/toasts
 import ../desk
-import ../rules/step { Step }
 
 type Direction = back | forward
 
@@ -27,14 +26,15 @@ action undo() {
   skip if running
 
   change = copy desk.last_change
-  if change == Step.floor(:close_vote).words() {
+  var outcome = desk.undo_change()
+  if outcome is :would_reopen_vote {
     detail = "Its result is withdrawn from the minutes until you close it again."
-    if not await dialog.confirm("Reopen the last vote?", detail: detail, accept: "Reopen") {
-      return
+    if await dialog.confirm("Reopen the last vote?", detail: detail, accept: "Reopen") {
+      outcome = desk.undo_change(may_reopen: true)
     }
   }
 
-  if desk.undo_change() { toasts.show("Undone: {change}", duration: 3s) }
+  if outcome is :undone { toasts.show("Undone: {change}", duration: 3s) }
 }
 
 fn redo() {
