@@ -75,7 +75,7 @@ pub fn redo_change() -> Bool {
 }
 
 // This tab may not have heard yet of what another has saved.
-fn newest() -> Meeting {
+pub fn newest() -> Meeting {
   @saved.read_again()
   @current
 }

@@ -10,7 +10,8 @@ import ../rules/meeting { Meeting }
 import ../screens
 
 fn save_copy() {
-  Files.download(File([json.encode(desk.current)], "{desk.current.building} meeting.json"))
+  newest = desk.newest()
+  Files.download(File([json.encode(newest)], "{newest.building} meeting.json"))
 }
 
 action open_copy(files: List<File>) {
@@ -18,11 +19,21 @@ action open_copy(files: List<File>) {
 
   file = files.first() else return
   text = await Files.read_text(file) else ""
-  opened = json.try_decode<Meeting>(text)
-    else return toasts.show("That isn't a saved meeting, or it's damaged.", kind: :error)
 
-  if desk.is_clear or await agrees_to("Replace the meeting on the desk?", "Replace") {
-    screens.begin(opened)
+  // A meeting with no name would pass for a clear desk, and be replaced without a question.
+  if json.try_decode<Meeting>(text) is some(opened) and not opened.building.is_empty() {
+    put_on_desk(opened)
+  } else {
+    toasts.show("That isn't a saved meeting, or it's damaged.", kind: :error)
+  }
+}
+
+pub action put_on_desk(other: Meeting) {
+  skip if running
+
+  if desk.newest().building.is_empty()
+      or await agrees_to("Replace the meeting on the desk?", "Replace") {
+    screens.begin(other)
   }
 }
 
@@ -30,7 +41,8 @@ action start_next_meeting() {
   skip if running
 
   if await agrees_to("Clear the check-ins, slips and votes, and keep the building?", "Clear") {
-    screens.begin(Meeting(desk.current.building, desk.current.register, desk.current.bylaws))
+    ending = desk.newest()
+    screens.begin(Meeting(ending.building, ending.register, ending.bylaws))
   }
 }
 

@@ -1,4 +1,4 @@
-import test_tabs { css, open_tab }
+import test_tabs { BrowserTab, css, open_tab }
 import ../helpers {
   go_to, legend, open_lookalikes, open_quorate_sample, open_sample, open_vote, standing,
   type_and_press, verdict,
@@ -66,4 +66,45 @@ test "a saved meeting with a guest called 21 opens, and that guest can still be 
   type_and_press(other, "Proxy", "21", "tab")
   other.click("Record slip")
   expect standing(other, "21") == "Here, with 15 shares"
+}
+
+const elm_house: Str = embed "../rules/golden/mid_vote.json"
+
+fn open_file(tab: BrowserTab, text: Str) {
+  tab.add_file("copy.json", "application/json", text.bytes)
+  tab.type(css("input[type=file]"), "copy.json")
+}
+
+test "a welcome screen that hasn't heard of another tab's meeting can't replace it" {
+  tab = open_tab("/")
+  tab.type("Your building's name", "Oak House")
+  tab.store(:unsent, "meeting", elm_house, is_heard: false)
+  match each("sample", "own building", "copy") {
+    "sample" => tab.click("Try a sample meeting")
+    "own building" => tab.click("Set it up")
+    else => open_file(tab, elm_house.replace("Elm", "Oak"))
+  }
+
+  tab.reload()
+  expect tab.texts(css("h1")) == ["Elm House"]
+}
+
+test "a saved copy and the next meeting have what another tab has just changed" {
+  tab = open_sample()
+  go_to(tab, "Building")
+  tab.store(:unsent, "meeting", elm_house, is_heard: false)
+  if each(false, true) {
+    tab.click("Save a copy")
+    expect tab.downloads()[0].text().contains("Elm House")
+  } else {
+    tab.click("Start the next meeting")
+    tab.click("Clear")
+    expect verdict(tab) == "No quorum: 51 shares short"
+  }
+}
+
+test "a copy with no building's name is refused, since it would look like a clear desk" {
+  tab = open_tab("/")
+  open_file(tab, elm_house.replace("Elm House", ""))
+  expect tab.is_visible("That isn't a saved meeting, or it's damaged.")
 }

@@ -3,7 +3,6 @@ import ../desk
 import ../rules/people
 import ../rules/register { tidy }
 import ../sample
-import ../screens
 import ./facade { Facade }
 import ./keeping { OpenButton }
 
@@ -23,12 +22,12 @@ pub view Welcome() {
         <p class="alert danger">"The meeting that was saved in this browser can't be read."</p>
       }
       <div class="row">
-        <button class="primary" on.click={screens.begin(sample.meeting_at(Clock.now()))}>
+        <button class="primary" on.click={keeping.put_on_desk(sample.meeting_at(Clock.now()))}>
           "Try a sample meeting"
         </button>
         <OpenButton/>
       </div>
-      <form class="card" on.submit={screens.begin(desk.blank(tidy(@name)))}>
+      <form class="card" on.submit={keeping.put_on_desk(desk.blank(tidy(@name)))}>
         <label>
           "Your building's name" <input placeholder="12 Harbor Street" value={edit @name}/>
         </label>
