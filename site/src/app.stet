@@ -24,6 +24,19 @@ const config = site.Config { base: "./" }
 // Whatever handlers are added, Undo withdraws a result only after the manager has said yes.
 claim before trail.Trail.undo(_, _, may_reopen) { not may_reopen or dialog.confirm returned true }
 
+// A meeting is replaced only after a yes, unless that same tap found the desk clear.
+claim before desk.replace_with(_) {
+  dialog.confirm returned true or desk.is_still_clear returned true
+}
+
+// What's saved changes only by a step, by Undo or Redo, or by such a replacement.
+claim never uses Storage.set except [
+  desk.perform,
+  desk.undo_change,
+  desk.redo_change,
+  desk.replace_with,
+]
+
 view Page() {
   <div id="top" on.keydown={undoing.press(event)}>
     if desk.is_clear {

@@ -80,5 +80,7 @@ pub fn newest() -> Meeting {
   @current
 }
 
+pub fn is_still_clear() -> Bool { newest().building.is_empty() }
+
 // Once another tab has changed the meeting, an Undo here would erase that tab's work.
 fn forget_history() { @history = Trail() }

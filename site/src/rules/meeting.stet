@@ -348,3 +348,8 @@ fn Meeting.journal_line(self, step: Step) -> Text? {
     else => step.words()
   }
 }
+
+// The browser's storage and a saved copy both hold this text.
+pub proof fn saved_copy_reads_back(meeting: Meeting) {
+  claim json.try_decode<Meeting>(json.encode(meeting)) == meeting
+}

@@ -31,8 +31,7 @@ action open_copy(files: List<File>) {
 pub action put_on_desk(other: Meeting) {
   skip if running
 
-  if desk.newest().building.is_empty()
-      or await agrees_to("Replace the meeting on the desk?", "Replace") {
+  if desk.is_still_clear() or await agrees_to("Replace the meeting on the desk?", "Replace") {
     screens.begin(other)
   }
 }

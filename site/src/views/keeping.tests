@@ -108,3 +108,15 @@ test "a copy with no building's name is refused, since it would look like a clea
   open_file(tab, elm_house.replace("Elm House", ""))
   expect tab.is_visible("That isn't a saved meeting, or it's damaged.")
 }
+
+test "a copy replaces a meeting only after a yes, and Undo can't mix the two" {
+  tab = open_quorate_sample()
+  go_to(tab, "Building")
+  open_file(tab, elm_house)
+  tab.click("Cancel")
+  expect tab.texts(css("h1")) == ["Linden Court (sample)"] and not tab.is_disabled("Undo")
+  open_file(tab, elm_house)
+  tab.click("Replace")
+  expect tab.texts(css("h1")) == ["Elm House"] and tab.is_disabled("Undo")
+  expect legend(tab)[..2] == ["For 0", "Against 80"]
+}
