@@ -230,3 +230,21 @@ test "a vote is valid just when most shares have voted or have their voter in th
 
   expect json.try_decode<Meeting>(json.encode(meeting)) == meeting
 }
+
+test "the shares that the door shows are those that a new vote would count" (moves: List<Move>) {
+  var meeting = small_meeting()
+  meeting.door(:give_proxy("Ana", "Gus"))
+  for name in ["Ben", "Cy", "Gus"] { meeting.door(:arrive(name)) }
+  meeting.open()
+  for move in [Move.hand_over(:gus, :ben)] + moves {
+    meeting.make(move) catch _ { continue }
+    meeting.floor(:restart_vote)
+    vote = meeting.open_vote else panic("a vote is always open here")
+    expect people.attendance(meeting).represented() == tally.count(vote).represented
+    for person in people.everyone(meeting) {
+      carried = vote.roll.filter(seat => seat.voter?.name == person.name)
+      expect carried.sum(seat => seat.apartment.share)
+        == if person.is_here { person.shares() } else { 0 }
+    }
+  }
+}

@@ -148,8 +148,19 @@ pub data Person {
 pub fn Person.shares(self) -> Int { (@owns + @holds).sum(apartment => apartment.share) }
 
 pub fn everyone(meeting: Meeting) -> List<Person> {
+  claim result.map(person => person.name) == names(meeting)
+  claim every person in result { person.is_here == meeting.room.present.has(person.name) }
+  claim every person in result {
+    person.owns == meeting.register.apartments.filter(apartment => apartment.owner == person.name)
+  }
+
   var owned = Map<Name, List<Apartment>>(), held = Map<Name, List<Apartment>>()
-  for apartment in meeting.register.apartments {
+  for done, apartment in meeting.register.apartments {
+    invariant every name: Name {
+      (owned.get(name) else [])
+        == meeting.register.apartments[..done].filter(other => other.owner == name)
+    }
+
     owned.get_or_insert(apartment.owner, []).push(apartment)
     slip = meeting.room.slips.get(apartment.owner) else continue
     held.get_or_insert(slip.proxy, []).push(apartment)
