@@ -145,6 +145,51 @@ test "forbidding substitutes dismisses them, and allowing them again doesn't bri
   expect meeting.room.slips.get("Ana") == room.Slip { proxy: "Ben" }
 }
 
+test "the journal says who did what, and leaves out hands and setting up" {
+  var meeting = small_meeting()
+  shop = Apartment { label: "5", owner: "Dee", share: 7 }
+  steps: List<Step> = [
+    :amend(:respell("Cy", "Sy")),
+    :door(:give_proxy("Ana", "Ben")),
+    :amend(:respell("Ana", "Anna")),
+    :amend(:name_building("Oak House")),
+    :door(:withdraw_proxy("Anna")),
+    :door(:arrive("Ben")),
+    :floor(:open_vote("Roof", bylaws.usual().majorities[0])),
+    :floor(:set_hand("Ben", :against)),
+    :floor(:restart_vote),
+    :floor(:cancel_vote),
+    :floor(:open_vote("Lift", bylaws.usual().majorities[0])),
+    :floor(:set_remaining_hands(:in_favor)),
+    :floor(:close_vote),
+    :door(:leave("Ben")),
+    :amend(:add_apartment(shop)),
+    :amend(:correct_apartment("5", Apartment { ..shop, label: "6" })),
+    :amend(:set_bylaws(bylaws.usual())),
+    :amend(:replace_register(Register())),
+    :amend(:name_building("Ash House")),
+  ]
+  for step in steps { meeting.apply(step, Moment.epoch()) }
+
+  expect meeting.journal.map(entry => entry.text) == [
+    "Ana named Ben as proxy",
+    "The name Ana was corrected to Anna",
+    "The proxy slip from Anna was withdrawn",
+    "Ben arrived",
+    "A vote opened on “Roof”",
+    "The vote was abandoned, and opened afresh",
+    "The vote was canceled",
+    "A vote opened on “Lift”",
+    "The vote closed",
+    "Ben left",
+    "Apartment 5 (Dee, share 7) was added",
+    "Apartment 5 became 6 (Dee, share 7)",
+    "The building's rules were changed",
+    "A new list of apartments was imported",
+    "The building was named Ash House",
+  ]
+}
+
 // An earlier version of the page saved this, so don't regenerate it. Gus voted for Ana, and handed
 // over to Ben. In the second vote, Ben is against and Cy has walked out.
 const mid_vote: Str = embed "golden/mid_vote.json"

@@ -73,3 +73,26 @@ test "the building is renamed by its button, and not by a click elsewhere" {
   tab.click("Rename")
   expect tab.texts(css("h1")) == ["Elm House"]
 }
+
+test "an apartment takes a new label and owner, who doesn't inherit the slip" {
+  tab = open_sample()
+  go_to(tab, "Building")
+  tab.click("Change 6A")
+  tab.click("Edit the apartment")
+  fill_apartment(tab, "Loft", "Zoe Quinn", "85")
+  expect tab.is_visible("This is a new owner, who takes over no check-in or slip.")
+  tab.click("Save")
+  expect tab.texts(css("tbody td"))[90..93] == ["Loft", "Zoe Quinn", "85"]
+  go_to(tab, "Door")
+  expect standing(tab, "Ana Ortega") == "Here, with 68 shares"
+}
+
+test "a name can't be corrected to someone else's" {
+  tab = open_sample()
+  go_to(tab, "Building")
+  tab.click("Change 1B")
+  tab.click("Correct the owner's name")
+  tab.type("Name", "ana ortega")
+  tab.click("Save")
+  expect tab.is_visible("Someone else is already called ana ortega.")
+}

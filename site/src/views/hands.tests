@@ -88,3 +88,30 @@ test "hands aren't discarded, or a vote closed early, without asking" {
   tab.click("Discard")
   expect tab.is_visible("Put a motion")
 }
+
+test "each button for everyone else gives its own hand, and none to someone who has left" {
+  (hand, counted) =
+    each(("For", "For 455"), ("Against", "Against 455"), ("Abstain", "Abstained 455"))
+  tab = open_quorate_sample()
+  open_vote(tab, "Roof", "Simple majority")
+  go_to(tab, "Door")
+  leave(tab, "Jonas Weber")
+  go_to(tab, "Vote")
+  tab.click("Everyone else: {hand}")
+  expect legend(tab).has(counted) and verdict(tab) == "No quorum: 46 shares short"
+}
+
+test "a hand is refused if another tab has just checked its person out" {
+  tab = open_quorate_sample()
+  open_vote(tab, "Roof", "Simple majority")
+  go_to(tab, "Door")
+  leave(tab, "Jonas Weber")
+  without_jonas = tab.stored(:unsent, "meeting") else panic("the meeting is saved")
+  tab.click("Undo")
+  go_to(tab, "Vote")
+  tab.store(:unsent, "meeting", without_jonas, is_heard: false)
+  tab.click("Jonas Weber: For")
+  expect tab.is_visible("Jonas Weber has left the room.")
+  expect legend(tab)[0] == "For 0" and verdict(tab) == "No quorum: 46 shares short"
+  expect tab.is_disabled("Undo")
+}

@@ -1,5 +1,5 @@
 import test_tabs { css }
-import ../helpers { go_to, open_sample }
+import ../helpers { go_to, open_sample, standing }
 
 with test_tabs
 
@@ -25,4 +25,14 @@ test "a dropped file is read" {
   tab.add_file("flats.csv", "text/csv", "Flat;Owner;Share\n1;Ana;60".bytes)
   tab.drop_files(css(".drop-zone"), ["flats.csv"])
   expect tab.is_visible("1 apartment, 1 owner and 60 shares. The first line is taken as headings.")
+}
+
+test "people in a new list keep their check-ins and slips, whatever their capitals" {
+  tab = open_sample()
+  go_to(tab, "Building")
+  tab.click("Import a list")
+  tab.type("Apartment, owner, share", "1,ANA ORTEGA,60\n2,ruth adler,30\n3,Zoe Quinn,10")
+  tab.click("Use this list")
+  go_to(tab, "Door")
+  expect standing(tab, "Ana Ortega") == "Here, with 90 shares" and tab.is_visible("Proxy slips (1)")
 }

@@ -66,3 +66,24 @@ test "forbidding substitutes also ends those that have already been named" {
   go_to(tab, "Door")
   expect standing(tab, "Jonas Weber") == "Here, with 88 shares"
 }
+
+test "substitutes can be allowed again" {
+  tab = open_sample()
+  go_to(tab, "Building")
+  tab.click("A proxy who leaves may pass slips on")
+  tab.click("A proxy who leaves may pass slips on")
+  go_to(tab, "Door")
+  hand_over(tab, "Ana Ortega", "Jonas Weber")
+  expect standing(tab, "Jonas Weber") == "Here, with 203 shares"
+}
+
+test "the next meeting keeps the building's own quorum" {
+  tab = open_sample()
+  go_to(tab, "Building")
+  tab.click("Edit Quorum")
+  tab.type("Denominator", "4")
+  tab.click("Save")
+  tab.click("Start the next meeting")
+  tab.click("Clear")
+  expect verdict(tab) == "No quorum: 251 shares short"
+}

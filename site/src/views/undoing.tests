@@ -46,3 +46,13 @@ test "nor can it erase a change that this tab hasn't heard of yet" {
   expect tab.texts(css("h1")) == ["Maple Court (sample)"]
   expect standing(tab, "Elena Rossi") == "Here, with 94 shares"
 }
+
+test "nor can Redo" {
+  tab = open_quorate_sample()
+  tab.click("Undo")
+  saved = tab.stored(:unsent, "meeting") else panic("the meeting is saved")
+  tab.store(:unsent, "meeting", saved.replace("Linden", "Maple"), is_heard: false)
+  tab.click("Redo")
+  expect tab.texts(css("h1")) == ["Maple Court (sample)"]
+  expect standing(tab, "Elena Rossi") == "Not here"
+}
