@@ -1,0 +1,76 @@
+// Two tabs at one desk.
+import test_tabs { BrowserTab, css, open_tab }
+import ./helpers { go_to, legend, open_quorate_sample, open_vote, standing }
+
+with test_tabs
+
+// The meeting moves on elsewhere, and this tab doesn't hear of it, as a frozen tab wouldn't.
+fn behind_the_back_of(tab: BrowserTab, work: fn(BrowserTab)) {
+  other = open_tab("/", browser: "other")
+  other.store(:unsent, "meeting", tab.stored(:unsent, "meeting"))
+  other.reload()
+  work(other)
+  tab.store(:unsent, "meeting", other.stored(:unsent, "meeting"), is_heard: false)
+}
+
+fn move_on_to_lift(tab: BrowserTab) {
+  tab.click("Everyone else: Against")
+  tab.click("Close the vote")
+  tab.click("Done")
+  open_vote(tab, "Lift", "Simple majority")
+  tab.click("Dev Patel: For")
+}
+
+fn respell_ruth(tab: BrowserTab) {
+  go_to(tab, "Building")
+  tab.click("Change 6A")
+  tab.click("Correct the owner's name")
+  tab.type("Name", "Ruth Alder")
+  tab.click("Save")
+}
+
+fn lower_quorum(tab: BrowserTab) {
+  go_to(tab, "Building")
+  tab.click("Edit Quorum")
+  tab.type("Denominator", "4")
+  tab.click("Save")
+}
+
+test "a yes to closing one vote doesn't close the next" {
+  tab = open_quorate_sample()
+  open_vote(tab, "Roof", "Simple majority")
+  tab.click("Close the vote")
+  move_on_to_lift(open_tab("/"))
+  tab.click("Close anyway")
+  expect tab.texts(css(".outcome")) == [] and tab.texts(css("h2")) == ["Lift"]
+}
+
+test "a hand that's tapped for one motion isn't counted for the next" {
+  tab = open_quorate_sample()
+  open_vote(tab, "Roof", "Simple majority")
+  behind_the_back_of(tab, move_on_to_lift)
+  tab.click("Ana Ortega: Against")
+  expect tab.texts(css("h2")) == ["Lift"] and legend(tab)[..2] == ["For 86", "Against 0"]
+}
+
+test "an edit that was left open doesn't bring back an owner's old name, and drop her slip" {
+  tab = open_quorate_sample()
+  go_to(tab, "Building")
+  tab.click("Change 6A")
+  tab.click("Edit the apartment")
+  tab.type("Number or label", "Loft")
+  other = open_tab("/")
+  respell_ruth(other)
+  tab.click("Save")
+  go_to(other, "Door")
+  expect standing(other, "Ana Ortega") == "Here, with 153 shares"
+  expect tab.value("Number or label") == "Loft"
+}
+
+test "the switch for substitutes doesn't bring back an old quorum" {
+  tab = open_quorate_sample()
+  go_to(tab, "Building")
+  behind_the_back_of(tab, lower_quorum)
+  tab.click("A proxy who leaves may pass slips on")
+  expect tab.texts(css(".rules small"))[0] == "more than 1/4 of the building's shares: 251 shares"
+}
