@@ -4,7 +4,10 @@ import widgets/tabs
 import widgets/toasts
 import widgets/tooltips
 import ./desk
+import ./rules/meeting
+import ./rules/tap
 import ./rules/trail
+import ./sample
 import ./screens
 import ./views/announcement { Announcement }
 import ./views/building { Building }
@@ -36,6 +39,9 @@ claim never uses Storage.set except [
   desk.redo_change,
   desk.replace_with,
 ]
+
+// Each of the manager's steps is first compared with what she was looking at.
+claim never uses meeting.Meeting.apply except [tap.Tap.apply_to, sample.meeting_at]
 
 view Page() {
   <div id="top" on.keydown={undoing.press(event)}>

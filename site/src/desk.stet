@@ -9,6 +9,7 @@ import ./rules/people
 import ./rules/register { ListedTwice, Register }
 import ./rules/room { DoorRefusal }
 import ./rules/step { Step }
+import ./rules/tap { Tap }
 import ./rules/trail { Trail, Undoing }
 import ./rules/vote { HandRefusal }
 
@@ -37,9 +38,10 @@ fn by_name(take found: List<people.Person>) -> List<people.Person> {
 
 // Returns false, and tells the manager why, if the step is refused.
 pub fn perform(step: Step) -> ignorable Bool {
+  tap = Tap { step, seen: @current }
   now = Clock.now()
   before = newest()
-  @saved.change(it => it.apply(step, now)) catch refusal {
+  _ = @saved.change(it => tap.apply_to(edit it, now)) catch refusal {
     reason = match refusal {
       DoorRefusal(at_door) => refusals.at_door(at_door)
       HandRefusal(of_hand) => refusals.of_hand(of_hand)
