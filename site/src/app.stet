@@ -34,7 +34,7 @@ claim before desk.replace_with(_) {
 
 // What's saved changes only by a step, by Undo or Redo, or by such a replacement.
 claim never uses Storage.set except [
-  desk.perform,
+  desk.perform_as_seen,
   desk.undo_change,
   desk.redo_change,
   desk.replace_with,
@@ -72,7 +72,7 @@ view CurrentScreen() {
 view Voting() {
   if desk.current.open_vote is some(vote) {
     <RunningCount vote={vote}/>
-    // The key drops any question about one vote if another tab moves on to the next.
+    // The key drops any question about this vote if another tab starts it again.
     <Hands key={vote.opened_at.ms()} vote={vote}/>
   } else {
     <Quorum/>

@@ -37,11 +37,14 @@ fn by_name(take found: List<people.Person>) -> List<people.Person> {
 }
 
 // Returns false, and tells the manager why, if the step is refused.
-pub fn perform(step: Step) -> ignorable Bool {
-  tap = Tap { step, seen: @current }
+pub fn perform(step: Step) -> ignorable Bool { perform_as_seen(@current, step) }
+
+// For a step that was chosen a while ago, as when a question was asked or a form was filled in.
+pub fn perform_as_seen(take seen: Meeting, step: Step) -> ignorable Bool {
+  tap = Tap { step, seen }
   now = Clock.now()
   before = newest()
-  _ = @saved.change(it => tap.apply_to(edit it, now)) catch refusal {
+  is_taken = @saved.change(it => tap.apply_to(edit it, now)) catch refusal {
     reason = match refusal {
       DoorRefusal(at_door) => refusals.at_door(at_door)
       HandRefusal(of_hand) => refusals.of_hand(of_hand)
@@ -50,6 +53,11 @@ pub fn perform(step: Step) -> ignorable Bool {
     }
 
     toasts.show(reason, kind: :warning)
+    return false
+  }
+
+  if not is_taken {
+    toasts.show(refusals.outdated, kind: :warning)
     return false
   }
 

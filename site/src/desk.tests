@@ -74,3 +74,39 @@ test "the switch for substitutes doesn't bring back an old quorum" {
   tab.click("A proxy who leaves may pass slips on")
   expect tab.texts(css(".rules small"))[0] == "more than 1/4 of the building's shares: 251 shares"
 }
+
+// Each question and form that can be left waiting, and the button that ends it.
+const left_waiting: List<(List<Text>, Text)> = [
+  (["Close the vote"], "Close anyway"),
+  (["Ana Ortega: For", "Cancel the vote"], "Discard"),
+  (["Change 6A", "Edit the apartment"], "Save"),
+  (["Change 6A", "Correct the owner's name"], "Save"),
+  (["Edit Quorum"], "Save"),
+  (["Edit Two thirds"], "Save"),
+  (["Edit Two thirds"], "Remove"),
+]
+
+test "every question and form is refused, with a reason, once another tab has overtaken it" {
+  (openers, button) = left_waiting[each(0..left_waiting.size)]
+  is_about_vote = button is "Close anyway" | "Discard"
+  tab = open_quorate_sample()
+  if is_about_vote { open_vote(tab, "Roof", "Simple majority") } else { go_to(tab, "Building") }
+  for opener in openers { tab.click(opener) }
+  if tab.is_visible("Correct a name") { tab.type("Name", "Ruth Addler") }
+
+  other = open_tab("/")
+  if is_about_vote { move_on_to_lift(other) } else { respell_ruth(other) }
+  overtaken = other.stored(:unsent, "meeting")
+  tab.click(button)
+  expect tab.stored(:unsent, "meeting") == overtaken and tab.is_visible(refusals.outdated)
+}
+
+test "check-ins and hands from two tabs all count, though neither has heard of the other's" {
+  tab = open_quorate_sample()
+  behind_the_back_of(tab, other => other.click("Check in Mei Chen"))
+  tab.click("Check in Hiro Tanaka")
+  open_vote(tab, "Roof", "Simple majority")
+  behind_the_back_of(tab, other => other.click("Mei Chen: For"))
+  tab.click("Hiro Tanaka: Against")
+  expect legend(tab)[..2] == ["For 76", "Against 60"]
+}

@@ -24,3 +24,5 @@ pub table of_step(refusal: MeetingRefusal) -> Text {
 }
 
 pub fn of_repeat(repeat: ListedTwice) -> Text { "Apartment {repeat.label} is already listed." }
+
+pub const outdated = "Nothing was done, since another tab has changed the meeting. Start again."

@@ -9,12 +9,13 @@ pub data Tap { step: Step, seen: Meeting }
 // Returns false if the step would no longer do what the manager meant by it.
 pub fn Tap.apply_to(self, edit newest: Meeting, now: Moment) -> Bool {
   claim if fails or not result { identical(newest, old newest) }
+  claim (succeeds and result) == (Meeting.apply(step: @step, now: now) returned _)
 
   // A tap that's up to date is left to the meeting's own rules, and so is a check-in that only
   // crossed with other steps at the door or in a vote.
-  claim if succeeds and identical(@seen, old newest) { result }
-  claim if succeeds and @step is :door(:arrive(_)) and is_same_building(@seen, old newest) {
-    result
+  claim if @seen == old newest { Meeting.apply(step: @step) called }
+  claim if @step is :door(:arrive(_)) and is_same_building(@seen, old newest) {
+    Meeting.apply(step: @step) called
   }
 
   // Nothing is done to a building that she hasn't seen, so no old name or rule can come back.
@@ -45,8 +46,28 @@ pub fn Tap.apply_to(self, edit newest: Meeting, now: Moment) -> Bool {
     (old newest.room.slips).get(owner) == @seen.room.slips.get(owner)
   }
 
+  if @is_outdated_by(newest) { return false }
   newest.apply(@step, now)
   true
+}
+
+fn Tap.is_outdated_by(self, newest: Meeting) -> Bool {
+  if @seen.building != newest.building
+      or @seen.register != newest.register
+      or @seen.bylaws != newest.bylaws {
+    return true
+  }
+
+  match @step {
+    // Two tabs may take different people's hands in one vote.
+    :floor(:set_hand(_, _)) => @seen.open_vote?.motion != newest.open_vote?.motion
+      or @seen.open_vote?.opened_at != newest.open_vote?.opened_at
+      or @seen.open_vote?.roll != newest.open_vote?.roll
+    :floor(_) => @seen.open_vote != newest.open_vote
+    :door(:give_proxy(owner, _) | :withdraw_proxy(owner)) =>
+      @seen.room.slips.get(owner) != newest.room.slips.get(owner)
+    :door(_) | :amend(_) => false
+  }
 }
 
 spec fn is_same_building(a: Meeting, b: Meeting) -> Bool {

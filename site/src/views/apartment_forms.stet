@@ -7,6 +7,7 @@ import ../rules/register { Apartment, Share, tidy }
 
 // With no original it adds apartments, and stays open for the next one.
 pub view ApartmentDialog(original: Apartment?, on.close) {
+  var seen = desk.current
   var label: Text = original?.label else ""
   var typed_owner: Text = original?.owner else ""
   var share: Share? = original?.share
@@ -16,7 +17,9 @@ pub view ApartmentDialog(original: Apartment?, on.close) {
   fn save() {
     apartment = Apartment { label: tidy(@label), owner: @owner, share: @share else return }
     if original is some(before) {
-      if desk.perform(:amend(:correct_apartment(before.label, apartment))) { on.close() }
+      if desk.perform_as_seen(@seen, :amend(:correct_apartment(before.label, apartment))) {
+        on.close()
+      }
     } else if desk.perform(:amend(:add_apartment(apartment))) {
       toasts.show("Added {apartment.label}", kind: :success, duration: 2s)
       @label = ""
@@ -65,10 +68,12 @@ fn owner_hint(owner: Str, original: Apartment?, owns_already: Bool) -> Text {
 }
 
 pub view RespellDialog(name: Str, on.close) {
+  var seen = desk.current
   var corrected: Text = name
 
   fn save() {
-    if tidy(@corrected) == name or desk.perform(:amend(:respell(name, tidy(@corrected)))) {
+    if tidy(@corrected) == name
+        or desk.perform_as_seen(@seen, :amend(:respell(name, tidy(@corrected)))) {
       on.close()
     }
   }

@@ -21,6 +21,7 @@ pub view Hands(vote: Vote) {
   action close() {
     skip if running
 
+    seen = copy desk.current
     silent = tally.count(vote).silent
     detail = "No hand is recorded for {wording.shares(silent)}. Those count as represented, but neither for nor against."
     if silent == 0
@@ -29,13 +30,16 @@ pub view Hands(vote: Vote) {
           detail: detail,
           accept: "Close anyway",
         ) {
-      if desk.perform(:floor(:close_vote)) { announce(desk.current.closed_votes.size - 1) }
+      if desk.perform_as_seen(seen, :floor(:close_vote)) {
+        announce(desk.current.closed_votes.size - 1)
+      }
     }
   }
 
   action drop_hands(floor_step: FloorStep) {
     skip if running
 
+    seen = copy desk.current
     if vote.hands.is_empty()
         or await dialog.confirm(
           "Discard the hands counted so far?",
@@ -43,7 +47,7 @@ pub view Hands(vote: Vote) {
           decline: "Keep counting",
           is_destructive: true,
         ) {
-      desk.perform(:floor(floor_step))
+      desk.perform_as_seen(seen, :floor(floor_step))
     }
   }
 

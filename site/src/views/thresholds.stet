@@ -3,6 +3,7 @@ import icons { Icon }
 import widgets/dialog { Dialog }
 import ../desk
 import ../rules/bylaws { Base, Bylaws, Majority }
+import ../rules/meeting { Meeting }
 import ../rules/register { is_same_text, tidy }
 import ../rules/threshold { Threshold }
 import ../wording
@@ -10,7 +11,9 @@ import ./fraction { FractionFields, typed_from }
 
 live rules = desk.current.bylaws
 
-fn adopt(changed: Bylaws) -> ignorable Bool { desk.perform(:amend(:set_bylaws(changed))) }
+fn adopt(seen: Meeting, changed: Bylaws) -> ignorable Bool {
+  desk.perform_as_seen(seen, :amend(:set_bylaws(changed)))
+}
 
 pub view Thresholds() {
   var is_editing_quorum = false
@@ -38,7 +41,7 @@ pub view Thresholds() {
         type="checkbox"
         role="switch"
         checked={@rules.allows_substitutes}
-        on.change={adopt(Bylaws { ..@rules, allows_substitutes: checked })}
+        on.change={adopt(desk.current, Bylaws { ..@rules, allows_substitutes: checked })}
       />
       "A proxy who leaves may pass slips on"
     </label>
@@ -64,11 +67,12 @@ view Rule(name: Str, meaning: Str, on.choose) {
 }
 
 view QuorumDialog(on.close) {
+  var seen = desk.current
   var typed = typed_from(@rules.quorum)
 
   fn save() {
     quorum = @typed.to_threshold() else return
-    if adopt(Bylaws { ..@rules, quorum }) { on.close() }
+    if adopt(@seen, Bylaws { ..@rules, quorum }) { on.close() }
   }
 
   <Dialog aria-label="The quorum" on.close={on.close()}>
@@ -88,6 +92,7 @@ view QuorumDialog(on.close) {
 
 // An original that isn't among the building's majorities is a new one.
 view MajorityDialog(original: Majority, on.close) {
+  var seen = desk.current
   var name = original.name
   var typed = typed_from(original.threshold)
   var base = original.base
@@ -108,7 +113,7 @@ view MajorityDialog(original: Majority, on.close) {
   }
 
   fn keep(majorities: [Majority]) {
-    if adopt(Bylaws { ..@rules, majorities }) { on.close() }
+    if adopt(@seen, Bylaws { ..@rules, majorities }) { on.close() }
   }
 
   <Dialog aria-label="A majority" on.close={on.close()}>
