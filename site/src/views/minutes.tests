@@ -114,3 +114,16 @@ test "a share has thousands commas in the minutes, and plain digits in the sprea
   expect tab.downloads()[0].text().lines()[3]
     == "1,Roof,Carried,3,Ben Cole,{digits},Ben Cole,Owner,For"
 }
+
+test "saving a form as it was doesn't put a change in the journal" {
+  tab = open_quorate_sample()
+  open_vote(tab, "Roof", "Simple majority")
+  close_with(tab, "Ana Ortega")
+  go_to(tab, "Building")
+  for button in ["Edit Quorum", "Save", "Change 1A", "Edit the apartment", "Save"] {
+    tab.click(button)
+  }
+
+  go_to(tab, "Minutes")
+  expect tab.texts(css(".journal span"))[11..] == ["The vote closed"]
+}
