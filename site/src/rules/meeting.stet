@@ -108,6 +108,12 @@ pub fn Meeting.apply(edit self, step: Step, now: Moment) {
     @journal.size == old @journal.size + 1 and @journal.last()?.at == now
   }
 
+  // It never tells of an amendment that changed nothing. Once a vote has closed, it has all others.
+  claim if step is :amend(_) and has_same_setup(old self, self) { @journal == old @journal }
+  claim if step is :amend(_) and not has_same_setup(old self, self) and @closed_votes.size > 0 {
+    @journal.size == old @journal.size + 1 and @journal.last()?.at == now
+  }
+
   // A vote is open from the step that opens it until one that closes or cancels it.
   claim if succeeds {
     @open_vote?.opened_at == match step {
@@ -255,6 +261,13 @@ spec fn has_same_terms(before: Vote, after: Vote) -> Bool {
     and after.roll == before.roll
     and after.quorum == before.quorum
     and after.majority == before.majority
+}
+
+spec fn has_same_setup(before: Meeting, after: Meeting) -> Bool {
+  after.building == before.building
+    and after.register == before.register
+    and after.bylaws == before.bylaws
+    and after.room == before.room
 }
 
 spec fn Meeting.is_seated_in(self, vote: Vote) -> Bool {
