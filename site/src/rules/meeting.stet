@@ -250,7 +250,11 @@ pub fn Meeting.apply(edit self, step: Step, now: Moment) {
   match step {
     :door(door_step) => @apply_at_door(door_step)
     :floor(floor_step) => @apply_on_floor(floor_step, now)
-    :amend(amendment) => @amend(amendment)
+    :amend(amendment) => {
+      unamended = copy self
+      @amend(amendment)
+      if self == unamended { return }
+    }
   }
 
   if line is some(text) { @journal.push(Entry { at: now, text }) }

@@ -145,7 +145,7 @@ test "forbidding substitutes dismisses them, and allowing them again doesn't bri
   expect meeting.room.slips.get("Ana") == room.Slip { proxy: "Ben" }
 }
 
-test "the journal says who did what, and leaves out hands and setting up" {
+test "the journal says who did what, and leaves out hands, setting up and what changed nothing" {
   var meeting = small_meeting()
   shop = Apartment { label: "5", owner: "Dee", share: 7 }
   steps: List<Step> = [
@@ -166,6 +166,8 @@ test "the journal says who did what, and leaves out hands and setting up" {
     :amend(:add_apartment(shop)),
     :amend(:correct_apartment("5", Apartment { ..shop, label: "6" })),
     :amend(:set_bylaws(bylaws.usual())),
+    :amend(:set_bylaws(Bylaws { ..bylaws.usual(), allows_substitutes: false })),
+    :amend(:correct_apartment("5", shop)),
     :amend(:replace_register(Register())),
     :amend(:name_building("Ash House")),
   ]
