@@ -120,3 +120,12 @@ test "a copy replaces a meeting only after a yes, and Undo can't mix the two" {
   expect tab.texts(css("h1")) == ["Elm House"] and tab.is_disabled("Undo")
   expect legend(tab)[..2] == ["For 0", "Against 80"]
 }
+
+test "in a copy that lists both 3a and 3A, each label means its own owner" {
+  (label, owner, shares) = each(("3a", "Ana", 50), ("3A", "Cy", 20))
+  tab = open_tab("/")
+  open_file(tab, elm_house.replace(`"1"`, `"3a"`).replace(`"3"`, `"3A"`))
+  go_to(tab, "Door")
+  type_and_press(tab, "Find a name or an apartment", label, "enter")
+  expect standing(tab, owner) == "Here, with {shares} shares"
+}
