@@ -20,6 +20,12 @@ pub fn named(everyone: [Person], typed: Str) -> Person? {
       }
   }
 
+  // A saved meeting may have lookalikes, and each is still reached by her own spelling.
+  claim if any person in everyone { person.name == typed } { result?.name == typed }
+  claim if result is some(meant) and any person in everyone { is_exact_label_of(person, typed) } {
+    is_name_of(meant, typed) or is_exact_label_of(meant, typed)
+  }
+
   name = tidy(typed)
   everyone.first_where(person => is_same_text(person.name, name))
     else everyone.first_where(person => person.owns.any(owned => is_same_text(owned.label, name)))
@@ -29,6 +35,10 @@ spec fn is_name_of(person: Person, typed: Str) -> Bool { is_same_text(person.nam
 
 spec fn is_label_of(person: Person, typed: Str) -> Bool {
   any apartment in person.owns { is_same_text(apartment.label, tidy(typed)) }
+}
+
+spec fn is_exact_label_of(person: Person, typed: Str) -> Bool {
+  any apartment in person.owns { apartment.label == typed }
 }
 
 pub data Suggestions { people: List<Person>, highlights_first: Bool }
