@@ -27,14 +27,20 @@ pub fn named(everyone: [Person], typed: Str) -> Person? {
   }
 
   name = tidy(typed)
-  everyone.first_where(person => is_same_text(person.name, name))
+  everyone.first_where(person => person.name == typed)
+    else everyone.first_where(person => is_same_text(person.name, name))
+    else everyone.first_where(person => person.owns.any(owned => owned.label == typed))
     else everyone.first_where(person => person.owns.any(owned => is_same_text(owned.label, name)))
 }
 
-spec fn is_name_of(person: Person, typed: Str) -> Bool { is_same_text(person.name, tidy(typed)) }
+spec fn is_name_of(person: Person, typed: Str) -> Bool {
+  person.name == typed or is_same_text(person.name, tidy(typed))
+}
 
 spec fn is_label_of(person: Person, typed: Str) -> Bool {
-  any apartment in person.owns { is_same_text(apartment.label, tidy(typed)) }
+  any apartment in person.owns {
+    apartment.label == typed or is_same_text(apartment.label, tidy(typed))
+  }
 }
 
 spec fn is_exact_label_of(person: Person, typed: Str) -> Bool {
