@@ -31,3 +31,11 @@ test "a bad line is named, and never skipped" {
 test "no text makes the reader panic" (text: Text) {
   _ = parse(text, []) catch _ { return }
 }
+
+test "an unseen mark doesn't let an apartment be listed twice" {
+  expect listed_in("3A,Ana,40\n3A\u{200b},Ana,40") fails BadLine { number: 2, .. }
+}
+
+test "an owner is one person, whichever kind of space her name has" {
+  expect parse("1,山田 花子,40\n2,山田\u{3000}花子,40", []).register.owners() == ["山田 花子"]
+}

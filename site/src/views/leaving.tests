@@ -1,5 +1,7 @@
 import test_tabs
-import ../helpers { hand_over, legend, open_lookalikes, open_sample, standing, type_and_press }
+import ../helpers {
+  hand_over, legend, open_building, open_lookalikes, open_sample, standing, type_and_press,
+}
 
 with test_tabs
 
@@ -70,4 +72,11 @@ test "someone who can't take the votes is named, and nobody takes them instead" 
   expect standing(tab, "Ben Cole") == "Here, with 15 shares"
   expect standing(tab, "Dov Stern") == "Here, with 12 shares"
   expect tab.is_visible(reason) and tab.is_disabled("Hand over and leave")
+}
+
+test "votes handed to apartment 2 go to its owner, though its label was pasted with an unseen mark" {
+  tab = open_building("2\u{200e},Yuri Pak,20\n3,Ben Cole,15\n12,Dov Stern,12")
+  for name in ["Yuri Pak", "Ben Cole", "Dov Stern"] { tab.click("Check in {name}") }
+  hand_over(tab, "Ben Cole", "2")
+  expect standing(tab, "Ben Cole") == "Represented by Yuri Pak"
 }
