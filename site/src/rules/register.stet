@@ -46,7 +46,12 @@ pub fn Register.new() -> Register { Register { apartments: [] } }
 
 // A typed label or name, without stray spaces.
 pub fn tidy(typed: Str) -> Text {
-  unicode.trim(typed).replace("\u{a0}", " ").words().list().join(" ")
+  unicode.words(typed).filter(word => not visible_part(word).is_empty()).join(" ")
+}
+
+// Pasted text often has marks that can't be seen, such as a zero-width space.
+fn visible_part(text: Str) -> Text {
+  unicode.split_where(text, unicode.is_default_ignorable).join("")
 }
 
 // Each name once, in the order in which they first appear.
@@ -60,7 +65,11 @@ pub fn distinct(names: [Name]) -> List<Name> {
 }
 
 // Whether two labels or names differ only as "3a" and "3A " do.
-pub fn is_same_text(a: Str, b: Str) -> Bool { a == b or unicode.name_key(a) == unicode.name_key(b) }
+pub fn is_same_text(a: Str, b: Str) -> Bool { a == b or key_of(a) == key_of(b) }
+
+pub fn key_of(text: Str) -> Text {
+  unicode.name_key(unicode.words(visible_part(text)).join(" "))
+}
 
 pub fn begins_with_digit(text: Str) -> Bool {
   not unicode.split_prefix_where(text, unicode.is_digit).0.is_empty()

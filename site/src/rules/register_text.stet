@@ -1,7 +1,6 @@
 // Reads a register from cells that were pasted from a spreadsheet, or from a CSV file.
 import csv
-import unicode
-import ./register { Apartment, Name, Register, Share, tidy }
+import ./register { Apartment, Name, Register, Share, key_of, tidy }
 
 pub data BadLine { number: Int, reason: Text }
 
@@ -11,7 +10,7 @@ pub data Imported { register: Register, has_headings: Bool }
 pub fn parse(text: Str, known: [Name]) -> Imported fails BadLine {
   claim if succeeds { register.has_no_lookalikes(result.register.apartments) }
 
-  var spellings = Map.of(known, name => (unicode.name_key(name), copy name))
+  var spellings = Map.of(known, name => (key_of(name), copy name))
   var listed = Register(), has_headings = false
   for position, (number, cells) in filled_rows(text) {
     if position == 0 and is_headings(cells) {
@@ -20,7 +19,7 @@ pub fn parse(text: Str, known: [Name]) -> Imported fails BadLine {
     }
 
     typed = apartment_in(cells, number)
-    owner = spellings.get_or_insert(unicode.name_key(typed.owner), typed.owner)
+    owner = spellings.get_or_insert(key_of(typed.owner), typed.owner)
     listed.add(Apartment { ..typed, owner }) catch _ {
       fail BadLine { number, reason: "apartment {typed.label} is listed twice" }
     }

@@ -1,7 +1,7 @@
 // Whom a typed name or apartment means, and whom else to suggest for it.
 import text_search
 import ./people { Person }
-import ./register { is_same_text, tidy }
+import ./register { is_same_text }
 
 // The person who has this whole name, or else who owns the apartment with this whole label. Give it
 // everyone in the meeting, since a text means the same person whether or not she can be chosen.
@@ -26,21 +26,16 @@ pub fn named(everyone: [Person], typed: Str) -> Person? {
     is_name_of(meant, typed) or is_exact_label_of(meant, typed)
   }
 
-  name = tidy(typed)
   everyone.first_where(person => person.name == typed)
-    else everyone.first_where(person => is_same_text(person.name, name))
+    else everyone.first_where(person => is_same_text(person.name, typed))
     else everyone.first_where(person => person.owns.any(owned => owned.label == typed))
-    else everyone.first_where(person => person.owns.any(owned => is_same_text(owned.label, name)))
+    else everyone.first_where(person => person.owns.any(owned => is_same_text(owned.label, typed)))
 }
 
-spec fn is_name_of(person: Person, typed: Str) -> Bool {
-  person.name == typed or is_same_text(person.name, tidy(typed))
-}
+spec fn is_name_of(person: Person, typed: Str) -> Bool { is_same_text(person.name, typed) }
 
 spec fn is_label_of(person: Person, typed: Str) -> Bool {
-  any apartment in person.owns {
-    apartment.label == typed or is_same_text(apartment.label, tidy(typed))
-  }
+  any apartment in person.owns { is_same_text(apartment.label, typed) }
 }
 
 spec fn is_exact_label_of(person: Person, typed: Str) -> Bool {
