@@ -39,3 +39,8 @@ test "an unseen mark doesn't let an apartment be listed twice" {
 test "an owner is one person, whichever kind of space her name has" {
   expect parse("1,山田 花子,40\n2,山田\u{3000}花子,40", []).register.owners() == ["山田 花子"]
 }
+
+test "a first apartment with no digit in its label isn't taken for headings" {
+  expect listed_in("A,Ana,+40\nB,Cy,+60") == ["A (Ana, share 40)", "B (Cy, share 60)"]
+  expect listed_in("Shop,Ana,'40\n1,Cy,60") fails BadLine { number: 1, .. }
+}
