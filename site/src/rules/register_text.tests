@@ -44,3 +44,19 @@ test "a first apartment with no digit in its label isn't taken for headings" {
   expect listed_in("A,Ana,+40\nB,Cy,+60") == ["A (Ana, share 40)", "B (Cy, share 60)"]
   expect listed_in("Shop,Ana,'40\n1,Cy,60") fails BadLine { number: 1, .. }
 }
+
+fn last_label_in(text: Str) -> Text {
+  imported = parse(text, []) catch _ { return "refused" }
+  imported.register.apartments.last()?.label else "skipped"
+}
+
+test "a line whose share looks like a number fares the same at the top as further down" {
+  mark = each("", "+", "-", ".", "'", "(", "~", "=", "€", "−", "\u{200e}")
+  line = "Shop;Ana;{mark}{each("40", "４０", "٤٠", "40 shares", "40/1000")}"
+  expect last_label_in(line) == last_label_in("1;Cy;60\n{line}")
+}
+
+test "headings are still recognized, even with a number in them" {
+  heading = each("Share", "Tantièmes /1000", "%", "‰", "# of shares", "(share of 100)", "持分")
+  expect parse("Lot;Owner;{heading}\n1;Cy;60", []).has_headings
+}
