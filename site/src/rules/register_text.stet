@@ -1,6 +1,7 @@
 // Reads a register from cells that were pasted from a spreadsheet, or from a CSV file.
 import csv
-import ./register { Apartment, Name, Register, Share, key_of, tidy }
+import unicode
+import ./register { Apartment, Name, Register, Share, begins_with_digit, key_of, tidy }
 
 pub data BadLine { number: Int, reason: Text }
 
@@ -49,7 +50,9 @@ fn filled_rows(text: Str) -> List<(Int, List<Text>)> fails BadLine {
 // A first row that could be an apartment with a mistyped share mustn't be skipped as headings.
 fn is_headings(cells: [Text]) -> Bool {
   [label, _, share] = cells else return false
-  not label.bytes.any(byte => byte.is_digit()) and share[0] is not '0'..='9' | '-' | '.'
+  unmarked = unicode.trim_where(share, it => not unicode.is_letter(it) and not unicode.is_digit(it))
+  is_number = begins_with_digit(unmarked) or share[0] is '-' | '.'
+  not is_number and not label.bytes.any(byte => byte.is_digit())
 }
 
 fn apartment_in(cells: [Text], number: Int) -> Apartment fails BadLine {
