@@ -1,4 +1,4 @@
-import test_tabs { css, open_tab }
+import test_tabs { BrowserTab, css, open_tab }
 import ../helpers { go_to, open_sample, verdict }
 
 with test_tabs
@@ -20,10 +20,22 @@ test "a new building goes from its name to its first check-in" {
   expect verdict(tab) == "Quorum reached"
 }
 
-test "a saved meeting that lists an apartment twice isn't believed" {
+fn open_unreadable() -> BrowserTab {
   tab = open_sample()
   saved = tab.stored(:unsent, "meeting") else panic("the meeting is saved")
   tab.store(:unsent, "meeting", saved.replace(`"1B"`, `"1A"`))
   tab.reload()
+  tab
+}
+
+test "a saved meeting that lists an apartment twice isn't believed" {
+  tab = open_unreadable()
   expect tab.is_visible("The meeting that was saved in this browser can't be read.")
+}
+
+test "a meeting that can't be read isn't overwritten by one tap on the sample" {
+  tab = open_unreadable()
+  damaged = tab.stored(:unsent, "meeting")
+  tab.click("Try a sample meeting")
+  expect tab.stored(:unsent, "meeting") == damaged
 }
