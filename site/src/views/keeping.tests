@@ -75,18 +75,32 @@ fn open_file(tab: BrowserTab, text: Str) {
   tab.type(css("input[type=file]"), "copy.json")
 }
 
-test "a welcome screen that hasn't heard of another tab's meeting can't replace it" {
-  tab = open_tab("/")
-  tab.type("Your building's name", "Oak House")
-  tab.store(:unsent, "meeting", elm_house, is_heard: false)
+fn begin_in_each_way(tab: BrowserTab) {
   match each("sample", "own building", "copy") {
     "sample" => tab.click("Try a sample meeting")
     "own building" => tab.click("Set it up")
     else => open_file(tab, elm_house.replace("Elm", "Oak"))
   }
+}
 
+test "a welcome screen that hasn't heard of another tab's meeting can't replace it" {
+  tab = open_tab("/")
+  tab.type("Your building's name", "Oak House")
+  tab.store(:unsent, "meeting", elm_house, is_heard: false)
+  begin_in_each_way(tab)
   tab.reload()
   expect tab.texts(css("h1")) == ["Elm House"]
+}
+
+test "whatever is saved, readable or not, is replaced from the welcome screen only after a yes" {
+  text = each(elm_house, elm_house.first_bytes(900), elm_house.replace("more_than", "above"), "[]")
+  tab = open_tab("/")
+  tab.type("Your building's name", "Oak House")
+  tab.store(:unsent, "meeting", text, is_heard: text != elm_house and each(false, true))
+  begin_in_each_way(tab)
+  expect tab.stored(:unsent, "meeting") == text
+  tab.click("Replace")
+  expect tab.texts(css("h1")) is ["Oak House" | "Linden Court (sample)"]
 }
 
 test "a saved copy and the next meeting have what another tab has just changed" {
