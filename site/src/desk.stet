@@ -13,8 +13,10 @@ import ./rules/tap { Tap }
 import ./rules/trail { Trail, Undoing }
 import ./rules/vote { HandRefusal }
 
+const saved_key = "meeting"
+
 // The :unsent area outlasts a browser that's killed in the middle of a meeting.
-live saved = storage.slot("meeting", blank(""), area: :unsent, on.outside_change: forget_history())
+live saved = storage.slot(saved_key, blank(""), area: :unsent, on.outside_change: forget_history())
 
 var history = Trail()
 
@@ -90,7 +92,11 @@ pub fn newest() -> Meeting {
   @current
 }
 
-pub fn is_still_clear() -> Bool { newest().building.is_empty() }
+pub fn is_still_clear() -> Bool { newest().building.is_empty() and not @is_unreadable }
+
+pub fn unreadable_text() -> Text? {
+  if @is_unreadable { Storage.get(:unsent, saved_key) } else { none }
+}
 
 // Once another tab has changed the meeting, an Undo here would erase that tab's work.
 fn forget_history() { @history = Trail() }

@@ -14,6 +14,12 @@ fn save_copy() {
   Files.download(File([json.encode(newest)], "{newest.building} meeting.json"))
 }
 
+pub fn save_unreadable() {
+  if desk.unreadable_text() is some(text) {
+    Files.download(File([text], "unreadable meeting.json"))
+  }
+}
+
 action open_copy(files: List<File>) {
   skip if running
 
@@ -54,7 +60,8 @@ pub action erase_everything() {
 }
 
 fn agrees_to(question: Str, verb: Str) -> Bool {
-  detail = "This can't be undone. To keep what's here, first save a copy from the Building screen."
+  screen = if desk.is_unreadable { "this screen" } else { "the Building screen" }
+  detail = "This can't be undone. To keep what's here, first save a copy from {screen}."
   await dialog.confirm(question, detail: detail, accept: verb, is_destructive: true)
 }
 

@@ -19,7 +19,10 @@ pub view Welcome() {
         "quorum, announces each result, and prints who represented every apartment."
       </p>
       if desk.is_unreadable {
-        <p class="alert danger">"The meeting that was saved in this browser can't be read."</p>
+        <div class="row">
+          <p class="alert danger">"The meeting that was saved in this browser can't be read."</p>
+          <button on.click={keeping.save_unreadable()}>"Save a copy of it"</button>
+        </div>
       }
       <div class="row">
         <button class="primary" on.click={keeping.put_on_desk(sample.meeting_at(Clock.now()))}>

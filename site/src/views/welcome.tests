@@ -38,4 +38,7 @@ test "a meeting that can't be read isn't overwritten by one tap on the sample" {
   damaged = tab.stored(:unsent, "meeting")
   tab.click("Try a sample meeting")
   expect tab.stored(:unsent, "meeting") == damaged
+  tab.click("Cancel")
+  tab.click("Save a copy of it")
+  expect tab.downloads()[0].text() == damaged
 }
