@@ -42,6 +42,17 @@ test "the meeting goes on when the browser can't save it, and the manager is tol
   expect tab.texts(css(".figure")) == ["607 of 1,000 shares, 60.7%"]
 }
 
+test "the browser asks before a reload, just while there are taps that it hasn't saved" {
+  is_full = each(false, true)
+  tab = open_sample()
+  tab.set_storage_full(true)
+  tab.click("Check in Mei Chen")
+  tab.set_storage_full(is_full)
+  tab.click("Check in Hiro Tanaka")
+  tab.reload()
+  expect tab.browser_messages().has("Leave site?") == is_full
+}
+
 test "random tapping never breaks the page" {
   set_time_limit(300s)
   tab = open_quorate_sample()
