@@ -1,5 +1,6 @@
 // The meeting that's on the desk. Every change is saved in the browser at once.
 import locale
+import router
 import storage
 import widgets/toasts
 import ./refusals
@@ -30,6 +31,12 @@ pub live is_unreadable = @saved.is_unreadable
 pub live is_unsaved = @saved.has_failed
 pub live attendance = people.attendance(@current)
 pub live everyone = by_name(people.everyone(@current))
+
+task guard_unsaved_taps {
+  run while @is_unsaved
+
+  await router.ask_before_leaving("The meeting isn't saved. Leave anyway?")
+}
 
 pub fn blank(building: Str) -> Meeting { Meeting(building, Register(), bylaws.usual()) }
 
