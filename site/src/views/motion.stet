@@ -4,15 +4,17 @@ import ./announcement { ResultsSoFar }
 
 // These outlast the screen, since someone often comes to the door while a motion is half typed.
 var typed_motion = ""
-var chosen_majority = ""
+var chosen_majority: Text? = none
 
 live majorities = desk.current.bylaws.majorities
-live majority = @majorities.first_where(it => it.name == @chosen_majority) else @majorities[0]
+live majority_name = @chosen_majority else @majorities[0].name
+live majority = @majorities.first_where(it => it.name == @majority_name)
 
 fn open_vote() {
-  if desk.perform(:floor(:open_vote(@typed_motion.trim(), @majority))) {
+  needed = @majority else return
+  if desk.perform(:floor(:open_vote(@typed_motion.trim(), needed))) {
     @typed_motion = ""
-    @chosen_majority = ""
+    @chosen_majority = none
     Window.scroll_to("top")
   }
 }
@@ -28,7 +30,12 @@ pub view NextMotion() {
     <form class="card" on.submit={open_vote()}>
       <label>
         "Motion"
-        <input placeholder="Such as: Repair the roof this spring" value={edit @typed_motion}/>
+        // The majority that's showing as a motion is typed counts as chosen, even with no tap.
+        <input
+          placeholder="Such as: Repair the roof this spring"
+          value={edit @typed_motion}
+          on.input={@chosen_majority = @majority_name}
+        />
       </label>
       <fieldset class="majorities">
         <legend>"What it needs to be carried"</legend>
@@ -45,6 +52,11 @@ pub view NextMotion() {
           </label>
         }
       </fieldset>
+      if @majority is none {
+        <p class="alert warning">
+          "“{@majority_name}” is no longer one of the building's rules. Choose again."
+        </p>
+      }
       if not desk.attendance.is_quorate() {
         <p class="alert warning">
           "There's no quorum. A vote that opens now is recorded, but can't be valid."
@@ -53,7 +65,9 @@ pub view NextMotion() {
       <footer>
         <button
           class="primary"
-          disabled={@typed_motion.is_blank() or desk.attendance.represented() == 0}
+          disabled={
+            @typed_motion.is_blank() or @majority is none or desk.attendance.represented() == 0
+          }
         >
           "Open the vote"
         </button>
