@@ -1,5 +1,7 @@
 import test_tabs { BrowserTab, css }
-import ../helpers { go_to, open_quorate_sample, open_sample, open_vote, standing, verdict }
+import ../helpers {
+  go_to, open_building, open_quorate_sample, open_sample, open_vote, standing, verdict,
+}
 
 with test_tabs
 
@@ -95,4 +97,13 @@ test "a name can't be corrected to someone else's" {
   tab.type("Name", "ana ortega")
   tab.click("Save")
   expect tab.is_visible("Someone else is already called ana ortega.")
+}
+
+test "during a vote, the keyboard can still look up a share that's past the table's first page" {
+  tab = open_building(List.filled_by(30, number => "{number}A,Ana,{number + 100}").join("\n"))
+  tab.click("Check in Ana")
+  open_vote(tab, "Roof", "Simple majority")
+  go_to(tab, "Building")
+  tab.press_in("Next page", "enter")
+  expect tab.texts(css("tbody td"))[..3] == ["25A", "Ana", "125"]
 }
