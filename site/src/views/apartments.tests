@@ -58,11 +58,26 @@ test "apartments are edited and removed, and a respelled owner stays in the room
   expect verdict(tab) == "No quorum: 97 shares short"
 }
 
-test "the building is locked while a vote is open" {
+test "a vote locks every control that changes the building, and none that only reads it" {
   tab = open_quorate_sample()
   open_vote(tab, "Roof", "Simple majority")
   go_to(tab, "Building")
-  expect tab.is_disabled("Add apartments") and tab.is_disabled("Change 1A")
+  for control in [
+    "Add apartments",
+    "Import a list",
+    "Change 1A",
+    "Building's name",
+    "Edit Quorum",
+    "Edit Unanimity",
+    "Add a majority",
+    "A proxy who leaves may pass slips on",
+  ] {
+    expect tab.is_disabled(control)
+  }
+
+  for control in ["Search", "Apartment", "Owner", "Share", "Rows per page", "Save a copy"] {
+    expect tab.is_enabled(control)
+  }
 }
 
 test "the building is renamed by its button, and not by a click elsewhere" {
