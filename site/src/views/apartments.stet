@@ -10,7 +10,7 @@ import ./importing { ImportDialog }
 
 type Job = add | import_list | change(Apartment) | respell(Name)
 
-pub view Apartments() {
+pub view Apartments(is_locked: Bool) {
   var doing: Job? = none
   live listed = desk.current.register
 
@@ -22,14 +22,14 @@ pub view Apartments() {
           "{wording.apartments(@listed.apartments.size)} with {wording.shares(@listed.total())}"
         </p>
       </hgroup>
-      <button on.click={@doing = :import_list}>
+      <button disabled={is_locked} on.click={@doing = :import_list}>
         <Icon name={icons.clipboard_paste}/>"Import a list"
       </button>
-      <button class="primary" on.click={@doing = :add}>
+      <button class="primary" disabled={is_locked} on.click={@doing = :add}>
         <Icon name={icons.plus}/>"Add apartments"
       </button>
     </header>
-    <RegisterTable on.choose={@doing = value}/>
+    <RegisterTable is_locked={is_locked} on.choose={@doing = value}/>
   </section>
   match @doing {
     some(:add) => <ApartmentDialog key="new" original={none} on.close={@doing = none}/>
@@ -44,7 +44,7 @@ pub view Apartments() {
   }
 }
 
-view RegisterTable(on.choose: Job) {
+view RegisterTable(is_locked: Bool, on.choose: Job) {
   live total = desk.current.register.total()
   live columns = [
     column("label", "Apartment"),
@@ -67,7 +67,11 @@ view RegisterTable(on.choose: Job) {
       view cell(apartment, field) {
         match field {
           "part" => "{wording.percent(apartment.share, @total)}"
-          "actions" => <RowMenu apartment={apartment} on.choose={on.choose(value)}/>
+          "actions" => <RowMenu
+            apartment={apartment}
+            is_locked={is_locked}
+            on.choose={on.choose(value)}
+          />
           else => "{@table.cell_text(apartment, field)}"
         }
       }
@@ -76,8 +80,8 @@ view RegisterTable(on.choose: Job) {
   </div>
 }
 
-view RowMenu(apartment: Apartment, on.choose: Job) {
-  <Menu class="ghost icon small" aria-label="Change {apartment.label}">
+view RowMenu(apartment: Apartment, is_locked: Bool, on.choose: Job) {
+  <Menu class="ghost icon small" aria-label="Change {apartment.label}" disabled={is_locked}>
     view label() { <Icon name={icons.ellipsis}/> }
     <MenuItem on.click={on.choose(:change(apartment))}>"Edit the apartment"</MenuItem>
     <MenuItem on.click={on.choose(:respell(apartment.owner))}>"Correct the owner's name"</MenuItem>

@@ -12,7 +12,7 @@ pub view Building() {
     if @is_locked {
       <p class="alert primary">"The building can't be changed while a vote is open."</p>
     }
-    <fieldset aria-label="Register" disabled={@is_locked}><Apartments/></fieldset>
+    <Apartments is_locked={@is_locked}/>
     <div class="stack">
       <fieldset aria-label="Name and rules" disabled={@is_locked}>
         <NameForm key={desk.current.building}/>
