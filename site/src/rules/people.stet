@@ -52,6 +52,12 @@ pub fn loads(roll: [Seat]) -> List<Load> {
     every earlier in 0..later { result[earlier].name != result[later].name }
   }
 
+  // Each hand shows the shares that it will count for.
+  claim every load in result {
+    load.shares
+      == roll.sum(seat => if seat.voter?.name == load.name { seat.apartment.share } else { 0 })
+  }
+
   voters = voters_on(roll)
   found = voters.map(name => load_of(roll, name))
   prove every position, name in voters { found[position].name == name }
@@ -81,6 +87,12 @@ pub fn attendance(meeting: Meeting) -> Attendance {
     } else {
       apartment.share
     })
+
+  claim result.in_person
+    == apartments.sum(it => if meeting.room.present.has(it.owner) { it.share } else { 0 })
+  claim every shares: Int {
+    (shares >= result.needed) == meets(shares, result.building, meeting.bylaws.quorum)
+  }
 
   claim result.is_quorate() == meets(result.represented(), result.building, meeting.bylaws.quorum)
 

@@ -63,6 +63,8 @@ pub fn count(vote: Vote) -> Tally {
   claim (result.in_favor >= result.needed_to_carry) == has_majority(vote)
   claim result.in_favor == shares_that_are(vote, :in_favor)
   claim result.against == shares_that_are(vote, :against)
+  claim result.abstain == shares_that_are(vote, :abstain)
+  claim result.silent == shares_that_are(vote, :silent)
   claim result.base == base_shares(vote)
 
   // Each figure that's announced as needed is the least that would do.
