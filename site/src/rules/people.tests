@@ -30,3 +30,11 @@ test "a name that's typed carelessly is still the same person" {
   expect spelling(linden, " chloé  MARTIN ") == "Chloé Martin"
   expect spelling(linden, " Zoe  Quinn") == "Zoe Quinn"
 }
+
+test "each of two saved lookalikes keeps her own name in an apartment's form" {
+  twin = each("ana ortega", "Ana\u{3000}Ortega", "Ana Ortega\u{200e}")
+  var linden = sample.meeting_at(Moment.epoch())
+  shop = Apartment { label: "Shop", owner: twin, share: 5 }
+  linden.apply(:amend(:add_apartment(shop)), Moment.epoch())
+  expect spelling(linden, twin) == twin and spelling(linden, "Ana Ortega") == "Ana Ortega"
+}
