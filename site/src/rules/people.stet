@@ -137,6 +137,8 @@ fn named_on(slips: [Slip]) -> List<Name> {
 
 // The name as the meeting already spells it, so that "ana ortega" doesn't become a second person.
 pub fn spelling(meeting: Meeting, typed: Str) -> Name {
+  claim if names(meeting).has(typed) { result == typed }
+
   name = register.tidy(typed)
   names(meeting).first_where(known => is_same_text(known, name)) else name
 }
