@@ -139,6 +139,7 @@ fn named_on(slips: [Slip]) -> List<Name> {
 pub fn spelling(meeting: Meeting, typed: Str) -> Name {
   claim if names(meeting).has(typed) { result == typed }
 
+  if names(meeting).has(typed) { return typed }
   name = register.tidy(typed)
   names(meeting).first_where(known => is_same_text(known, name)) else name
 }
