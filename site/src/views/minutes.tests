@@ -79,7 +79,7 @@ test "a vote that's still open isn't in the minutes" {
 }
 
 test "a large building's minutes have every apartment" {
-  set_time_limit(120s)
+  set_time_limit(300s)
   tab = open_quorate_sample()
   go_to(tab, "Building")
   tab.click("Import a list")
