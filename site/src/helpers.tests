@@ -72,6 +72,28 @@ pub fn open_lookalikes() -> BrowserTab {
   tab
 }
 
+// "21" and "B1" are each part of one label, and no apartment. Only Ben Cole is in the room.
+pub fn open_three_digits() -> BrowserTab {
+  tab = open_building("""
+    101,Zoe Quinn,10
+    102,Sean O'Neil,20
+    121,Dov Stern,30
+    201,Ben Cole,15
+    202,Eva Holm,20
+    B12,Lia D’Amico,5
+    """)
+  tab.click("Check in Ben Cole")
+  tab
+}
+
+pub fn record_slip(tab: BrowserTab, owner: Str, proxy: Str) {
+  tab.click(css("button", showing: "Proxy slips"))
+  tab.type("Absent owner", owner)
+  type_and_press(tab, "Proxy", proxy, "tab")
+  tab.click("Record slip")
+  tab.click("Close")
+}
+
 pub fn type_and_press(tab: BrowserTab, field: Str, text: Str, key: Str) {
   tab.type(field, text)
   tab.press(key)

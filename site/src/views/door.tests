@@ -1,5 +1,8 @@
 import test_tabs { css }
-import ../helpers { leave, legend, open_lookalikes, open_sample, standing, verdict }
+import ../helpers {
+  leave, legend, open_lookalikes, open_sample, open_three_digits, record_slip, standing,
+  type_and_press, verdict,
+}
 
 with test_tabs
 
@@ -54,4 +57,14 @@ test "the owner of a whole label is listed first, and Enter checks in her alone"
     == ["Zoe Quinn", "Ana Ruiz", "Anne-Mary Lee", "Dov Stern", "Eva Holm"]
   tab.press("enter")
   expect legend(tab)[0] == "In person 25" and tab.is_visible("2 people in the room")
+}
+
+test "a number that's no apartment checks in nobody, though its match can be tapped" {
+  tab = open_three_digits()
+  record_slip(tab, "Dov Stern", "Ben Cole")
+  type_and_press(tab, search_box, "21", "enter")
+  expect legend(tab)[..2] == ["In person 15", "By proxy 30"] and tab.is_visible("Proxy slips (1)")
+  expect tab.is_visible("There's no such apartment as “21”.")
+  tab.click("Check in Dov Stern")
+  expect legend(tab)[..2] == ["In person 45", "By proxy 0"]
 }

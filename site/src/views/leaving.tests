@@ -1,6 +1,7 @@
 import test_tabs
 import ../helpers {
-  hand_over, legend, open_building, open_lookalikes, open_sample, standing, type_and_press,
+  hand_over, legend, open_building, open_lookalikes, open_sample, open_three_digits, standing,
+  type_and_press,
 }
 
 with test_tabs
@@ -79,4 +80,20 @@ test "votes handed to apartment 2 go to its owner, though its label was pasted w
   for name in ["Yuri Pak", "Ben Cole", "Dov Stern"] { tab.click("Check in {name}") }
   hand_over(tab, "Ben Cole", "2")
   expect standing(tab, "Ben Cole") == "Represented by Yuri Pak"
+}
+
+test "votes handed to a number that's no apartment stay with the leaver" {
+  tab = open_three_digits()
+  tab.click("Check in Dov Stern")
+  tab.click("Leave: Ben Cole")
+  type_and_press(tab, "Hand the votes to", "21", "enter")
+  tab.press("enter")
+  expect standing(tab, "Ben Cole") == "Here, with 15 shares"
+  expect standing(tab, "Dov Stern") == "Here, with 30 shares"
+  expect tab.is_visible("There's no such apartment as “21”.")
+
+  type_and_press(tab, "Hand the votes to", "121", "enter")
+  tab.press("enter")
+  expect standing(tab, "Ben Cole") == "Represented by Dov Stern"
+  expect standing(tab, "Dov Stern") == "Here, with 45 shares"
 }

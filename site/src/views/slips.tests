@@ -1,5 +1,7 @@
 import test_tabs { BrowserTab, css, role }
-import ../helpers { legend, open_lookalikes, open_sample, standing, type_and_press, verdict }
+import ../helpers {
+  legend, open_lookalikes, open_sample, open_three_digits, standing, type_and_press, verdict,
+}
 
 with test_tabs
 
@@ -112,4 +114,24 @@ test "a mistyped apartment is refused, and doesn't become a guest" {
   expect tab.is_visible("There's no such apartment as “21”.") and tab.is_disabled("Record slip")
   tab.click("Close")
   expect tab.count(css(".person")) == 8
+}
+
+test "part of a label fills in no owner or proxy until she's picked, and adds no guest" {
+  tab = open_three_digits()
+  tab.click("Proxy slips (0)")
+  type_and_press(tab, "Absent owner", "20", "enter")
+  expect tab.value("Absent owner") == "20" and tab.is_visible("There's no such apartment as “20”.")
+  tab.press("down")
+  tab.press("enter")
+  expect tab.value("Absent owner") == "Eva Holm"
+
+  type_and_press(tab, "Proxy", "B1", each("enter", "tab"))
+  expect tab.value("Proxy") == "B1" and tab.is_visible("There's no such apartment as “B1”.")
+  expect tab.is_disabled("Record slip") and tab.is_visible("There are no slips yet.")
+
+  type_and_press(tab, "Proxy", "b12", "enter")
+  tab.click("Record slip")
+  expect tab.texts(css(".slips span")) == ["Eva Holm → Lia D’Amico"]
+  tab.click("Close")
+  expect tab.count(css(".person")) == 6
 }
