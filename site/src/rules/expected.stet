@@ -1,7 +1,7 @@
 // What each step has to do to a meeting, one person at a time. `Meeting.apply` is proved to agree.
 // This calls none of the code that takes the steps, or a mistake there would be a mistake here too.
 import ./meeting { Meeting }
-import ./register { Apartment, Name, begins_with_digit, is_same_text }
+import ./register { Apartment, Name, has_digit, is_same_text }
 import ./room { Slip }
 import ./step { Amendment, DoorStep, FloorStep, Step }
 import ./vote { Hand, Vote }
@@ -19,7 +19,7 @@ pub spec fn is_fair_at_door(meeting: Meeting, step: DoorStep) -> Bool {
       leaver != receiver and present.has(leaver) and present.has(receiver)
     :give_proxy(owner, proxy) => owner != proxy
       and not present.has(owner)
-      and (is_known(meeting, proxy) or not begins_with_digit(proxy))
+      and (is_known(meeting, proxy) or not has_digit(proxy))
     :withdraw_proxy(_) => true
   }
 }

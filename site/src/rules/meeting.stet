@@ -3,7 +3,7 @@ import json { Json }
 import ./bylaws { Bylaws, Majority }
 import ./expected
 import ./people
-import ./register { Name, Register, begins_with_digit, is_same_text }
+import ./register { Name, Register, has_digit, is_same_text }
 import ./room { DoorRefusal, Room, Voter }
 import ./step { Amendment, DoorStep, FloorStep, Step }
 import ./vote { Seat, Vote }
@@ -149,9 +149,9 @@ pub fn Meeting.apply(edit self, step: Step, now: Moment) {
       and @open_vote?.hands == (old @open_vote)?.hands
   }
 
-  // An absent owner's slip may name anyone else, except a stranger whose name begins with a digit.
+  // An absent owner's slip may name anyone else, except a stranger whose name has a digit.
   claim if step is :door(:give_proxy(owner, proxy)) {
-    is_someone = people.names(old self).has(proxy) or not begins_with_digit(proxy)
+    is_someone = people.names(old self).has(proxy) or not has_digit(proxy)
     succeeds == (is_someone and proxy != owner and not old @room.present.has(owner))
   }
 

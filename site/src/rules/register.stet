@@ -71,6 +71,8 @@ pub fn key_of(text: Str) -> Text {
   unicode.name_key(unicode.words(visible_part(text)).join(" "))
 }
 
+pub fn has_digit(text: Str) -> Bool { text.chars.any(unicode.is_digit) }
+
 pub fn begins_with_digit(text: Str) -> Bool {
   not unicode.split_prefix_where(text, unicode.is_digit).0.is_empty()
 }

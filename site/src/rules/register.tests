@@ -28,6 +28,8 @@ test "a correction keeps the apartment's place, and a removal takes its share aw
 
 expect begins_with_digit(each("21", "0", "9b", "3 A", "２１"))
 expect not begins_with_digit(each("", "Ana", "B7", "Émile 2"))
+expect has_digit(each("21", "B1", "Flat 3 rear", "\u{200e}7", "Ｂ２", "شقة ٤"))
+expect not has_digit(each("", "Ana", "Louis XIV", "一郎"))
 
 // Unicode has no space or unseen character beyond these.
 fn characters_where(is_wanted: fn(Char) -> Bool) -> List<Char> {

@@ -1,7 +1,7 @@
 // Whom a typed name or apartment means, and whom else to suggest for it.
 import text_search
 import ./people { Person }
-import ./register { is_same_text }
+import ./register { has_digit, is_same_text }
 
 // The person who has this whole name, or else who owns the apartment with this whole label. Give it
 // everyone in the meeting, since a text means the same person whether or not she can be chosen.
@@ -63,10 +63,16 @@ pub fn suggest(everyone: [Person], eligible: [Person], typed: Str) -> Suggestion
     result.highlighted() == meant
   }
 
-  // Every other match can still be picked, and with any other text Enter takes the first.
+  // Text with a digit never gives Enter anyone whose whole name or label it isn't.
+  claim if has_digit(typed) and result.highlighted() is some(taken) {
+    is_name_of(taken, typed) or is_label_of(taken, typed)
+  }
+
+  // Every other match can still be picked, and Enter takes the first if the text has no digit.
   claim every person in eligible { not is_match(person, typed) or result.people.has(person) }
   claim if named(everyone, typed) is none {
-    result.highlights_first and result.people == eligible.filter(person => is_match(person, typed))
+    result.highlights_first == not has_digit(typed)
+      and result.people == eligible.filter(person => is_match(person, typed))
   }
 
   matches = eligible.filter(person => is_match(person, typed))
@@ -79,6 +85,25 @@ pub fn suggest(everyone: [Person], eligible: [Person], typed: Str) -> Suggestion
     people: [meant] + matches.filter(person => person != meant),
     highlights_first: true,
   }
+}
+
+// Whom Enter checks in, in the door's search.
+pub fn arrival(everyone: [Person], typed: Str) -> Person? {
+  // Text with a digit never checks in anyone whose whole name or label it isn't.
+  claim if has_digit(typed) and result is some(taken) {
+    is_name_of(taken, typed) or is_label_of(taken, typed)
+  }
+
+  // A whole name or label checks in that person, and other text with no digit its single match.
+  claim if named(everyone, typed) is some(meant) { result == meant }
+  claim if named(everyone, typed) is none and not has_digit(typed) {
+    matches = everyone.filter(person => is_match(person, typed))
+    result == if matches.size == 1 { matches.first() } else { none }
+  }
+
+  suggestions = suggest(everyone, everyone, typed)
+  only_match = if suggestions.people is [only] { only } else { none }
+  named(everyone, typed) else only_match
 }
 
 // Whether the text is any part of this person's name, or of the label of an apartment of hers.

@@ -4,7 +4,7 @@ import icons { Icon }
 import ../desk
 import ../rules/people { Person }
 import ../rules/register { Name }
-import ../rules/search { named, suggest }
+import ../rules/search { arrival, suggest }
 import ../wording
 import ./facade
 import ./leaving { LeavingDialog }
@@ -21,8 +21,7 @@ pub view Door() {
   // Enter only ever checks someone in, so pressing it twice does no harm.
   fn check_in_match() {
     if @search.is_blank() { return }
-    only_match = if @found is [only] { only } else { none }
-    person = named(desk.everyone, @search) else only_match else return
+    person = arrival(desk.everyone, @search) else return
     if desk.perform(:door(:arrive(person.name))) { @search = "" }
   }
 

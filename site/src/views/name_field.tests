@@ -99,6 +99,18 @@ test "a whole name or label gives nobody if she can't be chosen, in every field 
   }
 }
 
+// These are part of one label, part of two, and part of none.
+test "other text with a digit gives nobody and adds no guest, in every field and by every key" {
+  set_time_limit(120s)
+  (field, key) = ways[each(0..ways.size)]
+  tab = open_for(field)
+  before = last_change(tab)
+  for text in ["112", carelessly("11"), "12", "Flat 9", "Ｂ２"] {
+    send(tab, field, text, key)
+    expect last_change(tab) == before
+  }
+}
+
 fn highlighted(tab: BrowserTab) -> List<Text> {
   tab.texts(css("[role=option][aria-selected=true]"))
 }
