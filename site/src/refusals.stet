@@ -1,6 +1,6 @@
 // What the manager is told when the rules refuse a step.
 import ./rules/meeting { MeetingRefusal }
-import ./rules/register { ListedTwice }
+import ./rules/register { ListedTwice, has_digit, tidy }
 import ./rules/room { DoorRefusal }
 import ./rules/vote { HandRefusal }
 
@@ -21,6 +21,11 @@ pub table of_step(refusal: MeetingRefusal) -> Text {
   :no_such_apartment(label) => "There's no such apartment as “{label}”."
   :vote_is_open             => "Close or cancel the open vote first."
   :no_open_vote             => "No vote is open."
+}
+
+// For text that's nobody's whole name or label. With a digit, it's taken for a mistyped apartment.
+pub fn of_unknown(typed: Str) -> Text? {
+  if has_digit(typed) { of_step(:no_such_apartment(tidy(typed))) } else { none }
 }
 
 pub fn of_repeat(repeat: ListedTwice) -> Text { "Apartment {repeat.label} is already listed." }

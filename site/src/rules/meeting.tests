@@ -98,12 +98,13 @@ test "a corrected substitute keeps her slips, and nobody can be respelled as her
   expect meeting.room.slips.get("Ana") == room.Slip { proxy: "Ben", substitute: "GUS" }
 }
 
-test "a slip can't add a guest whose name begins with a digit, but can name such an owner" {
+test "a slip can't add a guest whose name has a digit, but can name such an owner" {
+  name = each("3M Ltd", "Studio 54")
   var meeting = small_meeting()
-  expect meeting.door(:give_proxy("Cy", "3M Ltd")) fails MeetingRefusal.no_such_apartment("3M Ltd")
-  meeting.amend(:respell("Ben", "3M Ltd"))
-  meeting.door(:give_proxy("Cy", "3M Ltd"))
-  expect meeting.room.slips.get("Cy")?.proxy == "3M Ltd"
+  expect meeting.door(:give_proxy("Cy", name)) fails MeetingRefusal.no_such_apartment(name)
+  meeting.amend(:respell("Ben", name))
+  meeting.door(:give_proxy("Cy", name))
+  expect meeting.room.slips.get("Cy")?.proxy == name
 }
 
 test "a handover passes on just the leaver's slips, and a guest leaves no slip of her own" {

@@ -1,7 +1,7 @@
 // A meeting person by person: whose shares each hand carries, and how they add up to a quorum.
 import ./expected
 import ./meeting { Meeting }
-import ./register { Apartment, Name, begins_with_digit, distinct, is_same_text }
+import ./register { Apartment, Name, distinct, has_digit, is_same_text }
 import ./room { Slip, Voter }
 import ./threshold { meets }
 import ./vote { Seat }
@@ -144,9 +144,9 @@ pub fn spelling(meeting: Meeting, typed: Str) -> Name {
   names(meeting).first_where(known => is_same_text(known, name)) else name
 }
 
-// A new guest's name can't begin with a digit. Anyone who is already known by such a name keeps it.
+// A new guest's name can't have a digit. Anyone who is already known by such a name keeps it.
 pub fn is_mistyped_apartment(meeting: Meeting, name: Str) -> Bool {
-  begins_with_digit(name) and not names(meeting).has(name)
+  has_digit(name) and not names(meeting).has(name)
 }
 
 pub data Person {

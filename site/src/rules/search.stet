@@ -76,7 +76,8 @@ pub fn suggest(everyone: [Person], eligible: [Person], typed: Str) -> Suggestion
   }
 
   matches = eligible.filter(person => is_match(person, typed))
-  meant = named(everyone, typed) else return Suggestions { people: matches, highlights_first: true }
+  meant = named(everyone, typed)
+    else return Suggestions { people: matches, highlights_first: not has_digit(typed) }
   if not eligible.has(meant) {
     return Suggestions { people: matches, highlights_first: false }
   }
@@ -101,9 +102,9 @@ pub fn arrival(everyone: [Person], typed: Str) -> Person? {
     result == if matches.size == 1 { matches.first() } else { none }
   }
 
-  suggestions = suggest(everyone, everyone, typed)
-  only_match = if suggestions.people is [only] { only } else { none }
-  named(everyone, typed) else only_match
+  if named(everyone, typed) is some(meant) { return meant }
+  if has_digit(typed) { return none }
+  if everyone.filter(person => is_match(person, typed)) is [only] { only } else { none }
 }
 
 // Whether the text is any part of this person's name, or of the label of an apartment of hers.

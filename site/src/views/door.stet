@@ -1,7 +1,9 @@
 // The door: everyone who may come, with a button to check each of them in or out.
 import avatar { Avatar }
 import icons { Icon }
+import widgets/toasts
 import ../desk
+import ../refusals
 import ../rules/people { Person }
 import ../rules/register { Name }
 import ../rules/search { arrival, suggest }
@@ -21,7 +23,11 @@ pub view Door() {
   // Enter only ever checks someone in, so pressing it twice does no harm.
   fn check_in_match() {
     if @search.is_blank() { return }
-    person = arrival(desk.everyone, @search) else return
+    person = arrival(desk.everyone, @search) else {
+      if refusals.of_unknown(@search) is some(reason) { toasts.show(reason, kind: :warning) }
+      return
+    }
+
     if desk.perform(:door(:arrive(person.name))) { @search = "" }
   }
 
@@ -44,7 +50,7 @@ pub view Door() {
     <input
       type="search"
       aria-label="Find a name or an apartment"
-      placeholder="Find a name or an apartment. Enter checks in an exact or a single match."
+      placeholder="Find a name or an apartment. Enter checks in an exact match, or a single name."
       value={edit @search}
       on.keydown.enter={check_in_match()}
     />

@@ -43,7 +43,8 @@ test "the next meeting keeps the building, and nothing is erased without a yes" 
   expect tab.is_visible("Try a sample meeting")
 }
 
-test "a saved meeting with a guest called 21 opens, and that guest can still be named" {
+test "a saved meeting with a guest called 21 or B1 opens, and that guest can still be named" {
+  guest = each("21", "B1")
   tab = open_lookalikes()
   tab.click("Proxy slips (0)")
   type_and_press(tab, "Absent owner", "Eva Holm", "enter")
@@ -56,16 +57,16 @@ test "a saved meeting with a guest called 21 opens, and that guest can still be 
   other.add_file(
     "old.json",
     "application/json",
-    tab.downloads()[0].text().replace("Gus", "21").bytes,
+    tab.downloads()[0].text().replace("Gus", guest).bytes,
   )
   other.type(css("input[type=file]"), "old.json")
   other.reload()
-  type_and_press(other, "Find a name or an apartment", "21", "enter")
+  type_and_press(other, "Find a name or an apartment", guest, "enter")
   other.click("Proxy slips (1)")
   type_and_press(other, "Absent owner", "1", "enter")
-  type_and_press(other, "Proxy", "21", "tab")
+  type_and_press(other, "Proxy", guest, "tab")
   other.click("Record slip")
-  expect standing(other, "21") == "Here, with 15 shares"
+  expect standing(other, guest) == "Here, with 15 shares"
 }
 
 const elm_house: Str = embed "../rules/golden/mid_vote.json"

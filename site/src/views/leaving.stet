@@ -1,6 +1,7 @@
 // Checking someone out, with or without handing her votes to someone who stays.
 import widgets/dialog { Dialog }
 import ../desk
+import ../refusals
 import ../rules/people { Person }
 import ../rules/register { Apartment }
 import ../rules/search
@@ -39,7 +40,7 @@ pub view LeavingDialog(leaver: Person, on.close) {
           label="Hand the votes to"
           typed={edit @typed}
           among={@staying}
-          hint={receiver_hint(@meant, leaver, @passable)}
+          hint={receiver_hint(@typed, @meant, leaver, @passable)}
         />
       }
       <footer>
@@ -51,8 +52,8 @@ pub view LeavingDialog(leaver: Person, on.close) {
   </Dialog>
 }
 
-fn receiver_hint(meant: Person?, leaver: Person, passable: [Apartment]) -> Text {
-  person = meant else return "Choose someone who is in the room."
+fn receiver_hint(typed: Str, meant: Person?, leaver: Person, passable: [Apartment]) -> Text {
+  person = meant else return (refusals.of_unknown(typed) else "Choose someone who is in the room.")
   if person.name == leaver.name { return "{person.name} is the one who is leaving." }
   if not person.is_here { return "{person.name} isn't in the room." }
   "{person.name} will vote for {wording.labels(passable)}."
