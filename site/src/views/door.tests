@@ -68,3 +68,11 @@ test "a number that's no apartment checks in nobody, though its match can be tap
   tab.click("Check in Dov Stern")
   expect legend(tab)[..2] == ["In person 45", "By proxy 0"]
 }
+
+test "Enter checks in by part of a name, or by a name with another apostrophe" {
+  tab = open_three_digits()
+  type_and_press(tab, search_box, "holm", "enter")
+  expect legend(tab)[0] == "In person 35"
+  type_and_press(tab, search_box, each("lia d'amico", "d'am", "D‘AM", "dʼam"), "enter")
+  expect legend(tab)[0] == "In person 40"
+}

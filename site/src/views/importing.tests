@@ -36,3 +36,11 @@ test "people in a new list keep their check-ins and slips, whatever their capita
   go_to(tab, "Door")
   expect standing(tab, "Ana Ortega") == "Here, with 90 shares" and tab.is_visible("Proxy slips (1)")
 }
+
+test "an owner who is listed with two kinds of apostrophe is one owner" {
+  tab = open_sample()
+  go_to(tab, "Building")
+  tab.click("Import a list")
+  tab.type("Apartment, owner, share", "1,Sean O'Neil,10\n2,Sean O’Neil,15")
+  expect tab.is_visible("2 apartments, 1 owner and 25 shares.")
+}

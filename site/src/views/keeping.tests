@@ -144,3 +144,16 @@ test "in a copy that lists both 3a and 3A, each label means its own owner" {
   type_and_press(tab, "Find a name or an apartment", label, "enter")
   expect standing(tab, owner) == "Here, with {shares} shares"
 }
+
+// An earlier version saved this. Sean O'Neil is here, and Dov's slip names a guest, Sean O’Neil.
+const two_seans: Str = embed "../rules/golden/two_apostrophes.json"
+
+test "a copy with both O'Neil and O’Neil keeps both, and each is reached by his own spelling" {
+  tab = open_tab("/")
+  open_file(tab, two_seans)
+  expect tab.count(css(".person")) == 7 and legend(tab)[..2] == ["In person 35", "By proxy 0"]
+  type_and_press(tab, "Find a name or an apartment", "Sean O'Neil", "enter")
+  expect tab.is_visible("Sean O'Neil is already in the room.")
+  type_and_press(tab, "Find a name or an apartment", each("Sean O’Neil", "sean o’neil "), "enter")
+  expect legend(tab)[..2] == ["In person 35", "By proxy 30"]
+}

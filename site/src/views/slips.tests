@@ -1,6 +1,7 @@
 import test_tabs { BrowserTab, css, role }
 import ../helpers {
-  legend, open_lookalikes, open_sample, open_three_digits, standing, type_and_press, verdict,
+  go_to, legend, open_lookalikes, open_vote, record_slip, open_sample, open_three_digits, standing,
+  type_and_press, verdict,
 }
 
 with test_tabs
@@ -134,4 +135,19 @@ test "part of a label fills in no owner or proxy until she's picked, and adds no
   expect tab.texts(css(".slips span")) == ["Eva Holm → Lia D’Amico"]
   tab.click("Close")
   expect tab.count(css(".person")) == 6
+}
+
+test "a slip to Sean O’Neil counts for Sean O'Neil, who keeps his spelling" {
+  tab = open_three_digits()
+  tab.click("Check in Sean O'Neil")
+  record_slip(tab, "Dov Stern", "Sean O’Neil")
+  expect legend(tab)[..2] == ["In person 35", "By proxy 30"] and verdict(tab) == "Quorum reached"
+  expect tab.count(css(".person")) == 6
+
+  open_vote(tab, "Roof", "Simple majority")
+  expect standing(tab, "Sean O'Neil") == "50 shares"
+  for button in ["Everyone else: For", "Close the vote", "Done"] { tab.click(button) }
+  go_to(tab, "Minutes")
+  expect tab.texts(css("tbody td"))[12..16] == ["121", "Dov Stern", "30", "Sean O'Neil"]
+  expect not tab.screen().contains("O’Neil")
 }
