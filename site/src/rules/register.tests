@@ -54,3 +54,5 @@ test "no unseen character tells two texts apart, or makes a name by itself" {
 // Some scripts need an unseen character to be drawn properly, so a name keeps its own.
 expect tidy("علی\u{200c}زاده") == "علی\u{200c}زاده"
 expect not is_same_text("Léa", "Lea")
+expect not is_same_text("3 A", "3A") and not is_same_text("Işık", "IŞIK")
+expect not is_same_text("O'Neil", each("ONeil", "O Neil", "O-Neil"))
