@@ -1,7 +1,7 @@
 // A meeting person by person: whose shares each hand carries, and how they add up to a quorum.
 import ./expected
 import ./meeting { Meeting }
-import ./register { Apartment, Name, distinct, has_digit, is_same_text }
+import ./register { Apartment, Name, closest, distinct, has_digit, is_same_text }
 import ./room { Slip, Voter }
 import ./threshold { meets }
 import ./vote { Seat }
@@ -139,9 +139,13 @@ fn named_on(slips: [Slip]) -> List<Name> {
 pub fn spelling(meeting: Meeting, typed: Str) -> Name {
   claim if names(meeting).has(typed) { result == typed }
 
+  // It never makes a second person who looks like a known one.
+  claim names(meeting).has(result)
+    or every known in names(meeting) { not is_same_text(known, result) }
+
   if names(meeting).has(typed) { return typed }
   name = register.tidy(typed)
-  names(meeting).first_where(known => is_same_text(known, name)) else name
+  closest(names(meeting), name) else name
 }
 
 // A new guest's name can't have a digit. Anyone who is already known by such a name keeps it.

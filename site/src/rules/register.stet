@@ -71,6 +71,18 @@ pub fn key_of(text: Str) -> Text {
   unicode.name_key(unicode.words(visible_part(text)).join(" "))
 }
 
+// The known name or label that this text is a spelling of.
+pub fn closest(known: [Text], typed: Str) -> Text? {
+  claim (result is none) == every text in known { not is_same_text(text, typed) }
+  claim if result is some(meant) { known.has(meant) and is_same_text(meant, typed) }
+
+  // A saved meeting may have lookalikes, and each is still reached by her own spelling.
+  claim if known.has(typed) { result == typed }
+
+  if known.has(typed) { return typed }
+  known.first_where(text => is_same_text(text, typed))
+}
+
 pub fn has_digit(text: Str) -> Bool { text.chars.any(unicode.is_digit) }
 
 pub fn begins_with_digit(text: Str) -> Bool {

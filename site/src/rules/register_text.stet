@@ -1,7 +1,7 @@
 // Reads a register from cells that were pasted from a spreadsheet, or from a CSV file.
 import csv
 import unicode
-import ./register { Apartment, Name, Register, Share, begins_with_digit, key_of, tidy }
+import ./register { Apartment, Name, Register, Share, begins_with_digit, closest, key_of, tidy }
 
 pub data BadLine { number: Int, reason: Text }
 
@@ -11,7 +11,10 @@ pub data Imported { register: Register, has_headings: Bool }
 pub fn parse(text: Str, known: [Name]) -> Imported fails BadLine {
   claim if succeeds { register.has_no_lookalikes(result.register.apartments) }
 
-  var spellings = Map.of(known, name => (key_of(name), copy name))
+  // Grouped by key, so that a long list doesn't compare each owner with every other.
+  var spellings = Map<Text, List<Name>>()
+  for name in known { spellings.get_or_insert(key_of(name), []).push(name) }
+
   var listed = Register(), has_headings = false
   for position, (number, cells) in filled_rows(text) {
     if position == 0 and is_headings(cells) {
@@ -20,7 +23,8 @@ pub fn parse(text: Str, known: [Name]) -> Imported fails BadLine {
     }
 
     typed = apartment_in(cells, number)
-    owner = spellings.get_or_insert(key_of(typed.owner), typed.owner)
+    alike = spellings.get_or_insert(key_of(typed.owner), [typed.owner])
+    owner = closest(alike, typed.owner) else panic("names with one key are the same text")
     listed.add(Apartment { ..typed, owner }) catch _ {
       fail BadLine { number, reason: "apartment {typed.label} is listed twice" }
     }

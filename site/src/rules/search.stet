@@ -1,7 +1,7 @@
 // Whom a typed name or apartment means, and whom else to suggest for it.
 import text_search
 import ./people { Person }
-import ./register { has_digit, is_same_text }
+import ./register { closest, has_digit, is_same_text }
 
 // The person who has this whole name, or else who owns the apartment with this whole label. Give it
 // everyone in the meeting, since a text means the same person whether or not she can be chosen.
@@ -26,10 +26,12 @@ pub fn named(everyone: [Person], typed: Str) -> Person? {
     is_name_of(meant, typed) or is_exact_label_of(meant, typed)
   }
 
-  everyone.first_where(person => person.name == typed)
-    else everyone.first_where(person => is_same_text(person.name, typed))
-    else everyone.first_where(person => person.owns.any(owned => owned.label == typed))
-    else everyone.first_where(person => person.owns.any(owned => is_same_text(owned.label, typed)))
+  if closest(everyone.map(person => person.name), typed) is some(name) {
+    return everyone.first_where(person => person.name == name)
+  }
+
+  label = try closest(everyone.flat_map(person => person.owns).map(owned => owned.label), typed)
+  everyone.first_where(person => person.owns.any(owned => owned.label == label))
 }
 
 spec fn is_name_of(person: Person, typed: Str) -> Bool { is_same_text(person.name, typed) }
