@@ -64,10 +64,14 @@ pub fn distinct(names: [Name]) -> List<Name> {
   Map.of(names, name => (name, true)).keys()
 }
 
-// Whether two labels or names differ only as "3a" and "3A " do.
+// Whether two labels or names differ only as "3a" and "3A " do, or as O'Neil and O’Neil do.
 pub fn is_same_text(a: Str, b: Str) -> Bool { a == b or key_of(a) == key_of(b) }
 
 pub fn key_of(text: Str) -> Text {
+  key_keeping_apostrophes(text).replace("’", "'").replace("‘", "'").replace("ʼ", "'")
+}
+
+fn key_keeping_apostrophes(text: Str) -> Text {
   unicode.name_key(unicode.words(visible_part(text)).join(" "))
 }
 
@@ -79,8 +83,18 @@ pub fn closest(known: [Text], typed: Str) -> Text? {
   // A saved meeting may have lookalikes, and each is still reached by her own spelling.
   claim if known.has(typed) { result == typed }
 
+  // Her own apostrophes are enough for that, whatever the capitals and spaces.
+  claim if any text in known {
+    key_keeping_apostrophes(text) == key_keeping_apostrophes(typed)
+  } {
+    result is some(meant) and key_keeping_apostrophes(meant) == key_keeping_apostrophes(typed)
+  }
+
   if known.has(typed) { return typed }
-  known.first_where(text => is_same_text(text, typed))
+  key = key_of(typed)
+  alike = known.filter(text => key_of(text) == key)
+  alike.first_where(text => key_keeping_apostrophes(text) == key_keeping_apostrophes(typed))
+    else alike.first()
 }
 
 pub fn has_digit(text: Str) -> Bool { text.chars.any(unicode.is_digit) }

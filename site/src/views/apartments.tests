@@ -122,3 +122,15 @@ test "during a vote, the keyboard can still look up a share that's past the tabl
   tab.press_in("Next page", "enter")
   expect tab.texts(css("tbody td"))[..3] == ["25A", "Ana", "125"]
 }
+
+test "the form and the table's search take any apostrophe for the one in a known name" {
+  tab = open_building("1,Sean O'Neil,10\n2,Ana,20")
+  go_to(tab, "Building")
+  tab.click("Add apartments")
+  fill_apartment(tab, "3", "Sean O’Neil", "5")
+  tab.click("Save")
+  tab.click("Close")
+  tab.type("Search", "oʼneil")
+  expect tab.texts(css("tbody td")).chunks(5).map(cells => cells[..2].join(" "))
+    == ["1 Sean O'Neil", "3 Sean O'Neil"]
+}
