@@ -5,7 +5,8 @@ import ./register { Apartment, Name, Register, Share, begins_with_digit, closest
 
 pub data BadLine { number: Int, reason: Text }
 
-pub data Imported { register: Register, has_headings: Bool }
+// `headings` has the cells of a first line that was skipped.
+pub data Imported { register: Register, headings: List<Text>? }
 
 // Owners are spelled as they are among the known names, or else as they first appear.
 pub fn parse(text: Str, known: [Name]) -> Imported fails BadLine {
@@ -15,10 +16,10 @@ pub fn parse(text: Str, known: [Name]) -> Imported fails BadLine {
   var spellings = Map<Text, List<Name>>()
   for name in known { spellings.get_or_insert(key_of(name), []).push(name) }
 
-  var listed = Register(), has_headings = false
+  var listed = Register(), headings: List<Text>? = none
   for position, (number, cells) in filled_rows(text) {
     if position == 0 and is_headings(cells) {
-      has_headings = true
+      headings = cells
       continue
     }
 
@@ -30,7 +31,7 @@ pub fn parse(text: Str, known: [Name]) -> Imported fails BadLine {
     }
   }
 
-  Imported { register: listed, has_headings }
+  Imported { register: listed, headings }
 }
 
 // The rows that have something in them, with their line numbers.

@@ -58,5 +58,5 @@ test "a line whose share looks like a number fares the same at the top as furthe
 
 test "headings are still recognized, even with a number in them" {
   heading = each("Share", "Tantièmes /1000", "%", "‰", "# of shares", "(share of 100)", "持分")
-  expect parse("Lot;Owner;{heading}\n1;Cy;60", []).has_headings
+  expect parse("Lot;Owner;{heading}\n1;Cy;60", []).headings == ["Lot", "Owner", heading]
 }

@@ -1,2 +1,2 @@
 textarea { min-height: 9rem; max-height: 40dvh; }
-p { margin: 0; }
+p { margin: 0; overflow-wrap: anywhere; }

@@ -9,11 +9,12 @@ import ../rules/register { Name }
 import ../rules/register_text { BadLine, Imported }
 import ../wording
 
-type Preview = nothing | ready(Imported) | mistaken(BadLine)
+type Preview = nothing | only_headings(List<Text>) | ready(Imported) | mistaken(BadLine)
 
 fn preview_of(text: Str, known: [Name]) -> Preview {
   imported = register_text.parse(text, known) catch bad_line { return :mistaken(bad_line) }
-  if imported.register.apartments.is_empty() { :nothing } else { :ready(imported) }
+  if not imported.register.apartments.is_empty() { return :ready(imported) }
+  if imported.headings is some(cells) { :only_headings(cells) } else { :nothing }
 }
 
 pub view ImportDialog(on.close) {
@@ -51,6 +52,7 @@ pub view ImportDialog(on.close) {
       </DropZone>
       match @preview {
         :nothing => {}
+        :only_headings(cells) => <p class="alert" role="status">{headings_note(cells)}</p>
         :ready(imported) => <p class="alert success" role="status">{summary(imported)}</p>
         :mistaken(line) => <p class="alert danger" role="status">
           "Line {line.number}: {line.reason}."
@@ -66,8 +68,14 @@ pub view ImportDialog(on.close) {
 
 fn summary(imported: Imported) -> Text {
   listed = imported.register
-  note = if imported.has_headings { " The first line is taken as headings." } else { "" }
+  note = if imported.headings is some(cells) { " {headings_note(cells)}" } else { "" }
   owners = listed.owners().size.with_noun("owner", "owners")
   "{wording.apartments(listed.apartments.size)}, {owners} and {wording.shares(listed.total())}."
     + note
+}
+
+// The line is quoted, since it may really be an apartment whose share isn't a number.
+fn headings_note(cells: [Text]) -> Text {
+  quoted = cells.map(cell => "“{cell}”").join(", ")
+  "The first line is taken as headings: {quoted}."
 }

@@ -24,7 +24,9 @@ test "a dropped file is read" {
   tab.click("Import a list")
   tab.add_file("flats.csv", "text/csv", "Flat;Owner;Share\n1;Ana;60".bytes)
   tab.drop_files(css(".drop-zone"), ["flats.csv"])
-  expect tab.is_visible("1 apartment, 1 owner and 60 shares. The first line is taken as headings.")
+  expect tab.is_visible(
+    "1 apartment, 1 owner and 60 shares. The first line is taken as headings: “Flat”, “Owner”, “Share”."
+  )
 }
 
 test "people in a new list keep their check-ins and slips, whatever their capitals" {
@@ -43,4 +45,15 @@ test "an owner who is listed with two kinds of apostrophe is one owner" {
   tab.click("Import a list")
   tab.type("Apartment, owner, share", "1,Sean O'Neil,10\n2,Sean O’Neil,15")
   expect tab.is_visible("2 apartments, 1 owner and 25 shares.")
+}
+
+test "the preview quotes a line that it skips as headings, even if that's the only one" {
+  note = "The first line is taken as headings: “Shop”, “Ana Ruiz”, “n/a”."
+  tab = open_sample()
+  go_to(tab, "Building")
+  tab.click("Import a list")
+  tab.type("Apartment, owner, share", "Shop,Ana Ruiz,n/a")
+  expect tab.is_visible(note) and tab.is_disabled("Use this list")
+  tab.type("Apartment, owner, share", "Shop,Ana Ruiz,n/a\n1,Sean O'Neil,10\n2,Sean O’Neil,15")
+  expect tab.is_visible("2 apartments, 1 owner and 25 shares. {note}")
 }
