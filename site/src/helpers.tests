@@ -45,8 +45,8 @@ pub fn open_vote(tab: BrowserTab, motion: Str, majority: Str) {
   tab.click("Open the vote")
 }
 
-pub fn open_building(list: Str) -> BrowserTab {
-  tab = open_tab("/")
+pub fn open_building(list: Str, browser: Str = "tab") -> BrowserTab {
+  tab = open_tab("/", browser: browser)
   tab.type("Your building's name", "Elm House")
   tab.press("enter")
   tab.click("Import a list")

@@ -1,5 +1,8 @@
 import test_tabs { BrowserTab, css }
-import ../helpers { go_to, hand_over, leave, open_lookalikes, open_quorate_sample, open_vote }
+import ../helpers {
+  go_to, hand_over, leave, open_building, open_lookalikes, open_quorate_sample, open_vote,
+  record_slip,
+}
 
 with test_tabs
 
@@ -126,4 +129,70 @@ test "saving a form as it was doesn't put a change in the journal" {
 
   go_to(tab, "Minutes")
   expect tab.texts(css(".journal span"))[11..] == ["The vote closed"]
+}
+
+// The pixels between a sheet's margins.
+const a4_width = 718
+
+fn print_a_vote(tab: BrowserTab, width: Int) {
+  open_vote(tab, "Roof", "Simple majority")
+  for button in ["Everyone else: For", "Close the vote", "Done"] { tab.click(button) }
+  go_to(tab, "Minutes")
+  tab.resize(width, 1000)
+  tab.set_printing(true)
+}
+
+fn fits_the_page(tab: BrowserTab, width: Int) -> Bool {
+  printed = tab.bounding_box(css("table"))
+  printed.x >= 0.0
+    and printed.x + printed.width <= F64(width)
+    and not tab.overflows_horizontally(css("html, th, td"))
+}
+
+// A line may end after each of these.
+fn pieces_of(text: Str) -> List<Text> { text.replace("-", "- ").words().list().map(it => "{it}") }
+
+// How wide each piece of these texts is in print, found by printing it as a label on a wide sheet.
+// A number in front keeps the labels apart, and the first label has nothing else.
+fn printed_widths(texts: [Text]) -> Map<Text, F64> {
+  pieces = Set.of([""] + texts.flat_map(text => pieces_of(text))).keys()
+  list = List.filled_by(pieces.size, position => "{position + 200}{pieces[position]}\tAna\t1")
+  tab = open_building(list.join("\n"), browser: "ruler")
+  tab.click("Check in Ana")
+  print_a_vote(tab, 1000)
+  boxes = tab.bounding_boxes(css("td:first-child span"))
+  var widths = Map<Text, F64>()
+  for position, piece in pieces { widths[piece] = boxes[position].width - boxes[0].width }
+  widths
+}
+
+// A word has been broken if it's wider than the text that it's part of.
+fn broken_words(tab: BrowserTab) -> List<Text> {
+  target = css("td span:not(:empty), th button > span")
+  (texts, boxes) = (tab.texts(target), tab.bounding_boxes(target))
+  widths = printed_widths(texts)
+  var broken = Set<Text>()
+  for position, text in texts {
+    for piece in pieces_of(text) {
+      if widths[piece] > boxes[position].width + 0.5 { broken.add(piece) }
+    }
+  }
+
+  broken.keys()
+}
+
+test "long names print whole on A4, in a table that fits" {
+  set_time_limit(120s)
+  tab = open_building("""
+    1,Maria Guadalupe Fernandez de la Torre,40
+    2,Riverside Residential Property Holdings Limited,30
+    3,Alexandra Wojciechowska-Featherstonehaugh,20
+    4,Ben Cole,10
+    """)
+  tab.click("Check in Maria Guadalupe Fernandez de la Torre")
+  tab.click("Check in Alexandra Wojciechowska-Featherstonehaugh")
+  record_slip(tab, "2", "1")
+  print_a_vote(tab, a4_width)
+  expect broken_words(tab) == []
+  expect fits_the_page(tab, a4_width)
 }
