@@ -133,6 +133,7 @@ test "saving a form as it was doesn't put a change in the journal" {
 
 // The pixels between a sheet's margins.
 const a4_width = 718
+const letter_width = 740
 
 fn print_a_vote(tab: BrowserTab, width: Int) {
   open_vote(tab, "Roof", "Simple majority")
@@ -194,5 +195,47 @@ test "long names print whole on A4, in a table that fits" {
   record_slip(tab, "2", "1")
   print_a_vote(tab, a4_width)
   expect broken_words(tab) == []
+  expect fits_the_page(tab, a4_width)
+}
+
+// These are the columns whose words the manager chooses.
+type FreeColumn = label | owner | represented_by | capacity
+
+// Puts the word in those columns, with names of many words competing for the same room.
+fn open_with_word(word: Str, columns: [FreeColumn], share: Int) -> BrowserTab {
+  maria = "Maria Guadalupe Fernandez de la Torre"
+  label = if columns.has(:label) { "{word} 1" } else { "Ground floor shop and cellar 1" }
+  owner = if columns.has(:owner) { "{word} AG" } else { "Ben Cole" }
+  proxy = if columns.has(:represented_by) { "{word} KG" } else { "Anne-Mary Lee" }
+  leaver = if columns.has(:capacity) { "{word} SE" } else { "Riverside Lettings and Sales" }
+  tab = open_building("{label},{owner},{share}\n2,{maria},30\n3,Holdings of the Old Mill,2\n4,Cy,1")
+  record_slip(tab, owner, proxy)
+  record_slip(tab, "3", leaver)
+  for name in [maria, proxy, leaver] { tab.click("Check in {name}") }
+  hand_over(tab, leaver, maria)
+  tab
+}
+
+test "a long word that can fit prints whole, in any column and on either sheet" {
+  set_time_limit(120s)
+  (free_column, width) = each(
+    (FreeColumn.label, a4_width),
+    (FreeColumn.owner, letter_width),
+    (FreeColumn.represented_by, a4_width),
+    (FreeColumn.capacity, a4_width),
+  )
+  tab = open_with_word("Grundstücksverwaltungsgesellschaft", [free_column], 40)
+  print_a_vote(tab, width)
+  expect broken_words(tab) == []
+  expect fits_the_page(tab, width)
+}
+
+test "a word that's too long for the sheet is the only one to break, and the table still fits" {
+  set_time_limit(120s)
+  word = "Llanfairpwllgwyngyll".repeat(6)
+  columns: List<FreeColumn> = if each(false, true) { FreeColumn.all } else { [:owner] }
+  tab = open_with_word(word, columns, 1_000_000_000)
+  print_a_vote(tab, a4_width)
+  expect broken_words(tab) == [word]
   expect fits_the_page(tab, a4_width)
 }
