@@ -107,7 +107,8 @@ pub fn Register.add(edit self, apartment: Apartment) {
   claim fails == any other in old @apartments { is_same_text(other.label, apartment.label) }
   claim if fails { identical(self, old self) } else { @apartments == old @apartments + [apartment] }
 
-  if @apartments.any(other => is_same_text(other.label, apartment.label)) {
+  key = key_of(apartment.label)
+  if @apartments.any(other => key_of(other.label) == key) {
     fail ListedTwice { label: apartment.label }
   }
 
