@@ -41,10 +41,39 @@ h3 { margin: 0; font-size: 1.2rem; }
   .screen-only, .paper :global(th [aria-hidden]) { display: none; }
   .vote-record + .vote-record { break-before: page; }
 
+  /* On a screen the table's box reaches into the margins. */
+  .paper :global(.roll) { margin-inline: 0; padding-inline: 0; }
+
   .paper :global(td), .paper :global(th) {
     min-width: 0;
     height: auto;
-    padding-block: 0.2rem;
+    padding: 0.2rem 0.4rem;
     font-size: 9.5pt;
+    overflow-wrap: normal;
+    word-break: keep-all;
   }
+
+  /* A cell asks for no width, so that a name of many words wraps before any one word breaks. */
+  .paper :global(td) { max-width: 0; overflow-wrap: break-word; }
+
+  /* Two unseen copies of a column's words ask for its width instead. */
+  .paper :global([data-words])::before, .paper :global([data-words])::after {
+    content: attr(data-words);
+    height: 0;
+    overflow: hidden;
+    visibility: hidden;
+    white-space: normal;
+  }
+
+  /* One insists on room for the longest word, up to a width that every column can have at once. */
+  .paper :global([data-words])::before { display: block; width: min-content; max-width: 9em; }
+
+  /* The other takes room for a longer word, if the sheet has any left. */
+  .paper :global([data-words])::after {
+    display: grid;
+    grid-template-columns: minmax(0, min-content);
+  }
+
+  /* Spare room is shared in proportion, so this gives more of it to the two columns of names. */
+  .paper :global(th:nth-child(2)), .paper :global(th:nth-child(4)) { min-width: 9em; }
 }

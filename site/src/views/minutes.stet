@@ -98,15 +98,22 @@ view Roll(label: Str, lines: List<Line>) {
     on.query: @query = value,
   )
 
-  <data_table.Table table={@table} label={label} cards={false}>
+  fn text_in(line: Line, field: Str) -> Text {
+    if field == "share" { line.share.with_commas() } else { @table.cell_text(line, field) }
+  }
+
+  <data_table.Table table={@table} label={label} cards={false} class="roll">
+    // In print, each column takes its width from the words in this attribute (minutes.css).
+    view header(index, heading) {
+      <data_table.Header
+        table={@table}
+        index={index}
+        column={heading}
+        data-words={lines.map(line => text_in(line, heading.field)).join(" ")}
+      />
+    }
     view cell(line, field) {
-      <span class.muted={line.counted_as == Stance.absent.label}>
-        if field == "share" {
-          "{line.share.with_commas()}"
-        } else {
-          "{@table.cell_text(line, field)}"
-        }
-      </span>
+      <span class.muted={line.counted_as == Stance.absent.label}>{text_in(line, field)}</span>
     }
   </data_table.Table>
 }

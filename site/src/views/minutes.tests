@@ -239,3 +239,14 @@ test "a word that's too long for the sheet is the only one to break, and the tab
   expect broken_words(tab) == [word]
   expect fits_the_page(tab, a4_width)
 }
+
+test "ordinary names print on one line each" {
+  set_time_limit(120s)
+  others = List.filled_by(20, number => "{number}B,Ben and Mary Lee,40").join("\n")
+  tab = open_building("1A,Ana de la Cruz y Paz,900\n{others}")
+  tab.click("Check in Ana de la Cruz y Paz")
+  print_a_vote(tab, a4_width)
+  line_height = tab.bounding_boxes(css("td span"))[0].height
+  expect tab.bounding_boxes(css("td span:not(:empty)")).all(box => box.height == line_height)
+  expect fits_the_page(tab, a4_width)
+}
