@@ -7,7 +7,8 @@ import ./register { closest, has_digit, is_same_text }
 // everyone in the meeting, since a text means the same person whether or not she can be chosen.
 pub fn named(everyone: [Person], typed: Str) -> Person? {
   claim (result is none) == every person in everyone {
-    not is_name_of(person, typed) and not is_label_of(person, typed)
+    not is_same_text(person.name, typed)
+      and every apartment in person.owns { not is_same_text(apartment.label, typed) }
   }
 
   // A name wins over a label.
@@ -30,8 +31,24 @@ pub fn named(everyone: [Person], typed: Str) -> Person? {
     return everyone.first_where(person => person.name == name)
   }
 
-  label = try closest(everyone.flat_map(person => person.owns).map(owned => owned.label), typed)
-  everyone.first_where(person => person.owns.any(owned => owned.label == label))
+  label = try closest(labels_of(everyone), typed)
+  owner = try everyone.first_where(person => person.owns.any(owned => owned.label == label))
+  prove is_same_text(label, typed)
+  prove is_exact_label_of(owner, label)
+  prove everyone.has(owner) and is_label_of(owner, typed)
+  owner
+}
+
+fn labels_of(everyone: [Person]) -> List<Text> {
+  claim every label in result {
+    any person in everyone { is_exact_label_of(person, label) }
+  }
+
+  claim every person in everyone {
+    every owned in person.owns { result.has(owned.label) }
+  }
+
+  everyone.flat_map(person => person.owns.map(owned => owned.label))
 }
 
 spec fn is_name_of(person: Person, typed: Str) -> Bool { is_same_text(person.name, typed) }
