@@ -4,6 +4,7 @@ import router
 import storage
 import widgets/toasts
 import ./refusals
+import ./rules/agenda { AgendaRefusal }
 import ./rules/bylaws
 import ./rules/meeting { Meeting, MeetingRefusal }
 import ./rules/people
@@ -55,6 +56,7 @@ pub fn perform_as_seen(take seen: Meeting, step: Step) -> ignorable Bool {
   before = newest()
   is_taken = @saved.change(it => tap.apply_to(edit it, now)) catch refusal {
     reason = match refusal {
+      AgendaRefusal(of_agenda) => refusals.of_agenda(of_agenda)
       DoorRefusal(at_door) => refusals.at_door(at_door)
       HandRefusal(of_hand) => refusals.of_hand(of_hand)
       ListedTwice(repeat) => refusals.of_repeat(repeat)

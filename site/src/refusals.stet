@@ -1,4 +1,5 @@
 // What the manager is told when the rules refuse a step.
+import ./rules/agenda { AgendaRefusal }
 import ./rules/meeting { MeetingRefusal }
 import ./rules/register { ListedTwice, has_digit, tidy }
 import ./rules/room { DoorRefusal }
@@ -14,6 +15,12 @@ pub table at_door(refusal: DoorRefusal) -> Text {
 pub table of_hand(refusal: HandRefusal) -> Text {
   :carries_nothing(name) => "{name} carries no shares in this vote."
   :has_left(name)        => "{name} has left the room."
+}
+
+pub table of_agenda(refusal: AgendaRefusal) -> Text {
+  :no_such_item          => "That item isn't on the agenda."
+  :not_a_majority(name)  => "“{name}” isn't one of the building's rules."
+  :majority_in_use(item) => "{item.majority.name} can't be removed, since the item “{item.motion}” uses it."
 }
 
 pub table of_step(refusal: MeetingRefusal) -> Text {

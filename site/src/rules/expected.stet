@@ -1,9 +1,11 @@
 // What each step has to do to a meeting, one person at a time. `Meeting.apply` is proved to agree.
 // This calls none of the code that takes the steps, or a mistake there would be a mistake here too.
+import ./agenda { Item }
+import ./bylaws { Bylaws }
 import ./meeting { Meeting }
 import ./register { Apartment, Name, has_digit, is_same_text }
 import ./room { Slip }
-import ./step { Amendment, DoorStep, FloorStep, Step }
+import ./step { AgendaStep, Amendment, DoorStep, FloorStep, Step }
 import ./vote { Hand, Vote }
 
 pub spec fn owns_apartment(meeting: Meeting, name: Name) -> Bool {
@@ -100,13 +102,26 @@ pub spec fn is_fair_amendment(meeting: Meeting, amendment: Amendment) -> Bool {
     :respell(name, corrected) => not meeting.room.slips.has(corrected) and every other: Name {
       other == name or not is_known(meeting, other) or not is_same_text(other, corrected)
     }
-    :name_building(_) | :remove_apartment(_) | :replace_register(_) | :set_bylaws(_) => true
+    :set_bylaws(changed) => every item in meeting.agenda.items {
+      changed.majorities.has(item.majority)
+    }
+    :name_building(_) | :remove_apartment(_) | :replace_register(_) | :change_majority(_, _) => true
+  }
+}
+
+pub spec fn is_bylaws_after(before: Bylaws, amendment: Amendment, after: Bylaws) -> Bool {
+  match amendment {
+    :set_bylaws(changed) => after == changed
+    :change_majority(was, changed) => after.quorum == before.quorum
+      and after.allows_substitutes == before.allows_substitutes
+      and after.majorities == before.majorities.map(it => if it == was { changed } else { it })
+    else => after == before
   }
 }
 
 pub spec fn is_amended(before: [Apartment], amendment: Amendment, after: [Apartment]) -> Bool {
   match amendment {
-    :name_building(_) | :set_bylaws(_) => after == before
+    :name_building(_) | :set_bylaws(_) | :change_majority(_, _) => after == before
     :add_apartment(added) => after == before + [added]
     :correct_apartment(label, corrected) =>
       after == before.map(was => if was.label == label { corrected } else { was })
@@ -138,4 +153,48 @@ pub spec fn respelled_slip(on_file: Slip?, name: Name, corrected: Name) -> Slip?
     proxy: if slip.proxy == name { corrected } else { slip.proxy },
     substitute: if slip.substitute == name { some(corrected) } else { slip.substitute },
   }
+}
+
+pub spec fn is_fair_plan(meeting: Meeting, change: AgendaStep) -> Bool {
+  last = meeting.agenda.items.size
+  meeting.open_vote is none and match change {
+    :add_items(_, majority) => meeting.bylaws.majorities.has(majority)
+    :edit_item(number, _, majority) =>
+      1 <= number <= last and meeting.bylaws.majorities.has(majority)
+    :move_item(number, to) => 1 <= number <= last and 1 <= to <= last
+    :remove_item(number) => 1 <= number <= last
+  }
+}
+
+pub spec fn is_agenda_after(before: [Item], step: Step, after: [Item]) -> Bool {
+  match step {
+    :plan(:add_items(motions, majority)) => after.size == before.size + motions.size
+      and every at, item in after {
+        if at < before.size {
+          item == before[at]
+        } else {
+          item.motion == motions[at - before.size] and item.majority == majority
+        }
+      }
+    :plan(:edit_item(number, motion, majority)) => after.size == before.size
+      and every at, item in before {
+        after[at] == if at + 1 == number { Item { id: item.id, motion, majority } } else { item }
+      }
+    :plan(:move_item(number, to)) => after.size == before.size
+      and every at, item in before { after.get(number_after_move(at + 1, number, to) - 1) == item }
+    :plan(:remove_item(number)) => after.size == before.size - 1 and every at, item in after {
+      item == before[if at + 1 < number { at } else { at + 1 }]
+    }
+    :amend(:change_majority(was, changed)) => after.size == before.size
+      and every at, item in before {
+        after[at] == if item.majority == was { Item { ..item, majority: changed } } else { item }
+      }
+    else => after == before
+  }
+}
+
+spec fn number_after_move(number: Int, moved: Int, to: Int) -> Int {
+  if number == moved { return to }
+  if moved < number <= to { return number - 1 }
+  if to <= number < moved { number + 1 } else { number }
 }

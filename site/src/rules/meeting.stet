@@ -1,11 +1,12 @@
 // A whole meeting, and the one function that changes it.
 import json { Json }
+import ./agenda { Agenda, AgendaRefusal }
 import ./bylaws { Bylaws, Majority }
 import ./expected
 import ./people
 import ./register { Name, Register, has_digit, is_same_text }
 import ./room { DoorRefusal, Room, Voter }
-import ./step { Amendment, DoorStep, FloorStep, Step }
+import ./step { AgendaStep, Amendment, DoorStep, FloorStep, Step }
 import ./vote { Seat, Vote }
 
 pub data Entry { at: Moment, text: Text }
@@ -16,6 +17,7 @@ pub type Meeting {
   pub readonly building: Text,
   pub readonly register: Register,
   pub readonly bylaws: Bylaws,
+  pub readonly agenda: Agenda = Agenda(),
   pub readonly room: Room,
   pub readonly open_vote: Vote?,
   pub readonly closed_votes: List<Vote>,
@@ -38,6 +40,9 @@ pub type Meeting {
   claim if not @bylaws.allows_substitutes and @open_vote is some(vote) {
     every seat in vote.roll { seat.voter?.capacity is not some(:substitute(_)) }
   }
+  // Every item has one of the building's majorities, as it stands now.
+  // allow(slow-guard): a building has only a few majorities.
+  claim every item in @agenda.items { @bylaws.majorities.has(item.majority) }
   // The minutes only ever grow, whatever methods are added later.
   claim every pub method {
     @closed_votes.starts_with(old @closed_votes) and @journal.starts_with(old @journal)
@@ -48,12 +53,14 @@ pub Meeting is Json
 pub fn Meeting.new(building: Str, register: Register, bylaws: Bylaws) -> Meeting {
   claim result.building == building and result.register == register and result.bylaws == bylaws
   claim result.room.present.is_empty() and result.room.slips.is_empty()
+  claim result.agenda.items.is_empty()
   claim result.open_vote is none and result.closed_votes.is_empty() and result.journal.is_empty()
 
   Meeting {
     building,
     register,
     bylaws,
+    agenda: Agenda(),
     room: Room(),
     open_vote: none,
     closed_votes: [],
@@ -74,6 +81,7 @@ pub fn Meeting.apply(edit self, step: Step, now: Moment) {
       or succeeds == expected.is_fair_amendment(old self, amendment)
   }
 
+  claim if step is :plan(change) { succeeds == expected.is_fair_plan(old self, change) }
   claim if fails { identical(self, old self) }
 
   // Closing a vote files it as it stands, and no step changes one that has been filed.
@@ -111,6 +119,12 @@ pub fn Meeting.apply(edit self, step: Step, now: Moment) {
   // It never tells of an amendment that changed nothing. Once a vote has closed, it has all others.
   claim if step is :amend(_) and has_same_setup(old self, self) { @journal == old @journal }
   claim if step is :amend(_) and not has_same_setup(old self, self) and @closed_votes.size > 0 {
+    @journal.size == old @journal.size + 1 and @journal.last()?.at == now
+  }
+
+  // The same goes for changes to the agenda.
+  claim if step is :plan(_) and @agenda == old @agenda { @journal == old @journal }
+  claim if step is :plan(_) and @agenda != old @agenda and @closed_votes.size > 0 {
     @journal.size == old @journal.size + 1 and @journal.last()?.at == now
   }
 
@@ -202,7 +216,7 @@ pub fn Meeting.apply(edit self, step: Step, now: Moment) {
   // An amendment changes what it names, and no other part of the building.
   claim if succeeds and step is :amend(amendment) {
     @building == (if amendment is :name_building(name) { name } else { old @building })
-      and @bylaws == (if amendment is :set_bylaws(changed) { changed } else { old @bylaws })
+      and expected.is_bylaws_after(old @bylaws, amendment, @bylaws)
   }
 
   claim if succeeds and step is :amend(amendment) {
@@ -246,6 +260,13 @@ pub fn Meeting.apply(edit self, step: Step, now: Moment) {
     }
   }
 
+  // The agenda changes just as a step says, and never during a vote.
+  claim if succeeds {
+    expected.is_agenda_after(old @agenda.items, step, @agenda.items)
+  }
+
+  claim if (old @open_vote) is not none { @agenda == old @agenda }
+
   line = @journal_line(step)
   match step {
     :door(door_step) => @apply_at_door(door_step)
@@ -254,6 +275,11 @@ pub fn Meeting.apply(edit self, step: Step, now: Moment) {
       unamended = copy self
       @amend(amendment)
       if self == unamended { return }
+    }
+    :plan(change) => {
+      unchanged = copy @agenda
+      @plan(change)
+      if @agenda == unchanged { return }
     }
   }
 
@@ -271,6 +297,7 @@ spec fn has_same_setup(before: Meeting, after: Meeting) -> Bool {
   after.building == before.building
     and after.register == before.register
     and after.bylaws == before.bylaws
+    and after.agenda == before.agenda
     and after.room == before.room
 }
 
@@ -346,23 +373,49 @@ fn Meeting.amend(edit self, amendment: Amendment) {
       @room.respell(name, corrected)
       @register.respell(name, corrected)
     }
-    :set_bylaws(changed) => @bylaws = changed
+    :set_bylaws(changed) => {
+      if @agenda.items.first_where(it => not changed.majorities.has(it.majority)) is some(item) {
+        fail AgendaRefusal.majority_in_use(item)
+      }
+
+      @bylaws = changed
+    }
+    :change_majority(was, changed) => {
+      majorities = @bylaws.majorities.map(it => if it == was { changed } else { it })
+      @bylaws = Bylaws { ..@bylaws, majorities }
+      @agenda.change_majority(was, changed)
+    }
   }
 
   @room.keep_slips_from(@register.owners())
   if not @bylaws.allows_substitutes { @room.dismiss_substitutes() }
 }
 
+fn Meeting.plan(edit self, change: AgendaStep) {
+  if @open_vote is not none { fail MeetingRefusal.vote_is_open }
+  if change is :add_items(_, majority) | :edit_item(_, _, majority)
+      and not @bylaws.majorities.has(majority) {
+    fail AgendaRefusal.not_a_majority(majority.name)
+  }
+
+  match change {
+    :add_items(motions, majority) => @agenda.add(motions, majority)
+    :edit_item(number, motion, majority) => @agenda.revise(number, motion, majority)
+    :move_item(number, to) => @agenda.move(number, to)
+    :remove_item(number) => @agenda.remove(number)
+  }
+}
+
 // Hands are left out of the journal, since each vote's own record has them. So is setting up the
-// building, until there's a vote from which a later one could differ.
+// building and the agenda, until there's a vote from which a later one could differ.
 fn Meeting.journal_line(self, step: Step) -> Text? {
   match step {
     :floor(:set_hand(_, _) | :set_remaining_hands(_)) => none
     :amend(:respell(_, _)) if not @journal.is_empty() => step.words()
-    :amend(_) if @closed_votes.is_empty() => none
+    :amend(_) | :plan(_) if @closed_votes.is_empty() => none
     :door(:arrive(name)) if @room.slips.get(name) is some(slip) =>
       "{step.words()}, and took back the proxy from {slip.proxy}"
-    else => step.words()
+    else => step.full_words(@agenda)
   }
 }
 

@@ -199,6 +199,7 @@ const mid_vote: Str = embed "golden/mid_vote.json"
 
 test "a meeting that an earlier version saved goes on with the same votes" {
   var meeting = json.decode<Meeting>(mid_vote)
+  expect meeting.agenda.items.is_empty()
   meeting.floor(:set_remaining_hands(:in_favor))
   meeting.floor(:close_vote)
   [roof, bikes] = meeting.closed_votes else panic("two votes have closed")

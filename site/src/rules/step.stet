@@ -1,9 +1,10 @@
 // Everything that the manager can do to a meeting.
+import ./agenda { Agenda }
 import ./bylaws { Bylaws, Majority }
 import ./register { Apartment, Name, Register }
 import ./vote { Hand }
 
-pub type Step = door(DoorStep) | floor(FloorStep) | amend(Amendment)
+pub type Step = door(DoorStep) | floor(FloorStep) | amend(Amendment) | plan(AgendaStep)
 
 pub type DoorStep =
   | arrive(Name)
@@ -28,8 +29,15 @@ pub type Amendment =
   | replace_register(Register)
   | respell(name: Name, corrected: Name)
   | set_bylaws(Bylaws)
+  | change_majority(was: Majority, changed: Majority)
 
-// The step as the journal and the Undo button put it.
+pub type AgendaStep =
+  | add_items(motions: List<Text>, majority: Majority)
+  | edit_item(number: Int, motion: Text, majority: Majority)
+  | move_item(number: Int, to: Int)
+  | remove_item(number: Int)
+
+// The step as the Undo button puts it.
 pub fn Step.words(self) -> Text {
   match self {
     :door(:arrive(name)) => "{name} arrived"
@@ -50,6 +58,23 @@ pub fn Step.words(self) -> Text {
     :amend(:remove_apartment(label)) => "Apartment {label} was removed"
     :amend(:replace_register(_)) => "A new list of apartments was imported"
     :amend(:respell(name, corrected)) => "The name {name} was corrected to {corrected}"
-    :amend(:set_bylaws(_)) => "The building's rules were changed"
+    :amend(:set_bylaws(_) | :change_majority(_, _)) => "The building's rules were changed"
+    :plan(:add_items(motions, _)) => "The agenda gained {motions.size.with_noun("item", "items")}"
+    :plan(:edit_item(number, _, _)) => "Item {number} was edited"
+    :plan(:move_item(number, to)) => "Item {number} became item {to}"
+    :plan(:remove_item(number)) => "Item {number} was removed"
+  }
+}
+
+// The journal also spells out the items, from the agenda as it stood before the step.
+pub fn Step.full_words(self, before: Agenda) -> Text {
+  match self {
+    :plan(:add_items(motions, majority)) =>
+      "{@words()}: {motions.map(motion => "“{motion}”").join(", ")} ({majority.name})"
+    :plan(:edit_item(number, motion, majority)) if before.item(number) is some(was) =>
+      "{@words()}: “{was.motion}” ({was.majority.name}) became “{motion}” ({majority.name})"
+    :plan(:move_item(number, _) | :remove_item(number)) if before.item(number) is some(item) =>
+      "{@words()}: “{item.motion}”"
+    else => @words()
   }
 }

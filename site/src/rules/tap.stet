@@ -46,6 +46,9 @@ pub fn Tap.apply_to(self, edit newest: Meeting, now: Moment) -> Bool {
     (old newest.room.slips).get(owner) == @seen.room.slips.get(owner)
   }
 
+  // No agenda is changed but the one that she saw, so a number never means another item.
+  claim if succeeds and result and @step is :plan(_) { (old newest.agenda) == @seen.agenda }
+
   if @is_outdated_by(newest) { return false }
   newest.apply(@step, now)
   true
@@ -66,6 +69,7 @@ fn Tap.is_outdated_by(self, newest: Meeting) -> Bool {
     :floor(_) => @seen.open_vote != newest.open_vote
     :door(:give_proxy(owner, _) | :withdraw_proxy(owner)) =>
       @seen.room.slips.get(owner) != newest.room.slips.get(owner)
+    :plan(_) => @seen.agenda != newest.agenda
     :door(_) | :amend(_) => false
   }
 }
