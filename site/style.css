@@ -147,7 +147,7 @@
   .top-bar { flex-wrap: wrap; gap: 0 0.5rem; padding: 0.4rem 0.75rem 0; }
   .with-scene { grid-template-columns: minmax(0, 1fr); gap: 1rem; padding: 0.75rem; }
   .top-bar h1 { flex: 1; font-size: 1rem; }
-  .top-bar [role="tablist"] { flex-basis: 100%; justify-content: space-around; order: 1; }
+  .top-bar [role="tablist"] { flex-basis: 100%; justify-content: space-around; gap: 0.5rem; order: 1; }
   .scene .figure strong { font-size: 1.7rem; }
   .scene { position: static; max-height: none; }
 }

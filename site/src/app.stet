@@ -15,6 +15,7 @@ import ./views/door { Door }
 import ./views/hands { Hands }
 import ./views/minutes { Minutes }
 import ./views/motion { NextMotion }
+import ./views/planning { Planning }
 import ./views/quorum { Quorum }
 import ./views/running_count { RunningCount }
 import ./views/top_bar { TopBar }
@@ -65,6 +66,7 @@ view CurrentScreen() {
     :door => <div class="with-scene"><Quorum/><Door/></div>
     :vote => <div class="with-scene"><Voting/></div>
     :minutes => <Minutes/>
+    :agenda => <Planning/>
     :building => <Building/>
   }
 }

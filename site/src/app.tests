@@ -19,10 +19,10 @@ test "every screen fits a phone" {
   tab.resize(360, 740)
   open_vote(tab, "Roof", "Simple majority")
   tab.click("Everyone else: For")
-  expect not tab.overflows_horizontally(css("html"))
+  expect not tab.overflows_horizontally(css("html, [role=tablist]"))
   tab.click("Close the vote")
   tab.click("Done")
-  for screen in ["Door", "Vote", "Minutes", "Building"] {
+  for screen in ["Door", "Vote", "Minutes", "Agenda", "Building"] {
     go_to(tab, screen)
     expect not tab.overflows_horizontally(css("html"))
   }

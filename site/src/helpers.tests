@@ -98,3 +98,39 @@ pub fn type_and_press(tab: BrowserTab, field: Str, text: Str, key: Str) {
   tab.type(field, text)
   tab.press(key)
 }
+
+pub fn add_items(tab: BrowserTab, motions: Str, majority: Str) {
+  go_to(tab, "Agenda")
+  tab.click("Add items")
+  tab.type("Motions, one per line", motions)
+  tab.type("Majority", majority)
+  tab.click(css("dialog .primary"))
+}
+
+pub fn change_item(tab: BrowserTab, number: Int, change: Str) {
+  go_to(tab, "Agenda")
+  tab.click("Change item {number}")
+  tab.click(change)
+}
+
+pub fn agenda_of(tab: BrowserTab) -> List<Text> {
+  go_to(tab, "Agenda")
+  tab.texts(css(".item strong"))
+}
+
+// Nobody is in the room, and there are no slips.
+pub fn open_three_items() -> BrowserTab {
+  tab = open_building("""
+    1,Ana Ruiz,10
+    2,Ben Cole,15
+    3,Cy Dorn,14
+    4,Dov Stern,25
+    5,Eva Holm,12
+    6,Finn Ward,18
+    G1,Cy Dorn,6
+    """)
+  add_items(tab, "Approve the accounts", "Simple majority")
+  add_items(tab, "Repair the roof", "Two thirds")
+  add_items(tab, "Paint the hall", "Simple majority")
+  tab
+}

@@ -6,6 +6,7 @@ pub table Screen | label: Str {
   door           | "Door"
   vote           | "Vote"
   minutes        | "Minutes"
+  agenda         | "Agenda"
   building       | "Building"
 }
 

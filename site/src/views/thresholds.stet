@@ -96,7 +96,7 @@ view MajorityDialog(original: Majority, on.close) {
   var name = original.name
   var typed = typed_from(original.threshold)
   var base = original.base
-  live position = @rules.majorities.find_where(other => other.name == original.name)
+  live is_listed = @rules.majorities.any(other => other.name == original.name)
   live others = @rules.majorities.filter(other => other.name != original.name)
   live is_taken = @others.any(other => is_same_text(other.name, tidy(@name)))
 
@@ -107,9 +107,11 @@ view MajorityDialog(original: Majority, on.close) {
       base: @base,
     }
 
-    var majorities = copy @others
-    majorities.insert(@position else majorities.size, changed)
-    keep(majorities)
+    if not @is_listed {
+      keep(@others + [changed])
+    } else if desk.perform_as_seen(@seen, :amend(:change_majority(original, changed))) {
+      on.close()
+    }
   }
 
   fn keep(majorities: [Majority]) {
@@ -128,7 +130,7 @@ view MajorityDialog(original: Majority, on.close) {
         for choice in Base.all { <option value={choice.name}>"of {choice.words}"</option> }
       </select>
       <footer>
-        if @position is not none and not @others.is_empty() {
+        if @is_listed and not @others.is_empty() {
           <button type="button" class="ghost danger" on.click={keep(@others)}>"Remove"</button>
         }
         <button type="button" on.click={on.close()}>"Cancel"</button>

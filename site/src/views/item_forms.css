@@ -1,0 +1,1 @@
+textarea { min-height: 9rem; max-height: 40dvh; }
