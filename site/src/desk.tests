@@ -1,6 +1,8 @@
 // Two tabs at one desk.
 import test_tabs { BrowserTab, css, open_tab }
-import ./helpers { go_to, legend, open_quorate_sample, open_vote, standing }
+import ./helpers {
+  change_item, check_in, go_to, legend, open_quorate_sample, open_three_items, open_vote, standing,
+}
 
 with test_tabs
 
@@ -109,4 +111,13 @@ test "check-ins and hands from two tabs all count, though neither has heard of t
   behind_the_back_of(tab, other => other.click("Mei Chen: For"))
   tab.click("Hiro Tanaka: Against")
   expect legend(tab)[..2] == ["For 76", "Against 60"]
+}
+
+test "a tap on one item doesn't open another that has taken its number" {
+  tab = open_three_items()
+  check_in(tab, "Ana Ruiz")
+  go_to(tab, "Vote")
+  behind_the_back_of(tab, other => change_item(other, 1, "Move down"))
+  tab.click("Open item 1")
+  expect tab.is_visible(refusals.outdated) and tab.is_visible("1. Repair the roof")
 }

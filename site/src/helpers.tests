@@ -134,3 +134,21 @@ pub fn open_three_items() -> BrowserTab {
   add_items(tab, "Paint the hall", "Simple majority")
   tab
 }
+
+pub fn open_item(tab: BrowserTab, number: Int) {
+  go_to(tab, "Vote")
+  tab.click("Open item {number}")
+}
+
+pub fn check_in(tab: BrowserTab, name: Str) {
+  go_to(tab, "Door")
+  tab.click("Check in {name}")
+}
+
+// For a vote that has every hand. Returns the result that's announced.
+pub fn close_vote(tab: BrowserTab) -> ignorable Text {
+  tab.click("Close the vote")
+  outcome = tab.texts(css(".outcome")).join("|")
+  tab.click("Done")
+  outcome
+}

@@ -12,6 +12,10 @@ pub fn percent(part: Int, whole: Int) -> Text {
   if tenths % 10 == 0 { "{tenths / 10}%" } else { "{tenths / 10}.{tenths % 10}%" }
 }
 
+pub fn vote_title(number: Int, item_number: Int?) -> Text {
+  if item_number is some(item) { "Vote {number}, on item {item}" } else { "Vote {number}" }
+}
+
 pub fn labels(listed: [Apartment]) -> Text { listed.map(apartment => apartment.label).join(", ") }
 
 expect shares(1) == "1 share" and shares(1000) == "1,000 shares"

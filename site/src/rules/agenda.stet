@@ -8,7 +8,14 @@ pub type ItemId = Int
 
 pub data Item { key id: ItemId, motion: Text, majority: Majority }
 
-pub type AgendaRefusal = no_such_item | not_a_majority(Text) | majority_in_use(Item)
+pub type AgendaRefusal =
+  | no_such_item
+  | not_a_majority(Text)
+  | majority_in_use(Item)
+  | already_decided(number: Int)
+  | already_voted_on(number: Int)
+  | numbering_is_fixed
+  | on_the_agenda(number: Int)
 
 pub type Agenda { pub readonly items: List<Item> = [], pub readonly next_id: ItemId = 1 }
   claim every item in @items { item.id < @next_id }

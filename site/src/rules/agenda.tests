@@ -81,3 +81,22 @@ test "the agenda can't change during a vote, and the journal notes each change a
     "The agenda gained 2 items: “Lift”, “Bikes” (Simple majority)",
   ]
 }
+
+test "once an item has a closed vote, nothing can change what its number means" {
+  var meeting = three_items()
+  perform(edit meeting, :floor(:open_item(2)))
+  perform(edit meeting, :floor(:close_vote))
+  expect perform(
+    edit meeting,
+    :plan(:edit_item(2, "Lift", simple)),
+  ) fails AgendaRefusal.already_voted_on(2)
+  expect perform(
+    edit meeting,
+    :plan(each(:move_item(3, 1), :remove_item(3))),
+  ) fails AgendaRefusal.numbering_is_fixed
+  expect perform(
+    edit meeting,
+    :floor(:open_vote("ROOF", simple)),
+  ) fails AgendaRefusal.on_the_agenda(2)
+  expect meeting.journal[0].text == "A vote opened on item 2: “Roof”"
+}

@@ -6,6 +6,7 @@ import ./meeting { Meeting }
 import ./register { Apartment, Name, has_digit, is_same_text }
 import ./room { Slip }
 import ./step { AgendaStep, Amendment, DoorStep, FloorStep, Step }
+import ./tally
 import ./vote { Hand, Vote }
 
 pub spec fn owns_apartment(meeting: Meeting, name: Name) -> Bool {
@@ -61,10 +62,25 @@ pub spec fn can_raise_hand(meeting: Meeting, vote: Vote, name: Name) -> Bool {
   meeting.room.present.has(name) and any seat in vote.roll { seat.voter?.name == name }
 }
 
+pub spec fn is_decided(meeting: Meeting, number: Int) -> Bool {
+  any vote in meeting.closed_votes { vote.item_number == number and tally.is_valid(vote) }
+}
+
+pub spec fn is_off_agenda(meeting: Meeting, motion: Str) -> Bool {
+  every position, item in meeting.agenda.items {
+    is_decided(meeting, position + 1) or not is_same_text(item.motion, motion)
+  }
+}
+
 pub spec fn is_fair_on_floor(meeting: Meeting, step: FloorStep) -> Bool {
-  vote = meeting.open_vote else return step is :open_vote(_, _)
+  vote = meeting.open_vote else return match step {
+    :open_vote(motion, _) => is_off_agenda(meeting, motion)
+    :open_item(number) => 1 <= number <= meeting.agenda.items.size and not is_decided(meeting, number)
+    else => false
+  }
+
   match step {
-    :open_vote(_, _) => false
+    :open_vote(_, _) | :open_item(_) => false
     :set_hand(name, _) => can_raise_hand(meeting, vote, name)
     :set_remaining_hands(_) | :restart_vote | :cancel_vote | :close_vote => true
   }
@@ -157,12 +173,14 @@ pub spec fn respelled_slip(on_file: Slip?, name: Name, corrected: Name) -> Slip?
 
 pub spec fn is_fair_plan(meeting: Meeting, change: AgendaStep) -> Bool {
   last = meeting.agenda.items.size
+  may_renumber = every vote in meeting.closed_votes { vote.item_number is none }
   meeting.open_vote is none and match change {
     :add_items(_, majority) => meeting.bylaws.majorities.has(majority)
     :edit_item(number, _, majority) =>
       1 <= number <= last and meeting.bylaws.majorities.has(majority)
-    :move_item(number, to) => 1 <= number <= last and 1 <= to <= last
-    :remove_item(number) => 1 <= number <= last
+        and every vote in meeting.closed_votes { vote.item_number != number }
+    :move_item(number, to) => may_renumber and 1 <= number <= last and 1 <= to <= last
+    :remove_item(number) => may_renumber and 1 <= number <= last
   }
 }
 

@@ -7,7 +7,8 @@ import ./people
 import ./register { Name, Register, has_digit, is_same_text }
 import ./room { DoorRefusal, Room, Voter }
 import ./step { AgendaStep, Amendment, DoorStep, FloorStep, Step }
-import ./vote { Seat, Vote }
+import ./tally
+import ./vote { Question, Seat, Vote }
 
 pub data Entry { at: Moment, text: Text }
 
@@ -43,12 +44,20 @@ pub type Meeting {
   // Every item has one of the building's majorities, as it stands now.
   // allow(slow-guard): a building has only a few majorities.
   claim every item in @agenda.items { @bylaws.majorities.has(item.majority) }
+  // A vote's number always leads to the item that was put, in the words that were put.
+  claim if @open_vote is some(vote) { is_on_agenda(vote, @agenda) }
+  claim every vote in @closed_votes { is_on_agenda(vote, @agenda) }
   // The minutes only ever grow, whatever methods are added later.
   claim every pub method {
     @closed_votes.starts_with(old @closed_votes) and @journal.starts_with(old @journal)
   }
 
 pub Meeting is Json
+
+spec fn is_on_agenda(vote: Vote, listed: Agenda) -> Bool {
+  number = vote.item_number else return true
+  1 <= number <= listed.items.size and listed.items[number - 1].motion == vote.motion
+}
 
 pub fn Meeting.new(building: Str, register: Register, bylaws: Bylaws) -> Meeting {
   claim result.building == building and result.register == register and result.bylaws == bylaws
@@ -97,22 +106,35 @@ pub fn Meeting.apply(edit self, step: Step, now: Moment) {
   }
 
   // A new vote has no hands, and seats every apartment as the room stands.
-  claim if succeeds and step is :floor(:open_vote(_, _) | :restart_vote) {
+  claim if succeeds and step is :floor(:open_vote(_, _) | :open_item(_) | :restart_vote) {
     @open_vote is some(vote) and vote.hands.is_empty() and @is_seated_in(vote)
   }
 
   claim if succeeds and step is :floor(:open_vote(motion, majority)) {
-    @open_vote?.motion == motion and @open_vote?.majority == majority
+    @open_vote?.motion == motion
+      and @open_vote?.majority == majority
+      and @open_vote?.item_number is none
+  }
+
+  // An item is put in its own words, under its own majority.
+  claim if succeeds and step is :floor(:open_item(number)) {
+    @open_vote is some(vote)
+      and vote.item_number == number
+      and vote.motion == @agenda.items[number - 1].motion
+      and vote.majority == @agenda.items[number - 1].majority
   }
 
   // A vote that's started again puts the same question.
   claim if step is :floor(:restart_vote) and (old @open_vote) is some(before) {
-    @open_vote?.motion == before.motion and @open_vote?.majority == before.majority
+    @open_vote?.motion == before.motion
+      and @open_vote?.majority == before.majority
+      and @open_vote?.item_number == before.item_number
   }
 
   // The journal notes every step at the door, and every vote that opens, ends or starts again.
   claim if succeeds
-      and step is :door(_) | :floor(:open_vote(_, _) | :restart_vote | :cancel_vote | :close_vote) {
+      and step is :door(_)
+        | :floor(:open_vote(_, _) | :open_item(_) | :restart_vote | :cancel_vote | :close_vote) {
     @journal.size == old @journal.size + 1 and @journal.last()?.at == now
   }
 
@@ -131,7 +153,7 @@ pub fn Meeting.apply(edit self, step: Step, now: Moment) {
   // A vote is open from the step that opens it until one that closes or cancels it.
   claim if succeeds {
     @open_vote?.opened_at == match step {
-      :floor(:open_vote(_, _) | :restart_vote) => some(now)
+      :floor(:open_vote(_, _) | :open_item(_) | :restart_vote) => some(now)
       :floor(:cancel_vote | :close_vote) => none
       else => (old @open_vote)?.opened_at
     }
@@ -287,7 +309,8 @@ pub fn Meeting.apply(edit self, step: Step, now: Moment) {
 }
 
 spec fn has_same_terms(before: Vote, after: Vote) -> Bool {
-  after.motion == before.motion
+  after.item_number == before.item_number
+    and after.motion == before.motion
     and after.roll == before.roll
     and after.quorum == before.quorum
     and after.majority == before.majority
@@ -338,16 +361,25 @@ fn Meeting.apply_at_door(edit self, step: DoorStep) {
 
 fn Meeting.apply_on_floor(edit self, step: FloorStep, now: Moment) {
   if step is :open_vote(motion, majority) and @open_vote is none {
-    @open_vote = Vote(motion, majority, @bylaws.quorum, @register, @room, now)
+    if @undecided_number(motion) is some(number) { fail AgendaRefusal.on_the_agenda(number) }
+    @open_vote = Vote(Question { motion, majority }, @bylaws.quorum, @register, @room, now)
+    return
+  }
+
+  if step is :open_item(number) and @open_vote is none {
+    item = @agenda.item(number) else fail AgendaRefusal.no_such_item
+    if @is_decided(number) { fail AgendaRefusal.already_decided(number) }
+    question = Question { item_number: number, motion: item.motion, majority: item.majority }
+    @open_vote = Vote(question, @bylaws.quorum, @register, @room, now)
     return
   }
 
   edit vote = @open_vote else fail MeetingRefusal.no_open_vote
   match step {
-    :open_vote(_, _) => fail MeetingRefusal.vote_is_open
+    :open_vote(_, _) | :open_item(_) => fail MeetingRefusal.vote_is_open
     :set_hand(name, hand) => vote.set_hand(name, hand)
     :set_remaining_hands(hand) => vote.set_remaining_hands(hand)
-    :restart_vote => vote = Vote(vote.motion, vote.majority, @bylaws.quorum, @register, @room, now)
+    :restart_vote => vote = Vote(vote.question(), @bylaws.quorum, @register, @room, now)
     :cancel_vote => @open_vote = none
     :close_vote => {
       @closed_votes.push(vote)
@@ -398,12 +430,49 @@ fn Meeting.plan(edit self, change: AgendaStep) {
     fail AgendaRefusal.not_a_majority(majority.name)
   }
 
+  if change is :edit_item(number, _, _) and @has_closed_vote(number) {
+    fail AgendaRefusal.already_voted_on(number)
+  }
+
+  if change is :move_item(_, _) | :remove_item(_) and @is_numbering_fixed() {
+    fail AgendaRefusal.numbering_is_fixed
+  }
+
   match change {
     :add_items(motions, majority) => @agenda.add(motions, majority)
     :edit_item(number, motion, majority) => @agenda.revise(number, motion, majority)
     :move_item(number, to) => @agenda.move(number, to)
     :remove_item(number) => @agenda.remove(number)
   }
+}
+
+pub fn Meeting.has_closed_vote(self, number: Int) -> Bool {
+  @closed_votes.any(vote => vote.item_number == number)
+}
+
+pub fn Meeting.is_numbering_fixed(self) -> Bool {
+  @closed_votes.any(vote => vote.item_number is not none)
+}
+
+pub fn Meeting.is_decided(self, number: Int) -> Bool {
+  claim result == expected.is_decided(self, number)
+
+  for vote in @closed_votes {
+    if vote.item_number == number and tally.count(vote).outcome != :no_quorum { return true }
+  }
+
+  false
+}
+
+// The first undecided item that has these words.
+fn Meeting.undecided_number(self, motion: Str) -> Int? {
+  claim (result is none) == expected.is_off_agenda(self, motion)
+
+  for position, item in @agenda.items {
+    if is_same_text(item.motion, motion) and not @is_decided(position + 1) { return position + 1 }
+  }
+
+  none
 }
 
 // Hands are left out of the journal, since each vote's own record has them. So is setting up the

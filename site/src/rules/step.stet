@@ -15,6 +15,7 @@ pub type DoorStep =
 
 pub type FloorStep =
   | open_vote(motion: Text, majority: Majority)
+  | open_item(number: Int)
   | set_hand(name: Name, hand: Hand?)
   | set_remaining_hands(Hand)
   | restart_vote
@@ -46,6 +47,7 @@ pub fn Step.words(self) -> Text {
     :door(:give_proxy(owner, proxy)) => "{owner} named {proxy} as proxy"
     :door(:withdraw_proxy(owner)) => "The proxy slip from {owner} was withdrawn"
     :floor(:open_vote(motion, _)) => "A vote opened on “{motion}”"
+    :floor(:open_item(number)) => "A vote opened on item {number}"
     :floor(:set_hand(name, some(hand))) => "{name} was marked “{hand.label}”"
     :floor(:set_hand(name, none)) => "The hand of {name} was cleared"
     :floor(:set_remaining_hands(hand)) => "Everyone else was marked “{hand.label}”"
@@ -73,7 +75,7 @@ pub fn Step.full_words(self, before: Agenda) -> Text {
       "{@words()}: {motions.map(motion => "“{motion}”").join(", ")} ({majority.name})"
     :plan(:edit_item(number, motion, majority)) if before.item(number) is some(was) =>
       "{@words()}: “{was.motion}” ({was.majority.name}) became “{motion}” ({majority.name})"
-    :plan(:move_item(number, _) | :remove_item(number)) if before.item(number) is some(item) =>
+    :plan(:move_item(number, _) | :remove_item(number)) | :floor(:open_item(number)) if before.item(number) is some(item) =>
       "{@words()}: “{item.motion}”"
     else => @words()
   }

@@ -45,6 +45,10 @@ spec fn has_majority(vote: Vote) -> Bool {
   meets(shares_that_are(vote, :in_favor), base_shares(vote), vote.majority.threshold)
 }
 
+pub spec fn is_valid(vote: Vote) -> Bool {
+  meets(represented_shares(vote), building_shares(vote), vote.quorum)
+}
+
 pub fn count(vote: Vote) -> Tally {
   claim every stance: Stance { result.shares(stance) == shares_that_are(vote, stance) }
 
@@ -53,7 +57,7 @@ pub fn count(vote: Vote) -> Tally {
     == building_shares(vote)
 
   // A result is valid just when the shares represented reach the quorum.
-  spec is_quorate = meets(represented_shares(vote), building_shares(vote), vote.quorum)
+  spec is_quorate = is_valid(vote)
   claim (result.outcome != :no_quorum) == is_quorate
   claim (result.outcome == :carried) == (is_quorate and has_majority(vote))
 

@@ -2,7 +2,7 @@ import ./bylaws { Base, Majority }
 import ./register { Apartment, Register }
 import ./room { Room }
 import ./threshold { more_than }
-import ./vote { HandRefusal }
+import ./vote { HandRefusal, Question }
 
 // Of 100 shares, Ana has 30 and 10, Ben 25, Cy 20, Dee 10 and Eve 5. Eve has named Ben.
 fn vote_among(names: [Str], base: Base = :cast) -> Vote {
@@ -16,7 +16,13 @@ fn vote_among(names: [Str], base: Base = :cast) -> Vote {
   room.give_proxy("Eve", "Ben")
   for name in names { room.arrive(name) }
   majority = Majority { name: "Half", threshold: more_than(1, 2), base }
-  Vote("Paint the hall", majority, more_than(1, 2), register, room, Moment.epoch())
+  Vote(
+    Question { motion: "Paint the hall", majority },
+    more_than(1, 2),
+    register,
+    room,
+    Moment.epoch(),
+  )
 }
 
 test "a hand carries all of its person's apartments and proxies, once" {

@@ -35,6 +35,7 @@ pub fn Tap.apply_to(self, edit newest: Meeting, now: Moment) -> Bool {
     every name: Name {
       after.hands.get(name) == before.hands.get(name)
         or (@seen.open_vote is some(shown)
+          and shown.item_number == before.item_number
           and shown.motion == before.motion
           and shown.opened_at == before.opened_at
           and shown.roll == before.roll)
@@ -46,8 +47,8 @@ pub fn Tap.apply_to(self, edit newest: Meeting, now: Moment) -> Bool {
     (old newest.room.slips).get(owner) == @seen.room.slips.get(owner)
   }
 
-  // No agenda is changed but the one that she saw, so a number never means another item.
-  claim if succeeds and result and @step is :plan(_) { (old newest.agenda) == @seen.agenda }
+  // No agenda is changed or put but the one that she saw, so a number never means another item.
+  claim if succeeds and result and @step is :plan(_) | :floor(:open_item(_)) { (old newest.agenda) == @seen.agenda }
 
   if @is_outdated_by(newest) { return false }
   newest.apply(@step, now)
@@ -64,8 +65,10 @@ fn Tap.is_outdated_by(self, newest: Meeting) -> Bool {
   match @step {
     // Two tabs may take different people's hands in one vote.
     :floor(:set_hand(_, _)) => @seen.open_vote?.motion != newest.open_vote?.motion
+      or @seen.open_vote?.item_number != newest.open_vote?.item_number
       or @seen.open_vote?.opened_at != newest.open_vote?.opened_at
       or @seen.open_vote?.roll != newest.open_vote?.roll
+    :floor(:open_item(_)) => @seen.open_vote != newest.open_vote or @seen.agenda != newest.agenda
     :floor(_) => @seen.open_vote != newest.open_vote
     :door(:give_proxy(owner, _) | :withdraw_proxy(owner)) =>
       @seen.room.slips.get(owner) != newest.room.slips.get(owner)

@@ -34,6 +34,8 @@ pub type HandRefusal = carries_nothing(Name) | has_left(Name)
 // A vote has its own copy of the roll and of the thresholds, so nothing that happens later at the
 // door or to the building can change whose shares a hand carries.
 pub type Vote {
+  // The item's number on the agenda, or none for a motion from the floor.
+  pub readonly item_number: Int? = none,
   pub readonly motion: Text,
   pub readonly majority: Majority,
   pub readonly quorum: Threshold,
@@ -53,9 +55,11 @@ pub type Vote {
 
 pub Vote is Json
 
+// What a vote is about.
+pub data Question { item_number: Int? = none, motion: Text, majority: Majority }
+
 pub fn Vote.new(
-  motion: Str,
-  majority: Majority,
+  question: Question,
   quorum: Threshold,
   register: Register,
   room: Room,
@@ -66,12 +70,18 @@ pub fn Vote.new(
     result.roll[position] == Seat { apartment, voter: room.voter_for(apartment.owner) }
   }
 
-  claim result.motion == motion and result.majority == majority and result.quorum == quorum
+  claim result.motion == question.motion and result.majority == question.majority
+  claim result.item_number == question.item_number and result.quorum == quorum
   claim result.hands.is_empty() and result.gone.is_empty()
 
   roll =
     register.apartments.map(apartment => Seat { apartment, voter: room.voter_for(apartment.owner) })
-  Vote { motion, majority, quorum, opened_at: now, roll, hands: Map(), gone: Set() }
+  Question { item_number, motion, majority } = question
+  Vote { item_number, motion, majority, quorum, opened_at: now, roll, hands: Map(), gone: Set() }
+}
+
+pub fn Vote.question(self) -> Question {
+  Question { item_number: @item_number, motion: @motion, majority: @majority }
 }
 
 pub fn Seat.is_voted_by(self, name: Str) -> Bool { @voter is some(voter) and voter.name == name }

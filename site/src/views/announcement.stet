@@ -3,6 +3,7 @@ import widgets/dialog { AlertDialog }
 import ../desk
 import ../reading
 import ../rules/tally { Outcome }
+import ../wording
 import ./running_count { TallyBar }
 
 // The position of the closed vote that's being announced.
@@ -17,7 +18,9 @@ pub view Announcement() {
   counted = tally.count(vote)
 
   <AlertDialog class="announcement dark" aria-label="The result" on.close={@announced = none}>
-    <p class="number-line">"Vote {position + 1} · {vote.majority.name}"</p>
+    <p class="number-line">
+      "{wording.vote_title(position + 1, vote.item_number)} · {vote.majority.name}"
+    </p>
     <h2>{vote.motion}</h2>
     <p class="outcome is-{counted.outcome.name}">{counted.outcome.label}</p>
     <TallyBar counted={counted}/>
@@ -53,6 +56,7 @@ pub view ResultsSoFar() {
               "{position + 1}. {vote.motion}"
             </button>
             <small>
+              if vote.item_number is some(number) { "Item {number} · " }
               "{counted.in_favor.with_commas()} for, {counted.against.with_commas()} against"
             </small>
           </div>

@@ -56,7 +56,8 @@ pub view Hands(vote: Vote) {
       <hgroup>
         <h2>{vote.motion}</h2>
         <p>
-          "Vote {desk.current.closed_votes.size + 1} · {vote.majority.name}: {vote.majority.words()}"
+          {wording.vote_title(desk.current.closed_votes.size + 1, vote.item_number)}
+          " · {vote.majority.name}: {vote.majority.words()}"
         </p>
       </hgroup>
       <button class="ghost" on.click={drop_hands(:cancel_vote)}>"Cancel the vote"</button>

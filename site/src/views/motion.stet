@@ -1,6 +1,7 @@
 // Putting the next motion to a vote.
 import ../desk
 import ./announcement { ResultsSoFar }
+import ./items { ItemsToPut }
 
 // These outlast the screen, since someone often comes to the door while a motion is half typed.
 var typed_motion = ""
@@ -20,6 +21,8 @@ fn open_vote() {
 }
 
 pub view NextMotion() {
+  live has_agenda = not desk.current.agenda.items.is_empty()
+
   <section class="work">
     <header>
       <hgroup>
@@ -27,7 +30,12 @@ pub view NextMotion() {
         <p>"Who speaks for each apartment is settled at the moment that the vote opens."</p>
       </hgroup>
     </header>
+    if @has_agenda {
+      <QuorumWarning/>
+      <ItemsToPut/>
+    }
     <form class="card" on.submit={open_vote()}>
+      if @has_agenda { <h3>"From the floor"</h3> }
       <label>
         "Motion"
         // The majority that's showing as a motion is typed counts as chosen, even with no tap.
@@ -57,11 +65,7 @@ pub view NextMotion() {
           "“{@majority_name}” is no longer one of the building's rules. Choose again."
         </p>
       }
-      if not desk.attendance.is_quorate() {
-        <p class="alert warning">
-          "There's no quorum. A vote that opens now is recorded, but can't be valid."
-        </p>
-      }
+      if not @has_agenda { <QuorumWarning/> }
       <footer>
         <button
           class="primary"
@@ -75,4 +79,12 @@ pub view NextMotion() {
     </form>
     <ResultsSoFar/>
   </section>
+}
+
+view QuorumWarning() {
+  if desk.attendance.is_quorate() { return }
+
+  <p class="alert warning">
+    "There's no quorum. A vote that opens now is recorded, but can't be valid."
+  </p>
 }

@@ -3,6 +3,7 @@ import icons { Icon }
 import extra/sortable { Sortable }
 import widgets/menus { Menu, MenuItem }
 import ../desk
+import ../refusals
 import ../rules/agenda { Item }
 import ./item_forms { AddItemsDialog, ItemDialog }
 
@@ -14,7 +15,7 @@ pub view Planning() {
   var is_adding = false
   var editing: (Int, Item)? = none
   live is_locked = desk.current.open_vote is not none
-  live can_move = not @is_locked
+  live can_move = not @is_locked and not desk.current.is_numbering_fixed()
   live numbered = List.filled_by(@items.size, position => (position + 1, @items[position]))
 
   <section class="work planning">
@@ -29,6 +30,8 @@ pub view Planning() {
     </header>
     if @is_locked {
       <p class="alert primary">"The agenda can't be changed while a vote is open."</p>
+    } else if not @can_move {
+      <p class="alert">{refusals.of_agenda(:numbering_is_fixed)}</p>
     }
     if @items.is_empty() {
       <p class="empty">"Add the motions one by one, or paste them all at once."</p>
@@ -74,7 +77,7 @@ view ItemRow(number: Int, item: Item, can_move: Bool, on.edit) {
     <Menu
       class="ghost icon"
       aria-label="Change item {number}"
-      disabled={desk.current.open_vote is not none}
+      disabled={desk.current.open_vote is not none or desk.current.has_closed_vote(number)}
     >
       view label() { <Icon name={icons.ellipsis}/> }
       <MenuItem on.click={on.edit()}>"Edit the item"</MenuItem>
