@@ -10,6 +10,7 @@ pub table at_door(refusal: DoorRefusal) -> Text {
   :owner_is_here(name) => "{name} is in the room, and can hand over on leaving."
   :own_proxy           => "Nobody can be their own proxy."
   :name_taken(name)    => "Someone else is already called {name}."
+  :no_slip(name) => "There's no slip from {name}."
 }
 
 pub table of_hand(refusal: HandRefusal) -> Text {

@@ -30,10 +30,10 @@ const apartments: List<(Text, Text, Share)> = [
 ]
 
 const so_far: List<DoorStep> = [
-  :give_proxy("Ruth Adler", "Ana Ortega"),
-  :give_proxy("Greta Lindqvist", "Ana Ortega"),
-  :give_proxy("Noor Rahman", "Tariq Rahman"),
-  :give_proxy("Oscar Silva", "Elena Rossi"),
+  :give_proxy("Ruth Adler", "Ana Ortega", Map()),
+  :give_proxy("Greta Lindqvist", "Ana Ortega", Map()),
+  :give_proxy("Noor Rahman", "Tariq Rahman", Map()),
+  :give_proxy("Oscar Silva", "Elena Rossi", Map()),
   :arrive("Ana Ortega"),
   :arrive("Dev Patel"),
   :arrive("Jonas Weber"),

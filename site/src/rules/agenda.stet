@@ -32,6 +32,14 @@ pub fn Agenda.item(self, number: Int) -> Item? {
   if 1 <= number <= @items.size { @items[number - 1] } else { none }
 }
 
+pub fn Agenda.has(self, id: ItemId) -> Bool { @items.any(item => item.id == id) }
+
+// Words, unlike numbers, still tell which item was meant once the agenda has been reordered.
+pub fn Agenda.mention(self, item: Item, number: Int) -> Text {
+  has_twin = @items.any(other => other.id != item.id and other.motion == item.motion)
+  if has_twin { "“{item.motion}” (item {number})" } else { "“{item.motion}”" }
+}
+
 pub fn Agenda.add(edit self, motions: [Text], majority: Majority) {
   for motion in motions {
     @items.push(Item { id: @next_id, motion, majority })
@@ -50,9 +58,9 @@ pub fn Agenda.move(edit self, number: Int, to: Int) {
   @items.insert(to - 1, moved)
 }
 
-pub fn Agenda.remove(edit self, number: Int) {
+pub fn Agenda.remove(edit self, number: Int) -> Item {
   if @item(number) is none { fail AgendaRefusal.no_such_item }
-  _ = @items.remove(number - 1)
+  @items.remove(number - 1)
 }
 
 pub fn Agenda.change_majority(edit self, was: Majority, changed: Majority) {

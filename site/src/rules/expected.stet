@@ -1,16 +1,24 @@
 // What each step has to do to a meeting, one person at a time. `Meeting.apply` is proved to agree.
 // This calls none of the code that takes the steps, or a mistake there would be a mistake here too.
-import ./agenda { Item }
+import ./agenda { Agenda, Item, ItemId }
 import ./bylaws { Bylaws }
 import ./meeting { Meeting }
 import ./register { Apartment, Name, has_digit, is_same_text }
-import ./room { Slip }
+import ./room { Instructions, Room, Slip }
 import ./step { AgendaStep, Amendment, DoorStep, FloorStep, Step }
 import ./tally
 import ./vote { Hand, Vote }
 
 pub spec fn owns_apartment(meeting: Meeting, name: Name) -> Bool {
   any apartment in meeting.register.apartments { apartment.owner == name }
+}
+
+pub spec fn instruction(room: Room, owner: Name, item: ItemId) -> Hand? {
+  (try room.slips.get(owner)).instructions.get(item)
+}
+
+pub spec fn is_about(listed: Agenda, instructions: Instructions) -> Bool {
+  every id, _ in instructions { any item in listed.items { item.id == id } }
 }
 
 pub spec fn is_fair_at_door(meeting: Meeting, step: DoorStep) -> Bool {
@@ -20,7 +28,8 @@ pub spec fn is_fair_at_door(meeting: Meeting, step: DoorStep) -> Bool {
     :leave(leaver) => present.has(leaver)
     :hand_over(leaver, receiver) =>
       leaver != receiver and present.has(leaver) and present.has(receiver)
-    :give_proxy(owner, proxy) => owner != proxy
+    :give_proxy(owner, proxy, instructions) => owner != proxy
+      and is_about(meeting.agenda, instructions)
       and not present.has(owner)
       and (is_known(meeting, proxy) or not has_digit(proxy))
     :withdraw_proxy(_) => true
@@ -32,7 +41,7 @@ pub spec fn is_present_after(before: Meeting, step: DoorStep, name: Name) -> Boo
   match step {
     :arrive(comer) => was_present or name == comer
     :leave(leaver) | :hand_over(leaver, _) => was_present and name != leaver
-    :give_proxy(_, _) | :withdraw_proxy(_) => was_present
+    :give_proxy(_, _, _) | :withdraw_proxy(_) => was_present
   }
 }
 
@@ -40,7 +49,7 @@ pub spec fn slip_after(before: Meeting, step: DoorStep, owner: Name) -> Slip? {
   on_file = before.room.slips.get(owner)
   match step {
     :arrive(comer) if comer == owner => none
-    :arrive(comer) if on_file?.proxy == comer => Slip { proxy: comer }
+    :arrive(comer) if on_file is some(slip) and slip.proxy == comer => Slip { ..slip, substitute: none }
     :hand_over(leaver, receiver) if leaver == owner => if owns_apartment(before, owner) {
       Slip { proxy: receiver }
     } else {
@@ -49,9 +58,9 @@ pub spec fn slip_after(before: Meeting, step: DoorStep, owner: Name) -> Slip? {
     :hand_over(leaver, receiver) if before.bylaws.allows_substitutes => {
       slip = try on_file
       is_hers = slip.proxy == leaver or slip.substitute == leaver
-      if is_hers { Slip { proxy: slip.proxy, substitute: receiver } } else { slip }
+      if is_hers { Slip { ..slip, substitute: receiver } } else { slip }
     }
-    :give_proxy(giver, proxy) if giver == owner => Slip { proxy }
+    :give_proxy(giver, proxy, instructions) if giver == owner => Slip { proxy, instructions }
     :withdraw_proxy(giver) if giver == owner => none
     else => on_file
   }
@@ -155,7 +164,7 @@ pub spec fn is_amended(before: [Apartment], amendment: Amendment, after: [Apartm
 pub spec fn kept_slip(before: Meeting, amended: Meeting, owner: Name) -> Slip? {
   slip = try before.room.slips.get(owner)
   if not owns_apartment(amended, owner) { return none }
-  if amended.bylaws.allows_substitutes { slip } else { Slip { proxy: slip.proxy } }
+  if amended.bylaws.allows_substitutes { slip } else { Slip { ..slip, substitute: none } }
 }
 
 // What someone is called once `name` has been corrected.
@@ -168,6 +177,7 @@ pub spec fn respelled_slip(on_file: Slip?, name: Name, corrected: Name) -> Slip?
   Slip {
     proxy: if slip.proxy == name { corrected } else { slip.proxy },
     substitute: if slip.substitute == name { some(corrected) } else { slip.substitute },
+    instructions: slip.instructions,
   }
 }
 

@@ -5,7 +5,7 @@ import ./bylaws { Bylaws, Majority }
 import ./expected
 import ./people
 import ./register { Name, Register, has_digit, is_same_text }
-import ./room { DoorRefusal, Room, Voter }
+import ./room { DoorRefusal, Instructions, Room, Slip, Voter }
 import ./step { AgendaStep, Amendment, DoorStep, FloorStep, Step }
 import ./tally
 import ./vote { Question, Seat, Vote }
@@ -44,6 +44,9 @@ pub type Meeting {
   // Every item has one of the building's majorities, as it stands now.
   // allow(slow-guard): a building has only a few majorities.
   claim every item in @agenda.items { @bylaws.majorities.has(item.majority) }
+  // Every instruction is on an item of the agenda, so none lies in wait for a later one.
+  // allow(slow-guard): an agenda has tens of items, and not millions.
+  claim every _, slip in @room.slips { expected.is_about(@agenda, slip.instructions) }
   // A vote's number always leads to the item that was put, in the words that were put.
   claim if @open_vote is some(vote) { is_on_agenda(vote, @agenda) }
   claim every vote in @closed_votes { is_on_agenda(vote, @agenda) }
@@ -91,6 +94,10 @@ pub fn Meeting.apply(edit self, step: Step, now: Moment) {
   }
 
   claim if step is :plan(change) { succeeds == expected.is_fair_plan(old self, change) }
+  claim if step is :instruct(owner, instructions) {
+    succeeds == (old @room.slips.has(owner) and expected.is_about(old @agenda, instructions))
+  }
+
   claim if fails { identical(self, old self) }
 
   // Closing a vote files it as it stands, and no step changes one that has been filed.
@@ -150,6 +157,15 @@ pub fn Meeting.apply(edit self, step: Step, now: Moment) {
     @journal.size == old @journal.size + 1 and @journal.last()?.at == now
   }
 
+  // It has each correction of a slip's instructions, from the start.
+  claim if step is :instruct(_, _) {
+    if @room == old @room {
+      @journal == old @journal
+    } else {
+      @journal.size == old @journal.size + 1 and @journal.last()?.at == now
+    }
+  }
+
   // A vote is open from the step that opens it until one that closes or cancels it.
   claim if succeeds {
     @open_vote?.opened_at == match step {
@@ -186,7 +202,8 @@ pub fn Meeting.apply(edit self, step: Step, now: Moment) {
   }
 
   // An absent owner's slip may name anyone else, except a stranger whose name has a digit.
-  claim if step is :door(:give_proxy(owner, proxy)) {
+  claim if step is :door(:give_proxy(owner, proxy, instructions))
+      and expected.is_about(old @agenda, instructions) {
     is_someone = people.names(old self).has(proxy) or not has_digit(proxy)
     succeeds == (is_someone and proxy != owner and not old @room.present.has(owner))
   }
@@ -210,8 +227,40 @@ pub fn Meeting.apply(edit self, step: Step, now: Moment) {
   claim if step is not :amend(:respell(_, _)) {
     every owner, slip in @room.slips {
       (old @room.slips).get(owner)?.proxy == slip.proxy
-        or step == :door(:give_proxy(owner, slip.proxy))
+        or step == :door(:give_proxy(owner, slip.proxy, slip.instructions))
         or step == :door(:hand_over(owner, slip.proxy))
+    }
+  }
+
+  // Nor does a slip say anything that wasn't entered on it, for that owner and that item.
+  claim if step is not :amend(:respell(_, _)) {
+    every owner, slip in @room.slips {
+      step == :door(:give_proxy(owner, slip.proxy, slip.instructions))
+        or step == :instruct(owner, slip.instructions)
+        or every id, hand in slip.instructions {
+          expected.instruction(old @room, owner, id) == hand
+        }
+    }
+  }
+
+  // A correction changes just that slip's instructions.
+  claim if succeeds and step is :instruct(corrected, instructions) {
+    identical(@room.present, old @room.present) and every owner: Name {
+      was = (old @room.slips).get(owner)
+      @room.slips.get(owner)
+        == if owner == corrected { was.map(slip => Slip { ..slip, instructions }) } else { was }
+    }
+  }
+
+  // A change to the agenda leaves the slips as they were, but for what they said on a removed item.
+  claim if step is :plan(_) {
+    identical(@room.present, old @room.present) and every owner: Name {
+      @room.slips.get(owner)?.proxy == (old @room.slips).get(owner)?.proxy
+        and @room.slips.get(owner)?.substitute == (old @room.slips).get(owner)?.substitute
+        and every item in @agenda.items {
+          expected.instruction(@room, owner, item.id)
+            == expected.instruction(old @room, owner, item.id)
+        }
     }
   }
 
@@ -303,6 +352,11 @@ pub fn Meeting.apply(edit self, step: Step, now: Moment) {
       @plan(change)
       if @agenda == unchanged { return }
     }
+    :instruct(owner, instructions) => {
+      @check_items(instructions)
+      if @room.slips.get(owner)?.instructions == instructions { return }
+      @room.instruct(owner, instructions)
+    }
   }
 
   if line is some(text) { @journal.push(Entry { at: now, text }) }
@@ -351,12 +405,17 @@ fn Meeting.apply_at_door(edit self, step: DoorStep) {
       if not @register.is_owner(leaver) { @room.withdraw_proxy(leaver) }
       if edit @open_vote is some(vote) { vote.note_departure(leaver) }
     }
-    :give_proxy(owner, proxy) => {
+    :give_proxy(owner, proxy, instructions) => {
       if people.is_mistyped_apartment(self, proxy) { fail MeetingRefusal.no_such_apartment(proxy) }
-      @room.give_proxy(owner, proxy)
+      @check_items(instructions)
+      @room.give_proxy(owner, proxy, instructions)
     }
     :withdraw_proxy(owner) => @room.withdraw_proxy(owner)
   }
+}
+
+fn Meeting.check_items(self, instructions: Instructions) {
+  if instructions.any((id, _) => not @agenda.has(id)) { fail AgendaRefusal.no_such_item }
 }
 
 fn Meeting.apply_on_floor(edit self, step: FloorStep, now: Moment) {
@@ -442,7 +501,7 @@ fn Meeting.plan(edit self, change: AgendaStep) {
     :add_items(motions, majority) => @agenda.add(motions, majority)
     :edit_item(number, motion, majority) => @agenda.revise(number, motion, majority)
     :move_item(number, to) => @agenda.move(number, to)
-    :remove_item(number) => @agenda.remove(number)
+    :remove_item(number) => @room.drop_instructions_on(@agenda.remove(number).id)
   }
 }
 
@@ -484,7 +543,7 @@ fn Meeting.journal_line(self, step: Step) -> Text? {
     :amend(_) | :plan(_) if @closed_votes.is_empty() => none
     :door(:arrive(name)) if @room.slips.get(name) is some(slip) =>
       "{step.words()}, and took back the proxy from {slip.proxy}"
-    else => step.full_words(@agenda)
+    else => step.full_words(@agenda, @room.slips)
   }
 }
 

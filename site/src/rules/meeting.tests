@@ -20,7 +20,7 @@ fn voters(vote: Vote) -> List<Text> { vote.roll.map(seat => seat.voter?.name els
 
 test "an owner who arrives during a vote takes back her proxy for the next one" {
   var meeting = small_meeting()
-  meeting.door(:give_proxy("Ana", "Ben"))
+  meeting.door(:give_proxy("Ana", "Ben", Map()))
   meeting.door(:arrive("Ben"))
   meeting.open()
   meeting.door(:arrive("Ana"))
@@ -75,7 +75,7 @@ test "the building can't change during a vote, and changing it later leaves the 
 
 test "a corrected name keeps its slips, but a new owner doesn't inherit one" {
   var meeting = small_meeting()
-  meeting.door(:give_proxy("Cy", "Ana"))
+  meeting.door(:give_proxy("Cy", "Ana", Map()))
   meeting.door(:arrive("Ana"))
   meeting.amend(:respell("Ana", "Anna"))
   meeting.amend(:respell("Cy", "Sy"))
@@ -88,7 +88,7 @@ test "a corrected name keeps its slips, but a new owner doesn't inherit one" {
 
 test "a corrected substitute keeps her slips, and nobody can be respelled as her" {
   var meeting = small_meeting()
-  meeting.door(:give_proxy("Ana", "Ben"))
+  meeting.door(:give_proxy("Ana", "Ben", Map()))
   for name in ["Ben", "Gus"] { meeting.door(:arrive(name)) }
   meeting.door(:hand_over("Ben", "Gus"))
   meeting.door(:withdraw_proxy("Ben"))
@@ -101,16 +101,16 @@ test "a corrected substitute keeps her slips, and nobody can be respelled as her
 test "a slip can't add a guest whose name has a digit, but can name such an owner" {
   name = each("3M Ltd", "Studio 54")
   var meeting = small_meeting()
-  expect meeting.door(:give_proxy("Cy", name)) fails MeetingRefusal.no_such_apartment(name)
+  expect meeting.door(:give_proxy("Cy", name, Map())) fails MeetingRefusal.no_such_apartment(name)
   meeting.amend(:respell("Ben", name))
-  meeting.door(:give_proxy("Cy", name))
+  meeting.door(:give_proxy("Cy", name, Map()))
   expect meeting.room.slips.get("Cy")?.proxy == name
 }
 
 test "a handover passes on just the leaver's slips, and a guest leaves no slip of her own" {
   var meeting = small_meeting()
-  meeting.door(:give_proxy("Ana", "Gus"))
-  meeting.door(:give_proxy("Cy", "Hal"))
+  meeting.door(:give_proxy("Ana", "Gus", Map()))
+  meeting.door(:give_proxy("Cy", "Hal", Map()))
   for name in ["Ben", "Gus"] { meeting.door(:arrive(name)) }
   meeting.door(:hand_over("Gus", "Ben"))
   meeting.open()
@@ -121,7 +121,7 @@ test "a handover passes on just the leaver's slips, and a guest leaves no slip o
 
 test "a slip that was withdrawn or taken back isn't passed on by its former proxy" {
   var meeting = small_meeting()
-  meeting.door(:give_proxy("Ana", "Ben"))
+  meeting.door(:give_proxy("Ana", "Ben", Map()))
   for name in ["Ben", "Cy"] { meeting.door(:arrive(name)) }
   if each(false, true) {
     meeting.door(:withdraw_proxy("Ana"))
@@ -138,7 +138,7 @@ test "a slip that was withdrawn or taken back isn't passed on by its former prox
 
 test "forbidding substitutes dismisses them, and allowing them again doesn't bring them back" {
   var meeting = small_meeting()
-  meeting.door(:give_proxy("Ana", "Ben"))
+  meeting.door(:give_proxy("Ana", "Ben", Map()))
   for name in ["Ben", "Cy"] { meeting.door(:arrive(name)) }
   meeting.door(:hand_over("Ben", "Cy"))
   meeting.amend(:set_bylaws(Bylaws { ..bylaws.usual(), allows_substitutes: false }))
@@ -151,7 +151,7 @@ test "the journal says who did what, and leaves out hands, setting up and what c
   shop = Apartment { label: "5", owner: "Dee", share: 7 }
   steps: List<Step> = [
     :amend(:respell("Cy", "Sy")),
-    :door(:give_proxy("Ana", "Ben")),
+    :door(:give_proxy("Ana", "Ben", Map())),
     :amend(:respell("Ana", "Anna")),
     :amend(:name_building("Oak House")),
     :door(:withdraw_proxy("Anna")),
@@ -191,6 +191,57 @@ test "the journal says who did what, and leaves out hands, setting up and what c
     "A new list of apartments was imported",
     "The building was named Ash House",
   ]
+}
+
+// Ana's slip names Ben, who is here with Cy, and is against the second of two items.
+fn instructed_meeting() -> Meeting {
+  var meeting = small_meeting()
+  meeting.plan(:add_items(["Accounts", "Lift"], bylaws.usual().majorities[0]))
+  meeting.door(:give_proxy("Ana", "Ben", Map.of([2], id => (id, Hand.against))))
+  for name in ["Ben", "Cy"] { meeting.door(:arrive(name)) }
+  meeting
+}
+
+test "instructions stay on a slip that's passed on, taken back by its proxy or respelled" {
+  var meeting = instructed_meeting()
+  steps: List<Step> = [
+    :door(:hand_over("Ben", "Cy")),
+    :door(:arrive("Ben")),
+    :door(:hand_over("Ben", "Cy")),
+    :amend(:set_bylaws(Bylaws { ..bylaws.usual(), allows_substitutes: false })),
+    :amend(:respell("Ana", "Anna")),
+    :plan(:move_item(2, 1)),
+    :plan(:edit_item(1, "New lift", bylaws.usual().majorities[1])),
+    :plan(:remove_item(2)),
+  ]
+  for step in steps {
+    meeting.apply(step, Moment.epoch())
+    expect meeting.room.instructions_on(2).values() == [Hand.against]
+  }
+
+  expect json.try_decode<Meeting>(json.encode(meeting)) == meeting
+}
+
+test "instructions go with their slip or their item" {
+  var meeting = instructed_meeting()
+  match each("arrives", "withdrawn", "replaced", "removed") {
+    "arrives" => for step in [DoorStep.arrive("Ana"), :hand_over("Ana", "Ben")] {
+      meeting.door(step)
+    }
+    "withdrawn" => meeting.door(:withdraw_proxy("Ana"))
+    "replaced" => meeting.door(:give_proxy("Ana", "Ben", Map()))
+    else => meeting.plan(:remove_item(2))
+  }
+
+  expect meeting.room.slips.all((_, slip) => slip.instructions.is_empty())
+}
+
+test "an instruction needs a slip on file and an item on the agenda" {
+  var meeting = instructed_meeting()
+  stray = Map.of([3], id => (id, Hand.against))
+  expect meeting.apply(:instruct("Cy", Map()), Moment.epoch()) fails DoorRefusal.no_slip("Cy")
+  expect meeting.apply(:instruct("Ana", stray), Moment.epoch()) fails AgendaRefusal.no_such_item
+  expect meeting.door(:give_proxy("Ana", "Cy", stray)) fails AgendaRefusal.no_such_item
 }
 
 // An earlier version of the page saved this, so don't regenerate it. Gus voted for Ana, and handed
@@ -245,7 +296,7 @@ fn Meeting.make(edit self, move: Move) {
     :arrive(who) => @door(:arrive(who.called))
     :leave(who) => @door(:leave(who.called))
     :hand_over(who, to) => @door(:hand_over(who.called, to.called))
-    :slip(who, to) => @door(:give_proxy(who.called, to.called))
+    :slip(who, to) => @door(:give_proxy(who.called, to.called, Map()))
     :raise(who, hand) => @floor(:set_hand(who.called, hand))
     :next_vote => {
       @floor(:close_vote)
@@ -282,7 +333,7 @@ test "a vote is valid just when most shares have voted or have their voter in th
 
 test "the shares that the door shows are those that a new vote would count" (moves: List<Move>) {
   var meeting = small_meeting()
-  meeting.door(:give_proxy("Ana", "Gus"))
+  meeting.door(:give_proxy("Ana", "Gus", Map()))
   for name in ["Ben", "Cy", "Gus"] { meeting.door(:arrive(name)) }
   meeting.open()
   for move in [Move.hand_over(:gus, :ben)] + moves {

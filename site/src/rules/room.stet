@@ -1,10 +1,15 @@
 // Who is in the room, and who votes for the owners who aren't.
 import json { Json }
+import ./agenda { ItemId }
 import ./expected { respelled_slip }
 import ./register { Name }
+import ./vote { Hand }
+
+// How an owner wants her shares counted. An item that isn't here is left to the proxy.
+pub type Instructions = Map<ItemId, Hand>
 
 // An owner's proxy slip. It has a substitute while its proxy has left and passed it on.
-pub data Slip { proxy: Name, substitute: Name? = none }
+pub data Slip { proxy: Name, substitute: Name? = none, instructions: Instructions = Map() }
 pub Slip is Json
 
 spec fn Slip.names(self, name: Str) -> Bool { @proxy == name or @substitute == name }
@@ -14,7 +19,12 @@ pub type Capacity = owner | proxy | substitute(for_proxy: Name)
 pub data Voter { name: Name, capacity: Capacity }
 pub Voter is Json
 
-pub type DoorRefusal = not_here(Name) | owner_is_here(Name) | own_proxy | name_taken(Name)
+pub type DoorRefusal =
+  | not_here(Name)
+  | owner_is_here(Name)
+  | own_proxy
+  | name_taken(Name)
+  | no_slip(Name)
 
 pub type Room { pub readonly present: Set<Name>, pub readonly slips: Map<Name, Slip> }
   // An owner who is in the room has no proxy.
@@ -40,8 +50,10 @@ pub fn Room.voter_for(self, owner: Str) -> Voter? {
   claim if result is some(voter) {
     match voter.capacity {
       :owner => voter.name == owner
-      :proxy => @slips.get(owner) == Slip { proxy: voter.name }
-      :substitute(proxy) => @slips.get(owner) == Slip { proxy, substitute: voter.name }
+      :proxy =>
+        @slips.get(owner) is some(slip) and slip.proxy == voter.name and slip.substitute is none
+      :substitute(proxy) =>
+        @slips.get(owner) is some(slip) and slip.proxy == proxy and slip.substitute == voter.name
     }
   }
 
@@ -72,7 +84,12 @@ pub fn Room.arrive(edit self, name: Str) {
   claim every owner: Name {
     was = (old @slips).get(owner)
     owner == name
-      or @slips.get(owner) == if was?.proxy == name { some(Slip { proxy: name }) } else { was }
+      or @slips.get(owner)
+        == if was is some(slip) and slip.proxy == name {
+          some(Slip { ..slip, substitute: none })
+        } else {
+          was
+        }
   }
 
   _ = @slips.swap_remove(name)
@@ -108,7 +125,7 @@ pub fn Room.hand_over(edit self, leaver: Str, receiver: Str, allows_substitutes:
       if owner == leaver {
         @slips.get(owner) == Slip { proxy: receiver }
       } else if allows_substitutes and was is some(slip) and slip.names(leaver) {
-        @slips.get(owner) == Slip { proxy: slip.proxy, substitute: receiver }
+        @slips.get(owner) == Slip { ..slip, substitute: receiver }
       } else {
         @slips.get(owner) == was
       }
@@ -129,13 +146,38 @@ pub fn Room.hand_over(edit self, leaver: Str, receiver: Str, allows_substitutes:
 }
 
 // A later slip replaces the owner's earlier one.
-pub fn Room.give_proxy(edit self, owner: Str, proxy: Str) {
+pub fn Room.give_proxy(edit self, owner: Str, proxy: Str, instructions: Instructions) {
   claim identical(@present, old @present)
-  claim if fails { identical(self, old self) } else { @slips.get(owner) == Slip { proxy } }
+  claim if fails {
+    identical(self, old self)
+  } else {
+    @slips.get(owner) == Slip { proxy, instructions }
+  }
 
   if owner == proxy { fail DoorRefusal.own_proxy }
   if @present.has(owner) { fail DoorRefusal.owner_is_here(owner) }
-  @slips[owner] = Slip { proxy }
+  @slips[owner] = Slip { proxy, instructions }
+}
+
+pub fn Room.instruct(edit self, owner: Str, instructions: Instructions) {
+  edit slip = @slips.get(owner) else fail DoorRefusal.no_slip(owner)
+  slip.instructions = instructions
+}
+
+pub fn Room.drop_instructions_on(edit self, item: ItemId) {
+  for _, edit slip in @slips { _ = slip.instructions.swap_remove(item) }
+}
+
+// What each slip that has an instruction on this item says, whether or not anyone carries it.
+pub fn Room.instructions_on(self, item: ItemId) -> Map<Name, Hand> {
+  claim every owner: Name { result.get(owner) == expected.instruction(self, owner, item) }
+
+  var found = Map<Name, Hand>()
+  for owner, slip in @slips {
+    if slip.instructions.get(item) is some(hand) { found[owner] = hand }
+  }
+
+  found
 }
 
 pub fn Room.withdraw_proxy(edit self, owner: Str) {
@@ -190,7 +232,10 @@ pub fn Room.keep_slips_from(edit self, owners: [Name]) {
 
 pub fn Room.dismiss_substitutes(edit self) {
   claim identical(@present, old @present)
-  claim every owner: Name { @slips.get(owner)?.proxy == (old @slips).get(owner)?.proxy }
+  claim every owner: Name {
+    @slips.get(owner) == (old @slips).get(owner).map(slip => Slip { ..slip, substitute: none })
+  }
+
   claim every _, slip in @slips { slip.substitute is none }
 
   for _, edit slip in @slips { slip.substitute = none }

@@ -1,7 +1,7 @@
 // Ana is away and has named Ben, who is here with Cy and Dee.
 fn ben_for_ana() -> Room {
   var room = Room()
-  room.give_proxy("Ana", "Ben")
+  room.give_proxy("Ana", "Ben", Map())
   for name in ["Ben", "Cy", "Dee"] { room.arrive(name) }
   room
 }
@@ -46,16 +46,16 @@ test "without substitutes, only the leaver's own apartments are handed over" {
 
 test "slips don't chain, and two owners who name each other are both absent" {
   var room = ben_for_ana()
-  room.give_proxy("Eve", "Ana")
+  room.give_proxy("Eve", "Ana", Map())
   expect room.voter_for("Eve") is none
-  room.give_proxy("Ana", "Eve")
+  room.give_proxy("Ana", "Eve", Map())
   expect room.voter_for("Ana") is none and room.voter_for("Eve") is none
 }
 
 test "slips and handovers that make no sense are refused" {
   var room = ben_for_ana()
-  expect room.give_proxy("Ana", "Ana") fails DoorRefusal.own_proxy
-  expect room.give_proxy("Ben", "Cy") fails DoorRefusal.owner_is_here("Ben")
+  expect room.give_proxy("Ana", "Ana", Map()) fails DoorRefusal.own_proxy
+  expect room.give_proxy("Ben", "Cy", Map()) fails DoorRefusal.owner_is_here("Ben")
   expect room.hand_over("Ben", "Ben", true) fails DoorRefusal.own_proxy
   expect room.hand_over("Ben", "Ana", true) fails DoorRefusal.not_here("Ana")
   expect room.hand_over("Ana", "Cy", true) fails DoorRefusal.not_here("Ana")

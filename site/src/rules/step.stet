@@ -2,15 +2,21 @@
 import ./agenda { Agenda }
 import ./bylaws { Bylaws, Majority }
 import ./register { Apartment, Name, Register }
+import ./room { Instructions, Slip }
 import ./vote { Hand }
 
-pub type Step = door(DoorStep) | floor(FloorStep) | amend(Amendment) | plan(AgendaStep)
+pub type Step =
+  | door(DoorStep)
+  | floor(FloorStep)
+  | amend(Amendment)
+  | plan(AgendaStep)
+  | instruct(owner: Name, instructions: Instructions)
 
 pub type DoorStep =
   | arrive(Name)
   | leave(Name)
   | hand_over(leaver: Name, receiver: Name)
-  | give_proxy(owner: Name, proxy: Name)
+  | give_proxy(owner: Name, proxy: Name, instructions: Instructions)
   | withdraw_proxy(owner: Name)
 
 pub type FloorStep =
@@ -44,7 +50,7 @@ pub fn Step.words(self) -> Text {
     :door(:arrive(name)) => "{name} arrived"
     :door(:leave(name)) => "{name} left"
     :door(:hand_over(leaver, receiver)) => "{leaver} left, handing over to {receiver}"
-    :door(:give_proxy(owner, proxy)) => "{owner} named {proxy} as proxy"
+    :door(:give_proxy(owner, proxy, _)) => "{owner} named {proxy} as proxy"
     :door(:withdraw_proxy(owner)) => "The proxy slip from {owner} was withdrawn"
     :floor(:open_vote(motion, _)) => "A vote opened on “{motion}”"
     :floor(:open_item(number)) => "A vote opened on item {number}"
@@ -65,18 +71,46 @@ pub fn Step.words(self) -> Text {
     :plan(:edit_item(number, _, _)) => "Item {number} was edited"
     :plan(:move_item(number, to)) => "Item {number} became item {to}"
     :plan(:remove_item(number)) => "Item {number} was removed"
+    :instruct(owner, _) => "The instructions from {owner} were corrected"
   }
 }
 
-// The journal also spells out the items, from the agenda as it stood before the step.
-pub fn Step.full_words(self, before: Agenda) -> Text {
+// The journal also spells out items and instructions, given how things stood before the step.
+pub fn Step.full_words(self, before: Agenda, slips: Map<Name, Slip>) -> Text {
   match self {
+    :door(:give_proxy(_, _, instructions)) if not instructions.is_empty() =>
+      "{@words()}, with instructions: {instruction_words(before, instructions)}"
+    :instruct(owner, corrected) if slips.get(owner) is some(slip) =>
+      "{@words()}: {correction_words(before, slip.instructions, corrected)}"
     :plan(:add_items(motions, majority)) =>
       "{@words()}: {motions.map(motion => "“{motion}”").join(", ")} ({majority.name})"
     :plan(:edit_item(number, motion, majority)) if before.item(number) is some(was) =>
       "{@words()}: “{was.motion}” ({was.majority.name}) became “{motion}” ({majority.name})"
-    :plan(:move_item(number, _) | :remove_item(number)) | :floor(:open_item(number)) if before.item(number) is some(item) =>
-      "{@words()}: “{item.motion}”"
+    :plan(:move_item(number, _) | :remove_item(number)) | :floor(:open_item(number))
+      if before.item(number) is some(item) => "{@words()}: “{item.motion}”"
     else => @words()
   }
 }
+
+fn instruction_words(listed: Agenda, instructions: Instructions) -> Text {
+  var parts = List<Text>()
+  for position, item in listed.items {
+    hand = instructions.get(item.id) else continue
+    parts.push("{hand.label} on {listed.mention(item, position + 1)}")
+  }
+
+  parts.join("; ")
+}
+
+fn correction_words(listed: Agenda, was: Instructions, corrected: Instructions) -> Text {
+  var parts = List<Text>()
+  for position, item in listed.items {
+    (from, to) = (was.get(item.id), corrected.get(item.id))
+    if from == to { continue }
+    parts.push("{listed.mention(item, position + 1)} from {mark_words(from)} to {mark_words(to)}")
+  }
+
+  parts.join("; ")
+}
+
+fn mark_words(mark: Hand?) -> Text { mark?.label else "the proxy's choice" }

@@ -13,7 +13,7 @@ fn vote_among(names: [Str], base: Base = :cast) -> Vote {
   register.add(Apartment { label: "4", owner: "Ana", share: 10 })
   register.add(Apartment { label: "5", owner: "Dee", share: 10 })
   register.add(Apartment { label: "6", owner: "Eve", share: 5 })
-  room.give_proxy("Eve", "Ben")
+  room.give_proxy("Eve", "Ben", Map())
   for name in names { room.arrive(name) }
   majority = Majority { name: "Half", threshold: more_than(1, 2), base }
   Vote(

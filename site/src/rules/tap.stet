@@ -1,5 +1,6 @@
 // A step, with the meeting that the manager was looking at when she chose it. Another tab may have
 // changed the meeting since, while a question was waiting, a form was open or this tab was frozen.
+import ./expected
 import ./meeting { Meeting }
 import ./register { Name }
 import ./step { Step }
@@ -42,13 +43,25 @@ pub fn Tap.apply_to(self, edit newest: Meeting, now: Moment) -> Bool {
     }
   }
 
-  // No slip is replaced or withdrawn but the one that she saw.
-  claim if succeeds and result and @step is :door(:give_proxy(owner, _) | :withdraw_proxy(owner)) {
+  // No slip is replaced, withdrawn or corrected but the one that she saw.
+  claim if succeeds and result and @step is :door(:give_proxy(owner, _, _) | :withdraw_proxy(owner)) | :instruct(owner, _) {
     (old newest.room.slips).get(owner) == @seen.room.slips.get(owner)
   }
 
   // No agenda is changed or put but the one that she saw, so a number never means another item.
   claim if succeeds and result and @step is :plan(_) | :floor(:open_item(_)) { (old newest.agenda) == @seen.agenda }
+
+  // Instructions are entered only against the agenda that she saw.
+  claim if succeeds and result and @step is :door(:give_proxy(_, _, instructions)) {
+    instructions.is_empty() or (old newest.agenda) == @seen.agenda
+  }
+
+  claim if succeeds and result and @step is :instruct(_, _) { (old newest.agenda) == @seen.agenda }
+
+  // An item takes with it only the instructions that she was asked about.
+  claim if succeeds and result and @step is :plan(:remove_item(number)) {
+    has_same_instructions(@seen, old newest, number)
+  }
 
   if @is_outdated_by(newest) { return false }
   newest.apply(@step, now)
@@ -70,11 +83,29 @@ fn Tap.is_outdated_by(self, newest: Meeting) -> Bool {
       or @seen.open_vote?.roll != newest.open_vote?.roll
     :floor(:open_item(_)) => @seen.open_vote != newest.open_vote or @seen.agenda != newest.agenda
     :floor(_) => @seen.open_vote != newest.open_vote
-    :door(:give_proxy(owner, _) | :withdraw_proxy(owner)) =>
-      @seen.room.slips.get(owner) != newest.room.slips.get(owner)
+    :door(:give_proxy(owner, _, instructions)) => @is_slip_outdated(owner, newest)
+      or (not instructions.is_empty() and @seen.agenda != newest.agenda)
+    :door(:withdraw_proxy(owner)) => @is_slip_outdated(owner, newest)
+    :instruct(owner, _) => @is_slip_outdated(owner, newest) or @seen.agenda != newest.agenda
+    :plan(:remove_item(number)) => @is_item_outdated(number, newest)
     :plan(_) => @seen.agenda != newest.agenda
     :door(_) | :amend(_) => false
   }
+}
+
+fn Tap.is_slip_outdated(self, owner: Str, newest: Meeting) -> Bool {
+  @seen.room.slips.get(owner) != newest.room.slips.get(owner)
+}
+
+fn Tap.is_item_outdated(self, number: Int, newest: Meeting) -> Bool {
+  if @seen.agenda != newest.agenda { return true }
+  item = newest.agenda.item(number) else return false
+  @seen.room.instructions_on(item.id) != newest.room.instructions_on(item.id)
+}
+
+spec fn has_same_instructions(a: Meeting, b: Meeting, number: Int) -> Bool {
+  id = b.agenda.items[number - 1].id
+  every owner: Name { expected.instruction(a.room, owner, id) == expected.instruction(b.room, owner, id) }
 }
 
 spec fn is_same_building(a: Meeting, b: Meeting) -> Bool {

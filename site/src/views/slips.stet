@@ -35,7 +35,7 @@ view SlipForm(on.done) {
 
   fn record() {
     person = @owner else return
-    if desk.perform(:door(:give_proxy(person.name, @proxy))) {
+    if desk.perform(:door(:give_proxy(person.name, @proxy, Map()))) {
       @typed_owner = ""
       @typed_proxy = ""
       Window.focus("slip-owner")
