@@ -87,6 +87,9 @@
   overflow-wrap: anywhere;
 }
 
+/* A long form's buttons stay at the foot of its dialog as it scrolls. */
+dialog .in-reach { position: sticky; bottom: 0; padding-block: 0.5rem; background: var(--card); }
+
 /* A person, at the door or in a vote */
 .person {
   display: flex;

@@ -86,10 +86,11 @@ pub fn open_three_digits() -> BrowserTab {
   tab
 }
 
-pub fn record_slip(tab: BrowserTab, owner: Str, proxy: Str) {
+pub fn record_slip(tab: BrowserTab, owner: Str, proxy: Str, marks: [Str] = []) {
   tab.click(css("button", showing: "Proxy slips"))
   tab.type("Absent owner", owner)
   type_and_press(tab, "Proxy", proxy, "tab")
+  for mark in marks { tab.click(mark) }
   tab.click("Record slip")
   tab.click("Close")
 }
@@ -152,3 +153,36 @@ pub fn close_vote(tab: BrowserTab) -> ignorable Text {
   tab.click("Done")
   outcome
 }
+
+// Where each of the agenda's cases starts. Only Ana and Ben are in the room.
+pub fn open_three_slips() -> BrowserTab {
+  tab = open_three_items()
+  for name in ["Ana Ruiz", "Ben Cole"] { check_in(tab, name) }
+  record_slip(tab, "Cy Dorn", "Ben Cole", marks: ["Item 1: Against", "Item 2: For"])
+  record_slip(tab, "Dov Stern", "Ben Cole", marks: ["Item 1: Against"])
+  record_slip(tab, "Eva Holm", "Gus Hale", marks: ["Every item: For"])
+  tab
+}
+
+pub fn open_slips(tab: BrowserTab) {
+  go_to(tab, "Door")
+  tab.click(css("button", showing: "Proxy slips"))
+}
+
+// What each slip on file says, in the order of the owners' names.
+pub fn instructions_on_file(tab: BrowserTab) -> List<Text> {
+  open_slips(tab)
+  said = tab.texts(css(".slips .says"))
+  tab.click("Close")
+  said
+}
+
+pub fn correct(tab: BrowserTab, owner: Str, mark: Str) {
+  open_slips(tab)
+  tab.click("Instructions from {owner}")
+  tab.click(in_correction(mark))
+  tab.click("Save")
+  tab.click("Close")
+}
+
+pub fn in_correction(mark: Str) -> Text { css("[role=alertdialog] [aria-label='{mark}']") }

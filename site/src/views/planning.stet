@@ -1,6 +1,7 @@
 // Drawing up the agenda.
 import icons { Icon }
 import extra/sortable { Sortable }
+import widgets/dialog
 import widgets/menus { Menu, MenuItem }
 import ../desk
 import ../refusals
@@ -10,6 +11,18 @@ import ./item_forms { AddItemsDialog, ItemDialog }
 live items = desk.current.agenda.items
 
 fn move_item(number: Int, to: Int) { desk.perform(:plan(:move_item(number, to))) }
+
+action remove_item(number: Int, item: Item) {
+  skip if running
+
+  seen = copy desk.current
+  count = seen.room.instructions_on(item.id).size
+  detail = "{count.with_noun("slip has", "slips have")} instructions on it, which go with it."
+  if count == 0
+      or await dialog.confirm("Remove “{item.motion}”?", detail: detail, accept: "Remove the item", is_destructive: true) {
+    desk.perform_as_seen(seen, :plan(:remove_item(number)))
+  }
+}
 
 pub view Planning() {
   var is_adding = false
@@ -93,7 +106,7 @@ view ItemRow(number: Int, item: Item, can_move: Bool, on.edit) {
       <MenuItem
         class="danger"
         disabled={not can_move}
-        on.click={desk.perform(:plan(:remove_item(number)))}
+        on.click={remove_item(number, item)}
       >
         "Remove"
       </MenuItem>

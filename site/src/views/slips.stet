@@ -4,24 +4,41 @@ import widgets/toasts
 import ../desk
 import ../refusals
 import ../rules/people { Person }
-import ../rules/register
+import ../rules/register { Name }
+import ../rules/room { Instructions, Slip }
 import ../rules/search
 import ../wording
+import ./instructions { CorrectionDialog, InstructionFields }
 import ./name_field { NameField }
 
 pub view SlipsDialog(on.close) {
+  var correcting: (Name, Slip)? = none
+
   <Dialog aria-label="Record proxy slips" on.close={on.close()}>
     <div class="stack">
       <h2>"Proxy slips"</h2>
       <SlipForm on.done={on.close()}/>
-      <SlipsOnFile/>
+      <SlipsOnFile on.correct={@correcting = value}/>
     </div>
   </Dialog>
+  if @correcting is some((owner, slip)) {
+    <CorrectionDialog key={owner} owner={owner} slip={slip} on.close={@correcting = none}/>
+  }
 }
 
 view SlipForm(on.done) {
   var typed_owner = ""
   var typed_proxy = ""
+  var marks: Instructions = Map()
+  var at_first_mark = desk.current
+
+  // Marks stay with the agenda that they were made on, so they're refused if that has changed.
+  live seen = if @marks.is_empty() or @at_first_mark.agenda == desk.current.agenda {
+    desk.current
+  } else {
+    @at_first_mark
+  }
+
   live absent_owners =
     desk.everyone.filter(person => not person.is_here and not person.owns.is_empty())
   live owner = search.named(desk.everyone, @typed_owner)
@@ -33,11 +50,17 @@ view SlipForm(on.done) {
     and @proxy != person.name
     and not @is_mistyped
 
+  fn mark(changed: Instructions) {
+    if @marks.is_empty() { @at_first_mark = desk.current }
+    @marks = changed
+  }
+
   fn record() {
     person = @owner else return
-    if desk.perform(:door(:give_proxy(person.name, @proxy, Map()))) {
+    if desk.perform_as_seen(@seen, :door(:give_proxy(person.name, @proxy, @marks))) {
       @typed_owner = ""
       @typed_proxy = ""
+      @marks = Map()
       Window.focus("slip-owner")
     }
   }
@@ -57,7 +80,10 @@ view SlipForm(on.done) {
       among={desk.everyone.filter(person => @owner?.name != person.name)}
       hint={proxy_hint(@proxy, @is_mistyped, @owner, desk.everyone)}
     />
-    <footer>
+    if not @seen.agenda.items.is_empty() {
+      <InstructionFields items={@seen.agenda.items} marks={@marks} on.mark={mark(value)}/>
+    }
+    <footer class.in-reach={not @seen.agenda.items.is_empty()}>
       <button type="button" on.click={on.done()}>"Close"</button>
       <button class="primary" disabled={not @is_complete}>"Record slip"</button>
     </footer>
@@ -74,7 +100,8 @@ fn owner_hint(typed: Str, found: Person?) -> Text {
 
   who = "The owner is {owner.name}."
   if owner.slip is some(slip) {
-    return "{who} This replaces the slip that names {slip.proxy}."
+    also = if slip.instructions.is_empty() { "" } else { ", and its instructions" }
+    return "{who} This replaces the slip that names {slip.proxy}{also}."
   }
 
   "{who} The slip covers {wording.labels(owner.owns)}."
@@ -93,7 +120,9 @@ fn withdraw(owner: Str) {
   if desk.perform(:door(:withdraw_proxy(owner))) { toasts.show(desk.last_change) }
 }
 
-view SlipsOnFile() {
+view SlipsOnFile(on.correct: (Name, Slip)) {
+  live items = desk.current.agenda.items
+
   <h3>"On file"</h3>
   if desk.current.room.slips.is_empty() { <p class="muted">"There are no slips yet."</p> }
   <ul class="list slips" tabindex="-1">
@@ -106,7 +135,19 @@ view SlipsOnFile() {
             {wording.labels(owner.owns)}
             if slip.substitute is some(substitute) { ", passed on to {substitute}" }
           </small>
+          if not @items.is_empty() {
+            <small class="says">{instructions.summary(@items, slip.instructions)}</small>
+          }
         </div>
+        if not @items.is_empty() {
+          <button
+            class="small"
+            aria-label="Instructions from {owner.name}"
+            on.click={on.correct((owner.name, slip))}
+          >
+            "Instructions"
+          </button>
+        }
         <button
           class="ghost small"
           aria-label="Withdraw the slip from {owner.name}"

@@ -1,0 +1,90 @@
+import test_tabs { css, open_tab }
+import ../refusals
+import ../helpers {
+  agenda_of, change_item, correct, hand_over, in_correction, instructions_on_file, legend,
+  open_slips, open_three_slips, record_slip, standing, type_and_press,
+}
+
+with test_tabs
+
+test "each slip keeps its own marks, and the next form starts with none" {
+  tab = open_three_slips()
+  expect legend(tab)[..2] == ["In person 25", "By proxy 45"]
+  record_slip(tab, "Finn Ward", "Ana Ruiz", marks: ["Every item: Abstain", "Item 2: Up to proxy"])
+  tab.reload()
+  expect instructions_on_file(tab) == [
+    "For on item 2 · Against on item 1",
+    "Against on item 1",
+    "For on items 1, 2, 3",
+    "Abstain on items 1, 3",
+  ]
+
+  open_slips(tab)
+  tab.type("Absent owner", "Cy Dorn")
+  expect tab.screen().contains("This replaces the slip that names Ben Cole, and its instructions.")
+  type_and_press(tab, "Proxy", "Ana Ruiz", "tab")
+  for button in ["Every item: Against", "Record slip"] { tab.click(button) }
+  expect tab.texts(css(".mark [aria-pressed=true]")) == List.filled(4, "Up to proxy")
+}
+
+test "a correction shows what the slip says, keeps its proxy and substitute, and can be undone" {
+  tab = open_three_slips()
+  hand_over(tab, "Ben Cole", "Ana Ruiz")
+  open_slips(tab)
+  tab.click("Instructions from Cy Dorn")
+  expect tab.texts(css("[role=alertdialog] [aria-pressed=true]"))
+    == ["Against", "For", "Up to proxy"]
+  tab.press("escape")
+  tab.click("Close")
+  correct(tab, "Cy Dorn", "Item 3: Abstain")
+  expect instructions_on_file(tab)[..2]
+    == ["No instructions", "For on item 2 · Against on item 1 · Abstain on item 3"]
+  expect standing(tab, "Cy Dorn") == "Represented by Ana Ruiz"
+  tab.click("Undo")
+  expect instructions_on_file(tab)[1] == "For on item 2 · Against on item 1"
+}
+
+test "removing an item that has instructions asks first, and takes only its own" {
+  tab = open_three_slips()
+  change_item(tab, 3, "Remove")
+  expect tab.is_visible("1 slip has instructions on it, which go with it.")
+  tab.click("Cancel")
+  change_item(tab, 1, "Remove")
+  tab.click("Remove the item")
+  expect instructions_on_file(tab) == ["For on item 1", "No instructions", "For on items 1, 2"]
+}
+
+test "a yes doesn't remove instructions that another tab has entered since the question" {
+  tab = open_three_slips()
+  change_item(tab, 3, "Remove")
+  correct(open_tab("/"), "Dov Stern", "Item 3: For")
+  tab.click("Remove the item")
+  expect tab.is_visible(refusals.outdated) and agenda_of(tab).size == 3
+}
+
+test "a correction doesn't overwrite another tab's, though one to another slip is no obstacle" {
+  (corrected, says) =
+    each(("Dov Stern", "For on item 3 · Against on item 1"), ("Cy Dorn", "For on item 1"))
+  tab = open_three_slips()
+  open_slips(tab)
+  tab.click("Instructions from Dov Stern")
+  tab.click(in_correction("Item 1: For"))
+  other = open_tab("/")
+  correct(other, corrected, "Item 3: For")
+  tab.click("Save")
+  expect instructions_on_file(other)[1] == says
+}
+
+test "a new slip is refused if it was marked before another tab changed the agenda" {
+  is_marked_first = each(false, true)
+  tab = open_three_slips()
+  open_slips(tab)
+  tab.type("Absent owner", "Finn Ward")
+  type_and_press(tab, "Proxy", "Ana Ruiz", "tab")
+  if is_marked_first { tab.click("Item 3: For") }
+  change_item(open_tab("/"), 1, "Move down")
+  for button in ["Item 1: For", "Record slip"] { tab.click(button) }
+  expect tab.is_visible(refusals.outdated) == is_marked_first
+  expect tab.texts(css(".slips .says")).get(3)
+    == if is_marked_first { none } else { some("For on item 1") }
+}
