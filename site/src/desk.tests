@@ -1,7 +1,8 @@
 // Two tabs at one desk.
 import test_tabs { BrowserTab, css, open_tab }
 import ./helpers {
-  change_item, check_in, go_to, legend, open_quorate_sample, open_three_items, open_vote, standing,
+  change_item, check_in, correct, open_item, open_three_slips, go_to, legend, open_quorate_sample,
+  open_three_items, open_vote, standing,
 }
 
 with test_tabs
@@ -120,4 +121,23 @@ test "a tap on one item doesn't open another that has taken its number" {
   behind_the_back_of(tab, other => change_item(other, 1, "Move down"))
   tab.click("Open item 1")
   expect tab.is_visible(refusals.outdated) and tab.is_visible("1. Repair the roof")
+}
+
+test "an item isn't put or started again with instructions on it that this tab hasn't seen" {
+  (button, corrected) = (each("Open item 1", "Start this vote again"), each(1, 2))
+  tab = open_three_slips()
+  if button != "Open item 1" { open_item(tab, 1) }
+  check_in(tab, "Finn Ward")
+  go_to(tab, "Vote")
+  behind_the_back_of(tab, other => correct(other, "Dov Stern", "Item {corrected}: For"))
+  tab.click(button)
+  expect tab.is_visible(refusals.outdated) == (corrected == 1)
+  expect tab.is_visible("Finn Ward: For") == (corrected == 2)
+}
+
+test "a check-in isn't held up by another tab's change to the agenda" {
+  tab = open_three_slips()
+  behind_the_back_of(tab, other => change_item(other, 1, "Move down"))
+  tab.click("Check in Finn Ward")
+  expect standing(tab, "Finn Ward") == "Here, with 18 shares"
 }

@@ -15,6 +15,7 @@ pub table at_door(refusal: DoorRefusal) -> Text {
 
 pub table of_hand(refusal: HandRefusal) -> Text {
   :carries_nothing(name) => "{name} carries no shares in this vote."
+  :only_instructed(name) => "All that {name} carries is counted by instruction."
   :has_left(name)        => "{name} has left the room."
 }
 

@@ -32,6 +32,8 @@ pub fn Agenda.item(self, number: Int) -> Item? {
   if 1 <= number <= @items.size { @items[number - 1] } else { none }
 }
 
+pub fn Agenda.id_of(self, number: Int?) -> ItemId? { @item(try number)?.id }
+
 pub fn Agenda.has(self, id: ItemId) -> Bool { @items.any(item => item.id == id) }
 
 // Words, unlike numbers, still tell which item was meant once the agenda has been reordered.

@@ -7,7 +7,7 @@ import ./register { Apartment, Name, has_digit, is_same_text }
 import ./room { Instructions, Room, Slip }
 import ./step { AgendaStep, Amendment, DoorStep, FloorStep, Step }
 import ./tally
-import ./vote { Hand, Vote }
+import ./vote { Hand, Seat, Vote }
 
 pub spec fn owns_apartment(meeting: Meeting, name: Name) -> Bool {
   any apartment in meeting.register.apartments { apartment.owner == name }
@@ -66,9 +66,21 @@ pub spec fn slip_after(before: Meeting, step: DoorStep, owner: Name) -> Slip? {
   }
 }
 
+// An instruction counts only on its own item, and only if someone in the room carries the slip.
+pub spec fn seat_of(room: Room, apartment: Apartment, item: ItemId?) -> Seat {
+  voter = room.voter_for(apartment.owner)
+  id = item else return Seat { apartment, voter, instruction: none }
+  if voter is none { return Seat { apartment, voter, instruction: none } }
+  Seat { apartment, voter, instruction: instruction(room, apartment.owner, id) }
+}
+
+pub spec fn has_hand(vote: Vote, name: Name) -> Bool {
+  any seat in vote.roll { seat.voter?.name == name and seat.instruction is none }
+}
+
 // This asks the room itself who is here, and not the vote's own note of who has left.
 pub spec fn can_raise_hand(meeting: Meeting, vote: Vote, name: Name) -> Bool {
-  meeting.room.present.has(name) and any seat in vote.roll { seat.voter?.name == name }
+  meeting.room.present.has(name) and has_hand(vote, name)
 }
 
 pub spec fn is_decided(meeting: Meeting, number: Int) -> Bool {

@@ -8,7 +8,7 @@ import ./register { Name, Register, has_digit, is_same_text }
 import ./room { DoorRefusal, Instructions, Room, Slip, Voter }
 import ./step { AgendaStep, Amendment, DoorStep, FloorStep, Step }
 import ./tally
-import ./vote { Question, Seat, Vote }
+import ./vote { Question, Vote, stance_of }
 
 pub data Entry { at: Moment, text: Text }
 
@@ -129,6 +129,33 @@ pub fn Meeting.apply(edit self, step: Step, now: Moment) {
       and vote.item_number == number
       and vote.motion == @agenda.items[number - 1].motion
       and vote.majority == @agenda.items[number - 1].majority
+  }
+
+  // From its opening, a share counts as its owner's slip says on that item, if that's carried.
+  claim if succeeds and step is :floor(:open_item(_) | :restart_vote)
+      and @open_vote is some(vote) and vote.item_number is some(number) {
+    every seat in vote.roll {
+      owner = seat.apartment.owner
+      if @room.voter_for(owner) is not none
+          and expected.instruction(@room, owner, @agenda.items[number - 1].id) is some(hand) {
+        seat.instruction == hand and vote.stance(seat) == stance_of(hand)
+      }
+    }
+  }
+
+  // It goes on doing so, whatever is tapped in that vote and whoever comes or goes.
+  claim if (old @open_vote) is some(before) and @open_vote is some(after) and step is not :floor(:restart_vote) {
+    every seat in before.roll {
+      if seat.instruction is some(hand) { after.roll.has(seat) and after.stance(seat) == stance_of(hand) }
+    }
+  }
+
+  // An owner who is in the room when a vote opens, or who has no slip, is bound by no instruction.
+  claim if succeeds and step is :floor(:open_item(_) | :restart_vote) and @open_vote is some(vote) {
+    every seat in vote.roll {
+      owner = seat.apartment.owner
+      if @room.present.has(owner) or not @room.slips.has(owner) { seat.instruction is none }
+    }
   }
 
   // A vote that's started again puts the same question.
@@ -379,10 +406,11 @@ spec fn has_same_setup(before: Meeting, after: Meeting) -> Bool {
 }
 
 spec fn Meeting.is_seated_in(self, vote: Vote) -> Bool {
+  item = vote.item_number.map(number => @agenda.items[number - 1].id)
   vote.quorum == @bylaws.quorum
     and vote.roll.size == @register.apartments.size
     and every position, apartment in @register.apartments {
-      vote.roll[position] == Seat { apartment, voter: @room.voter_for(apartment.owner) }
+      vote.roll[position] == expected.seat_of(@room, apartment, item)
     }
 }
 
@@ -421,7 +449,7 @@ fn Meeting.check_items(self, instructions: Instructions) {
 fn Meeting.apply_on_floor(edit self, step: FloorStep, now: Moment) {
   if step is :open_vote(motion, majority) and @open_vote is none {
     if @undecided_number(motion) is some(number) { fail AgendaRefusal.on_the_agenda(number) }
-    @open_vote = Vote(Question { motion, majority }, @bylaws.quorum, @register, @room, now)
+    @open_vote = Vote(Question { motion, majority }, none, @bylaws.quorum, @register, @room, now)
     return
   }
 
@@ -429,7 +457,7 @@ fn Meeting.apply_on_floor(edit self, step: FloorStep, now: Moment) {
     item = @agenda.item(number) else fail AgendaRefusal.no_such_item
     if @is_decided(number) { fail AgendaRefusal.already_decided(number) }
     question = Question { item_number: number, motion: item.motion, majority: item.majority }
-    @open_vote = Vote(question, @bylaws.quorum, @register, @room, now)
+    @open_vote = Vote(question, item.id, @bylaws.quorum, @register, @room, now)
     return
   }
 
@@ -438,7 +466,10 @@ fn Meeting.apply_on_floor(edit self, step: FloorStep, now: Moment) {
     :open_vote(_, _) | :open_item(_) => fail MeetingRefusal.vote_is_open
     :set_hand(name, hand) => vote.set_hand(name, hand)
     :set_remaining_hands(hand) => vote.set_remaining_hands(hand)
-    :restart_vote => vote = Vote(vote.question(), @bylaws.quorum, @register, @room, now)
+    :restart_vote => {
+      item = @agenda.id_of(vote.item_number)
+      vote = Vote(vote.question(), item, @bylaws.quorum, @register, @room, now)
+    }
     :cancel_vote => @open_vote = none
     :close_vote => {
       @closed_votes.push(vote)

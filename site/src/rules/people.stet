@@ -6,7 +6,7 @@ import ./room { Slip, Voter }
 import ./threshold { meets }
 import ./vote { Seat }
 
-// The roll that a vote would have if it opened now.
+// The roll that a vote from the floor would have if it opened now.
 pub fn roll_now(meeting: Meeting) -> List<Seat> {
   claim result.size == meeting.register.apartments.size
   claim every position, apartment in meeting.register.apartments {
@@ -19,29 +19,35 @@ pub fn roll_now(meeting: Meeting) -> List<Seat> {
   })
 }
 
-// What one person's hand carries.
-pub data Load { key name: Name, seats: List<Seat>, shares: Int }
+// The seats that one person speaks for, with the shares that her hand carries and those it doesn't.
+pub data Load { key name: Name, seats: List<Seat>, shares: Int, instructed_shares: Int }
+
+pub fn Load.has_hand(self) -> Bool { @seats.any(seat => seat.instruction is none) }
+
+spec fn carried_by(roll: [Seat], name: Str, is_instructed: Bool) -> Int {
+  roll.sum(seat => if seat.voter?.name == name and (seat.instruction is not none) == is_instructed { seat.apartment.share } else { 0 })
+}
 
 pub fn load_of(roll: [Seat], name: Str) -> Load {
   claim result.name == name
   claim every seat in roll { result.seats.has(seat) == (seat.voter?.name == name) }
-  claim result.shares
-    == roll.sum(seat => if seat.voter?.name == name { seat.apartment.share } else { 0 })
+  claim result.shares == carried_by(roll, name, false)
+  claim result.instructed_shares == carried_by(roll, name, true)
 
-  var seats = List<Seat>(), shares = 0
+  var seats = List<Seat>(), shares = 0, instructed_shares = 0
   for seat in roll {
     if seat.is_voted_by(name) {
       seats.push(seat)
-      shares += seat.apartment.share
+      if seat.instruction is none { shares += seat.apartment.share } else { instructed_shares += seat.apartment.share }
     }
   }
 
-  Load { name, seats, shares }
+  Load { name, seats, shares, instructed_shares }
 }
 
 // A load for each person who is on the roll.
 pub fn loads(roll: [Seat]) -> List<Load> {
-  // Every voter has a hand to tap, and nobody has two.
+  // Every voter has a row, and nobody has two.
   claim every seat in roll {
     if seat.voter is some(voter) {
       any load in result { load.name == voter.name and load.seats.has(seat) }
@@ -52,10 +58,10 @@ pub fn loads(roll: [Seat]) -> List<Load> {
     every earlier in 0..later { result[earlier].name != result[later].name }
   }
 
-  // Each hand shows the shares that it will count for.
+  // Each hand shows the shares that it will count for, apart from those that are instructed.
   claim every load in result {
-    load.shares
-      == roll.sum(seat => if seat.voter?.name == load.name { seat.apartment.share } else { 0 })
+    load.shares == carried_by(roll, load.name, false)
+      and load.instructed_shares == carried_by(roll, load.name, true)
   }
 
   voters = voters_on(roll)

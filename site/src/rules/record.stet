@@ -28,7 +28,7 @@ pub fn lines(vote: Vote) -> List<Line> {
     vote.stance(seat) == :absent or seat.voter?.name == result[position].represented_by
   }
 
-  // It says by what right she carried it, and how her hand counted.
+  // It says by what right she carried it, and how its instruction or else her hand counted.
   claim every position, seat in vote.roll {
     if vote.stance(seat) != :absent and seat.voter is some(voter) {
       result[position].capacity == match voter.capacity {
@@ -41,7 +41,7 @@ pub fn lines(vote: Vote) -> List<Line> {
 
   claim every position, seat in vote.roll {
     if vote.stance(seat) != :absent and seat.voter is some(voter) {
-      result[position].counted_as == match vote.hands.get(voter.name) {
+      result[position].counted_as == match if seat.instruction is none { vote.hands.get(voter.name) } else { seat.instruction } {
         some(:in_favor) => "For"
         some(:against) => "Against"
         some(:abstain) => "Abstained"

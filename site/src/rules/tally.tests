@@ -18,6 +18,7 @@ fn vote_among(names: [Str], base: Base = :cast) -> Vote {
   majority = Majority { name: "Half", threshold: more_than(1, 2), base }
   Vote(
     Question { motion: "Paint the hall", majority },
+    none,
     more_than(1, 2),
     register,
     room,

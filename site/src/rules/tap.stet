@@ -58,8 +58,12 @@ pub fn Tap.apply_to(self, edit newest: Meeting, now: Moment) -> Bool {
 
   claim if succeeds and result and @step is :instruct(_, _) { (old newest.agenda) == @seen.agenda }
 
-  // An item takes with it only the instructions that she was asked about.
-  claim if succeeds and result and @step is :plan(:remove_item(number)) {
+  // An item is removed, put or started again only with the instructions that she saw on it.
+  claim if succeeds and result and @step is :plan(:remove_item(number)) | :floor(:open_item(number)) {
+    has_same_instructions(@seen, old newest, number)
+  }
+
+  claim if succeeds and result and @step is :floor(:restart_vote) and @seen.open_vote?.item_number is some(number) {
     has_same_instructions(@seen, old newest, number)
   }
 
@@ -81,7 +85,9 @@ fn Tap.is_outdated_by(self, newest: Meeting) -> Bool {
       or @seen.open_vote?.item_number != newest.open_vote?.item_number
       or @seen.open_vote?.opened_at != newest.open_vote?.opened_at
       or @seen.open_vote?.roll != newest.open_vote?.roll
-    :floor(:open_item(_)) => @seen.open_vote != newest.open_vote or @seen.agenda != newest.agenda
+    :floor(:open_item(number)) => @seen.open_vote != newest.open_vote or @is_item_outdated(number, newest)
+    :floor(:restart_vote) if @seen.open_vote?.item_number is some(number) =>
+      @seen.open_vote != newest.open_vote or @is_item_outdated(number, newest)
     :floor(_) => @seen.open_vote != newest.open_vote
     :door(:give_proxy(owner, _, instructions)) => @is_slip_outdated(owner, newest)
       or (not instructions.is_empty() and @seen.agenda != newest.agenda)

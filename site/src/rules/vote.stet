@@ -1,6 +1,8 @@
 // One vote: who speaks for each apartment, and the hands that were raised.
 import json { Json }
+import ./agenda { ItemId }
 import ./bylaws { Majority }
+import ./expected
 import ./register { Apartment, Name, Register }
 import ./room { Room, Voter }
 import ./threshold { Threshold }
@@ -26,10 +28,10 @@ pub table stance_of(hand: Hand) -> Stance {
   :abstain  => :abstain
 }
 
-// An apartment, and whoever spoke for it when the vote opened.
-pub data Seat { apartment: Apartment, voter: Voter? }
+// An apartment, whoever spoke for it when the vote opened, and what its slip then told her to do.
+pub data Seat { apartment: Apartment, voter: Voter?, instruction: Hand? = none }
 
-pub type HandRefusal = carries_nothing(Name) | has_left(Name)
+pub type HandRefusal = carries_nothing(Name) | only_instructed(Name) | has_left(Name)
 
 // A vote has its own copy of the roll and of the thresholds, so nothing that happens later at the
 // door or to the building can change whose shares a hand carries.
@@ -52,6 +54,10 @@ pub type Vote {
       @roll[earlier].apartment.label != @roll[later].apartment.label
     }
   }
+  // An instruction is no postal vote, and none applies to a motion from the floor.
+  claim every seat in @roll {
+    seat.instruction is none or (seat.voter is not none and @item_number is not none)
+  }
 
 pub Vote is Json
 
@@ -60,24 +66,37 @@ pub data Question { item_number: Int? = none, motion: Text, majority: Majority }
 
 pub fn Vote.new(
   question: Question,
+  item: ItemId?,
   quorum: Threshold,
   register: Register,
   room: Room,
   now: Moment,
 ) -> Vote {
+  proved require item is none or question.item_number is not none
   claim result.roll.size == register.apartments.size
   claim every position, apartment in register.apartments {
-    result.roll[position] == Seat { apartment, voter: room.voter_for(apartment.owner) }
+    result.roll[position] == expected.seat_of(room, apartment, item)
   }
 
   claim result.motion == question.motion and result.majority == question.majority
   claim result.item_number == question.item_number and result.quorum == quorum
   claim result.hands.is_empty() and result.gone.is_empty()
 
-  roll =
-    register.apartments.map(apartment => Seat { apartment, voter: room.voter_for(apartment.owner) })
+  roll = register.apartments.map(apartment => seat_for(room, apartment, item))
   Question { item_number, motion, majority } = question
   Vote { item_number, motion, majority, quorum, opened_at: now, roll, hands: Map(), gone: Set() }
+}
+
+// The seat that an apartment gets if a vote opens now, on this item or from the floor.
+pub fn seat_for(room: Room, apartment: Apartment, item: ItemId?) -> Seat {
+  claim result == expected.seat_of(room, apartment, item)
+
+  voter = room.voter_for(apartment.owner)
+  if voter is not none and item is some(id) and room.slips.get(apartment.owner) is some(slip) {
+    return Seat { apartment, voter, instruction: slip.instructions.get(id) }
+  }
+
+  Seat { apartment, voter }
 }
 
 pub fn Vote.question(self) -> Question {
@@ -86,29 +105,33 @@ pub fn Vote.question(self) -> Question {
 
 pub fn Seat.is_voted_by(self, name: Str) -> Bool { @voter is some(voter) and voter.name == name }
 
+pub fn Seat.follows_hand_of(self, name: Str) -> Bool { @instruction is none and @is_voted_by(name) }
+
 // Records a person's hand in place of any earlier one, or with none, takes it down.
 pub fn Vote.set_hand(edit self, name: Str, hand: Hand?) {
-  claim succeeds == (@roll.any(seat => seat.voter?.name == name) and not @gone.has(name))
+  claim succeeds == (expected.has_hand(self, name) and not @gone.has(name))
   claim if fails { identical(self, old self) } else { @hands.get(name) == hand }
   claim identical(self, Vote { ..old self, hands: @hands })
   claim every other: Name { other == name or @hands.get(other) == old @hands.get(other) }
 
   if not @roll.any(seat => seat.is_voted_by(name)) { fail HandRefusal.carries_nothing(name) }
+  if not @roll.any(seat => seat.follows_hand_of(name)) { fail HandRefusal.only_instructed(name) }
   if @gone.has(name) { fail HandRefusal.has_left(name) }
   if hand is some(raised) { @hands[name] = raised } else { _ = @hands.swap_remove(name) }
 }
 
-// Gives this hand to every voter who is still in the room and has none yet.
+// Gives this hand to every voter who is still in the room, has one to raise and has none yet.
 pub fn Vote.set_remaining_hands(edit self, hand: Hand) {
   claim identical(self, Vote { ..old self, hands: @hands })
   claim every name, raised in old @hands { @hands.get(name) == raised }
   claim every name: Name {
-    is_waiting = not @gone.has(name) and any seat in @roll { seat.voter?.name == name }
+    is_waiting = not @gone.has(name) and expected.has_hand(self, name)
     (old @hands).has(name) or @hands.get(name) == if is_waiting { some(hand) } else { none }
   }
 
   for seat in @roll {
     voter = seat.voter else continue
+    if seat.instruction is not none { continue }
     if not @hands.has(voter.name) and not @gone.has(voter.name) { @hands[voter.name] = hand }
   }
 }
@@ -117,10 +140,17 @@ pub fn Vote.note_departure(edit self, name: Str) { _ = @gone.add(name) }
 
 pub fn Vote.note_arrival(edit self, name: Str) { _ = @gone.swap_remove(name) }
 
-// A hand stands once it's raised, but someone who walks out without voting represents nobody.
+// An instruction stands from the opening, and a hand once it's raised. Any other share drops out if
+// its voter walks out.
 pub fn Vote.stance(self, seat: Seat) -> Stance {
   claim if seat.voter is none { result == :absent }
-  claim if seat.voter is some(voter) {
+  claim if seat.voter is not none and seat.instruction is some(hand) {
+    (result == :in_favor) == (hand == :in_favor)
+      and (result == :against) == (hand == :against)
+      and (result == :abstain) == (hand == :abstain)
+  }
+
+  claim if seat.voter is some(voter) and seat.instruction is none {
     (result == :in_favor) == (@hands.get(voter.name) == Hand.in_favor)
       and (result == :against) == (@hands.get(voter.name) == Hand.against)
       and (result == :abstain) == (@hands.get(voter.name) == Hand.abstain)
@@ -128,6 +158,7 @@ pub fn Vote.stance(self, seat: Seat) -> Stance {
   }
 
   voter = seat.voter else return :absent
+  if seat.instruction is some(hand) { return stance_of(hand) }
   if @hands.get(voter.name) is some(hand) { return stance_of(hand) }
   if @gone.has(voter.name) { :absent } else { :silent }
 }

@@ -1,6 +1,17 @@
 .voters { display: grid; gap: 0.4rem; margin: 0; padding: 0; }
 .person { flex-wrap: wrap; padding-block: 0.45rem; }
 .who { min-width: 11rem; }
+
+.instructed {
+  display: flex;
+  flex-basis: 100%;
+  flex-wrap: wrap;
+  align-items: center;
+  gap: 0.2rem 0.3rem;
+  color: var(--muted-foreground);
+  font-size: 0.875rem;
+}
+
 .choices { display: flex; flex: 0 1 22rem; align-items: center; gap: 0.35rem; }
 .hand { flex: 1; min-height: 2.75rem; }
 

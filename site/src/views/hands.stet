@@ -7,16 +7,17 @@ import ../desk
 import ../rules/people { Load }
 import ../rules/step { FloorStep }
 import ../rules/tally
-import ../rules/vote { Hand, Vote }
+import ../rules/vote { Hand, Vote, seat_for }
 import ../wording
 import ./announcement { announce }
 import ./facade
-import ./tags { Tags }
+import ./tags { InstructionTag, Tags }
 
 pub view Hands(vote: Vote) {
   live loads = by_name(people.loads(vote.roll))
-  live waiting =
-    @loads.count(load => not vote.hands.has(load.name) and not vote.gone.has(load.name))
+  live waiting = @loads.count(
+    load => load.has_hand() and not vote.hands.has(load.name) and not vote.gone.has(load.name)
+  )
 
   action close() {
     skip if running
@@ -96,11 +97,21 @@ fn by_name(take loads: List<Load>) -> List<Load> {
 view RollNotice(vote: Vote, on.restart) {
   live changed =
     vote.roll.filter(seat => seat.voter != desk.current.room.voter_for(seat.apartment.owner))
+  live item = desk.current.agenda.id_of(vote.item_number)
+  live reinstructed = vote.roll.filter(seat => {
+    now = seat_for(desk.current.room, seat.apartment, @item)
+    now.voter == seat.voter and now.instruction != seat.instruction
+  })
 
-  if not @changed.is_empty() {
+  if not @changed.is_empty() or not @reinstructed.is_empty() {
     <div class="roll-notice row">
       <p>
-        "The door has changed who speaks for {wording.labels(@changed.map(seat => seat.apartment))}. Arrivals and new proxies count from the next vote."
+        if not @changed.is_empty() {
+          "The door has changed who speaks for {wording.labels(@changed.map(seat => seat.apartment))}. Arrivals and new proxies count from the next vote. "
+        }
+        if not @reinstructed.is_empty() {
+          "The instructions for {wording.labels(@reinstructed.map(seat => seat.apartment))} have changed. This vote counts them as they were when it opened."
+        }
       </p>
       <button class="small" on.click={on.restart()}>"Start this vote again"</button>
     </div>
@@ -108,9 +119,8 @@ view RollNotice(vote: Vote, on.restart) {
 }
 
 view VoterCard(load: Load, hand: Hand?, is_gone: Bool) {
-  fn set_hand(to: Hand?) { desk.perform(:floor(:set_hand(load.name, to))) }
-
-  apartments = load.seats.map(seat => seat.apartment)
+  apartments = load.seats.filter(seat => seat.instruction is none).map(seat => seat.apartment)
+  by_hand = if load.instructed_shares > 0 { " by hand" } else { "" }
 
   <li
     class="person"
@@ -125,30 +135,54 @@ view VoterCard(load: Load, hand: Hand?, is_gone: Bool) {
         held={apartments.filter(it => it.owner != load.name)}
         is_lit={hand is not none or not is_gone}
       />
-      <small>"{wording.shares(load.shares)}{departure_note(is_gone, hand)}"</small>
-    </div>
-    <div class="choices">
-      for choice in Hand.all {
-        <button
-          class="hand tone-{choice.name}"
-          aria-label="{load.name}: {choice.label}"
-          aria-pressed={hand == choice}
-          disabled={is_gone}
-          on.click={set_hand(choice)}
-        >
-          {choice.label}
-        </button>
+      if load.has_hand() {
+        <small>"{wording.shares(load.shares)}{by_hand}{departure_note(is_gone, hand)}"</small>
       }
-      <button
-        class="ghost icon"
-        aria-label="Clear the hand of {load.name}"
-        disabled={is_gone or hand is none}
-        on.click={set_hand(none)}
-      >
-        <Icon name={icons.x}/>
-      </button>
+      if load.instructed_shares > 0 { <Instructed load={load} is_gone={is_gone}/> }
     </div>
+    if load.has_hand() {
+      <HandButtons name={load.name} hand={hand} is_gone={is_gone}/>
+    }
   </li>
+}
+
+view Instructed(load: Load, is_gone: Bool) {
+  <div class="instructed">
+    <span>
+      "{wording.shares(load.instructed_shares)} by instruction"
+      if is_gone { ", still counted after leaving" }
+    </span>
+    for seat in load.seats key seat.apartment.label {
+      instruction = seat.instruction else continue
+      <InstructionTag apartment={seat.apartment} instruction={instruction}/>
+    }
+  </div>
+}
+
+view HandButtons(name: Str, hand: Hand?, is_gone: Bool) {
+  fn set_hand(to: Hand?) { desk.perform(:floor(:set_hand(name, to))) }
+
+  <div class="choices">
+    for choice in Hand.all {
+      <button
+        class="hand tone-{choice.name}"
+        aria-label="{name}: {choice.label}"
+        aria-pressed={hand == choice}
+        disabled={is_gone}
+        on.click={set_hand(choice)}
+      >
+        {choice.label}
+      </button>
+    }
+    <button
+      class="ghost icon"
+      aria-label="Clear the hand of {name}"
+      disabled={is_gone or hand is none}
+      on.click={set_hand(none)}
+    >
+      <Icon name={icons.x}/>
+    </button>
+  </div>
 }
 
 table departure_note(is_gone: Bool, hand: Hand?) -> Str {

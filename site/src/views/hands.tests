@@ -1,6 +1,7 @@
 import test_tabs { css }
 import ../helpers {
-  go_to, hand_over, leave, legend, open_quorate_sample, open_vote, standing, verdict,
+  check_in, correct, go_to, hand_over, leave, legend, open_item, open_quorate_sample,
+  open_three_slips, open_vote, standing, verdict,
 }
 
 with test_tabs
@@ -114,4 +115,51 @@ test "a hand is refused if another tab has just checked its person out" {
   expect tab.is_visible("Jonas Weber has left the room.")
   expect legend(tab)[0] == "For 0" and verdict(tab) == "No quorum: 46 shares short"
   expect tab.is_disabled("Undo")
+}
+
+test "a row shows what the hand carries, and which way each instructed apartment goes" {
+  tab = open_three_slips()
+  check_in(tab, "Gus Hale")
+  correct(tab, "Dov Stern", "Item 1: Abstain")
+  open_item(tab, 1)
+  expect tab.texts(css(".who small")) == ["10 shares", "15 shares by hand"]
+  expect tab.texts(css(".instructed span")) == [
+    "45 shares by instruction", "3: Against", "4: Abstain", "G1: Against",
+    "12 shares by instruction", "5: For",
+  ]
+  expect tab.is_visible("Everyone else (2):") and not tab.is_visible("Gus Hale: For")
+  expect tab.texts(css(".window.tone-against")).sorted() == ["3", "G1"]
+  tab.click("Ben Cole: For")
+  tab.click("Everyone else: Against")
+  expect legend(tab)[..4] == ["For 27", "Against 30", "Abstained 25", "No hand 0"]
+}
+
+test "a leaver is warned only about shares that need her hand" {
+  tab = open_three_slips()
+  check_in(tab, "Gus Hale")
+  open_item(tab, 1)
+  go_to(tab, "Door")
+  tab.click("Leave: Gus Hale")
+  expect not tab.screen().contains("has no hand in the open vote")
+  tab.click("Just leave")
+  tab.click("Leave: Ben Cole")
+  expect tab.screen().contains("Record it first, or the shares with no instruction drop out")
+  tab.click("Just leave")
+  go_to(tab, "Vote")
+  expect tab.is_visible("12 shares by instruction, still counted after leaving")
+  expect legend(tab) == ["For 12", "Against 45", "Abstained 0", "No hand 10", "Not represented 33"]
+}
+
+test "a correction during a vote counts once that starts again" {
+  tab = open_three_slips()
+  open_item(tab, 1)
+  correct(tab, "Dov Stern", "Item 2: For")
+  go_to(tab, "Vote")
+  expect not tab.is_visible("Start this vote again")
+  correct(tab, "Cy Dorn", "Item 1: Up to proxy")
+  go_to(tab, "Vote")
+  expect tab.has_text(css(".roll-notice"), "The instructions for 3, G1 have changed.")
+  expect legend(tab)[1] == "Against 45"
+  tab.click("Start this vote again")
+  expect legend(tab)[1] == "Against 25" and standing(tab, "Ben Cole") == "35 shares by hand"
 }

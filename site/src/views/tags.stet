@@ -1,4 +1,5 @@
 import ../rules/register { Apartment }
+import ../rules/vote { Hand }
 import ../wording
 
 // A tag for each apartment that someone owns, and for each that she holds as a proxy.
@@ -17,4 +18,13 @@ pub view Tags(own: [Apartment], held: [Apartment], is_lit: Bool) {
       "for {apartment.label}"
     </span>
   }
+}
+
+pub view InstructionTag(apartment: Apartment, instruction: Hand) {
+  <span
+    class="tag is-lit tone-{instruction.name}"
+    data-tip="{wording.shares(apartment.share)}, for {apartment.owner}"
+  >
+    "{apartment.label}: {instruction.label}"
+  </span>
 }
