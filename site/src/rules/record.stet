@@ -11,6 +11,7 @@ pub data Line {
   represented_by: Text,
   capacity: Text,
   counted_as: Text,
+  is_instructed: Bool,
 }
 
 pub Line is fields.Fields
@@ -21,6 +22,7 @@ pub fn lines(vote: Vote) -> List<Line> {
     result[position].apartment == seat.apartment.label
       and result[position].owner == seat.apartment.owner
       and result[position].share == seat.apartment.share
+      and result[position].is_instructed == (seat.instruction is not none)
   }
 
   // Whenever a share was represented, its line names the person who carried it.
@@ -69,6 +71,7 @@ pub fn lines(vote: Vote) -> List<Line> {
     represented_by: representative(vote, seat),
     capacity: capacity(vote, seat),
     counted_as: vote.stance(seat).label,
+    is_instructed: seat.instruction is not none,
   })
 }
 
@@ -92,9 +95,11 @@ pub fn spreadsheet(votes: [Vote]) -> Text {
   var sheet = csv.Writer.for_people(',', columns: [:general, :words, :general, :words])
   sheet.write_row([
     "Vote", "Motion", "Result", "Apartment", "Owner", "Share", "Represented by", "As", "Counted as",
+    "Item", "Instructed",
   ])
   for position, closed in votes {
     outcome = tally.count(closed).outcome
+    item: Text = if closed.item_number is some(number) { "{number}" } else { "" }
     for line in lines(closed) {
       sheet.write_row([
         "{position + 1}",
@@ -106,6 +111,8 @@ pub fn spreadsheet(votes: [Vote]) -> Text {
         line.represented_by,
         line.capacity,
         line.counted_as,
+        item,
+        if line.is_instructed { "Yes" } else { "" },
       ])
     }
   }

@@ -13,6 +13,9 @@ h3 { margin: 0; font-size: 1.2rem; }
 
 .paper :global(td) { height: auto; padding-block: 0.3rem; }
 
+.undecided { margin: 0.5rem 0 0; padding: 0; list-style: none; }
+.undecided li { break-inside: avoid; }
+
 .journal { margin: 0.5rem 0 0; padding: 0; font-size: 0.9rem; }
 
 .journal li {

@@ -39,6 +39,7 @@ pub view Minutes() {
       if desk.current.open_vote is some(open) {
         <p class="alert">"The vote on “{open.motion}” is still open, and isn't recorded here."</p>
       }
+      <Undecided/>
       <Journal/>
       <div class="signatures"><span>"Chair"</span><span>"Property manager"</span></div>
     </article>
@@ -67,7 +68,8 @@ view VoteRecord(number: Int, vote: Vote) {
   <section class="vote-record">
     <div class="result">
       <h3 class="row">
-        <span>"Vote {number}: {vote.motion}"</span><OutcomeBadge outcome={counted.outcome}/>
+        <span>"{wording.vote_title(number, vote.item_number)}: {vote.motion}"</span>
+        <OutcomeBadge outcome={counted.outcome}/>
       </h3>
       <small class="muted">
         "{vote.majority.name} · opened at {locale.moment_time(vote.opened_at)}"
@@ -99,7 +101,11 @@ view Roll(label: Str, lines: List<Line>) {
   )
 
   fn text_in(line: Line, field: Str) -> Text {
-    if field == "share" { line.share.with_commas() } else { @table.cell_text(line, field) }
+    match field {
+      "share" => line.share.with_commas()
+      "counted_as" if line.is_instructed => "{line.counted_as}, by instruction"
+      else => @table.cell_text(line, field)
+    }
   }
 
   <data_table.Table table={@table} label={label} cards={false} class="roll">
@@ -116,6 +122,22 @@ view Roll(label: Str, lines: List<Line>) {
       <span class.muted={line.counted_as == Stance.absent.label}>{text_in(line, field)}</span>
     }
   </data_table.Table>
+}
+
+view Undecided() {
+  live items = desk.current.agenda.items
+  live numbers = List
+    .filled_by(@items.size, position => position + 1)
+    .filter(number => not desk.current.is_decided(number))
+
+  if @numbers.is_empty() { return }
+
+  <section>
+    <h3>"Undecided items"</h3>
+    <ul class="undecided">
+      for number in @numbers { <li>"Item {number}: {@items[number - 1].motion}"</li> }
+    </ul>
+  </section>
 }
 
 view Journal() {

@@ -1,7 +1,7 @@
 import test_tabs { BrowserTab, css }
 import ../helpers {
-  go_to, hand_over, leave, open_building, open_lookalikes, open_quorate_sample, open_vote,
-  record_slip,
+  add_items, check_in, close_vote, go_to, hand_over, leave, open_building, open_item,
+  open_lookalikes, open_quorate_sample, open_three_slips, open_vote, record_slip,
 }
 
 with test_tabs
@@ -68,8 +68,35 @@ test "the spreadsheet has the same lines" {
   tab.click("Spreadsheet")
   sheet = tab.downloads()[0].text()
   expect sheet.lines().size == 41
-  expect sheet.lines()[19] == "1,Roof,Carried,6A,Ruth Adler,85,Ana Ortega,Proxy,Against"
-  expect sheet.lines()[39] == `2,"Bikes, indoors",Not valid,6A,Ruth Adler,85,Ruth Adler,Owner,For`
+  expect sheet.lines()[19] == "1,Roof,Carried,6A,Ruth Adler,85,Ana Ortega,Proxy,Against,,"
+  expect sheet.lines()[39] == `2,"Bikes, indoors",Not valid,6A,Ruth Adler,85,Ruth Adler,Owner,For,,`
+}
+
+test "the record marks what was counted by instruction, and an invalid vote decides no item" {
+  tab = open_three_slips()
+  open_item(tab, 2)
+  close_with(tab, "Ben Cole")
+  open_item(tab, 1)
+  go_to(tab, "Door")
+  for name in ["Ana Ruiz", "Ben Cole"] { leave(tab, name) }
+  go_to(tab, "Vote")
+  close_vote(tab)
+  go_to(tab, "Minutes")
+  expect tab.texts(css(".result h3 :first-child"))
+    == ["Vote 1, on item 2: Repair the roof", "Vote 2, on item 1: Approve the accounts"]
+  expect lines_for(tab, "4") == [
+    "Dov Stern|25|Ben Cole|Proxy|Against",
+    "Dov Stern|25|Ben Cole|Proxy|Against, by instruction",
+  ]
+  expect lines_for(tab, "5")[0] == "Eva Holm|12|Nobody||Not represented"
+  expect tab.texts(css(".undecided li"))
+    == ["Item 1: Approve the accounts", "Item 3: Paint the hall"]
+
+  tab.click("Spreadsheet")
+  sheet = tab.downloads()[0].text().lines()
+  expect sheet[0].ends_with(",As,Counted as,Item,Instructed")
+  expect sheet[3] == "1,Repair the roof,Rejected,3,Cy Dorn,14,Ben Cole,Proxy,For,2,Yes"
+  expect sheet[5] == "1,Repair the roof,Rejected,5,Eva Holm,12,Nobody,,Not represented,2,"
 }
 
 test "a vote that's still open isn't in the minutes" {
@@ -115,7 +142,7 @@ test "a share has thousands commas in the minutes, and plain digits in the sprea
   expect lines_for(tab, "3") == ["Ben Cole|{shown}|Ben Cole|Owner|For"]
   tab.click("Spreadsheet")
   expect tab.downloads()[0].text().lines()[3]
-    == "1,Roof,Carried,3,Ben Cole,{digits},Ben Cole,Owner,For"
+    == "1,Roof,Carried,3,Ben Cole,{digits},Ben Cole,Owner,For,,"
 }
 
 test "saving a form as it was doesn't put a change in the journal" {
@@ -138,6 +165,10 @@ const letter_width = 740
 fn print_a_vote(tab: BrowserTab, width: Int) {
   open_vote(tab, "Roof", "Simple majority")
   for button in ["Everyone else: For", "Close the vote", "Done"] { tab.click(button) }
+  print_minutes(tab, width)
+}
+
+fn print_minutes(tab: BrowserTab, width: Int) {
   go_to(tab, "Minutes")
   tab.resize(width, 1000)
   tab.set_printing(true)
@@ -196,6 +227,29 @@ test "long names print whole on A4, in a table that fits" {
   print_a_vote(tab, a4_width)
   expect broken_words(tab) == []
   expect fits_the_page(tab, a4_width)
+}
+
+test "lines that were counted by instruction print whole, on either sheet" {
+  set_time_limit(120s)
+  width = each(a4_width, letter_width)
+  maria = "Maria Guadalupe Fernandez de la Torre"
+  tab = open_building("""
+    1,{maria},40
+    2,Riverside Residential Property Holdings Limited,1000000000
+    3,Alexandra Wojciechowska-Featherstonehaugh,20
+    4,Ben Cole,10
+    """)
+  add_items(tab, "Roof\n{"Llanfairpwllgwyngyll".repeat(9)}", "Two thirds")
+  for name in [maria, "Alexandra Wojciechowska-Featherstonehaugh"] { check_in(tab, name) }
+  record_slip(tab, "2", "3", marks: ["Every item: Abstain"])
+  hand_over(tab, "Alexandra Wojciechowska-Featherstonehaugh", maria)
+  open_item(tab, 1)
+  tab.click("Everyone else: For")
+  close_vote(tab)
+  print_minutes(tab, width)
+  expect tab.is_visible("Abstained, by instruction")
+  expect broken_words(tab) == []
+  expect fits_the_page(tab, width)
 }
 
 // These are the columns whose words the manager chooses.
