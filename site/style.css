@@ -88,7 +88,14 @@
 }
 
 /* A long form's buttons stay at the foot of its dialog as it scrolls. */
-dialog .in-reach { position: sticky; bottom: 0; padding-block: 0.5rem; background: var(--card); }
+dialog:has(.in-reach) { scroll-padding-bottom: 4.5rem; }
+
+dialog .in-reach {
+  position: sticky;
+  bottom: calc(var(--spacing) * -6);
+  padding-block: 0.75rem;
+  background: var(--card);
+}
 
 /* A person, at the door or in a vote */
 .person {

@@ -1,5 +1,8 @@
 import test_tabs { css, open_tab }
-import ./helpers { go_to, open_quorate_sample, open_sample, open_vote }
+import ./helpers {
+  add_items, close_vote, in_correction, open_item, open_slips, open_three_slips, go_to,
+  open_quorate_sample, open_sample, open_vote,
+}
 
 with test_tabs
 
@@ -23,6 +26,32 @@ test "every screen fits a phone" {
   tab.click("Close the vote")
   tab.click("Done")
   for screen in ["Door", "Vote", "Minutes", "Agenda", "Building"] {
+    go_to(tab, screen)
+    expect not tab.overflows_horizontally(css("html"))
+  }
+}
+
+test "fifteen items fit a phone, with buttons that a finger can hit" {
+  set_time_limit(120s)
+  tab = open_three_slips()
+  long_word = "Grundstücksverwaltungsgesellschaftsvertrag"
+  add_items(tab, List.filled_by(12, number => "{long_word} {number}").join("\n"), "Unanimity")
+  tab.resize(360, 740)
+  expect not tab.overflows_horizontally(css("html"))
+
+  open_slips(tab)
+  tab.click("Instructions from Dov Stern")
+  expect not tab.overflows_horizontally(css("dialog, .mark button"))
+  expect tab.bounding_boxes(css(".mark button")).all(box => min(box.width, box.height) >= 44.0)
+  save = tab.bounding_box("Save")
+  expect save.y + save.height <= 740.0
+  for button in [in_correction("Item 15: For"), "Save", "Close"] { tab.click(button) }
+
+  open_item(tab, 15)
+  expect not tab.overflows_horizontally(css("html"))
+  tab.click("Everyone else: For")
+  close_vote(tab)
+  for screen in ["Vote", "Minutes", "Agenda"] {
     go_to(tab, screen)
     expect not tab.overflows_horizontally(css("html"))
   }
@@ -58,5 +87,16 @@ test "random tapping never breaks the page" {
   tab = open_quorate_sample()
   if each(false, true) { open_vote(tab, "Roof", "Simple majority") }
   go_to(tab, each("Door", "Vote", "Building"))
+  tab.run_random_steps(80)
+}
+
+test "nor does it with an agenda and instructions" {
+  set_time_limit(300s)
+  tab = open_three_slips()
+  match each("Agenda", "Vote", "slips") {
+    "slips" => open_slips(tab)
+    screen => go_to(tab, screen)
+  }
+
   tab.run_random_steps(80)
 }

@@ -139,22 +139,24 @@ view SlipsOnFile(on.correct: (Name, Slip)) {
             <small class="says">{instructions.summary(@items, slip.instructions)}</small>
           }
         </div>
-        if not @items.is_empty() {
+        <div class="slip-buttons">
+          if not @items.is_empty() {
+            <button
+              class="small"
+              aria-label="Instructions from {owner.name}"
+              on.click={on.correct((owner.name, slip))}
+            >
+              "Instructions"
+            </button>
+          }
           <button
-            class="small"
-            aria-label="Instructions from {owner.name}"
-            on.click={on.correct((owner.name, slip))}
+            class="ghost small"
+            aria-label="Withdraw the slip from {owner.name}"
+            on.click={withdraw(owner.name)}
           >
-            "Instructions"
+            "Withdraw"
           </button>
-        }
-        <button
-          class="ghost small"
-          aria-label="Withdraw the slip from {owner.name}"
-          on.click={withdraw(owner.name)}
-        >
-          "Withdraw"
-        </button>
+        </div>
       </li>
     }
   </ul>
