@@ -67,3 +67,14 @@ test "an item that another tab has put meanwhile isn't edited" {
   tab.click("Save")
   expect tab.is_visible("Item 1 has a closed vote, so it can't be edited.")
 }
+
+test "a double tap on an item doesn't raise the hand that appears under it" {
+  tab = open_three_items()
+  for name in ["Ana Ruiz", "Ben Cole", "Cy Dorn", "Dov Stern"] { check_in(tab, name) }
+  go_to(tab, "Vote")
+  corner = test_tabs.BoundingBox { ..tab.bounding_box("Open item 1"), width: 8.0, height: 8.0 }
+  tab.point_at("Open item 1", 4.0, 4.0)
+  tab.double_click("Open item 1")
+  expect tab.bounding_box("Ana Ruiz: Abstain").overlaps(corner)
+  expect tab.texts(css(".gauge .legend b")) == ["0", "0", "0", "70", "30"]
+}
