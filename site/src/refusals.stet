@@ -10,7 +10,7 @@ pub table at_door(refusal: DoorRefusal) -> Text {
   :owner_is_here(name) => "{name} is in the room, and can hand over on leaving."
   :own_proxy           => "Nobody can be their own proxy."
   :name_taken(name)    => "Someone else is already called {name}."
-  :no_slip(name) => "There's no slip from {name}."
+  :no_slip(name)       => "There's no slip from {name}."
 }
 
 pub table of_hand(refusal: HandRefusal) -> Text {
@@ -20,13 +20,13 @@ pub table of_hand(refusal: HandRefusal) -> Text {
 }
 
 pub table of_agenda(refusal: AgendaRefusal) -> Text {
-  :no_such_item          => "That item isn't on the agenda."
-  :not_a_majority(name)  => "“{name}” isn't one of the building's rules."
-  :majority_in_use(item) => "{item.majority.name} can't be removed, since the item “{item.motion}” uses it."
-  :already_decided(number) => "Item {number} has been decided."
+  :no_such_item             => "That item isn't on the agenda."
+  :not_a_majority(name)     => "“{name}” isn't one of the building's rules."
+  :majority_in_use(item)    => "{item.majority.name} can't be removed, since the item “{item.motion}” uses it."
+  :already_decided(number)  => "Item {number} has been decided."
   :already_voted_on(number) => "Item {number} has a closed vote, so it can't be edited."
-  :numbering_is_fixed => "An item has a closed vote, so none can be moved or removed."
-  :on_the_agenda(number) => "That's item {number} on the agenda. Open its vote from there."
+  :numbering_is_fixed       => "An item has a closed vote, so none can be moved or removed."
+  :on_the_agenda(number)    => "That's item {number} on the agenda. Open its vote from there."
 }
 
 pub table of_step(refusal: MeetingRefusal) -> Text {

@@ -1,6 +1,7 @@
 // The motions that go out ahead of the meeting.
 import json { Json }
 import ./bylaws { Majority }
+import ./expected
 
 // An item keeps its id when it's moved or reworded, and no later item is given the same one. Its
 // number is only its place in the list, counted from 1.
@@ -43,7 +44,11 @@ pub fn Agenda.mention(self, item: Item, number: Int) -> Text {
 }
 
 pub fn Agenda.add(edit self, motions: [Text], majority: Majority) {
-  for motion in motions {
+  claim expected.is_added(old @items, motions, majority, @items)
+
+  for done, motion in motions {
+    invariant expected.is_added(old @items, motions[..done], majority, @items)
+
     @items.push(Item { id: @next_id, motion, majority })
     @next_id += 1
   }
@@ -66,6 +71,11 @@ pub fn Agenda.remove(edit self, number: Int) -> Item {
 }
 
 pub fn Agenda.change_majority(edit self, was: Majority, changed: Majority) {
+  claim @items.size == old @items.size and @next_id == old @next_id
+  claim every position, item in old @items {
+    @items[position] == if item.majority == was { Item { ..item, majority: changed } } else { item }
+  }
+
   for edit item in @items {
     if item.majority == was { item.majority = changed }
   }

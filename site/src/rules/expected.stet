@@ -1,7 +1,7 @@
 // What each step has to do to a meeting, one person at a time. `Meeting.apply` is proved to agree.
 // This calls none of the code that takes the steps, or a mistake there would be a mistake here too.
 import ./agenda { Agenda, Item, ItemId }
-import ./bylaws { Bylaws }
+import ./bylaws { Bylaws, Majority }
 import ./meeting { Meeting }
 import ./register { Apartment, Name, has_digit, is_same_text }
 import ./room { Instructions, Room, Slip }
@@ -17,8 +17,18 @@ pub spec fn instruction(room: Room, owner: Name, item: ItemId) -> Hand? {
   (try room.slips.get(owner)).instructions.get(item)
 }
 
+pub spec fn last_entered(before: Room, step: Step, owner: Name, item: ItemId) -> Hand? {
+  match step {
+    :door(:give_proxy(giver, _, entered)) | :instruct(giver, entered) if giver == owner =>
+      entered.get(item)
+    else => instruction(before, owner, item)
+  }
+}
+
 pub spec fn is_about(listed: Agenda, instructions: Instructions) -> Bool {
-  every id, _ in instructions { any item in listed.items { item.id == id } }
+  every id, _ in instructions {
+    any item in listed.items { item.id == id }
+  }
 }
 
 pub spec fn is_fair_at_door(meeting: Meeting, step: DoorStep) -> Bool {
@@ -49,7 +59,10 @@ pub spec fn slip_after(before: Meeting, step: DoorStep, owner: Name) -> Slip? {
   on_file = before.room.slips.get(owner)
   match step {
     :arrive(comer) if comer == owner => none
-    :arrive(comer) if on_file is some(slip) and slip.proxy == comer => Slip { ..slip, substitute: none }
+    :arrive(comer) if on_file is some(slip) and slip.proxy == comer => Slip {
+      ..slip,
+      substitute: none,
+    }
     :hand_over(leaver, receiver) if leaver == owner => if owns_apartment(before, owner) {
       Slip { proxy: receiver }
     } else {
@@ -96,7 +109,8 @@ pub spec fn is_off_agenda(meeting: Meeting, motion: Str) -> Bool {
 pub spec fn is_fair_on_floor(meeting: Meeting, step: FloorStep) -> Bool {
   vote = meeting.open_vote else return match step {
     :open_vote(motion, _) => is_off_agenda(meeting, motion)
-    :open_item(number) => 1 <= number <= meeting.agenda.items.size and not is_decided(meeting, number)
+    :open_item(number) =>
+      1 <= number <= meeting.agenda.items.size and not is_decided(meeting, number)
     else => false
   }
 
@@ -198,9 +212,9 @@ pub spec fn is_fair_plan(meeting: Meeting, change: AgendaStep) -> Bool {
   may_renumber = every vote in meeting.closed_votes { vote.item_number is none }
   meeting.open_vote is none and match change {
     :add_items(_, majority) => meeting.bylaws.majorities.has(majority)
-    :edit_item(number, _, majority) =>
-      1 <= number <= last and meeting.bylaws.majorities.has(majority)
-        and every vote in meeting.closed_votes { vote.item_number != number }
+    :edit_item(number, _, majority) => 1 <= number <= last
+      and meeting.bylaws.majorities.has(majority)
+      and every vote in meeting.closed_votes { vote.item_number != number }
     :move_item(number, to) => may_renumber and 1 <= number <= last and 1 <= to <= last
     :remove_item(number) => may_renumber and 1 <= number <= last
   }
@@ -208,14 +222,7 @@ pub spec fn is_fair_plan(meeting: Meeting, change: AgendaStep) -> Bool {
 
 pub spec fn is_agenda_after(before: [Item], step: Step, after: [Item]) -> Bool {
   match step {
-    :plan(:add_items(motions, majority)) => after.size == before.size + motions.size
-      and every at, item in after {
-        if at < before.size {
-          item == before[at]
-        } else {
-          item.motion == motions[at - before.size] and item.majority == majority
-        }
-      }
+    :plan(:add_items(motions, majority)) => is_added(before, motions, majority, after)
     :plan(:edit_item(number, motion, majority)) => after.size == before.size
       and every at, item in before {
         after[at] == if at + 1 == number { Item { id: item.id, motion, majority } } else { item }
@@ -230,6 +237,16 @@ pub spec fn is_agenda_after(before: [Item], step: Step, after: [Item]) -> Bool {
         after[at] == if item.majority == was { Item { ..item, majority: changed } } else { item }
       }
     else => after == before
+  }
+}
+
+pub spec fn is_added(before: [Item], motions: [Text], majority: Majority, after: [Item]) -> Bool {
+  after.size == before.size + motions.size and every at, item in after {
+    if at < before.size {
+      item == before[at]
+    } else {
+      item.motion == motions[at - before.size] and item.majority == majority
+    }
   }
 }
 

@@ -1,6 +1,6 @@
 // A whole meeting, and the one function that changes it.
 import json { Json }
-import ./agenda { Agenda, AgendaRefusal }
+import ./agenda { Agenda, AgendaRefusal, ItemId }
 import ./bylaws { Bylaws, Majority }
 import ./expected
 import ./people
@@ -132,8 +132,10 @@ pub fn Meeting.apply(edit self, step: Step, now: Moment) {
   }
 
   // From its opening, a share counts as its owner's slip says on that item, if that's carried.
-  claim if succeeds and step is :floor(:open_item(_) | :restart_vote)
-      and @open_vote is some(vote) and vote.item_number is some(number) {
+  claim if succeeds
+      and step is :floor(:open_item(_) | :restart_vote)
+      and @open_vote is some(vote)
+      and vote.item_number is some(number) {
     every seat in vote.roll {
       owner = seat.apartment.owner
       if @room.voter_for(owner) is not none
@@ -144,9 +146,13 @@ pub fn Meeting.apply(edit self, step: Step, now: Moment) {
   }
 
   // It goes on doing so, whatever is tapped in that vote and whoever comes or goes.
-  claim if (old @open_vote) is some(before) and @open_vote is some(after) and step is not :floor(:restart_vote) {
+  claim if (old @open_vote) is some(before)
+      and @open_vote is some(after)
+      and step is not :floor(:restart_vote) {
     every seat in before.roll {
-      if seat.instruction is some(hand) { after.roll.has(seat) and after.stance(seat) == stance_of(hand) }
+      if seat.instruction is some(hand) {
+        after.roll.has(seat) and after.stance(seat) == stance_of(hand)
+      }
     }
   }
 
@@ -260,13 +266,12 @@ pub fn Meeting.apply(edit self, step: Step, now: Moment) {
   }
 
   // Nor does a slip say anything that wasn't entered on it, for that owner and that item.
-  claim if step is not :amend(:respell(_, _)) {
-    every owner, slip in @room.slips {
-      step == :door(:give_proxy(owner, slip.proxy, slip.instructions))
-        or step == :instruct(owner, slip.instructions)
-        or every id, hand in slip.instructions {
-          expected.instruction(old @room, owner, id) == hand
-        }
+  claim if succeeds and step is not :amend(:respell(_, _)) {
+    every owner: Name {
+      every item: ItemId {
+        said = expected.instruction(@room, owner, item)
+        said is none or said == expected.last_entered(old @room, step, owner, item)
+      }
     }
   }
 
@@ -415,6 +420,12 @@ spec fn Meeting.is_seated_in(self, vote: Vote) -> Bool {
 }
 
 fn Meeting.apply_at_door(edit self, step: DoorStep) {
+  claim if succeeds {
+    every owner: Name {
+      identical(@room.slips.get(owner), expected.slip_after(old self, step, owner))
+    }
+  }
+
   match step {
     :arrive(name) => {
       if @room.present.has(name) { fail MeetingRefusal.already_here(name) }
@@ -479,6 +490,21 @@ fn Meeting.apply_on_floor(edit self, step: FloorStep, now: Moment) {
 }
 
 fn Meeting.amend(edit self, amendment: Amendment) {
+  claim if succeeds and amendment is not :respell(_, _) {
+    every owner: Name {
+      identical(@room.slips.get(owner), expected.kept_slip(old self, self, owner))
+    }
+  }
+
+  claim if succeeds and amendment is :respell(name, corrected) {
+    every was in old @register.apartments {
+      identical(
+        @room.slips.get(expected.respelled(was.owner, name, corrected)),
+        expected.respelled_slip((old @room.slips).get(was.owner), name, corrected),
+      )
+    }
+  }
+
   if @open_vote is not none { fail MeetingRefusal.vote_is_open }
 
   match amendment {
@@ -504,8 +530,17 @@ fn Meeting.amend(edit self, amendment: Amendment) {
     }
     :change_majority(was, changed) => {
       majorities = @bylaws.majorities.map(it => if it == was { changed } else { it })
+      prove every position, it in @bylaws.majorities {
+        majorities[position] == if it == was { changed } else { it }
+      }
+
+      prove every item in @agenda.items {
+        majorities.has(if item.majority == was { changed } else { item.majority })
+      }
+
       @bylaws = Bylaws { ..@bylaws, majorities }
       @agenda.change_majority(was, changed)
+      prove every item in @agenda.items { @bylaws.majorities.has(item.majority) }
     }
   }
 

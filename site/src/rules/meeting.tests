@@ -216,7 +216,7 @@ test "instructions stay on a slip that's passed on, taken back by its proxy or r
   ]
   for step in steps {
     meeting.apply(step, Moment.epoch())
-    expect meeting.room.instructions_on(2).values() == [Hand.against]
+    expect meeting.room.instruction(meeting.register.apartments[0].owner, 2) == Hand.against
   }
 
   expect json.try_decode<Meeting>(json.encode(meeting)) == meeting

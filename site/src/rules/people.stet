@@ -25,7 +25,11 @@ pub data Load { key name: Name, seats: List<Seat>, shares: Int, instructed_share
 pub fn Load.has_hand(self) -> Bool { @seats.any(seat => seat.instruction is none) }
 
 spec fn carried_by(roll: [Seat], name: Str, is_instructed: Bool) -> Int {
-  roll.sum(seat => if seat.voter?.name == name and (seat.instruction is not none) == is_instructed { seat.apartment.share } else { 0 })
+  roll.sum(seat => if seat.voter?.name == name and (seat.instruction is not none) == is_instructed {
+    seat.apartment.share
+  } else {
+    0
+  })
 }
 
 pub fn load_of(roll: [Seat], name: Str) -> Load {
@@ -38,7 +42,11 @@ pub fn load_of(roll: [Seat], name: Str) -> Load {
   for seat in roll {
     if seat.is_voted_by(name) {
       seats.push(seat)
-      if seat.instruction is none { shares += seat.apartment.share } else { instructed_shares += seat.apartment.share }
+      if seat.instruction is none {
+        shares += seat.apartment.share
+      } else {
+        instructed_shares += seat.apartment.share
+      }
     }
   }
 

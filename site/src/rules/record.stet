@@ -43,12 +43,17 @@ pub fn lines(vote: Vote) -> List<Line> {
 
   claim every position, seat in vote.roll {
     if vote.stance(seat) != :absent and seat.voter is some(voter) {
-      result[position].counted_as == match if seat.instruction is none { vote.hands.get(voter.name) } else { seat.instruction } {
-        some(:in_favor) => "For"
-        some(:against) => "Against"
-        some(:abstain) => "Abstained"
-        none => "No hand"
-      }
+      result[position].counted_as
+        == match if seat.instruction is none {
+          vote.hands.get(voter.name)
+        } else {
+          seat.instruction
+        } {
+          some(:in_favor) => "For"
+          some(:against) => "Against"
+          some(:abstain) => "Abstained"
+          none => "No hand"
+        }
     }
   }
 

@@ -84,12 +84,11 @@ pub fn Room.arrive(edit self, name: Str) {
   claim every owner: Name {
     was = (old @slips).get(owner)
     owner == name
-      or @slips.get(owner)
-        == if was is some(slip) and slip.proxy == name {
-          some(Slip { ..slip, substitute: none })
-        } else {
-          was
-        }
+      or if was is some(slip) and slip.proxy == name {
+        identical(@slips.get(owner), some(Slip { ..slip, substitute: none }))
+      } else {
+        identical(@slips.get(owner), was)
+      }
   }
 
   _ = @slips.swap_remove(name)
@@ -123,11 +122,11 @@ pub fn Room.hand_over(edit self, leaver: Str, receiver: Str, allows_substitutes:
     every owner: Name {
       was = (old @slips).get(owner)
       if owner == leaver {
-        @slips.get(owner) == Slip { proxy: receiver }
+        identical(@slips.get(owner), some(Slip { proxy: receiver }))
       } else if allows_substitutes and was is some(slip) and slip.names(leaver) {
-        @slips.get(owner) == Slip { ..slip, substitute: receiver }
+        identical(@slips.get(owner), some(Slip { ..slip, substitute: receiver }))
       } else {
-        @slips.get(owner) == was
+        identical(@slips.get(owner), was)
       }
     }
   }
@@ -151,7 +150,7 @@ pub fn Room.give_proxy(edit self, owner: Str, proxy: Str, instructions: Instruct
   claim if fails {
     identical(self, old self)
   } else {
-    @slips.get(owner) == Slip { proxy, instructions }
+    identical(@slips.get(owner), some(Slip { proxy, instructions }))
   }
 
   if owner == proxy { fail DoorRefusal.own_proxy }
@@ -165,19 +164,29 @@ pub fn Room.instruct(edit self, owner: Str, instructions: Instructions) {
 }
 
 pub fn Room.drop_instructions_on(edit self, item: ItemId) {
+  claim identical(@present, old @present)
+  claim every owner: Name {
+    @slips.get(owner)?.proxy == (old @slips).get(owner)?.proxy
+      and @slips.get(owner)?.substitute == (old @slips).get(owner)?.substitute
+  }
+
+  claim every owner: Name {
+    every other: ItemId {
+      expected.instruction(self, owner, other)
+        == if other == item { none } else { expected.instruction(old self, owner, other) }
+    }
+  }
+
   for _, edit slip in @slips { _ = slip.instructions.swap_remove(item) }
 }
 
-// What each slip that has an instruction on this item says, whether or not anyone carries it.
-pub fn Room.instructions_on(self, item: ItemId) -> Map<Name, Hand> {
-  claim every owner: Name { result.get(owner) == expected.instruction(self, owner, item) }
+// What an owner's slip says on this item, whether or not anyone carries it.
+pub fn Room.instruction(self, owner: Str, item: ItemId) -> Hand? {
+  (try @slips.get(owner)).instructions.get(item)
+}
 
-  var found = Map<Name, Hand>()
-  for owner, slip in @slips {
-    if slip.instructions.get(item) is some(hand) { found[owner] = hand }
-  }
-
-  found
+pub fn Room.count_instructions_on(self, item: ItemId) -> Int {
+  @slips.count((_, slip) => slip.instructions.has(item))
 }
 
 pub fn Room.withdraw_proxy(edit self, owner: Str) {
@@ -192,7 +201,7 @@ pub fn Room.respell(edit self, name: Str, corrected: Str) {
   claim if succeeds { not @present.has(name) and not @slips.has(name) }
   claim if succeeds { @present.has(corrected) == old @present.has(name) }
   claim if succeeds {
-    @slips.get(corrected) == respelled_slip(old @slips.get(name), name, corrected)
+    identical(@slips.get(corrected), respelled_slip(old @slips.get(name), name, corrected))
   }
 
   claim every other: Name {
@@ -203,7 +212,7 @@ pub fn Room.respell(edit self, name: Str, corrected: Str) {
     every other: Name {
       other == name
         or other == corrected
-        or @slips.get(other) == respelled_slip(old @slips.get(other), name, corrected)
+        or identical(@slips.get(other), respelled_slip(old @slips.get(other), name, corrected))
     }
   }
 
@@ -224,7 +233,11 @@ pub fn Room.respell(edit self, name: Str, corrected: Str) {
 pub fn Room.keep_slips_from(edit self, owners: [Name]) {
   claim identical(@present, old @present)
   claim every owner: Name {
-    @slips.get(owner) == if owners.has(owner) { old @slips.get(owner) } else { none }
+    if owners.has(owner) {
+      identical(@slips.get(owner), old @slips.get(owner))
+    } else {
+      not @slips.has(owner)
+    }
   }
 
   @slips.retain((owner, _) => owners.has(owner))
@@ -233,7 +246,10 @@ pub fn Room.keep_slips_from(edit self, owners: [Name]) {
 pub fn Room.dismiss_substitutes(edit self) {
   claim identical(@present, old @present)
   claim every owner: Name {
-    @slips.get(owner) == (old @slips).get(owner).map(slip => Slip { ..slip, substitute: none })
+    identical(
+      @slips.get(owner),
+      (old @slips).get(owner).map(slip => Slip { ..slip, substitute: none }),
+    )
   }
 
   claim every _, slip in @slips { slip.substitute is none }

@@ -101,10 +101,11 @@ pub fn suggest(everyone: [Person], eligible: [Person], typed: Str) -> Suggestion
     return Suggestions { people: matches, highlights_first: false }
   }
 
-  Suggestions {
-    people: [meant] + matches.filter(person => person != meant),
-    highlights_first: true,
-  }
+  others = matches.filter(person => person != meant)
+  prove every person in matches { person == meant or others.has(person) }
+  listed = [meant] + others
+  prove every person in matches { listed.has(person) }
+  Suggestions { people: listed, highlights_first: true }
 }
 
 // Whom Enter checks in, in the door's search.

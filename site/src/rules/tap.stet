@@ -1,8 +1,10 @@
 // A step, with the meeting that the manager was looking at when she chose it. Another tab may have
 // changed the meeting since, while a question was waiting, a form was open or this tab was frozen.
+import ./agenda { ItemId }
 import ./expected
 import ./meeting { Meeting }
 import ./register { Name }
+import ./room { Room }
 import ./step { Step }
 
 pub data Tap { step: Step, seen: Meeting }
@@ -44,12 +46,16 @@ pub fn Tap.apply_to(self, edit newest: Meeting, now: Moment) -> Bool {
   }
 
   // No slip is replaced, withdrawn or corrected but the one that she saw.
-  claim if succeeds and result and @step is :door(:give_proxy(owner, _, _) | :withdraw_proxy(owner)) | :instruct(owner, _) {
+  claim if succeeds
+      and result
+      and @step is :door(:give_proxy(owner, _, _) | :withdraw_proxy(owner)) | :instruct(owner, _) {
     (old newest.room.slips).get(owner) == @seen.room.slips.get(owner)
   }
 
   // No agenda is changed or put but the one that she saw, so a number never means another item.
-  claim if succeeds and result and @step is :plan(_) | :floor(:open_item(_)) { (old newest.agenda) == @seen.agenda }
+  claim if succeeds and result and @step is :plan(_) | :floor(:open_item(_)) {
+    (old newest.agenda) == @seen.agenda
+  }
 
   // Instructions are entered only against the agenda that she saw.
   claim if succeeds and result and @step is :door(:give_proxy(_, _, instructions)) {
@@ -59,11 +65,16 @@ pub fn Tap.apply_to(self, edit newest: Meeting, now: Moment) -> Bool {
   claim if succeeds and result and @step is :instruct(_, _) { (old newest.agenda) == @seen.agenda }
 
   // An item is removed, put or started again only with the instructions that she saw on it.
-  claim if succeeds and result and @step is :plan(:remove_item(number)) | :floor(:open_item(number)) {
+  claim if succeeds
+      and result
+      and @step is :plan(:remove_item(number)) | :floor(:open_item(number)) {
     has_same_instructions(@seen, old newest, number)
   }
 
-  claim if succeeds and result and @step is :floor(:restart_vote) and @seen.open_vote?.item_number is some(number) {
+  claim if succeeds
+      and result
+      and @step is :floor(:restart_vote)
+      and @seen.open_vote?.item_number is some(number) {
     has_same_instructions(@seen, old newest, number)
   }
 
@@ -85,7 +96,8 @@ fn Tap.is_outdated_by(self, newest: Meeting) -> Bool {
       or @seen.open_vote?.item_number != newest.open_vote?.item_number
       or @seen.open_vote?.opened_at != newest.open_vote?.opened_at
       or @seen.open_vote?.roll != newest.open_vote?.roll
-    :floor(:open_item(number)) => @seen.open_vote != newest.open_vote or @is_item_outdated(number, newest)
+    :floor(:open_item(number)) =>
+      @seen.open_vote != newest.open_vote or @is_item_outdated(number, newest)
     :floor(:restart_vote) if @seen.open_vote?.item_number is some(number) =>
       @seen.open_vote != newest.open_vote or @is_item_outdated(number, newest)
     :floor(_) => @seen.open_vote != newest.open_vote
@@ -106,12 +118,19 @@ fn Tap.is_slip_outdated(self, owner: Str, newest: Meeting) -> Bool {
 fn Tap.is_item_outdated(self, number: Int, newest: Meeting) -> Bool {
   if @seen.agenda != newest.agenda { return true }
   item = newest.agenda.item(number) else return false
-  @seen.room.instructions_on(item.id) != newest.room.instructions_on(item.id)
+  not agrees_with(@seen.room, newest.room, item.id)
+    or not agrees_with(newest.room, @seen.room, item.id)
+}
+
+fn agrees_with(room: Room, other: Room, item: ItemId) -> Bool {
+  room.slips.all((owner, slip) => slip.instructions.get(item) == other.instruction(owner, item))
 }
 
 spec fn has_same_instructions(a: Meeting, b: Meeting, number: Int) -> Bool {
   id = b.agenda.items[number - 1].id
-  every owner: Name { expected.instruction(a.room, owner, id) == expected.instruction(b.room, owner, id) }
+  every owner: Name {
+    expected.instruction(a.room, owner, id) == expected.instruction(b.room, owner, id)
+  }
 }
 
 spec fn is_same_building(a: Meeting, b: Meeting) -> Bool {

@@ -92,8 +92,8 @@ pub fn seat_for(room: Room, apartment: Apartment, item: ItemId?) -> Seat {
   claim result == expected.seat_of(room, apartment, item)
 
   voter = room.voter_for(apartment.owner)
-  if voter is not none and item is some(id) and room.slips.get(apartment.owner) is some(slip) {
-    return Seat { apartment, voter, instruction: slip.instructions.get(id) }
+  if voter is not none and item is some(id) {
+    return Seat { apartment, voter, instruction: room.instruction(apartment.owner, id) }
   }
 
   Seat { apartment, voter }
@@ -129,7 +129,15 @@ pub fn Vote.set_remaining_hands(edit self, hand: Hand) {
     (old @hands).has(name) or @hands.get(name) == if is_waiting { some(hand) } else { none }
   }
 
-  for seat in @roll {
+  for done, seat in @roll {
+    invariant every name: Name {
+      is_waiting = not @gone.has(name) and any earlier in @roll[..done] {
+        earlier.voter?.name == name and earlier.instruction is none
+      }
+
+      (old @hands).has(name) or @hands.get(name) == if is_waiting { some(hand) } else { none }
+    }
+
     voter = seat.voter else continue
     if seat.instruction is not none { continue }
     if not @hands.has(voter.name) and not @gone.has(voter.name) { @hands[voter.name] = hand }

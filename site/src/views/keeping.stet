@@ -45,7 +45,10 @@ pub action put_on_desk(other: Meeting) {
 action start_next_meeting() {
   skip if running
 
-  if await agrees_to("Clear the agenda, check-ins, slips and votes, and keep the building?", "Clear") {
+  if await agrees_to(
+    "Clear the agenda, check-ins, slips and votes, and keep the building?",
+    "Clear",
+  ) {
     ending = desk.newest()
     screens.begin(Meeting(ending.building, ending.register, ending.bylaws))
   }

@@ -16,10 +16,15 @@ action remove_item(number: Int, item: Item) {
   skip if running
 
   seen = copy desk.current
-  count = seen.room.instructions_on(item.id).size
+  count = seen.room.count_instructions_on(item.id)
   detail = "{count.with_noun("slip has", "slips have")} instructions on it, which go with it."
   if count == 0
-      or await dialog.confirm("Remove “{item.motion}”?", detail: detail, accept: "Remove the item", is_destructive: true) {
+      or await dialog.confirm(
+        "Remove “{item.motion}”?",
+        detail: detail,
+        accept: "Remove the item",
+        is_destructive: true,
+      ) {
     desk.perform_as_seen(seen, :plan(:remove_item(number)))
   }
 }
@@ -103,11 +108,7 @@ view ItemRow(number: Int, item: Item, can_move: Bool, on.edit) {
       >
         "Move down"
       </MenuItem>
-      <MenuItem
-        class="danger"
-        disabled={not can_move}
-        on.click={remove_item(number, item)}
-      >
+      <MenuItem class="danger" disabled={not can_move} on.click={remove_item(number, item)}>
         "Remove"
       </MenuItem>
     </Menu>
