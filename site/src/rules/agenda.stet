@@ -46,9 +46,7 @@ pub fn Agenda.mention(self, item: Item, number: Int) -> Text {
 pub fn Agenda.add(edit self, motions: [Text], majority: Majority) {
   claim expected.is_added(old @items, motions, majority, @items)
 
-  for done, motion in motions {
-    invariant expected.is_added(old @items, motions[..done], majority, @items)
-
+  for motion in motions {
     @items.push(Item { id: @next_id, motion, majority })
     @next_id += 1
   }
