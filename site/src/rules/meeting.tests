@@ -275,6 +275,26 @@ test "a saved meeting that breaks a rule can't be read" {
   expect json.try_decode<Meeting>(mid_vote.replace(damage.sound, damage.damaged)) is none
 }
 
+table AgendaDamage       | sound: Str                      | damaged: Str {
+  id_to_be_reused        | `"next_id":3`                   | `"next_id":2`
+  id_twice               | `"id":1`                        | `"id":2`
+  unlisted_majority      | `"majorities":[{"name":"Simple` | `"majorities":[{"name":"Plain`
+  instruction_on_no_item | `[[2,"against"]]`               | `[[3,"against"]]`
+  vote_on_another_item   | `"item_number":2`               | `"item_number":1`
+  vote_on_no_item        | `"item_number":2`               | `"item_number":3`
+  instructed_floor_vote  | `"item_number":2,`              | ""
+}
+
+test "nor can one whose agenda disagrees with its rules, slips or votes" {
+  damage = each(AgendaDamage.all)
+  var meeting = instructed_meeting()
+  meeting.floor(:open_item(2))
+  if each(false, true) { meeting.floor(:close_vote) }
+  saved = json.encode(meeting)
+  expect json.try_decode<Meeting>(saved) == meeting
+  expect json.try_decode<Meeting>(saved.replace(damage.sound, damage.damaged)) is none
+}
+
 // With only four people, random steps often meet. Gus is a guest.
 table Someone | called: Str {
   ana         | "Ana"
