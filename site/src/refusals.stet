@@ -14,9 +14,11 @@ pub table at_door(refusal: DoorRefusal) -> Text {
 }
 
 pub table of_hand(refusal: HandRefusal) -> Text {
-  :carries_nothing(name) => "{name} carries no shares in this vote."
-  :only_instructed(name) => "All that {name} carries is counted by instruction."
-  :has_left(name)        => "{name} has left the room."
+  :carries_nothing(name)  => "{name} carries no shares in this vote."
+  :only_instructed(name)  => "All that {name} carries is counted by instruction."
+  :has_left(name)         => "{name} has left the room."
+  :not_represented(label) => "Nobody speaks for apartment {label} in this vote."
+  :instructed(label)      => "Apartment {label} is counted by instruction."
 }
 
 pub table of_agenda(refusal: AgendaRefusal) -> Text {

@@ -91,9 +91,26 @@ pub spec fn has_hand(vote: Vote, name: Name) -> Bool {
   any seat in vote.roll { seat.voter?.name == name and seat.instruction is none }
 }
 
-// This asks the room itself who is here, and not the vote's own note of who has left.
+pub spec fn hand_carries_shares(vote: Vote, name: Name) -> Bool {
+  any seat in vote.roll {
+    seat.voter?.name == name
+      and seat.instruction is none
+      and not vote.marks.has(seat.apartment.label)
+  }
+}
+
+// These two ask the room itself who is here, and not the vote's own note of who has left.
 pub spec fn can_raise_hand(meeting: Meeting, vote: Vote, name: Name) -> Bool {
   meeting.room.present.has(name) and has_hand(vote, name)
+}
+
+pub spec fn can_be_marked(meeting: Meeting, vote: Vote, label: Text) -> Bool {
+  any seat in vote.roll {
+    seat.apartment.label == label
+      and seat.instruction is none
+      and seat.voter is some(voter)
+      and meeting.room.present.has(voter.name)
+  }
 }
 
 pub spec fn is_decided(meeting: Meeting, number: Int) -> Bool {
@@ -117,6 +134,7 @@ pub spec fn is_fair_on_floor(meeting: Meeting, step: FloorStep) -> Bool {
   match step {
     :open_vote(_, _) | :open_item(_) => false
     :set_hand(name, _) => can_raise_hand(meeting, vote, name)
+    :set_mark(label, _) => can_be_marked(meeting, vote, label)
     :set_remaining_hands(_) | :restart_vote | :cancel_vote | :close_vote => true
   }
 }
@@ -126,10 +144,20 @@ pub spec fn hand_after(before: Meeting, vote: Vote, step: Step, name: Name) -> H
   raised = vote.hands.get(name)
   match step {
     :floor(:set_hand(tapped, hand)) if tapped == name => hand
-    :floor(:set_remaining_hands(hand)) if raised is none and can_raise_hand(before, vote, name) =>
-      hand
+    :floor(:set_remaining_hands(hand))
+      if raised is none and before.room.present.has(name) and hand_carries_shares(vote, name) =>
+        hand
     :floor(:restart_vote) => none
     else => raised
+  }
+}
+
+// The same for an apartment's mark.
+pub spec fn mark_after(vote: Vote, step: Step, label: Text) -> Hand? {
+  match step {
+    :floor(:set_mark(tapped, mark)) if tapped == label => mark
+    :floor(:restart_vote) => none
+    else => vote.marks.get(label)
   }
 }
 

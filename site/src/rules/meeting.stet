@@ -112,9 +112,12 @@ pub fn Meeting.apply(edit self, step: Step, now: Moment) {
     step is :floor(:restart_vote) or has_same_terms(before, after)
   }
 
-  // A new vote has no hands, and seats every apartment as the room stands.
+  // A new vote has no hands or marks, and seats every apartment as the room stands.
   claim if succeeds and step is :floor(:open_vote(_, _) | :open_item(_) | :restart_vote) {
-    @open_vote is some(vote) and vote.hands.is_empty() and @is_seated_in(vote)
+    @open_vote is some(vote)
+      and vote.hands.is_empty()
+      and vote.marks.is_empty()
+      and @is_seated_in(vote)
   }
 
   claim if succeeds and step is :floor(:open_vote(motion, majority)) {
@@ -212,6 +215,13 @@ pub fn Meeting.apply(edit self, step: Step, now: Moment) {
   claim if succeeds and (old @open_vote) is some(before) and @open_vote is some(after) {
     every name: Name {
       after.hands.get(name) == expected.hand_after(old self, before, step, name)
+    }
+  }
+
+  // So is a mark, and no hand, other mark or step at the door touches it.
+  claim if succeeds and (old @open_vote) is some(before) and @open_vote is some(after) {
+    every label: Text {
+      after.marks.get(label) == expected.mark_after(before, step, label)
     }
   }
 
@@ -477,6 +487,7 @@ fn Meeting.apply_on_floor(edit self, step: FloorStep, now: Moment) {
     :open_vote(_, _) | :open_item(_) => fail MeetingRefusal.vote_is_open
     :set_hand(name, hand) => vote.set_hand(name, hand)
     :set_remaining_hands(hand) => vote.set_remaining_hands(hand)
+    :set_mark(label, mark) => vote.set_mark(label, mark)
     :restart_vote => {
       item = @agenda.id_of(vote.item_number)
       vote = Vote(vote.question(), item, @bylaws.quorum, @register, @room, now)
@@ -600,11 +611,11 @@ fn Meeting.undecided_number(self, motion: Str) -> Int? {
   none
 }
 
-// Hands are left out of the journal, since each vote's own record has them. So is setting up the
-// building and the agenda, until there's a vote from which a later one could differ.
+// Hands and marks are left out of the journal, since each vote's own record has them. So is setting
+// up the building and the agenda, until there's a vote from which a later one could differ.
 fn Meeting.journal_line(self, step: Step) -> Text? {
   match step {
-    :floor(:set_hand(_, _) | :set_remaining_hands(_)) => none
+    :floor(:set_hand(_, _) | :set_remaining_hands(_) | :set_mark(_, _)) => none
     :amend(:respell(_, _)) if not @journal.is_empty() => step.words()
     :amend(_) | :plan(_) if @closed_votes.is_empty() => none
     :door(:arrive(name)) if @room.slips.get(name) is some(slip) =>

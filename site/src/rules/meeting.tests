@@ -158,6 +158,7 @@ test "the journal says who did what, and leaves out hands, setting up and what c
     :door(:arrive("Ben")),
     :floor(:open_vote("Roof", bylaws.usual().majorities[0])),
     :floor(:set_hand("Ben", :against)),
+    :floor(:set_mark("2", :in_favor)),
     :floor(:restart_vote),
     :floor(:cancel_vote),
     :floor(:open_vote("Lift", bylaws.usual().majorities[0])),
@@ -244,6 +245,13 @@ test "an instruction needs a slip on file and an item on the agenda" {
   expect meeting.door(:give_proxy("Ana", "Cy", stray)) fails AgendaRefusal.no_such_item
 }
 
+test "an instructed apartment can't be marked, even once its slip has been corrected" {
+  var meeting = instructed_meeting()
+  meeting.floor(:open_item(2))
+  if each(false, true) { meeting.apply(:instruct("Ana", Map()), Moment.epoch()) }
+  expect meeting.floor(:set_mark("1", :in_favor)) fails vote.HandRefusal.instructed("1")
+}
+
 // An earlier version of the page saved this, so don't regenerate it. Gus voted for Ana, and handed
 // over to Ben. In the second vote, Ben is against and Cy has walked out.
 const mid_vote: Str = embed "golden/mid_vote.json"
@@ -293,6 +301,18 @@ test "nor can one whose agenda disagrees with its rules, slips or votes" {
   saved = json.encode(meeting)
   expect json.try_decode<Meeting>(saved) == meeting
   expect json.try_decode<Meeting>(saved.replace(damage.sound, damage.damaged)) is none
+}
+
+test "nor can one with a mark on an apartment that's instructed, unrepresented or not listed" {
+  var meeting = instructed_meeting()
+  meeting.door(:leave("Cy"))
+  meeting.floor(:open_item(2))
+  meeting.floor(:set_mark("2", :abstain))
+  if each(false, true) { meeting.floor(:close_vote) }
+  saved = json.encode(meeting)
+  expect json.try_decode<Meeting>(saved) == meeting
+  damaged = saved.replace(`"2":"abstain"`, "\"{each(1, 3, 9)}\":\"abstain\"")
+  expect json.try_decode<Meeting>(damaged) is none
 }
 
 // With only four people, random steps often meet. Gus is a guest.

@@ -30,7 +30,8 @@ pub fn lines(vote: Vote) -> List<Line> {
     vote.stance(seat) == :absent or seat.voter?.name == result[position].represented_by
   }
 
-  // It says by what right she carried it, and how its instruction or else her hand counted.
+  // It says by what right she carried it, and how its instruction, its mark or else her hand
+  // counted.
   claim every position, seat in vote.roll {
     if vote.stance(seat) != :absent and seat.voter is some(voter) {
       result[position].capacity == match voter.capacity {
@@ -43,12 +44,10 @@ pub fn lines(vote: Vote) -> List<Line> {
 
   claim every position, seat in vote.roll {
     if vote.stance(seat) != :absent and seat.voter is some(voter) {
+      mark = vote.marks.get(seat.apartment.label)
+      chosen = if mark is none { vote.hands.get(voter.name) } else { mark }
       result[position].counted_as
-        == match if seat.instruction is none {
-          vote.hands.get(voter.name)
-        } else {
-          seat.instruction
-        } {
+        == match if seat.instruction is none { chosen } else { seat.instruction } {
           some(:in_favor) => "For"
           some(:against) => "Against"
           some(:abstain) => "Abstained"

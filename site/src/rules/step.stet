@@ -24,6 +24,7 @@ pub type FloorStep =
   | open_item(number: Int)
   | set_hand(name: Name, hand: Hand?)
   | set_remaining_hands(Hand)
+  | set_mark(label: Text, mark: Hand?)
   | restart_vote
   | cancel_vote
   | close_vote
@@ -57,6 +58,8 @@ pub fn Step.words(self) -> Text {
     :floor(:set_hand(name, some(hand))) => "{name} was marked “{hand.label}”"
     :floor(:set_hand(name, none)) => "The hand of {name} was cleared"
     :floor(:set_remaining_hands(hand)) => "Everyone else was marked “{hand.label}”"
+    :floor(:set_mark(label, some(hand))) => "Apartment {label} was marked “{hand.label}”"
+    :floor(:set_mark(label, none)) => "The mark on apartment {label} was taken off"
     :floor(:restart_vote) => "The vote was abandoned, and opened afresh"
     :floor(:cancel_vote) => "The vote was canceled"
     :floor(:close_vote) => "The vote closed"

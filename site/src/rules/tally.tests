@@ -88,3 +88,49 @@ test "an owner whose proxy is on the roll can't vote as well" {
   vote.note_arrival("Eve")
   expect vote.set_hand("Eve", :against) fails HandRefusal.carries_nothing("Eve")
 }
+
+fn shares(vote: Vote) -> List<Int> { Stance.all.map(stance => count(vote).shares(stance)) }
+
+test "a marked apartment counts as marked, and its voter's hand carries the rest" {
+  var vote = vote_among(["Ana", "Ben"])
+  vote.set_mark("6", :against)
+  expect shares(vote) == [0, 5, 0, 65, 30]
+  vote.set_hand("Ben", :in_favor)
+  expect shares(vote) == [25, 5, 0, 40, 30]
+  vote.set_mark("6", :abstain)
+  vote.set_hand("Ben", none)
+  expect shares(vote) == [0, 0, 5, 65, 30]
+  vote.set_remaining_hands(:against)
+  vote.set_mark("6", none)
+  expect shares(vote) == [0, 70, 0, 0, 30]
+}
+
+test "everyone else leaves out a voter whose apartments are all marked, but she keeps her hand" {
+  var vote = vote_among(["Ana", "Ben"])
+  for label in ["1", "4"] { vote.set_mark(label, :against) }
+  vote.set_remaining_hands(:in_favor)
+  expect vote.hands.keys() == ["Ben"]
+  vote.set_hand("Ana", :abstain)
+  expect shares(vote) == [30, 40, 0, 0, 30]
+  vote.set_mark("4", none)
+  expect shares(vote) == [30, 30, 10, 0, 30]
+}
+
+test "a mark stands when its voter leaves, and can't be changed until she's back" {
+  var vote = vote_among(["Ana", "Ben"])
+  vote.set_mark("6", :against)
+  vote.note_departure("Ben")
+  expect shares(vote) == [0, 5, 0, 40, 55]
+  expect vote.set_mark("6", none) fails HandRefusal.has_left("Ben")
+  expect vote.set_mark("2", :in_favor) fails HandRefusal.has_left("Ben")
+  vote.note_arrival("Ben")
+  vote.set_mark("6", none)
+  expect shares(vote) == [0, 0, 0, 70, 30]
+}
+
+test "an apartment that nobody speaks for can't be marked" {
+  label = each("3", "7", "")
+  var vote = vote_among(["Ana", "Ben"])
+  vote.note_arrival("Cy")
+  expect vote.set_mark(label, :in_favor) fails HandRefusal.not_represented(label)
+}

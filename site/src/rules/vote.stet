@@ -1,4 +1,5 @@
-// One vote: who speaks for each apartment, and the hands that were raised.
+// One vote: who speaks for each apartment, the hands that were raised, and any apartments that were
+// marked by themselves.
 import json { Json }
 import ./agenda { ItemId }
 import ./bylaws { Majority }
@@ -31,7 +32,12 @@ pub table stance_of(hand: Hand) -> Stance {
 // An apartment, whoever spoke for it when the vote opened, and what its slip then told her to do.
 pub data Seat { apartment: Apartment, voter: Voter?, instruction: Hand? = none }
 
-pub type HandRefusal = carries_nothing(Name) | only_instructed(Name) | has_left(Name)
+pub type HandRefusal =
+  | carries_nothing(Name)
+  | only_instructed(Name)
+  | has_left(Name)
+  | not_represented(label: Text)
+  | instructed(label: Text)
 
 // A vote has its own copy of the roll and of the thresholds, so nothing that happens later at the
 // door or to the building can change whose shares a hand carries.
@@ -44,6 +50,8 @@ pub type Vote {
   pub readonly opened_at: Moment,
   pub readonly roll: List<Seat>,
   pub readonly hands: Map<Name, Hand>,
+  // The apartments that vote apart from their voter's hand, by label.
+  pub readonly marks: Map<Text, Hand> = Map(),
   // The people who left while the vote was open, and haven't come back.
   pub readonly gone: Set<Name>,
 }
@@ -57,6 +65,13 @@ pub type Vote {
   // An instruction is no postal vote, and none applies to a motion from the floor.
   claim every seat in @roll {
     seat.instruction is none or (seat.voter is not none and @item_number is not none)
+  }
+  // A mark is on an apartment that has a voter, and never on one that's instructed.
+  // allow(slow-guard): few apartments are marked.
+  claim every label, _ in @marks {
+    any seat in @roll {
+      seat.apartment.label == label and seat.voter is not none and seat.instruction is none
+    }
   }
 
 pub Vote is Json
@@ -80,7 +95,7 @@ pub fn Vote.new(
 
   claim result.motion == question.motion and result.majority == question.majority
   claim result.item_number == question.item_number and result.quorum == quorum
-  claim result.hands.is_empty() and result.gone.is_empty()
+  claim result.hands.is_empty() and result.marks.is_empty() and result.gone.is_empty()
 
   roll = register.apartments.map(apartment => seat_for(room, apartment, item))
   Question { item_number, motion, majority } = question
@@ -105,9 +120,14 @@ pub fn Vote.question(self) -> Question {
 
 pub fn Seat.is_voted_by(self, name: Str) -> Bool { @voter is some(voter) and voter.name == name }
 
-pub fn Seat.follows_hand_of(self, name: Str) -> Bool { @instruction is none and @is_voted_by(name) }
+pub fn Seat.is_up_to(self, name: Str) -> Bool { @instruction is none and @is_voted_by(name) }
 
-// Records a person's hand in place of any earlier one, or with none, takes it down.
+pub fn Vote.follows_hand(self, seat: Seat) -> Bool {
+  seat.instruction is none and not @marks.has(seat.apartment.label)
+}
+
+// Records a person's hand in place of any earlier one, or with none, takes it down. She has one
+// even if marks leave it nothing to carry, since they may come off.
 pub fn Vote.set_hand(edit self, name: Str, hand: Hand?) {
   claim succeeds == (expected.has_hand(self, name) and not @gone.has(name))
   claim if fails { identical(self, old self) } else { @hands.get(name) == hand }
@@ -115,41 +135,61 @@ pub fn Vote.set_hand(edit self, name: Str, hand: Hand?) {
   claim every other: Name { other == name or @hands.get(other) == old @hands.get(other) }
 
   if not @roll.any(seat => seat.is_voted_by(name)) { fail HandRefusal.carries_nothing(name) }
-  if not @roll.any(seat => seat.follows_hand_of(name)) { fail HandRefusal.only_instructed(name) }
+  if not @roll.any(seat => seat.is_up_to(name)) { fail HandRefusal.only_instructed(name) }
   if @gone.has(name) { fail HandRefusal.has_left(name) }
   if hand is some(raised) { @hands[name] = raised } else { _ = @hands.swap_remove(name) }
 }
 
-// Gives this hand to every voter who is still in the room, has one to raise and has none yet.
+// Gives this hand to every voter who is still in the room, has shares for it and has none yet.
 pub fn Vote.set_remaining_hands(edit self, hand: Hand) {
   claim identical(self, Vote { ..old self, hands: @hands })
   claim every name, raised in old @hands { @hands.get(name) == raised }
   claim every name: Name {
-    is_waiting = not @gone.has(name) and expected.has_hand(self, name)
+    is_waiting = not @gone.has(name) and expected.hand_carries_shares(self, name)
     (old @hands).has(name) or @hands.get(name) == if is_waiting { some(hand) } else { none }
   }
 
   for done, seat in @roll {
     invariant every name: Name {
-      is_waiting = not @gone.has(name) and any earlier in @roll[..done] {
-        earlier.voter?.name == name and earlier.instruction is none
-      }
+      is_waiting = not @gone.has(name)
+        and any earlier in @roll[..done] { earlier.voter?.name == name and @follows_hand(earlier) }
 
       (old @hands).has(name) or @hands.get(name) == if is_waiting { some(hand) } else { none }
     }
 
     voter = seat.voter else continue
-    if seat.instruction is not none { continue }
+    if not @follows_hand(seat) { continue }
     if not @hands.has(voter.name) and not @gone.has(voter.name) { @hands[voter.name] = hand }
   }
+}
+
+// Records an apartment's mark in place of any earlier one, or with none, takes it off.
+pub fn Vote.set_mark(edit self, label: Str, mark: Hand?) {
+  claim succeeds == any seat in @roll {
+    seat.apartment.label == label
+      and seat.instruction is none
+      and seat.voter is some(voter)
+      and not @gone.has(voter.name)
+  }
+
+  claim if fails { identical(self, old self) } else { @marks.get(label) == mark }
+  claim identical(self, Vote { ..old self, marks: @marks })
+  claim every other: Text { other == label or @marks.get(other) == old @marks.get(other) }
+
+  seat = @roll.first_where(it => it.apartment.label == label)
+    else fail HandRefusal.not_represented(label)
+  voter = seat.voter else fail HandRefusal.not_represented(label)
+  if seat.instruction is not none { fail HandRefusal.instructed(label) }
+  if @gone.has(voter.name) { fail HandRefusal.has_left(voter.name) }
+  if mark is some(hand) { @marks[label] = hand } else { _ = @marks.swap_remove(label) }
 }
 
 pub fn Vote.note_departure(edit self, name: Str) { _ = @gone.add(name) }
 
 pub fn Vote.note_arrival(edit self, name: Str) { _ = @gone.swap_remove(name) }
 
-// An instruction stands from the opening, and a hand once it's raised. Any other share drops out if
-// its voter walks out.
+// An instruction stands from the opening, and a mark or a hand once it's recorded. Any other share
+// drops out if its voter walks out.
 pub fn Vote.stance(self, seat: Seat) -> Stance {
   claim if seat.voter is none { result == :absent }
   claim if seat.voter is not none and seat.instruction is some(hand) {
@@ -158,7 +198,14 @@ pub fn Vote.stance(self, seat: Seat) -> Stance {
       and (result == :abstain) == (hand == :abstain)
   }
 
-  claim if seat.voter is some(voter) and seat.instruction is none {
+  spec mark = @marks.get(seat.apartment.label)
+  claim if @roll.has(seat) and mark is some(hand) {
+    (result == :in_favor) == (hand == :in_favor)
+      and (result == :against) == (hand == :against)
+      and (result == :abstain) == (hand == :abstain)
+  }
+
+  claim if seat.voter is some(voter) and seat.instruction is none and mark is none {
     (result == :in_favor) == (@hands.get(voter.name) == Hand.in_favor)
       and (result == :against) == (@hands.get(voter.name) == Hand.against)
       and (result == :abstain) == (@hands.get(voter.name) == Hand.abstain)
@@ -167,6 +214,7 @@ pub fn Vote.stance(self, seat: Seat) -> Stance {
 
   voter = seat.voter else return :absent
   if seat.instruction is some(hand) { return stance_of(hand) }
+  if @marks.get(seat.apartment.label) is some(hand) { return stance_of(hand) }
   if @hands.get(voter.name) is some(hand) { return stance_of(hand) }
   if @gone.has(voter.name) { :absent } else { :silent }
 }

@@ -48,7 +48,7 @@ view Pane(light: Light) {
 
   <div
     class="window tone-{light.tone.name}"
-    class.is-carried={@pointed_at is some(name) and light.seat.follows_hand_of(name)}
+    class.is-carried={@pointed_at is some(name) and light.seat.is_up_to(name)}
     style.flex-grow="{apartment.share}"
     data-tip={describe(light.seat)}
   >

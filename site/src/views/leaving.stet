@@ -62,7 +62,7 @@ fn receiver_hint(typed: Str, meant: Person?, leaver: Person, passable: [Apartmen
 view Warnings(leaver: Person) {
   if desk.current.open_vote is some(vote)
       and not vote.hands.has(leaver.name)
-      and vote.roll.any(seat => seat.follows_hand_of(leaver.name)) {
+      and vote.roll.any(seat => seat.is_up_to(leaver.name)) {
     is_instructed =
       vote.roll.any(seat => seat.is_voted_by(leaver.name) and seat.instruction is not none)
     at_stake = if is_instructed { "the shares with no instruction" } else { "these shares" }
