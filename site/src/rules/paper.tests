@@ -1,5 +1,6 @@
-// A meeting that's kept on paper, from the agenda's rules alone. It files each instruction under
-// its item, where the desk files it on the slip, and shares no code with the desk.
+// A meeting that's kept on paper, from the rules for the agenda and for marks alone. It files each
+// instruction under its item, where the desk files it on the slip, and shares no code with the
+// desk.
 import json
 import ./bylaws
 import ./meeting { Meeting }
@@ -30,6 +31,7 @@ type Move =
   | open(Number?)
   | raise(Someone, Hand)
   | everyone_else(Hand)
+  | mark(owner: Someone, Hand?)
   | restart
   | cancel
   | close
@@ -44,6 +46,7 @@ data PaperVote {
   number: Int?,
   voters: Map<Someone, Someone> = Map(),
   instructed: Map<Someone, Hand> = Map(),
+  marked: Map<Someone, Hand> = Map(),
   hands: Map<Someone, Hand> = Map(),
 }
 
@@ -78,6 +81,10 @@ fn Paper.can_raise(self, put: PaperVote, person: Someone) -> Bool {
     and put.voters.any((owner, voter) => voter == person and not put.instructed.has(owner))
 }
 
+fn Paper.can_mark(self, put: PaperVote, owner: Someone) -> Bool {
+  put.voters.get(owner) is some(voter) and @here.has(voter) and not put.instructed.has(owner)
+}
+
 // For, against, abstained, no hand and not represented.
 fn Paper.count(self) -> List<Int>? {
   put = try @vote
@@ -87,6 +94,7 @@ fn Paper.count(self) -> List<Int>? {
     if put.voters.get(owner) is some(voter) {
       if @here.has(voter) { column = 3 }
       if put.hands.get(voter) is some(hand) { column = Int(hand) }
+      if put.marked.get(owner) is some(hand) { column = Int(hand) }
       if put.instructed.get(owner) is some(hand) { column = Int(hand) }
     }
 
@@ -150,9 +158,17 @@ fn Paper.make_in_vote(edit self, move: Move) -> Bool {
     }
     :everyone_else(hand) => {
       for who in Someone.all {
-        if @can_raise(put, who) and not put.hands.has(who) { put.hands[who] = hand }
+        left = put.voters.count((owner, voter) => {
+          voter == who and not put.instructed.has(owner) and not put.marked.has(owner)
+        })
+
+        if @here.has(who) and left > 0 and not put.hands.has(who) { put.hands[who] = hand }
       }
 
+      @vote = put
+    }
+    :mark(owner, mark) if @can_mark(put, owner) => {
+      if mark is some(hand) { put.marked[owner] = hand } else { _ = put.marked.swap_remove(owner) }
       @vote = put
     }
     :restart => @open(put.number)
@@ -197,6 +213,7 @@ fn step_for(move: Move, desk: Meeting) -> Step? {
     :open(some(number)) => :floor(:open_item(number))
     :raise(who, hand) => :floor(:set_hand(who.called, hand))
     :everyone_else(hand) => :floor(:set_remaining_hands(hand))
+    :mark(owner, mark) => :floor(:set_mark(owner.name, mark))
     :restart => :floor(:restart_vote)
     :cancel => :floor(:cancel_vote)
     :close => :floor(:close_vote)
@@ -222,13 +239,41 @@ test "the desk allows what the paper does, and counts every share the same way" 
   put: Number,
   during: List<Move>,
 ) {
+  compare(start + before + [:open(put)] + during + survey)
+}
+
+// Any move may be drawn above, so marks seldom meet each other, a hand or a departure there.
+type Tap =
+  | mark(Someone, Hand?)
+  | raise(Someone, Hand)
+  | everyone_else(Hand)
+  | leave(Someone)
+  | arrive(Someone)
+
+table move_for(tap: Tap) -> Move {
+  :mark(owner, mark)   => :mark(owner, mark)
+  :raise(who, hand)    => :raise(who, hand)
+  :everyone_else(hand) => :everyone_else(hand)
+  :leave(who)          => :leave(who)
+  :arrive(who)         => :arrive(who)
+}
+
+test "so it does through a vote with many marks, and once they're taken off" (
+  put: Number?,
+  taps: List<Tap>,
+) {
+  ending = Someone.all.map(who => Move.arrive(who)) + Someone.all.map(who => Move.mark(who, none))
+  compare(start + [:open(put)] + taps.map(move_for) + ending + survey)
+}
+
+fn compare(moves: [Move]) {
   var listed = Register()
   for owner in Someone.all {
     listed.add(Apartment { label: owner.name, owner: owner.called, share: owner.shares })
   }
 
   var desk = Meeting("Elm House", listed, bylaws.usual()), paper = Paper {}
-  for move in start + before + [:open(put)] + during + survey {
+  for move in moves {
     expect make(edit desk, move) == paper.make(move)
     expect desk.open_vote.map(open => Stance.all.map(stance => tally.count(open).shares(stance)))
       == paper.count()
