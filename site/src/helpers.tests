@@ -119,9 +119,8 @@ pub fn agenda_of(tab: BrowserTab) -> List<Text> {
   tab.texts(css(".item strong"))
 }
 
-// Nobody is in the room, and there are no slips.
-pub fn open_three_items() -> BrowserTab {
-  tab = open_building("""
+fn open_seven_apartments() -> BrowserTab {
+  open_building("""
     1,Ana Ruiz,10
     2,Ben Cole,15
     3,Cy Dorn,14
@@ -130,6 +129,11 @@ pub fn open_three_items() -> BrowserTab {
     6,Finn Ward,18
     G1,Cy Dorn,6
     """)
+}
+
+// Nobody is in the room, and there are no slips.
+pub fn open_three_items() -> BrowserTab {
+  tab = open_seven_apartments()
   add_items(tab, "Approve the accounts", "Simple majority")
   add_items(tab, "Repair the roof", "Two thirds")
   add_items(tab, "Paint the hall", "Simple majority")
@@ -186,3 +190,17 @@ pub fn correct(tab: BrowserTab, owner: Str, mark: Str) {
 }
 
 pub fn in_correction(mark: Str) -> Text { css("[role=alertdialog] [aria-label='{mark}']") }
+
+// Where each of the cases on marks starts. Ana has 10 shares, Finn 18, and Ben 60 with his slips.
+pub fn open_hall_vote() -> BrowserTab {
+  tab = open_seven_apartments()
+  for owner in ["Cy Dorn", "Dov Stern"] { record_slip(tab, owner, "Ben Cole") }
+  for name in ["Ana Ruiz", "Ben Cole", "Finn Ward"] { check_in(tab, name) }
+  open_vote(tab, "Paint the hall", "Simple majority")
+  tab
+}
+
+pub fn mark_apartment(tab: BrowserTab, label: Str, choice: Str) {
+  tab.click("Mark apartment {label}")
+  tab.click(css("[role=menu] button", text: choice))
+}

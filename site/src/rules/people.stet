@@ -4,7 +4,7 @@ import ./meeting { Meeting }
 import ./register { Apartment, Name, closest, distinct, has_digit, is_same_text }
 import ./room { Slip, Voter }
 import ./threshold { meets }
-import ./vote { Seat }
+import ./vote { Hand, Seat }
 
 // The roll that a vote from the floor would have if it opened now.
 pub fn roll_now(meeting: Meeting) -> List<Seat> {
@@ -20,41 +20,57 @@ pub fn roll_now(meeting: Meeting) -> List<Seat> {
 }
 
 // The seats that one person speaks for, with the shares that her hand carries and those it doesn't.
-pub data Load { key name: Name, seats: List<Seat>, shares: Int, instructed_shares: Int }
+pub data Load {
+  key name: Name,
+  seats: List<Seat>,
+  shares: Int,
+  marked_shares: Int,
+  instructed_shares: Int,
+}
 
 pub fn Load.has_hand(self) -> Bool { @seats.any(seat => seat.instruction is none) }
 
-spec fn carried_by(roll: [Seat], name: Str, is_instructed: Bool) -> Int {
-  roll.sum(seat => if seat.voter?.name == name and (seat.instruction is not none) == is_instructed {
+type Means = hand | mark | instruction
+
+spec fn means_of(seat: Seat, marks: Map<Text, Hand>) -> Means {
+  if seat.instruction is not none { return :instruction }
+  if marks.has(seat.apartment.label) { :mark } else { :hand }
+}
+
+spec fn carried_by(roll: [Seat], marks: Map<Text, Hand>, name: Str, means: Means) -> Int {
+  roll.sum(seat => if seat.voter?.name == name and means_of(seat, marks) == means {
     seat.apartment.share
   } else {
     0
   })
 }
 
-pub fn load_of(roll: [Seat], name: Str) -> Load {
+pub fn load_of(roll: [Seat], marks: Map<Text, Hand>, name: Str) -> Load {
   claim result.name == name
   claim every seat in roll { result.seats.has(seat) == (seat.voter?.name == name) }
-  claim result.shares == carried_by(roll, name, false)
-  claim result.instructed_shares == carried_by(roll, name, true)
+  claim result.shares == carried_by(roll, marks, name, :hand)
+  claim result.marked_shares == carried_by(roll, marks, name, :mark)
+  claim result.instructed_shares == carried_by(roll, marks, name, :instruction)
 
-  var seats = List<Seat>(), shares = 0, instructed_shares = 0
+  var seats = List<Seat>(), shares = 0, marked_shares = 0, instructed_shares = 0
   for seat in roll {
     if seat.is_voted_by(name) {
       seats.push(seat)
-      if seat.instruction is none {
-        shares += seat.apartment.share
-      } else {
+      if seat.instruction is not none {
         instructed_shares += seat.apartment.share
+      } else if marks.has(seat.apartment.label) {
+        marked_shares += seat.apartment.share
+      } else {
+        shares += seat.apartment.share
       }
     }
   }
 
-  Load { name, seats, shares, instructed_shares }
+  Load { name, seats, shares, marked_shares, instructed_shares }
 }
 
 // A load for each person who is on the roll.
-pub fn loads(roll: [Seat]) -> List<Load> {
+pub fn loads(roll: [Seat], marks: Map<Text, Hand>) -> List<Load> {
   // Every voter has a row, and nobody has two.
   claim every seat in roll {
     if seat.voter is some(voter) {
@@ -66,14 +82,15 @@ pub fn loads(roll: [Seat]) -> List<Load> {
     every earlier in 0..later { result[earlier].name != result[later].name }
   }
 
-  // Each hand shows the shares that it will count for, apart from those that are instructed.
+  // Each hand shows the shares that it will count for, apart from those marked or instructed.
   claim every load in result {
-    load.shares == carried_by(roll, load.name, false)
-      and load.instructed_shares == carried_by(roll, load.name, true)
+    load.shares == carried_by(roll, marks, load.name, :hand)
+      and load.marked_shares == carried_by(roll, marks, load.name, :mark)
+      and load.instructed_shares == carried_by(roll, marks, load.name, :instruction)
   }
 
   voters = voters_on(roll)
-  found = voters.map(name => load_of(roll, name))
+  found = voters.map(name => load_of(roll, marks, name))
   prove every position, name in voters { found[position].name == name }
   found
 }

@@ -2,7 +2,7 @@
 .person { flex-wrap: wrap; padding-block: 0.45rem; }
 .who { min-width: 11rem; }
 
-.instructed {
+.instructed, .marked {
   display: flex;
   flex-basis: 100%;
   flex-wrap: wrap;

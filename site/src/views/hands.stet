@@ -1,4 +1,4 @@
-// Tapping in the hands of an open vote.
+// Tapping in the hands and marks of an open vote.
 import avatar { Avatar }
 import icons { Icon }
 import locale
@@ -11,12 +11,13 @@ import ../rules/vote { Hand, Vote, seat_for }
 import ../wording
 import ./announcement { announce }
 import ./facade
-import ./tags { InstructionTag, Tags }
+import ./marking { MarkMenu }
+import ./tags { InstructionTag }
 
 pub view Hands(vote: Vote) {
-  live loads = by_name(people.loads(vote.roll))
+  live loads = by_name(people.loads(vote.roll, vote.marks))
   live waiting = @loads.count(
-    load => load.has_hand() and not vote.hands.has(load.name) and not vote.gone.has(load.name)
+    load => load.shares > 0 and not vote.hands.has(load.name) and not vote.gone.has(load.name)
   )
 
   action close() {
@@ -66,7 +67,12 @@ pub view Hands(vote: Vote) {
     <RollNotice vote={vote} on.restart={drop_hands(:restart_vote)}/>
     <ul class="voters">
       for load in @loads {
-        <VoterCard load={load} hand={vote.hands.get(load.name)} is_gone={vote.gone.has(load.name)}/>
+        <VoterCard
+          load={load}
+          marks={vote.marks}
+          hand={vote.hands.get(load.name)}
+          is_gone={vote.gone.has(load.name)}
+        />
       }
     </ul>
     <footer class="row">
@@ -118,9 +124,10 @@ view RollNotice(vote: Vote, on.restart) {
   }
 }
 
-view VoterCard(load: Load, hand: Hand?, is_gone: Bool) {
+view VoterCard(load: Load, marks: Map<Text, Hand>, hand: Hand?, is_gone: Bool) {
   apartments = load.seats.filter(seat => seat.instruction is none).map(seat => seat.apartment)
-  by_hand = if load.instructed_shares > 0 { " by hand" } else { "" }
+  by_hand = if load.instructed_shares + load.marked_shares > 0 { " by hand" } else { "" }
+  note = departure_note(is_gone and load.shares > 0, hand)
 
   <li
     class="person"
@@ -130,13 +137,23 @@ view VoterCard(load: Load, hand: Hand?, is_gone: Bool) {
     <Avatar name={load.name} class="wide-only" aria-hidden="true"/>
     <div class="who">
       <strong>{load.name}</strong>
-      <Tags
-        own={apartments.filter(it => it.owner == load.name)}
-        held={apartments.filter(it => it.owner != load.name)}
-        is_lit={hand is not none or not is_gone}
-      />
+      for apartment in apartments.sorted_by(it => it.owner != load.name) {
+        <MarkMenu
+          apartment={apartment}
+          is_own={apartment.owner == load.name}
+          mark={marks.get(apartment.label)}
+          is_lit={hand is not none or not is_gone or marks.has(apartment.label)}
+          is_locked={is_gone}
+        />
+      }
       if load.has_hand() {
-        <small>"{wording.shares(load.shares)}{by_hand}{departure_note(is_gone, hand)}"</small>
+        <small>"{wording.shares(load.shares)}{by_hand}{note}"</small>
+      }
+      if load.marked_shares > 0 {
+        <div class="marked">
+          "{wording.shares(load.marked_shares)} marked"
+          if is_gone { ", still counted after leaving" }
+        </div>
       }
       if load.instructed_shares > 0 { <Instructed load={load} is_gone={is_gone}/> }
     </div>

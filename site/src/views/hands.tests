@@ -10,7 +10,7 @@ test "each hand carries its person's shares once, however often it's tapped" {
   tab = open_quorate_sample()
   open_vote(tab, "Roof", "Simple majority")
   expect verdict(tab) == "Waiting for hands"
-  expect tab.texts(css(".tag"))[..5] == ["1A", "for 2C", "for 6A", "1D", "3C"]
+  expect tab.texts(css(".apartment"))[..5] == ["1A", "2C by proxy", "6A by proxy", "1D", "3C"]
   tab.double_click("Ana Ortega: For")
   tab.click("Dev Patel: For")
   tab.click("Dev Patel: Against")
