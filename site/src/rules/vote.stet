@@ -120,8 +120,6 @@ pub fn Vote.question(self) -> Question {
 
 pub fn Seat.is_voted_by(self, name: Str) -> Bool { @voter is some(voter) and voter.name == name }
 
-pub fn Seat.is_up_to(self, name: Str) -> Bool { @instruction is none and @is_voted_by(name) }
-
 pub fn Vote.follows_hand(self, seat: Seat) -> Bool {
   seat.instruction is none and not @marks.has(seat.apartment.label)
 }
@@ -135,7 +133,7 @@ pub fn Vote.set_hand(edit self, name: Str, hand: Hand?) {
   claim every other: Name { other == name or @hands.get(other) == old @hands.get(other) }
 
   if not @roll.any(seat => seat.is_voted_by(name)) { fail HandRefusal.carries_nothing(name) }
-  if not @roll.any(seat => seat.is_up_to(name)) { fail HandRefusal.only_instructed(name) }
+  if not @roll.any(seat => seat.is_voted_by(name) and seat.instruction is none) { fail HandRefusal.only_instructed(name) }
   if @gone.has(name) { fail HandRefusal.has_left(name) }
   if hand is some(raised) { @hands[name] = raised } else { _ = @hands.swap_remove(name) }
 }

@@ -10,7 +10,7 @@ var pointed_at: Name? = none
 
 pub fn point_at(name: Name?) { @pointed_at = name }
 
-pub data Light { seat: Seat, tone: Tone }
+pub data Light { seat: Seat, tone: Tone, follows_hand: Bool = true }
 
 pub fn lit_by_attendance(roll: [Seat]) -> List<Light> {
   roll.map(seat => Light { seat, tone: attendance_tone(seat) })
@@ -48,7 +48,9 @@ view Pane(light: Light) {
 
   <div
     class="window tone-{light.tone.name}"
-    class.is-carried={@pointed_at is some(name) and light.seat.is_up_to(name)}
+    class.is-carried={
+      @pointed_at is some(name) and light.follows_hand and light.seat.is_voted_by(name)
+    }
     style.flex-grow="{apartment.share}"
     data-tip={describe(light.seat)}
   >

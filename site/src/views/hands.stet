@@ -42,9 +42,10 @@ pub view Hands(vote: Vote) {
     skip if running
 
     seen = copy desk.current
-    if vote.hands.is_empty()
+    counted = if vote.marks.is_empty() { "hands" } else { "hands and marks" }
+    if (vote.hands.is_empty() and vote.marks.is_empty())
         or await dialog.confirm(
-          "Discard the hands counted so far?",
+          "Discard the {counted} counted so far?",
           accept: "Discard",
           decline: "Keep counting",
           is_destructive: true,

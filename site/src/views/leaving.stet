@@ -59,13 +59,19 @@ fn receiver_hint(typed: Str, meant: Person?, leaver: Person, passable: [Apartmen
   "{person.name} will vote for {wording.labels(passable)}."
 }
 
+table shares_at_stake(has_instructions: Bool, has_marks: Bool) -> Str {
+  false | false => "these shares"
+  true  | false => "the shares with no instruction"
+  false | true  => "the shares with no mark"
+  true  | true  => "the shares with no instruction or mark"
+}
+
 view Warnings(leaver: Person) {
   if desk.current.open_vote is some(vote)
       and not vote.hands.has(leaver.name)
-      and vote.roll.any(seat => seat.is_up_to(leaver.name)) {
-    is_instructed =
-      vote.roll.any(seat => seat.is_voted_by(leaver.name) and seat.instruction is not none)
-    at_stake = if is_instructed { "the shares with no instruction" } else { "these shares" }
+      and vote.roll.any(seat => seat.is_voted_by(leaver.name) and vote.follows_hand(seat)) {
+    load = people.load_of(vote.roll, vote.marks, leaver.name)
+    at_stake = shares_at_stake(load.instructed_shares > 0, load.marked_shares > 0)
 
     <p class="alert danger">
       "{leaver.name} has no hand in the open vote. Record it first, or {at_stake} drop out of "

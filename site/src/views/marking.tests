@@ -68,6 +68,45 @@ test "on an item, only the apartments with no instruction can be marked" {
   expect legend(tab)[..3] == ["For 20", "Against 25", "Abstained 15"]
 }
 
+test "a leaver is warned only about the shares that her hand still carries" {
+  tab = open_three_slips()
+  number = each(2, 3)
+  open_item(tab, number)
+  for label in ["1", "4"] { mark_apartment(tab, label, "For") }
+  go_to(tab, "Door")
+  tab.click("Leave: Ana Ruiz")
+  expect not tab.screen().contains("has no hand in the open vote")
+  tab.click("Cancel")
+  tab.click("Leave: Ben Cole")
+  lacking = if number == 2 { "instruction or mark" } else { "mark" }
+  expect tab.has_text(css("dialog"), "Ben Cole has no hand in the open vote.")
+  expect tab.has_text(css("dialog"), "or the shares with no {lacking} drop out")
+}
+
+test "pointing at a voter outlines no window that's marked or instructed" {
+  tab = open_three_slips()
+  open_item(tab, 2)
+  mark_apartment(tab, "4", "Against")
+  tab.hover(css(".who strong", text: "Ben Cole"))
+  expect tab.texts(css(".window.is-carried")) == ["2"]
+}
+
+test "a mark isn't discarded without asking, unless it has been taken off" {
+  tab = open_hall_vote()
+  mark_apartment(tab, "4", "Against")
+  if each(false, true) {
+    mark_apartment(tab, "4", "Take the mark off")
+    tab.click("Cancel the vote")
+  } else {
+    tab.click("Cancel the vote")
+    expect tab.is_visible("Discard the hands and marks counted so far?")
+    tab.click("Discard")
+  }
+
+  open_vote(tab, "Paint the hall", "Simple majority")
+  expect legend(tab)[..4] == ["For 0", "Against 0", "Abstained 0", "No hand 88"]
+}
+
 test "on a phone, a finger can hit each apartment and each choice, and nothing runs off the side" {
   set_time_limit(120s)
   long_label = "Grundstücksverwaltungsgesellschaftsgebäude"

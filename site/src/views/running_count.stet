@@ -1,6 +1,6 @@
 // The open vote as it stands: each window in the color of its hand, and the shares so far.
 import ../rules/tally { Tally }
-import ../rules/vote { Stance, Vote }
+import ../rules/vote { Seat, Stance, Vote }
 import ../wording
 import ./facade { Facade, Light }
 import ./share_bar { Part, ShareBar, Tone }
@@ -17,7 +17,7 @@ pub view RunningCount(vote: Vote) {
   live counted = tally.count(vote)
 
   <aside class="scene dark" aria-label="The count so far">
-    <Facade lights={vote.roll.map(seat => Light { seat, tone: tone_of(vote.stance(seat)) })}/>
+    <Facade lights={vote.roll.map(seat => light_for(vote, seat))}/>
     <section class="gauge">
       <p class="verdict" class.is-met={@counted.outcome is :carried} role="status">
         {forecast(@counted)}
@@ -29,6 +29,10 @@ pub view RunningCount(vote: Vote) {
       <TallyBar counted={@counted}/>
     </section>
   </aside>
+}
+
+fn light_for(vote: Vote, seat: Seat) -> Light {
+  Light { seat, tone: tone_of(vote.stance(seat)), follows_hand: vote.follows_hand(seat) }
 }
 
 fn forecast(counted: Tally) -> Text {
