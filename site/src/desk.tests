@@ -2,7 +2,7 @@
 import test_tabs { BrowserTab, css, open_tab }
 import ./helpers {
   change_item, check_in, correct, open_item, open_three_slips, go_to, legend, open_quorate_sample,
-  open_three_items, open_vote, standing,
+  open_three_items, open_vote, standing, leave, mark_apartment, open_hall_vote,
 }
 
 with test_tabs
@@ -112,6 +112,53 @@ test "check-ins and hands from two tabs all count, though neither has heard of t
   behind_the_back_of(tab, other => other.click("Mei Chen: For"))
   tab.click("Hiro Tanaka: Against")
   expect legend(tab)[..2] == ["For 76", "Against 60"]
+}
+
+test "so do marks, whether they cross with a hand or with another mark" {
+  tab = open_hall_vote()
+  behind_the_back_of(tab, other => other.click("Ben Cole: For"))
+  mark_apartment(tab, "4", "Against")
+  behind_the_back_of(tab, other => mark_apartment(other, "G1", "Abstain"))
+  mark_apartment(tab, "3", "Against")
+  behind_the_back_of(tab, other => mark_apartment(other, "1", "For"))
+  tab.click("Ana Ruiz: Against")
+  expect legend(tab)[..4] == ["For 25", "Against 39", "Abstained 6", "No hand 18"]
+}
+
+test "a mark that's chosen for one motion isn't counted for the next" {
+  tab = open_quorate_sample()
+  open_vote(tab, "Roof", "Simple majority")
+  tab.click("Mark apartment 2C")
+  if each(false, true) {
+    move_on_to_lift(open_tab("/"))
+    expect not tab.is_visible(css("[role=menu]"))
+  } else {
+    behind_the_back_of(tab, move_on_to_lift)
+    tab.click(css("[role=menu] button", text: "Against"))
+    expect tab.is_visible(refusals.outdated)
+  }
+
+  expect tab.texts(css("h2")) == ["Lift"] and legend(tab)[..2] == ["For 86", "Against 0"]
+}
+
+test "a mark is refused if another tab has just checked its voter out" {
+  tab = open_hall_vote()
+  behind_the_back_of(tab, other => {
+    go_to(other, "Door")
+    leave(other, "Ben Cole")
+  })
+
+  mark_apartment(tab, "4", "For")
+  expect tab.is_visible("Ben Cole has left the room.") and legend(tab)[0] == "For 0"
+}
+
+test "a vote isn't filled in, closed or canceled past a mark that this tab hasn't seen" {
+  button = each("Everyone else: For", "Close the vote", "Cancel the vote")
+  tab = open_hall_vote()
+  if button == "Close the vote" { tab.click("Everyone else: Abstain") }
+  behind_the_back_of(tab, other => mark_apartment(other, "4", "Against"))
+  tab.click(button)
+  expect tab.is_visible(refusals.outdated) and legend(tab)[..2] == ["For 0", "Against 25"]
 }
 
 test "a tap on one item doesn't open another that has taken its number" {

@@ -6,6 +6,7 @@ import ./meeting { Meeting }
 import ./register { Name }
 import ./room { Room }
 import ./step { Step }
+import ./vote { Vote }
 
 pub data Tap { step: Step, seen: Meeting }
 
@@ -24,7 +25,7 @@ pub fn Tap.apply_to(self, edit newest: Meeting, now: Moment) -> Bool {
   // Nothing is done to a building that she hasn't seen, so no old name or rule can come back.
   claim if succeeds and result { is_same_building(@seen, old newest) }
 
-  // No result is declared, and no hands are discarded, but those that she saw.
+  // No result is declared, and no hands or marks are discarded, but those that she saw.
   claim if newest.closed_votes != old newest.closed_votes {
     newest.closed_votes.last() == @seen.open_vote
   }
@@ -36,12 +37,14 @@ pub fn Tap.apply_to(self, edit newest: Meeting, now: Moment) -> Bool {
   // A hand counts only in the vote that it was tapped for, and with the shares that it showed.
   claim if (old newest.open_vote) is some(before) and newest.open_vote is some(after) {
     every name: Name {
-      after.hands.get(name) == before.hands.get(name)
-        or (@seen.open_vote is some(shown)
-          and shown.item_number == before.item_number
-          and shown.motion == before.motion
-          and shown.opened_at == before.opened_at
-          and shown.roll == before.roll)
+      after.hands.get(name) == before.hands.get(name) or has_open(@seen, before)
+    }
+  }
+
+  // So does a mark.
+  claim if (old newest.open_vote) is some(before) and newest.open_vote is some(after) {
+    every label: Text {
+      after.marks.get(label) == before.marks.get(label) or has_open(@seen, before)
     }
   }
 
@@ -91,8 +94,8 @@ fn Tap.is_outdated_by(self, newest: Meeting) -> Bool {
   }
 
   match @step {
-    // Two tabs may take different people's hands in one vote.
-    :floor(:set_hand(_, _)) => @seen.open_vote?.motion != newest.open_vote?.motion
+    // Two tabs may take different people's hands and marks in one vote.
+    :floor(:set_hand(_, _) | :set_mark(_, _)) => @seen.open_vote?.motion != newest.open_vote?.motion
       or @seen.open_vote?.item_number != newest.open_vote?.item_number
       or @seen.open_vote?.opened_at != newest.open_vote?.opened_at
       or @seen.open_vote?.roll != newest.open_vote?.roll
@@ -124,6 +127,14 @@ fn Tap.is_item_outdated(self, number: Int, newest: Meeting) -> Bool {
 
 fn agrees_with(room: Room, other: Room, item: ItemId) -> Bool {
   room.slips.all((owner, slip) => slip.instructions.get(item) == other.instruction(owner, item))
+}
+
+spec fn has_open(seen: Meeting, vote: Vote) -> Bool {
+  seen.open_vote is some(shown)
+    and shown.item_number == vote.item_number
+    and shown.motion == vote.motion
+    and shown.opened_at == vote.opened_at
+    and shown.roll == vote.roll
 }
 
 spec fn has_same_instructions(a: Meeting, b: Meeting, number: Int) -> Bool {
