@@ -1,10 +1,10 @@
-// A meeting with an agenda and instructed slips, from the door to the record.
+// Meetings with an agenda, instructed slips and marked apartments, from the door to the record.
 import test_tabs { BrowserTab, css, open_tab }
 import ./refusals
 import ./helpers {
   agenda_of, change_item, check_in, close_vote, correct, go_to, hand_over, in_correction,
   instructions_on_file, leave, legend, open_item, open_slips, open_three_slips, open_vote,
-  record_slip, standing,
+  record_slip, standing, mark_apartment, open_hall_vote,
 }
 
 with test_tabs
@@ -164,4 +164,108 @@ test "the floor has no instructions, and a correction is refused once another ta
   expect tab.is_visible(refusals.outdated)
   expect agenda_of(other)[1] == "2. Approve the accounts"
   expect instructions_on_file(other)[1] == "Against on item 2"
+}
+
+test "an apartment that's marked against its proxy's hand counts so, in that vote alone" {
+  tab = open_hall_vote()
+  expect count(tab) == "0 0 0 88 12"
+  tab.click("Ben Cole: For")
+  mark_apartment(tab, "4", "Against")
+  expect count(tab) == "35 25 0 28 12" and standing(tab, "Ben Cole") == "35 shares by hand"
+  tab.click("Everyone else: Against")
+  expect close_vote(tab) == "Rejected" and results(tab) == ["35 for, 53 against"]
+
+  go_to(tab, "Minutes")
+  tab.click("Spreadsheet")
+  sheet = tab.downloads()[0].text().lines()
+  expect sheet[3] == "1,Paint the hall,Rejected,3,Cy Dorn,14,Ben Cole,Proxy,For,,"
+  expect sheet[4] == "1,Paint the hall,Rejected,4,Dov Stern,25,Ben Cole,Proxy,Against,,"
+  open_vote(tab, "Paint the stairs", "Simple majority")
+  expect count(tab) == "0 0 0 88 12"
+}
+
+test "a mark is left alone when its voter's hand is given, changed or cleared" {
+  tab = open_hall_vote()
+  mark_apartment(tab, "G1", "Abstain")
+  tab.click("Everyone else: For")
+  expect count(tab) == "82 0 6 0 12"
+  tab.click("Ben Cole: Against")
+  expect count(tab) == "28 54 6 0 12"
+  tab.click("Clear the hand of Ben Cole")
+  expect count(tab) == "28 0 6 54 12"
+}
+
+test "a mark can be changed and taken off, and Undo brings it back past a reload" {
+  tab = open_hall_vote()
+  tab.click("Ben Cole: For")
+  for choice in ["Against", "Abstain"] { mark_apartment(tab, "4", choice) }
+  expect count(tab) == "35 0 25 28 12" and tab.is_visible("Apartment 4 was marked “Abstain”")
+  mark_apartment(tab, "4", "Take the mark off")
+  expect count(tab) == "60 0 0 28 12" and tab.is_visible("The mark on apartment 4 was taken off")
+  tab.click("Undo")
+  expect count(tab) == "35 0 25 28 12"
+  tab.reload()
+  expect count(tab) == "35 0 25 28 12"
+}
+
+test "a voter whose only apartment is marked is skipped, and isn't missed at the close" {
+  tab = open_hall_vote()
+  mark_apartment(tab, "1", "Against")
+  expect tab.is_visible("Everyone else (2):")
+  tab.click("Everyone else: For")
+  expect count(tab) == "78 10 0 0 12"
+  mark_apartment(tab, "1", "Take the mark off")
+  expect count(tab) == "78 0 0 10 12"
+  mark_apartment(tab, "1", "Against")
+  expect close_vote(tab) == "Carried" and results(tab) == ["78 for, 10 against"]
+}
+
+test "a mark stands when its proxy walks out with no hand, and his other shares drop out" {
+  tab = open_hall_vote()
+  mark_apartment(tab, "4", "For")
+  go_to(tab, "Door")
+  leave(tab, "Ben Cole")
+  expect count(tab) == "25 0 0 28 47"
+  tab.click("Everyone else: For")
+  expect close_vote(tab) == "Carried"
+  go_to(tab, "Minutes")
+  expect tab.has_text(css(".result > p"), "With 53 of 100 shares represented")
+  expect line_for(tab, 4) == "4|Dov Stern|25|Ben Cole|Proxy|For"
+  for position in [2, 3, 7] {
+    expect line_for(tab, position)
+      .ends_with("|Nobody: Ben Cole left without voting||Not represented")
+  }
+}
+
+test "a vote with a mark and no hands asks before it's canceled or started again" {
+  tab = open_hall_vote()
+  mark_apartment(tab, "2", "Against")
+  for button in ["Cancel the vote", "Keep counting"] { tab.click(button) }
+  expect count(tab) == "0 15 0 73 12"
+  check_in(tab, "Eva Holm")
+  go_to(tab, "Vote")
+  for button in ["Start this vote again", "Discard"] { tab.click(button) }
+  expect count(tab) == "0 0 0 100 0"
+}
+
+test "an owner's two apartments can differ" {
+  tab = open_hall_vote()
+  tab.click("Cancel the vote")
+  check_in(tab, "Cy Dorn")
+  open_vote(tab, "Paint the hall", "Simple majority")
+  tab.click("Cy Dorn: For")
+  mark_apartment(tab, "G1", "Against")
+  tab.click("Everyone else: For")
+  expect close_vote(tab) == "Carried" and results(tab) == ["82 for, 6 against"]
+  go_to(tab, "Minutes")
+  expect line_for(tab, 3) == "3|Cy Dorn|14|Cy Dorn|Owner|For"
+  expect line_for(tab, 7) == "G1|Cy Dorn|6|Cy Dorn|Owner|Against"
+}
+
+test "a mark in one tab and a hand in another show in both" {
+  tab = open_hall_vote()
+  other = open_tab("/")
+  mark_apartment(tab, "4", "Against")
+  other.click("Ben Cole: For")
+  expect count(tab) == "35 25 0 28 12" and count(other) == "35 25 0 28 12"
 }
