@@ -225,6 +225,28 @@ pub fn Meeting.apply(edit self, step: Step, now: Moment) {
     }
   }
 
+  // An apartment counts as it's marked from that tap, and no other apartment's count moves.
+  claim if succeeds and step is :floor(:set_mark(label, mark)) {
+    (old @open_vote) is some(before) and @open_vote is some(after) and every seat in before.roll {
+      if seat.apartment.label != label {
+        after.stance(seat) == before.stance(seat)
+      } else if mark is some(hand) {
+        after.stance(seat) == stance_of(hand)
+      }
+    }
+  }
+
+  // It goes on counting so, whatever happens to its voter's hand and whoever comes or goes.
+  claim if (old @open_vote) is some(before)
+      and @open_vote is some(after)
+      and step is not :floor(:restart_vote | :set_mark(_, _)) {
+    every seat in before.roll {
+      if before.marks.get(seat.apartment.label) is some(hand) {
+        after.roll.has(seat) and after.stance(seat) == stance_of(hand)
+      }
+    }
+  }
+
   // A share that has dropped out of a vote comes back into it only when its voter does.
   claim if (old @open_vote) is some(before) and @open_vote is some(after) {
     every seat in before.roll {

@@ -133,7 +133,10 @@ pub fn Vote.set_hand(edit self, name: Str, hand: Hand?) {
   claim every other: Name { other == name or @hands.get(other) == old @hands.get(other) }
 
   if not @roll.any(seat => seat.is_voted_by(name)) { fail HandRefusal.carries_nothing(name) }
-  if not @roll.any(seat => seat.is_voted_by(name) and seat.instruction is none) { fail HandRefusal.only_instructed(name) }
+  if not @roll.any(seat => seat.is_voted_by(name) and seat.instruction is none) {
+    fail HandRefusal.only_instructed(name)
+  }
+
   if @gone.has(name) { fail HandRefusal.has_left(name) }
   if hand is some(raised) { @hands[name] = raised } else { _ = @hands.swap_remove(name) }
 }
