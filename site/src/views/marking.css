@@ -11,13 +11,14 @@
   font-size: 0.8rem;
   font-weight: 600;
   white-space: normal;
+  /* It's disabled once its voter has left, but still has to be read. */
+  opacity: 1;
 }
 
 /* An icon for each of several hundred apartments would be slower to draw. */
 .apartment::after { content: ""; border: 0.25rem solid transparent; border-top-color: currentColor; border-bottom: 0; }
 
-/* A share that still counts stays bright, even once its voter has left. */
-.apartment.is-lit { background: var(--tone); color: var(--night); opacity: 1; }
+.apartment.is-lit { background: var(--tone); color: var(--night); }
 
 .about { margin: 0; padding: 0.4rem 0.6rem; color: var(--muted-foreground); overflow-wrap: anywhere; }
 
