@@ -523,6 +523,9 @@ fn Meeting.apply_on_floor(edit self, step: FloorStep, now: Moment) {
 }
 
 fn Meeting.amend(edit self, amendment: Amendment) {
+  claim (amendment is :respell(name, corrected) and name == corrected)
+    or succeeds == expected.is_fair_amendment(old self, amendment)
+
   claim if succeeds and amendment is not :respell(_, _) {
     every owner: Name {
       identical(@room.slips.get(owner), expected.kept_slip(old self, self, owner))
@@ -551,6 +554,7 @@ fn Meeting.amend(edit self, amendment: Amendment) {
         fail DoorRefusal.name_taken(corrected)
       }
 
+      prove name == corrected or not expected.is_known(self, corrected)
       @room.respell(name, corrected)
       @register.respell(name, corrected)
     }

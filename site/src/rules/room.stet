@@ -198,6 +198,13 @@ pub fn Room.withdraw_proxy(edit self, owner: Str) {
 // The same person goes on under a corrected name, with her place in the room and her slips.
 pub fn Room.respell(edit self, name: Str, corrected: Str) {
   claim if fails { identical(self, old self) }
+  claim if succeeds { not old @slips.has(corrected) }
+  claim if fails {
+    @present.has(corrected)
+      or @slips.has(corrected)
+      or any _, slip in @slips { slip.proxy == corrected }
+  }
+
   claim if succeeds { not @present.has(name) and not @slips.has(name) }
   claim if succeeds { @present.has(corrected) == old @present.has(name) }
   claim if succeeds {
@@ -224,6 +231,10 @@ pub fn Room.respell(edit self, name: Str, corrected: Str) {
   for _, edit slip in @slips {
     if slip.proxy == name { slip.proxy = corrected }
     if slip.substitute == name { slip.substitute = corrected }
+  }
+
+  prove every owner: Name {
+    identical(@slips.get(owner), respelled_slip(old @slips.get(owner), name, corrected))
   }
 
   if @slips.swap_remove(name) is some(slip) { @slips[corrected] = slip }
