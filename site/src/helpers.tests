@@ -119,21 +119,19 @@ pub fn agenda_of(tab: BrowserTab) -> List<Text> {
   tab.texts(css(".item strong"))
 }
 
-fn open_seven_apartments() -> BrowserTab {
-  open_building("""
-    1,Ana Ruiz,10
-    2,Ben Cole,15
-    3,Cy Dorn,14
-    4,Dov Stern,25
-    5,Eva Holm,12
-    6,Finn Ward,18
-    G1,Cy Dorn,6
-    """)
-}
+pub const seven_apartments = """
+  1,Ana Ruiz,10
+  2,Ben Cole,15
+  3,Cy Dorn,14
+  4,Dov Stern,25
+  5,Eva Holm,12
+  6,Finn Ward,18
+  G1,Cy Dorn,6
+  """
 
 // Nobody is in the room, and there are no slips.
 pub fn open_three_items() -> BrowserTab {
-  tab = open_seven_apartments()
+  tab = open_building(seven_apartments)
   add_items(tab, "Approve the accounts", "Simple majority")
   add_items(tab, "Repair the roof", "Two thirds")
   add_items(tab, "Paint the hall", "Simple majority")
@@ -191,11 +189,17 @@ pub fn correct(tab: BrowserTab, owner: Str, mark: Str) {
 
 pub fn in_correction(mark: Str) -> Text { css("[role=alertdialog] [aria-label='{mark}']") }
 
-// Where each of the cases on marks starts. Ana has 10 shares, Finn 18, and Ben 60 with his slips.
-pub fn open_hall_vote() -> BrowserTab {
-  tab = open_seven_apartments()
+// Ana is in the room with 10 shares, Finn with 18, and Ben with 60, counting Cy's and Dov's slips.
+pub fn open_two_slips() -> BrowserTab {
+  tab = open_building(seven_apartments)
   for owner in ["Cy Dorn", "Dov Stern"] { record_slip(tab, owner, "Ben Cole") }
   for name in ["Ana Ruiz", "Ben Cole", "Finn Ward"] { check_in(tab, name) }
+  tab
+}
+
+// Where each of the cases on marks starts.
+pub fn open_hall_vote() -> BrowserTab {
+  tab = open_two_slips()
   open_vote(tab, "Paint the hall", "Simple majority")
   tab
 }
@@ -203,4 +207,10 @@ pub fn open_hall_vote() -> BrowserTab {
 pub fn mark_apartment(tab: BrowserTab, label: Str, choice: Str) {
   tab.click("Mark apartment {label}")
   tab.click(css("[role=menu] button", text: choice))
+}
+
+pub fn paste_list(tab: BrowserTab, list: Str) {
+  go_to(tab, "Building")
+  tab.click("Import a list")
+  tab.type("Apartment, owner, share", list)
 }

@@ -1,5 +1,5 @@
 import test_tabs { css }
-import ../helpers { go_to, open_sample, standing }
+import ../helpers { go_to, open_sample, open_two_slips, paste_list, standing }
 
 with test_tabs
 
@@ -56,4 +56,22 @@ test "the preview quotes a line that it skips as headings, even if that's the on
   expect tab.is_visible(note) and tab.is_disabled("Use this list")
   tab.type("Apartment, owner, share", "Shop,Ana Ruiz,n/a\n1,Sean O'Neil,10\n2,Sean O’Neil,15")
   expect tab.is_visible("2 apartments, 1 owner and 25 shares. {note}")
+}
+
+test "a list with ditto marks is refused at the first of them, however many there are" {
+  rest = each(`2,",15|3,",14|4,Dov Stern,25`, `2,",15|3,Cy Dorn,14|4,",25`, `2,",15|3,Cy Dorn,14`)
+  tab = open_two_slips()
+  paste_list(tab, "1,Ana Ruiz,10|{rest}".replace("|", "\n").replace(",", each(",", "\t")))
+  expect tab.has_text(css("dialog .alert"), "Line 2: a quotation mark is out of place")
+  expect tab.is_disabled("Use this list")
+  tab.click("Cancel")
+  expect tab.is_visible("7 apartments with 100 shares")
+}
+
+test "a quoted cell may have a line break, the separator or a quotation mark" {
+  tab = open_two_slips()
+  paste_list(tab, "1,\"Ana Ruiz\nLeo Ruiz\",10\n2,\"Cole, Ben\",15\n4,\"Dov \"\"D\"\" Stern\",25")
+  expect tab.is_visible("3 apartments, 3 owners and 50 shares.")
+  tab.click("Use this list")
+  expect tab.texts(css("tbody .wrap")) == ["Ana Ruiz Leo Ruiz", "Cole, Ben", `Dov "D" Stern`]
 }
