@@ -60,3 +60,62 @@ test "headings are still recognized, even with a number in them" {
   heading = each("Share", "Tantièmes /1000", "%", "‰", "# of shares", "(share of 100)", "持分")
   expect parse("Lot;Owner;{heading}\n1;Cy;60", []).headings == ["Lot", "Owner", heading]
 }
+
+type Writing = plain | quoted | with_separator | with_quotes | on_two_lines
+type Layout { separator: Text, line_end: Text }
+
+fn Layout.cell(self, word: Str, writing: Writing) -> Text {
+  match writing {
+    :plain => word
+    :quoted => "\"{word}\""
+    :with_separator => "\"{word}{@separator} rear\""
+    :with_quotes => "\"{word} \"\"B\"\"\""
+    :on_two_lines => "\"{word}{@line_end}rear\""
+  }
+}
+
+fn Layout.list(self, rows: [List<Text>]) -> Text {
+  rows.map(cells => cells.join(@separator)).join(@line_end)
+}
+
+fn any_separator() -> Text { each(",", ";", "\t", "|") }
+
+fn any_writing() -> Writing { Writing.all[each(0..Writing.all.size)] }
+
+fn shares_in(text: Str) -> List<Int>? {
+  imported = parse(text, []) catch _ { return none }
+  imported.register.apartments.map(apartment => Int(apartment.share))
+}
+
+test "no apartment's line is folded into another's, whichever cells are ditto marks" {
+  layout = Layout { separator: any_separator(), line_end: each("\n", "\r\n", "\r") }
+  owner = layout.cell("Ana", any_writing())
+
+  // Each bit stands for one of the nine cells.
+  for dittos in 0..512 {
+    var rows = List.filled_by<List<Text>>(3, row => ["A{row}", owner, "{row + 1}"])
+    for cell in 0..9 {
+      if (dittos >> cell) & 1 == 1 { rows[cell / 3][cell % 3] = "\"" }
+    }
+
+    expect shares_in(layout.list(rows)) == if dittos == 0 { some([1, 2, 3]) } else { none }
+  }
+}
+
+fn refused_at(text: Str) -> Int? {
+  _ = parse(text, []) catch bad_line { return bad_line.number }
+  none
+}
+
+test "a ditto for an owner is refused at its own line, whatever is quoted before or after it" {
+  layout = Layout { separator: any_separator(), line_end: each("\n", "\r\n") }
+  (before, after) = (any_writing(), any_writing())
+  text = layout.list([
+    ["1", layout.cell("Ana", before), "10"],
+    [layout.cell("2", before), "\"", "15"],
+    ["3", layout.cell("Cy", after), "14"],
+    ["4", each("Dov", "\"", "\" "), "25"],
+  ])
+
+  expect refused_at(text) == if before is :on_two_lines { 4 } else { 2 }
+}
