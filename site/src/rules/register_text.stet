@@ -3,6 +3,8 @@ import csv
 import unicode
 import ./register { Apartment, Name, Register, Share, begins_with_digit, closest, key_of, tidy }
 
+const stray_quote = "a quotation mark is out of place"
+
 pub data BadLine { number: Int, reason: Text }
 
 // `headings` has the cells of a first line that was skipped.
@@ -38,18 +40,40 @@ pub fn parse(text: Str, known: [Name]) -> Imported fails BadLine {
 fn filled_rows(text: Str) -> List<(Int, List<Text>)> fails BadLine {
   separator = csv.guess_separator(text)
   repaired = csv.repair(text, separator, leniency: csv.Leniency { quotes: :allow_bare })
+  run_on = run_on_line(repaired, separator)
   var reader = csv.reader(repaired, separator), rows = List<(Int, List<Text>)>()
   loop {
     has_row = reader.next() catch problem {
-      fail BadLine { number: problem.line, reason: "a quotation mark is out of place" }
+      // A cell that has run on is only noticed at the next quotation mark, which may be a good one.
+      number = min(problem.line, run_on else problem.line)
+      fail BadLine { number, reason: stray_quote }
     }
 
-    if not has_row { return rows }
+    if not has_row { break }
 
     var cells = reader.row.map(cell => tidy(cell))
     while cells.last() == "" { _ = cells.pop() }
     if not cells.is_empty() { rows.push((reader.line, cells)) }
   }
+
+  if run_on is some(number) {
+    fail BadLine { number, reason: "{stray_quote}, or a quoted cell takes in the next line" }
+  }
+
+  rows
+}
+
+// The first line to begin a quoted cell that has both a line break and the separator in it. Such a
+// cell may have swallowed an apartment, as it does if its quotation marks are really ditto marks.
+fn run_on_line(strict_csv: Str, separator: csv.Separator) -> Int? {
+  var line = 1, is_quoted = false
+  for part in strict_csv.replace("\"\"", "").split('"') {
+    if is_quoted and part.has(separator) and (part.has('\n') or part.has('\r')) { return line }
+    line += part.bytes.count(byte => byte == '\n')
+    is_quoted = not is_quoted
+  }
+
+  none
 }
 
 // A first row that could be an apartment with a mistyped share mustn't be skipped as headings.

@@ -98,7 +98,16 @@ test "no apartment's line is folded into another's, whichever cells are ditto ma
       if (dittos >> cell) & 1 == 1 { rows[cell / 3][cell % 3] = "\"" }
     }
 
-    expect shares_in(layout.list(rows)) == if dittos == 0 { some([1, 2, 3]) } else { none }
+    shares = shares_in(layout.list(rows)) else {
+      expect dittos != 0
+      continue
+    }
+
+    // A line of nothing but dittos lists no apartment, and may pass for a blank one or for
+    // headings.
+    expect dittos == 0 or rows.any(cells => cells.all(cell => cell == "\""))
+    listed = rows.filter(cells => cells[0] != "\"" or cells[2] != "\"")
+    expect shares.map(share => "{share}") == listed.map(cells => cells[2])
   }
 }
 
