@@ -2,7 +2,8 @@
 import test_tabs { BrowserTab, css, open_tab }
 import ./helpers {
   change_item, check_in, correct, open_item, open_three_slips, go_to, legend, open_quorate_sample,
-  open_three_items, open_vote, standing, leave, mark_apartment, open_hall_vote,
+  open_three_items, open_vote, standing, leave, mark_apartment, open_hall_vote, open_slips,
+  open_two_slips, paste_list, seven_apartments, type_and_press,
 }
 
 with test_tabs
@@ -24,13 +25,15 @@ fn move_on_to_lift(tab: BrowserTab) {
   tab.click("Dev Patel: For")
 }
 
-fn respell_ruth(tab: BrowserTab) {
+fn respell(tab: BrowserTab, label: Str, corrected: Str) {
   go_to(tab, "Building")
-  tab.click("Change 6A")
+  tab.click("Change {label}")
   tab.click("Correct the owner's name")
-  tab.type("Name", "Ruth Alder")
+  tab.type("Name", corrected)
   tab.click("Save")
 }
+
+fn respell_ruth(tab: BrowserTab) { respell(tab, "6A", "Ruth Alder") }
 
 fn lower_quorum(tab: BrowserTab) {
   go_to(tab, "Building")
@@ -187,4 +190,68 @@ test "a check-in isn't held up by another tab's change to the agenda" {
   behind_the_back_of(tab, other => change_item(other, 1, "Move down"))
   tab.click("Check in Finn Ward")
   expect standing(tab, "Finn Ward") == "Here, with 18 shares"
+}
+
+test "an import that was left open doesn't bring back an owner's old name, and drop his slip" {
+  list = seven_apartments.replace("Holm,12", "Holm,13")
+  tab = open_two_slips()
+  paste_list(tab, list)
+  other = open_tab("/")
+  respell(other, "4", "Dov Stein")
+  tab.click("Use this list")
+  expect tab.is_visible(refusals.outdated) and other.texts(css("tbody .wrap"))[3] == "Dov Stein"
+  go_to(other, "Door")
+  expect legend(other) == ["In person 43", "By proxy 45", "Not represented 12"]
+
+  tab.click("Cancel")
+  paste_list(tab, list.replace("Stern", "Stein"))
+  tab.click("Use this list")
+  expect tab.is_visible("7 apartments with 101 shares") and legend(other)[1] == "By proxy 45"
+}
+
+fn start_slip(tab: BrowserTab) {
+  open_slips(tab)
+  type_and_press(tab, "Absent owner", "5", "enter")
+  type_and_press(tab, "Proxy", "Ben Cole", "enter")
+}
+
+test "a half-filled slip doesn't bring back its proxy's old name as a guest" {
+  tab = open_two_slips()
+  start_slip(tab)
+  other = open_tab("/")
+  respell(other, "2", "Ben Kohl")
+  tab.click("Record slip")
+  go_to(other, "Door")
+  expect tab.is_visible(refusals.outdated) and other.is_visible("Proxy slips (2)")
+  expect not other.texts(css(".who strong")).has("Ben Cole")
+}
+
+test "a half-filled slip is recorded if another tab has only let someone leave" {
+  tab = open_two_slips()
+  start_slip(tab)
+  other = open_tab("/")
+  leave(other, "Finn Ward")
+  tab.click("Record slip")
+  expect legend(other)[..2] == ["In person 25", "By proxy 57"]
+}
+
+fn fill_apartment(tab: BrowserTab, label: Str) {
+  tab.type("Number or label", label)
+  tab.type("Owner's name", "Ben Cole")
+  tab.type("Share, as a whole number", "5")
+}
+
+fn start_apartment(tab: BrowserTab) {
+  go_to(tab, "Building")
+  tab.click("Add apartments")
+  fill_apartment(tab, "G2")
+}
+
+test "a half-filled apartment doesn't bring back its owner's old name as another owner" {
+  tab = open_two_slips()
+  start_apartment(tab)
+  other = open_tab("/")
+  respell(other, "2", "Ben Kohl")
+  tab.click("Save")
+  expect tab.is_visible(refusals.outdated) and other.is_visible("7 apartments with 100 shares")
 }
