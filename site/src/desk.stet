@@ -47,7 +47,12 @@ fn by_name(take found: List<people.Person>) -> List<people.Person> {
 }
 
 // Returns false, and tells the manager why, if the step is refused.
-pub fn perform(step: Step) -> ignorable Bool { perform_as_seen(@current, step) }
+pub fn perform(step: Step) -> ignorable Bool {
+  // A step that writes owners, apartments or rules has to say which building they were meant for.
+  proved require step is not :amend(_) or step is :amend(:name_building(_) | :remove_apartment(_))
+
+  perform_as_seen(@current, step)
+}
 
 // For a step that was chosen a while ago, as when a question was asked or a form was filled in.
 pub fn perform_as_seen(take seen: Meeting, step: Step) -> ignorable Bool {

@@ -255,3 +255,77 @@ test "a half-filled apartment doesn't bring back its owner's old name as another
   tab.click("Save")
   expect tab.is_visible(refusals.outdated) and other.is_visible("7 apartments with 100 shares")
 }
+
+// The forms that start empty, and so only get names and labels from what's typed into them.
+table Form  | button: Str {
+  list      | "Use this list"
+  slip      | "Record slip"
+  apartment | "Save"
+}
+
+fn start_any_form(tab: BrowserTab) -> Form {
+  form = Form.all[each(0..Form.all.size)]
+  match form {
+    :list => paste_list(tab, seven_apartments.replace("Holm,12", "Holm,13"))
+    :slip => start_slip(tab)
+    :apartment => start_apartment(tab)
+  }
+
+  form
+}
+
+fn change_building_somehow(tab: BrowserTab) {
+  go_to(tab, "Building")
+  match each("owner's name", "new apartment", "removal", "rules", "building's name") {
+    "owner's name" => respell(tab, "2", "Ben Kohl")
+    "new apartment" => {
+      tab.click("Add apartments")
+      fill_apartment(tab, "G3")
+      tab.click("Save")
+    }
+    "removal" => for button in ["Change G1", "Remove"] { tab.click(button) }
+    "rules" => lower_quorum(tab)
+    else => type_and_press(tab, "Building's name", "Oak House", "enter")
+  }
+}
+
+test "a form that was left open saves nothing over any change to the building, however often it's tried" {
+  set_time_limit(120s)
+  tab = open_two_slips()
+  form = start_any_form(tab)
+  behind_the_back_of(tab, change_building_somehow)
+  changed = tab.stored(:unsent, "meeting")
+
+  // By the second tap, this tab has heard of the change.
+  for _ in 0..2 {
+    tab.click(form.button)
+    expect tab.stored(:unsent, "meeting") == changed and tab.is_visible(refusals.outdated)
+  }
+}
+
+test "another tab's check-ins refuse no form" {
+  set_time_limit(120s)
+  tab = open_two_slips()
+  form = start_any_form(tab)
+  check_in(open_tab("/"), "Cy Dorn")
+  behind_the_back_of(tab, other => check_in(other, "Dov Stern"))
+  before = tab.stored(:unsent, "meeting")
+  tab.click(form.button)
+  expect tab.stored(:unsent, "meeting") != before and not tab.is_visible(refusals.outdated)
+}
+
+test "nor do this tab's own changes, whether they came before the form opened or since" {
+  tab = open_two_slips()
+  start_apartment(tab)
+  tab.click("Save")
+  fill_apartment(tab, "G3")
+  for button in ["Save", "Close"] { tab.click(button) }
+  expect tab.is_visible("9 apartments with 110 shares")
+
+  start_slip(tab)
+  tab.click("Record slip")
+  type_and_press(tab, "Absent owner", "Eva Holm", "enter")
+  type_and_press(tab, "Proxy", "Ana Ruiz", "enter")
+  for button in ["Withdraw the slip from Eva Holm", "Record slip"] { tab.click(button) }
+  expect tab.texts(css(".slips span"))[2] == "Eva Holm → Ana Ruiz"
+}

@@ -15,10 +15,10 @@ pub fn Tap.apply_to(self, edit newest: Meeting, now: Moment) -> Bool {
   claim if fails or not result { identical(newest, old newest) }
   claim (succeeds and result) == (Meeting.apply(step: @step, now: now) returned _)
 
-  // A tap that's up to date is left to the meeting's own rules, and so is a check-in that only
-  // crossed with other steps at the door or in a vote.
+  // A tap that's up to date is left to the meeting's own rules, and so is a check-in or a change
+  // to the building that only crossed with other kinds of step.
   claim if @seen == old newest { Meeting.apply(step: @step) called }
-  claim if @step is :door(:arrive(_)) and is_same_building(@seen, old newest) {
+  claim if @step is :door(:arrive(_)) | :amend(_) and is_same_building(@seen, old newest) {
     Meeting.apply(step: @step) called
   }
 
