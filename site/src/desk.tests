@@ -329,3 +329,21 @@ test "nor do this tab's own changes, whether they came before the form opened or
   for button in ["Withdraw the slip from Eva Holm", "Record slip"] { tab.click(button) }
   expect tab.texts(css(".slips span"))[2] == "Eva Holm → Ana Ruiz"
 }
+
+test "a slip or an apartment that's begun after another tab's correction is taken" {
+  tab = open_two_slips()
+  other = open_tab("/")
+  open_slips(tab)
+  respell(other, "1", "Ana Ruis")
+  type_and_press(tab, "Absent owner", "5", "enter")
+  type_and_press(tab, "Proxy", "Ana Ruis", "enter")
+  for button in ["Record slip", "Close"] { tab.click(button) }
+  expect legend(tab)[1] == "By proxy 57"
+
+  go_to(tab, "Building")
+  tab.click("Add apartments")
+  respell(other, "1", "Ana Ruiz")
+  fill_apartment(tab, "G2")
+  tab.click("Save")
+  expect other.is_visible("8 apartments with 105 shares")
+}

@@ -86,12 +86,14 @@ pub fn Tap.apply_to(self, edit newest: Meeting, now: Moment) -> Bool {
   true
 }
 
+pub fn has_building_changed(seen: Meeting, newest: Meeting) -> Bool {
+  seen.building != newest.building
+    or seen.register != newest.register
+    or seen.bylaws != newest.bylaws
+}
+
 fn Tap.is_outdated_by(self, newest: Meeting) -> Bool {
-  if @seen.building != newest.building
-      or @seen.register != newest.register
-      or @seen.bylaws != newest.bylaws {
-    return true
-  }
+  if has_building_changed(@seen, newest) { return true }
 
   match @step {
     // Two tabs may take different people's hands and marks in one vote.

@@ -18,6 +18,7 @@ fn preview_of(text: Str, known: [Name]) -> Preview {
 }
 
 pub view ImportDialog(on.close) {
+  var seen = desk.current
   var text = ""
   live preview = preview_of(@text, people.names(desk.current))
 
@@ -34,7 +35,7 @@ pub view ImportDialog(on.close) {
 
   fn save() {
     :ready(imported) = @preview else return
-    if desk.perform(:amend(:replace_register(imported.register))) { on.close() }
+    if desk.perform_as_seen(@seen, :amend(:replace_register(imported.register))) { on.close() }
   }
 
   <AlertDialog aria-label="Import apartments" on.close={on.close()}>

@@ -7,6 +7,7 @@ import ../rules/people { Person }
 import ../rules/register { Name }
 import ../rules/room { Instructions, Slip }
 import ../rules/search
+import ../rules/tap { has_building_changed }
 import ../wording
 import ./instructions { CorrectionDialog, InstructionFields }
 import ./name_field { NameField }
@@ -30,10 +31,21 @@ view SlipForm(on.done) {
   var typed_owner = ""
   var typed_proxy = ""
   var marks: Instructions = Map()
+  var at_start = desk.current
   var at_first_mark = desk.current
 
-  // Marks stay with the agenda that they were made on, so they're refused if that has changed.
-  live seen = if @marks.is_empty() or @at_first_mark.agenda == desk.current.agenda {
+  task follow_while_empty {
+    run while @typed_owner == "" and @typed_proxy == "" and @marks.is_empty()
+    restart on desk.current
+
+    @at_start = desk.current
+  }
+
+  // A slip stays with the building that it was started in, and its marks with the agenda that they
+  // were made on, so it's refused if those have changed. Whatever else has, the form shows.
+  live seen = if has_building_changed(@at_start, desk.current) {
+    @at_start
+  } else if @marks.is_empty() or @at_first_mark.agenda == desk.current.agenda {
     desk.current
   } else {
     @at_first_mark
