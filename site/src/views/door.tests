@@ -1,7 +1,7 @@
 import test_tabs { css }
 import ../helpers {
-  leave, legend, open_lookalikes, open_sample, open_three_digits, record_slip, standing,
-  type_and_press, verdict,
+  leave, legend, open_building, open_lookalikes, open_sample, open_three_digits, record_slip,
+  standing, type_and_press, verdict,
 }
 
 with test_tabs
@@ -75,4 +75,14 @@ test "Enter checks in by part of a name, or by a name with another apostrophe" {
   expect legend(tab)[0] == "In person 35"
   type_and_press(tab, search_box, each("lia d'amico", "d'am", "D‘AM", "dʼam"), "enter")
   expect legend(tab)[0] == "In person 40"
+}
+
+test "a zero-width space in a listed name doesn't leave Enter someone else as the single match" {
+  tab = open_building("1,Ivy van Dam,10\n2,Jan van\u{200b} Dam,15\n3,Ben Cole,14")
+  record_slip(tab, "Ivy van Dam", "Ben Cole")
+  type_and_press(tab, search_box, "van Dam", "enter")
+  expect tab.texts(css(".who .tag")) == ["1", "2"]
+  expect tab.is_visible("0 people in the room") and tab.is_visible("Proxy slips (1)")
+  type_and_press(tab, search_box, "Jan van D", "enter")
+  expect legend(tab)[0] == "In person 15"
 }

@@ -1,7 +1,7 @@
 import test_tabs { BrowserTab, css, role }
 import ../helpers {
   go_to, legend, open_lookalikes, open_vote, record_slip, open_sample, open_three_digits, standing,
-  type_and_press, verdict,
+  type_and_press, verdict, open_slips, open_two_slips,
 }
 
 with test_tabs
@@ -150,4 +150,18 @@ test "a slip to Sean O’Neil counts for Sean O'Neil, who keeps his spelling" {
   go_to(tab, "Minutes")
   expect tab.texts(css("tbody td"))[12..16] == ["121", "Dov Stern", "30", "Sean O'Neil"]
   expect not tab.screen().contains("O’Neil")
+}
+
+test "two spaces in part of a name pick the same person as one, on a slip and in a handover" {
+  tab = open_two_slips()
+  open_slips(tab)
+  type_and_press(tab, "Absent owner", "5", "enter")
+  type_and_press(tab, "Proxy", "Ben  C", "enter")
+  expect tab.value("Proxy") == "Ben Cole"
+  for button in ["Record slip", "Close"] { tab.click(button) }
+  expect legend(tab)[1] == "By proxy 57" and tab.count(css(".person")) == 6
+
+  tab.click("Leave: Ben Cole")
+  type_and_press(tab, "Hand the votes to", "Finn  W", "enter")
+  expect tab.value("Hand the votes to") == "Finn Ward"
 }
