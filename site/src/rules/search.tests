@@ -53,3 +53,64 @@ test "saved people who differ only by capitals are each reached by their own spe
   own = each("Ana Ruiz", "ANA RUIZ")
   expect meanings(meeting_of(["Ana Ruiz", "ANA RUIZ"]), own) == [own, own, own]
 }
+
+// The text with something stray in it: unseen characters anywhere, or more space at each space.
+fn with_strays(text: Str, kind: Int) -> Text {
+  (gap, mark) = [
+    (" ", ""),
+    ("  ", ""),
+    ("\u{a0}", ""),
+    ("\t\u{3000}", ""),
+    (" \u{200b} ", ""),
+    (" ", "\u{200b}"),
+    (" ", "\u{ad}\u{200e}"),
+    (" ", "\u{feff}\u{3164}"),
+  ][kind]
+
+  var spoiled = if kind == 0 { "" } else { copy gap }
+  for letter in text.chars {
+    spoiled.add(if letter == ' ' { gap } else { "{letter}{mark}" })
+  }
+
+  spoiled
+}
+
+fn everyone_with_strays(kind: Int) -> List<Person> {
+  var listed = Register()
+  for share, (label, owner) in [
+    ("1 a", "Ivy van Dam"), ("21 a", "Jan van Dam"), ("Old shop", "Léa"),
+  ] {
+    listed.add(Apartment {
+      label: with_strays(label, kind),
+      owner: with_strays(owner, kind),
+      share: share + 1,
+    })
+  }
+
+  people.everyone(Meeting("Elm House", listed, bylaws.usual()))
+}
+
+// Who is listed, whether Enter takes the first, and whom it checks in. People are told by share.
+fn findings(everyone: [Person], typed: Str) -> (List<Int>, Bool, Int?) {
+  found = suggest(everyone, everyone, typed)
+  listed = found.people.map(person => person.shares())
+  (listed, found.highlights_first, arrival(everyone, typed)?.shares())
+}
+
+test "strays in any part of a name or label, typed or listed, change nothing that's found" {
+  (clean, spoiled) = (everyone_with_strays(0), everyone_with_strays(each(0..8)))
+  typed_kind = each(0..8)
+  for whole in ["jan van dam", "21 a", "old shop", "lea", "janvan"] {
+    for start in 0..whole.size {
+      for end in start..=whole.size {
+        part = whole[start..end]
+        expect findings(spoiled, with_strays(part, typed_kind)) == findings(clean, part)
+      }
+    }
+  }
+}
+
+test "a space between two parts still counts" {
+  everyone = everyone_with_strays(each(0..8))
+  expect findings(everyone, "n van").0 == [2] and findings(everyone, "nvan").0 == []
+}

@@ -132,6 +132,24 @@ test "the arrow keys reach another suggestion, whether or not the one meant can 
   expect tab.value("Absent owner") == "Eva Holm"
 }
 
+test "an unseen character doesn't move a name in the list, and so to the highlight or off it" {
+  mark = each("", "\u{200b}", "\u{ad}", "\u{3164}")
+  tab = open_building("1,Ann Lee,1\n2,A{mark}nn Kim,1\n3,A{mark}nn Orr,1")
+  tab.click("Proxy slips (0)")
+  type_and_press(tab, "Absent owner", "A", "enter")
+  expect tab.value("Absent owner") == "A{mark}nn Kim"
+}
+
+test "a field with only strays in it is taken as empty" {
+  strays = each(" ", "\u{a0}", "\u{200b}")
+  tab = open_building("1,Ann Lee,1")
+  type_and_press(tab, Field.search.label, strays, "enter")
+  expect tab.count(css(".person")) == 1 and tab.is_visible("0 people in the room")
+  tab.click("Proxy slips (0)")
+  tab.type("Absent owner", strays)
+  expect tab.texts(css("#slip-owner-field .hint")).join("") == ""
+}
+
 test "a highlight doesn't outlast more typing" {
   tab = open_lookalikes()
   tab.click("Check in Mary Lee")
