@@ -8,7 +8,7 @@ import ./rules/agenda { AgendaRefusal }
 import ./rules/bylaws
 import ./rules/meeting { Meeting, MeetingRefusal }
 import ./rules/people
-import ./rules/register { ListedTwice, Register }
+import ./rules/register { ListedTwice, Register, without_strays }
 import ./rules/room { DoorRefusal }
 import ./rules/step { Step }
 import ./rules/tap { Tap }
@@ -42,7 +42,7 @@ task guard_unsaved_taps {
 pub fn blank(building: Str) -> Meeting { Meeting(building, Register(), bylaws.usual()) }
 
 fn by_name(take found: List<people.Person>) -> List<people.Person> {
-  locale.sort_by(edit found, person => person.name)
+  locale.sort_by(edit found, person => without_strays(person.name))
   found
 }
 

@@ -71,9 +71,11 @@ pub fn key_of(text: Str) -> Text {
   key_keeping_apostrophes(text).replace("’", "'").replace("‘", "'").replace("ʼ", "'")
 }
 
-fn key_keeping_apostrophes(text: Str) -> Text {
-  unicode.name_key(unicode.words(visible_part(text)).join(" "))
-}
+fn key_keeping_apostrophes(text: Str) -> Text { unicode.name_key(without_strays(text)) }
+
+// For comparing, searching and sorting. What's saved is only tidied, since some scripts need an
+// unseen character to be drawn properly.
+pub fn without_strays(text: Str) -> Text { unicode.words(visible_part(text)).join(" ") }
 
 // The known name or label that this text is a spelling of.
 pub fn closest(known: [Text], typed: Str) -> Text? {

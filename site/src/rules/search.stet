@@ -1,7 +1,7 @@
 // Whom a typed name or apartment means, and whom else to suggest for it.
 import text_search
 import ./people { Person }
-import ./register { closest, has_digit, is_same_text }
+import ./register { closest, has_digit, is_same_text, without_strays }
 
 // The person who has this whole name, or else who owns the apartment with this whole label. Give it
 // everyone in the meeting, since a text means the same person whether or not she can be chosen.
@@ -129,6 +129,7 @@ pub fn arrival(everyone: [Person], typed: Str) -> Person? {
 
 // Whether the text is any part of this person's name, or of the label of an apartment of hers.
 fn is_match(person: Person, typed: Str) -> Bool {
-  text_search.contains(person.name, typed.trim())
-    or person.owns.any(apartment => text_search.contains(apartment.label, typed.trim()))
+  part = without_strays(typed)
+  text_search.contains(without_strays(person.name), part)
+    or person.owns.any(apartment => text_search.contains(without_strays(apartment.label), part))
 }

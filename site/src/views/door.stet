@@ -5,7 +5,7 @@ import widgets/toasts
 import ../desk
 import ../refusals
 import ../rules/people { Person }
-import ../rules/register { Name }
+import ../rules/register { Name, tidy }
 import ../rules/search { arrival, suggest }
 import ../wording
 import ./facade
@@ -22,7 +22,7 @@ pub view Door() {
 
   // Enter only ever checks someone in, so pressing it twice does no harm.
   fn check_in_match() {
-    if @search.is_blank() { return }
+    if tidy(@search).is_empty() { return }
     person = arrival(desk.everyone, @search) else {
       if refusals.of_unknown(@search) is some(reason) { toasts.show(reason, kind: :warning) }
       return

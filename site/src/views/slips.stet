@@ -103,7 +103,7 @@ view SlipForm(on.done) {
 }
 
 fn owner_hint(typed: Str, found: Person?) -> Text {
-  if typed.is_blank() { return "" }
+  if register.tidy(typed).is_empty() { return "" }
   owner = found else return (refusals.of_unknown(typed) else "Choose an owner from the list.")
   if owner.owns.is_empty() { return "{owner.name} owns no apartment." }
   if owner.is_here {
