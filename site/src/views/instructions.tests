@@ -2,7 +2,8 @@ import test_tabs { css, open_tab }
 import ../refusals
 import ../helpers {
   agenda_of, change_item, correct, hand_over, in_correction, instructions_on_file, legend,
-  open_slips, open_three_slips, record_slip, standing, type_and_press,
+  open_slips, open_three_slips, record_slip, standing, type_and_press, add_items, check_in,
+  open_item, open_two_slips,
 }
 
 with test_tabs
@@ -87,4 +88,18 @@ test "a new slip is refused if it was marked before another tab changed the agen
   expect tab.is_visible(refusals.outdated) == is_marked_first
   expect tab.texts(css(".slips .says")).get(3)
     == if is_marked_first { none } else { some("For on item 1") }
+}
+
+test "Enter after a new guest's name leaves the slip open for its instructions" {
+  tab = open_two_slips()
+  add_items(tab, "Repair the roof", "Simple majority")
+  open_slips(tab)
+  type_and_press(tab, "Absent owner", "5", "enter")
+  type_and_press(tab, "Proxy", "Gus Hale", "enter")
+  expect tab.count(css(".slips li")) == 2
+  expect tab.value("Absent owner") == "Eva Holm" and tab.value("Proxy") == "Gus Hale"
+  for button in ["Item 1: Against", "Record slip", "Close"] { tab.click(button) }
+  check_in(tab, "Gus Hale")
+  open_item(tab, 1)
+  expect legend(tab)[..4] == ["For 0", "Against 12", "Abstained 0", "No hand 88"]
 }
