@@ -1,9 +1,9 @@
-import test_tabs { css, open_tab }
+import test_tabs { css, open_tab, role }
 import ../refusals
 import ../helpers {
   agenda_of, change_item, correct, hand_over, in_correction, instructions_on_file, legend,
   open_slips, open_three_slips, record_slip, standing, type_and_press, add_items, check_in,
-  open_item, open_two_slips,
+  open_item, open_two_slips, open_building,
 }
 
 with test_tabs
@@ -102,4 +102,52 @@ test "Enter after a new guest's name leaves the slip open for its instructions" 
   check_in(tab, "Gus Hale")
   open_item(tab, 1)
   expect legend(tab)[..4] == ["For 0", "Against 12", "Abstained 0", "No hand 88"]
+}
+
+// What's typed for a proxy, a key that's pressed before Enter, and whom that means.
+const proxies: List<(Text, Text?, Text)> = [
+  ("Ben Cole", none, "Ben Cole"),
+  ("ben c", none, "Ben Cole"),
+  ("2", none, "Ben Cole"),
+  ("Gus Hale", none, "Gus Hale"),
+  ("Ben Cole", "escape", "Ben Cole"),
+  ("Ben C", "escape", "Ben C"),
+  ("Gus Hale", "tab", "Gus Hale"),
+]
+
+test "with an agenda, it's the second Enter that records each slip, however its proxy was typed" {
+  (typed, key, proxy) = proxies[each(0..proxies.size)]
+  tab = open_building("1,Ana Ruiz,10\n2,Ben Cole,15\n3,Cy Dorn,14")
+  add_items(tab, "Repair the roof", "Simple majority")
+  open_slips(tab)
+  for recorded, (owner, mark) in [("Ana Ruiz", "Against"), ("Cy Dorn", "For")] {
+    type_and_press(tab, "Absent owner", owner, "enter")
+    type_and_press(tab, "Proxy", "Zed", "enter")
+    tab.type("Proxy", typed)
+    if key is some(pressed) { tab.press(pressed) }
+    tab.press_in("Proxy", "enter")
+    expect tab.count(css(".slips li")) == recorded and tab.value("Proxy") == proxy
+    tab.click("Every item: {mark}")
+    tab.press_in("Proxy", "enter")
+  }
+
+  expect tab.texts(css(".slips span")) == ["Ana Ruiz → {proxy}", "Cy Dorn → {proxy}"]
+  expect tab.texts(css(".slips .says")) == ["Against on item 1", "For on item 1"]
+}
+
+test "Enter records a slip whose proxy was tapped, or with no agenda, one to a new guest" {
+  tab = open_building("1,Ana Ruiz,10\n2,Ben Cole,15\n3,Cy Dorn,14")
+  open_slips(tab)
+  type_and_press(tab, "Absent owner", "1", "enter")
+  type_and_press(tab, "Proxy", "Gus Hale", "enter")
+  expect tab.texts(css(".slips span")) == ["Ana Ruiz → Gus Hale"]
+  tab.click("Close")
+
+  add_items(tab, "Repair the roof", "Simple majority")
+  open_slips(tab)
+  type_and_press(tab, "Absent owner", "3", "enter")
+  tab.type("Proxy", "ben")
+  tab.click(role(:option))
+  tab.press_in("Proxy", "enter")
+  expect tab.texts(css(".slips span"))[1..] == ["Cy Dorn → Ben Cole"]
 }
