@@ -51,6 +51,7 @@ view SlipForm(on.done) {
     @at_first_mark
   }
 
+  live has_agenda = not @seen.agenda.items.is_empty()
   live absent_owners =
     desk.everyone.filter(person => not person.is_here and not person.owns.is_empty())
   live owner = search.named(desk.everyone, @typed_owner)
@@ -91,11 +92,12 @@ view SlipForm(on.done) {
       typed={edit @typed_proxy}
       among={desk.everyone.filter(person => @owner?.name != person.name)}
       hint={proxy_hint(@proxy, @is_mistyped, @owner, desk.everyone)}
+      settles_first={@has_agenda}
     />
-    if not @seen.agenda.items.is_empty() {
+    if @has_agenda {
       <InstructionFields items={@seen.agenda.items} marks={@marks} on.mark={mark(value)}/>
     }
-    <footer class.in-reach={not @seen.agenda.items.is_empty()}>
+    <footer class.in-reach={@has_agenda}>
       <button type="button" on.click={on.done()}>"Close"</button>
       <button class="primary" disabled={not @is_complete}>"Record slip"</button>
     </footer>
