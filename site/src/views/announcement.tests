@@ -1,5 +1,5 @@
-import test_tabs { css }
-import ../helpers { go_to, open_quorate_sample, open_sample, open_vote }
+import test_tabs { BrowserTab, css, wait }
+import ../helpers { go_to, open_quorate_sample, open_sample, open_vote, open_two_slips }
 
 with test_tabs
 
@@ -56,4 +56,38 @@ test "a vote that opens without a quorum isn't valid, even if more owners come i
     "With 411 of 1,000 shares represented, the quorum of 501 (more than 1/2) was not met.",
     "Nothing is decided, whatever the hands showed.",
   ]
+}
+
+// Whether all of it is in the part of the announcement that shows without scrolling.
+fn is_in_view(tab: BrowserTab, target: Str, screen_height: Int) -> Bool {
+  (part, frame) = (tab.bounding_box(target), tab.bounding_box(css(".announcement")))
+  part.y >= max(frame.y, 0.0)
+    and part.y + part.height <= min(frame.y + frame.height, F64(screen_height))
+}
+
+fn announce_on(width: Int, height: Int, motion: Str, hand: Str) -> BrowserTab {
+  tab = open_two_slips()
+  tab.resize(width, height)
+  open_vote(tab, motion, "Simple majority")
+  for button in ["Everyone else: {hand}", "Close the vote"] { tab.click(button) }
+  wait(1s)
+  tab
+}
+
+test "on a phone held sideways, the announcement opens on the motion and its result" {
+  set_time_limit(120s)
+  tab = announce_on(844, 390, "Paint the hall", "For")
+  expect is_in_view(tab, css(".announcement h2", text: "Paint the hall"), 390)
+  expect is_in_view(tab, css(".outcome", text: "Carried"), 390)
+  tab.scroll_by(css(".announcement"), 0.0, 1000.0)
+  wait(1s)
+  expect is_in_view(tab, "Done", 390)
+  tab.click("Done")
+  expect not tab.is_visible(css(".announcement"))
+}
+
+test "a motion of 300 characters doesn't push the result out of view" {
+  set_time_limit(120s)
+  tab = announce_on(667, 375, "Paint the hall.".repeat(20), "Against")
+  expect is_in_view(tab, css(".outcome", text: "Rejected"), 375)
 }
