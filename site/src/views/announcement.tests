@@ -91,3 +91,19 @@ test "a motion of 300 characters doesn't push the result out of view" {
   tab = announce_on(667, 375, "Paint the hall.".repeat(20), "Against")
   expect is_in_view(tab, css(".outcome", text: "Rejected"), 375)
 }
+
+test "every announcement opens with its result in view, on any screen, and Enter ends it" {
+  set_time_limit(120s)
+  tab = open_sample()
+  motion = "Paint the hall.".repeat(each(1, 8, 20, 200))
+  open_vote(tab, motion, "Simple majority")
+  for button in ["Everyone else: For", "Close the vote", "Done"] { tab.click(button) }
+  for (width, height) in [(568, 260), (667, 375), (844, 390), (360, 740), (1280, 800)] {
+    tab.resize(width, height)
+    tab.press_in(css(".results button"), "enter")
+    wait(1s)
+    expect is_in_view(tab, css(".outcome"), height)
+    tab.press("enter")
+    expect not tab.is_visible(css(".announcement"))
+  }
+}
