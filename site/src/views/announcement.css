@@ -20,6 +20,7 @@ h2 {
 .outcome {
   width: fit-content;
   margin: 1.75rem auto;
+  scroll-margin: 1rem;
   padding: 0.05em 0.45em;
   border: 0.07em double;
   border-radius: 0.2em;

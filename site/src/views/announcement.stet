@@ -3,6 +3,7 @@ import widgets/dialog { AlertDialog }
 import ../desk
 import ../reading
 import ../rules/tally { Outcome }
+import ../rules/vote { Vote }
 import ../wording
 import ./running_count { TallyBar }
 
@@ -11,18 +12,35 @@ var announced: Int? = none
 
 pub fn announce(position: Int) { @announced = position }
 
-// A click outside doesn't dismiss it, since that may be the second half of a double tap.
 pub view Announcement() {
   position = @announced else return
   vote = desk.current.closed_votes.get(position) else return
+
+  <ResultDialog position={position} vote={vote}/>
+}
+
+// A click outside doesn't dismiss it, since that may be the second half of a double tap.
+view ResultDialog(position: Int, vote: Vote) {
+  // The browser scrolls to "Done", which has the focus. The result matters most, and then the
+  // motion.
+  task show_result {
+    Window.scroll("announcement", 0, 0)
+    Window.scroll_into_view("outcome")
+  }
+
   counted = tally.count(vote)
 
-  <AlertDialog class="announcement dark" aria-label="The result" on.close={@announced = none}>
+  <AlertDialog
+    id="announcement"
+    class="announcement dark"
+    aria-label="The result"
+    on.close={@announced = none}
+  >
     <p class="number-line">
       "{wording.vote_title(position + 1, vote.item_number)} · {vote.majority.name}"
     </p>
     <h2>{vote.motion}</h2>
-    <p class="outcome is-{counted.outcome.name}">{counted.outcome.label}</p>
+    <p id="outcome" class="outcome is-{counted.outcome.name}">{counted.outcome.label}</p>
     <TallyBar counted={counted}/>
     <div class="reading">
       for sentence in reading.sentences(vote) { <p>{sentence}</p> }
