@@ -1,9 +1,9 @@
 // Two tabs at one desk.
 import test_tabs { BrowserTab, css, open_tab }
 import ./helpers {
-  change_item, check_in, correct, open_item, open_three_slips, go_to, legend, open_quorate_sample,
-  open_three_items, open_vote, standing, leave, mark_apartment, open_hall_vote, open_slips,
-  open_two_slips, paste_list, seven_apartments, type_and_press,
+  add_items, change_item, check_in, correct, open_item, open_three_slips, go_to, legend,
+  open_quorate_sample, open_three_items, open_vote, standing, leave, mark_apartment, notices,
+  open_hall_vote, open_slips, open_two_slips, paste_list, seven_apartments, type_and_press,
 }
 
 with test_tabs
@@ -235,16 +235,16 @@ test "a half-filled slip is recorded if another tab has only let someone leave" 
   expect legend(other)[..2] == ["In person 25", "By proxy 57"]
 }
 
-fn fill_apartment(tab: BrowserTab, label: Str) {
+fn fill_apartment(tab: BrowserTab, label: Str, owner: Str, share: Str) {
   tab.type("Number or label", label)
-  tab.type("Owner's name", "Ben Cole")
-  tab.type("Share, as a whole number", "5")
+  tab.type("Owner's name", owner)
+  tab.type("Share, as a whole number", share)
 }
 
 fn start_apartment(tab: BrowserTab) {
   go_to(tab, "Building")
   tab.click("Add apartments")
-  fill_apartment(tab, "G2")
+  fill_apartment(tab, "G2", "Ben Cole", "5")
 }
 
 test "a half-filled apartment doesn't bring back its owner's old name as another owner" {
@@ -280,7 +280,7 @@ fn change_building_somehow(tab: BrowserTab) {
     "owner's name" => respell(tab, "2", "Ben Kohl")
     "new apartment" => {
       tab.click("Add apartments")
-      fill_apartment(tab, "G3")
+      fill_apartment(tab, "G3", "Ben Cole", "5")
       tab.click("Save")
     }
     "removal" => for button in ["Change G1", "Remove"] { tab.click(button) }
@@ -318,7 +318,7 @@ test "nor do this tab's own changes, whether they came before the form opened or
   tab = open_two_slips()
   start_apartment(tab)
   tab.click("Save")
-  fill_apartment(tab, "G3")
+  fill_apartment(tab, "G3", "Ben Cole", "5")
   for button in ["Save", "Close"] { tab.click(button) }
   expect tab.is_visible("9 apartments with 110 shares")
 
@@ -343,7 +343,90 @@ test "a slip or an apartment that's begun after another tab's correction is take
   go_to(tab, "Building")
   tab.click("Add apartments")
   respell(other, "1", "Ana Ruiz")
-  fill_apartment(tab, "G2")
+  fill_apartment(tab, "G2", "Ben Cole", "5")
   tab.click("Save")
   expect other.is_visible("8 apartments with 105 shares")
+}
+
+test "a refused slip stays refused under its proxy's new name, until the form has been emptied" {
+  tab = open_two_slips()
+  start_slip(tab)
+  respell(open_tab("/"), "2", "Ben Kohl")
+  type_and_press(tab, "Proxy", "Ben Kohl", "tab")
+  tab.click("Record slip")
+  expect tab.is_visible(refusals.outdated) and legend(tab)[1] == "By proxy 45"
+
+  for field in ["Absent owner", "Proxy"] { tab.type(field, "") }
+  type_and_press(tab, "Absent owner", "5", "enter")
+  type_and_press(tab, "Proxy", "Ben Kohl", "tab")
+  tab.click("Record slip")
+  expect legend(tab)[1] == "By proxy 57"
+}
+
+test "a refused apartment is taken once its form has been emptied and filled in again" {
+  tab = open_two_slips()
+  go_to(tab, "Building")
+  tab.click("Add apartments")
+  fill_apartment(tab, "G2", "Dov Stern", "3")
+  respell(open_tab("/"), "4", "Dov Stein")
+  tab.click("Save")
+  expect tab.is_visible(refusals.outdated) and tab.is_visible("7 apartments with 100 shares")
+
+  fill_apartment(tab, "", "", "")
+  fill_apartment(tab, "G2", "dov stein", "3")
+  expect tab.is_visible("Dov Stein owns another apartment. One hand will carry both.")
+  tab.click("Save")
+  expect tab.is_visible("8 apartments with 103 shares")
+}
+
+fn items_on_slip(tab: BrowserTab) -> List<Text> { tab.texts(css(".mark > span")) }
+
+test "a slip's form keeps the agenda that its instructions were entered on, until they're cleared" {
+  tab = open_two_slips()
+  add_items(tab, "Repair the roof\nPaint the hall", "Simple majority")
+  start_slip(tab)
+  tab.click("Item 1: Against")
+  change_item(open_tab("/"), 1, "Move down")
+  tab.click("Record slip")
+  expect tab.is_visible(refusals.outdated)
+  expect items_on_slip(tab) == ["1. Repair the roof", "2. Paint the hall"]
+
+  tab.click("Every item: Up to proxy")
+  expect items_on_slip(tab) == ["1. Paint the hall", "2. Repair the roof"]
+  for button in ["Item 2: Against", "Record slip", "Close"] { tab.click(button) }
+  open_item(tab, 2)
+  expect tab.texts(css("h2")) == ["Repair the roof"]
+  expect legend(tab)[..4] == ["For 0", "Against 12", "Abstained 0", "No hand 88"]
+}
+
+test "a slip's form goes back to how it was begun, for just as long as the building is changed" {
+  tab = open_two_slips()
+  add_items(tab, "Repair the roof\nPaint the hall", "Simple majority")
+  start_slip(tab)
+  other = open_tab("/")
+  change_item(other, 1, "Move down")
+  tab.click("Item 1: Against")
+  respell(other, "4", "Dov Stein")
+  expect items_on_slip(tab) == ["1. Repair the roof", "2. Paint the hall"]
+
+  other.click("Undo")
+  expect items_on_slip(tab) == ["1. Paint the hall", "2. Repair the roof"]
+  tab.click("Record slip")
+  expect tab.texts(css(".slips .says"))[2] == "Against on item 1"
+}
+
+test "a handover follows another tab's corrected name, and a slip that it passed on can be withdrawn" {
+  tab = open_two_slips()
+  tab.click("Leave: Ben Cole")
+  type_and_press(tab, "Hand the votes to", "6", "enter")
+  expect tab.is_visible("Finn Ward will vote for 2, 3, 4, G1.")
+  respell(open_tab("/"), "4", "Dov Stein")
+  tab.click("Hand over and leave")
+  expect notices(tab) == [] and legend(tab)[..2] == ["In person 28", "By proxy 60"]
+
+  open_slips(tab)
+  expect tab.texts(css(".slips small"))[1] == "3, G1, passed on to Finn Ward"
+  tab.click("Withdraw the slip from Cy Dorn")
+  expect notices(tab) == ["The proxy slip from Cy Dorn was withdrawn"]
+  expect legend(tab)[1] == "By proxy 40"
 }

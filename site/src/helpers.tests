@@ -214,3 +214,7 @@ pub fn paste_list(tab: BrowserTab, list: Str) {
   tab.click("Import a list")
   tab.type("Apartment, owner, share", list)
 }
+
+pub fn notices(tab: BrowserTab) -> List<Text> {
+  tab.texts(css("[data-kind]")).map(notice => notice.replace(" ×", ""))
+}

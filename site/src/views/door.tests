@@ -1,7 +1,7 @@
 import test_tabs { css }
 import ../helpers {
   leave, legend, open_building, open_lookalikes, open_sample, open_three_digits, record_slip,
-  standing, type_and_press, verdict,
+  standing, type_and_press, verdict, open_two_slips,
 }
 
 with test_tabs
@@ -85,4 +85,11 @@ test "a zero-width space in a listed name doesn't leave Enter someone else as th
   expect tab.is_visible("0 people in the room") and tab.is_visible("Proxy slips (1)")
   type_and_press(tab, search_box, "Jan van D", "enter")
   expect legend(tab)[0] == "In person 15"
+}
+
+test "Enter on a name that nobody has checks nobody in, and the page says how a guest is listed" {
+  tab = open_two_slips()
+  type_and_press(tab, search_box, "Gus", "enter")
+  expect tab.is_visible("Nobody matches. A guest is listed once a proxy slip names them.")
+  expect tab.is_visible("3 people in the room")
 }

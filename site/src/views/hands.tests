@@ -1,7 +1,7 @@
 import test_tabs { css }
 import ../helpers {
-  check_in, correct, go_to, hand_over, leave, legend, open_item, open_quorate_sample,
-  open_three_slips, open_vote, standing, verdict,
+  check_in, close_vote, open_hall_vote, correct, go_to, hand_over, leave, legend, open_item,
+  open_quorate_sample, open_three_slips, open_vote, standing, verdict,
 }
 
 with test_tabs
@@ -162,4 +162,17 @@ test "a correction during a vote counts once that starts again" {
   expect legend(tab)[1] == "Against 45"
   tab.click("Start this vote again")
   expect legend(tab)[1] == "Against 25" and standing(tab, "Ben Cole") == "35 shares by hand"
+}
+
+test "a proxy who leaves after voting is counted, and isn't waited for" {
+  tab = open_hall_vote()
+  tab.click("Ben Cole: Against")
+  go_to(tab, "Door")
+  expect tab.is_visible("A vote is open. Arrivals and new proxies count from the next one.")
+  leave(tab, "Ben Cole")
+  go_to(tab, "Vote")
+  tab.click("Everyone else: For")
+  expect standing(tab, "Ben Cole") == "60 shares, counted: left after voting"
+  expect tab.is_visible("Every hand is in")
+  expect close_vote(tab) == "Rejected" and tab.is_visible("28 for, 60 against")
 }

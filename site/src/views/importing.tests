@@ -75,3 +75,13 @@ test "a quoted cell may have a line break, the separator or a quotation mark" {
   tab.click("Use this list")
   expect tab.texts(css("tbody .wrap")) == ["Ana Ruiz Leo Ruiz", "Cole, Ben", `Dov "D" Stern`]
 }
+
+test "a dropped file in Latin-1 is refused, and its accents aren't guessed" {
+  tab = open_two_slips()
+  go_to(tab, "Building")
+  tab.click("Import a list")
+  tab.add_file("flats.csv", "text/csv", concat(["1,L", [0xe9], "a,10"]))
+  tab.drop_files(css(".drop-zone"), ["flats.csv"])
+  expect tab.is_visible("That file isn't UTF-8 text. Try pasting its cells instead.")
+  expect tab.is_disabled("Use this list")
+}

@@ -165,3 +165,16 @@ test "two spaces in part of a name pick the same person as one, on a slip and in
   type_and_press(tab, "Hand the votes to", "Finn  W", "enter")
   expect tab.value("Hand the votes to") == "Finn Ward"
 }
+
+test "a slip's form says whether its proxy is a new guest, is still to come or is in the room" {
+  tab = open_two_slips()
+  open_slips(tab)
+  for (proxy, hint) in [
+    ("Gus Hale", "“Gus Hale” will be added as a guest, to check in."),
+    ("3", "The slip counts once Cy Dorn checks in."),
+    ("1", "Ana Ruiz is in the room."),
+  ] {
+    fill_slip(tab, "5", proxy)
+    expect tab.is_visible(hint)
+  }
+}

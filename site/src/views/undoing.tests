@@ -1,5 +1,5 @@
 import test_tabs { css, open_tab }
-import ../helpers { legend, open_quorate_sample, open_sample, open_vote, standing }
+import ../helpers { legend, open_quorate_sample, open_sample, open_two_slips, open_vote, standing }
 
 with test_tabs
 
@@ -55,4 +55,13 @@ test "nor can Redo" {
   tab.click("Redo")
   expect tab.texts(css("h1")) == ["Maple Court (sample)"]
   expect standing(tab, "Elena Rossi") == "Not here"
+}
+
+test "Ctrl+Shift+Z redoes what Ctrl+Z undid, and says so" {
+  tab = open_two_slips()
+  tab.click("Check in Eva Holm")
+  tab.press("ctrl+z")
+  expect legend(tab)[0] == "In person 43"
+  tab.press("ctrl+shift+z")
+  expect tab.is_visible("Redone: Eva Holm arrived") and legend(tab)[0] == "In person 55"
 }
