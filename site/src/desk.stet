@@ -1,4 +1,13 @@
 // The meeting that's on the desk. Every change is saved in the browser at once.
+//
+// Each step goes with the meeting that the manager had seen when she chose it, and rules/tap.stet
+// refuses it if another tab has overtaken that. To send a step, use the first of these that fits:
+//
+// - A form that stays open between entries gets `seen` from `entry_on` (views/entries.stet), and
+//   calls `perform_as_seen`.
+// - Any other question or form that could undo another tab's work keeps `seen = desk.current` from
+//   when it opens, and calls `perform_as_seen`.
+// - A button, or a form that follows the meeting while it's open, calls `perform`.
 import locale
 import router
 import storage
@@ -46,15 +55,16 @@ fn by_name(take found: List<people.Person>) -> List<people.Person> {
   found
 }
 
-// Returns false, and tells the manager why, if the step is refused.
+// For a step that's chosen in the meeting as it shows now.
 pub fn perform(step: Step) -> ignorable Bool {
-  // A step that writes owners, apartments or rules has to say which building they were meant for.
+  // A step that writes owners, apartments or rules could bring back old ones, so it has to say
+  // which building they were meant for. Renaming the building and removing an apartment write none.
   proved require step is not :amend(_) or step is :amend(:name_building(_) | :remove_apartment(_))
 
   perform_as_seen(@current, step)
 }
 
-// For a step that was chosen a while ago, as when a question was asked or a form was filled in.
+// Returns false, and tells the manager why, if the step is refused.
 pub fn perform_as_seen(take seen: Meeting, step: Step) -> ignorable Bool {
   tap = Tap { step, seen }
   now = Clock.now()

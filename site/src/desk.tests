@@ -430,3 +430,16 @@ test "a handover follows another tab's corrected name, and a slip that it passed
   expect notices(tab) == ["The proxy slip from Cy Dorn was withdrawn"]
   expect legend(tab)[1] == "By proxy 40"
 }
+
+test "a slip's form goes back to how it was begun, even if its instructions were overtaken first" {
+  tab = open_two_slips()
+  add_items(tab, "Repair the roof\nPaint the hall", "Simple majority")
+  start_slip(tab)
+  other = open_tab("/")
+  change_item(other, 1, "Move down")
+  tab.click("Item 1: Against")
+  add_items(other, "Fix the lift", "Simple majority")
+  expect items_on_slip(tab) == ["1. Paint the hall", "2. Repair the roof"]
+  respell(other, "4", "Dov Stein")
+  expect items_on_slip(tab) == ["1. Repair the roof", "2. Paint the hall"]
+}

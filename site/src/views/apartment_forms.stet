@@ -4,31 +4,25 @@ import widgets/toasts
 import ../desk
 import ../rules/people
 import ../rules/register { Apartment, Share, tidy }
+import ./entries { entry_on }
 
 // With no original it adds apartments, and stays open for the next one.
 pub view ApartmentDialog(original: Apartment?, on.close) {
-  var seen = desk.current
   var label: Text = original?.label else ""
   var typed_owner: Text = original?.owner else ""
   var share: Share? = original?.share
   live owner = people.spelling(desk.current, @typed_owner)
   live title = if original is none { "Add an apartment" } else { "Edit an apartment" }
-
-  // Each new apartment is meant for the building as it was when its first part was typed.
-  task follow_while_empty {
-    run while original is none and @label == "" and @typed_owner == "" and @share is none
-    restart on desk.current
-
-    @seen = desk.current
-  }
+  live is_empty = original is none and @label == "" and @typed_owner == "" and @share is none
+  live entry = entry_on(:building, @is_empty)
 
   fn save() {
     apartment = Apartment { label: tidy(@label), owner: @owner, share: @share else return }
     if original is some(before) {
-      if desk.perform_as_seen(@seen, :amend(:correct_apartment(before.label, apartment))) {
+      if desk.perform_as_seen(@entry.seen, :amend(:correct_apartment(before.label, apartment))) {
         on.close()
       }
-    } else if desk.perform_as_seen(@seen, :amend(:add_apartment(apartment))) {
+    } else if desk.perform_as_seen(@entry.seen, :amend(:add_apartment(apartment))) {
       toasts.show("Added {apartment.label}", kind: :success, duration: 2s)
       @label = ""
       @typed_owner = ""

@@ -7,8 +7,8 @@ import ../rules/people { Person }
 import ../rules/register { Name }
 import ../rules/room { Instructions, Slip }
 import ../rules/search
-import ../rules/tap { has_building_changed }
 import ../wording
+import ./entries { entry_on }
 import ./instructions { CorrectionDialog, InstructionFields }
 import ./name_field { NameField }
 
@@ -31,27 +31,13 @@ view SlipForm(on.done) {
   var typed_owner = ""
   var typed_proxy = ""
   var marks: Instructions = Map()
-  var at_start = desk.current
-  var at_first_mark = desk.current
+  live is_empty = @typed_owner == "" and @typed_proxy == "" and @marks.is_empty()
 
-  task follow_while_empty {
-    run while @typed_owner == "" and @typed_proxy == "" and @marks.is_empty()
-    restart on desk.current
+  // The instructions are an entry within the slip's, and are begun at their own first tap.
+  live instructing = entry_on(:agenda, @marks.is_empty())
+  live entry = entry_on(:building, @is_empty, follows: @instructing.seen)
 
-    @at_start = desk.current
-  }
-
-  // A slip stays with the building that it was started in, and its marks with the agenda that they
-  // were made on, so it's refused if those have changed. Whatever else has, the form shows.
-  live seen = if has_building_changed(@at_start, desk.current) {
-    @at_start
-  } else if @marks.is_empty() or @at_first_mark.agenda == desk.current.agenda {
-    desk.current
-  } else {
-    @at_first_mark
-  }
-
-  live has_agenda = not @seen.agenda.items.is_empty()
+  live has_agenda = not @entry.seen.agenda.items.is_empty()
   live absent_owners =
     desk.everyone.filter(person => not person.is_here and not person.owns.is_empty())
   live owner = search.named(desk.everyone, @typed_owner)
@@ -63,14 +49,9 @@ view SlipForm(on.done) {
     and @proxy != person.name
     and not @is_mistyped
 
-  fn mark(changed: Instructions) {
-    if @marks.is_empty() { @at_first_mark = desk.current }
-    @marks = changed
-  }
-
   fn record() {
     person = @owner else return
-    if desk.perform_as_seen(@seen, :door(:give_proxy(person.name, @proxy, @marks))) {
+    if desk.perform_as_seen(@entry.seen, :door(:give_proxy(person.name, @proxy, @marks))) {
       @typed_owner = ""
       @typed_proxy = ""
       @marks = Map()
@@ -95,7 +76,7 @@ view SlipForm(on.done) {
       settles_first={@has_agenda}
     />
     if @has_agenda {
-      <InstructionFields items={@seen.agenda.items} marks={@marks} on.mark={mark(value)}/>
+      <InstructionFields items={@entry.seen.agenda.items} marks={@marks} on.mark={@marks = value}/>
     }
     <footer class.in-reach={@has_agenda}>
       <button type="button" on.click={on.done()}>"Close"</button>
