@@ -41,8 +41,9 @@ test "fifteen items fit a phone, with buttons that a finger can hit" {
 
   open_slips(tab)
   tab.click("Instructions from Dov Stern")
-  expect not tab.overflows_horizontally(css("dialog, .mark button"))
-  expect tab.bounding_boxes(css(".mark button")).all(box => min(box.width, box.height) >= 44.0)
+  expect not tab.overflows_horizontally(css("dialog, .instruction button"))
+  expect tab.bounding_boxes(css(".instruction button"))
+    .all(box => min(box.width, box.height) >= 44.0)
   save = tab.bounding_box("Save")
   expect save.y + save.height <= 740.0
   for button in [in_correction("Item 15: For"), "Save", "Close"] { tab.click(button) }

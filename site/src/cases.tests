@@ -31,8 +31,9 @@ test "instructed shares reject an item that every hand is for, and the record sa
   expect not tab.is_visible("Open item 1")
 
   go_to(tab, "Minutes")
-  marked = tab.texts(css("tbody td")).chunks(6).filter(cells => cells[5].ends_with("instruction"))
-  expect marked.map(cells => cells[0]) == ["3", "4", "G1"]
+  instructed =
+    tab.texts(css("tbody td")).chunks(6).filter(cells => cells[5].ends_with("instruction"))
+  expect instructed.map(cells => cells[0]) == ["3", "4", "G1"]
   expect tab.texts(css(".undecided li")) == ["Item 2: Repair the roof", "Item 3: Paint the hall"]
   tab.click("Spreadsheet")
   sheet = tab.downloads()[0].text().lines()

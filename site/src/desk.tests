@@ -379,7 +379,7 @@ test "a refused apartment is taken once its form has been emptied and filled in 
   expect tab.is_visible("8 apartments with 103 shares")
 }
 
-fn items_on_slip(tab: BrowserTab) -> List<Text> { tab.texts(css(".mark > span")) }
+fn items_on_slip(tab: BrowserTab) -> List<Text> { tab.texts(css(".instruction > span")) }
 
 test "a slip's form keeps the agenda that its instructions were entered on, until they're cleared" {
   tab = open_two_slips()

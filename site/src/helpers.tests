@@ -86,11 +86,11 @@ pub fn open_three_digits() -> BrowserTab {
   tab
 }
 
-pub fn record_slip(tab: BrowserTab, owner: Str, proxy: Str, marks: [Str] = []) {
+pub fn record_slip(tab: BrowserTab, owner: Str, proxy: Str, instructions: [Str] = []) {
   tab.click(css("button", showing: "Proxy slips"))
   tab.type("Absent owner", owner)
   type_and_press(tab, "Proxy", proxy, "tab")
-  for mark in marks { tab.click(mark) }
+  for instruction in instructions { tab.click(instruction) }
   tab.click("Record slip")
   tab.click("Close")
 }
@@ -160,9 +160,9 @@ pub fn close_vote(tab: BrowserTab) -> ignorable Text {
 pub fn open_three_slips() -> BrowserTab {
   tab = open_three_items()
   for name in ["Ana Ruiz", "Ben Cole"] { check_in(tab, name) }
-  record_slip(tab, "Cy Dorn", "Ben Cole", marks: ["Item 1: Against", "Item 2: For"])
-  record_slip(tab, "Dov Stern", "Ben Cole", marks: ["Item 1: Against"])
-  record_slip(tab, "Eva Holm", "Gus Hale", marks: ["Every item: For"])
+  record_slip(tab, "Cy Dorn", "Ben Cole", instructions: ["Item 1: Against", "Item 2: For"])
+  record_slip(tab, "Dov Stern", "Ben Cole", instructions: ["Item 1: Against"])
+  record_slip(tab, "Eva Holm", "Gus Hale", instructions: ["Every item: For"])
   tab
 }
 
@@ -179,15 +179,17 @@ pub fn instructions_on_file(tab: BrowserTab) -> List<Text> {
   said
 }
 
-pub fn correct(tab: BrowserTab, owner: Str, mark: Str) {
+pub fn correct(tab: BrowserTab, owner: Str, instruction: Str) {
   open_slips(tab)
   tab.click("Instructions from {owner}")
-  tab.click(in_correction(mark))
+  tab.click(in_correction(instruction))
   tab.click("Save")
   tab.click("Close")
 }
 
-pub fn in_correction(mark: Str) -> Text { css("[role=alertdialog] [aria-label='{mark}']") }
+pub fn in_correction(instruction: Str) -> Text {
+  css("[role=alertdialog] [aria-label='{instruction}']")
+}
 
 // Ana is in the room with 10 shares, Finn with 18, and Ben with 60, counting Cy's and Dov's slips.
 pub fn open_two_slips() -> BrowserTab {

@@ -37,7 +37,7 @@ type Move =
   | close
 
 data PaperItem {
-  marks: Map<Someone, Hand> = Map(),
+  instructions: Map<Someone, Hand> = Map(),
   is_voted_on: Bool = false,
   is_decided: Bool = false,
 }
@@ -46,7 +46,7 @@ data PaperVote {
   number: Int?,
   voters: Map<Someone, Someone> = Map(),
   instructed: Map<Someone, Hand> = Map(),
-  marked: Map<Someone, Hand> = Map(),
+  marks: Map<Someone, Hand> = Map(),
   hands: Map<Someone, Hand> = Map(),
 }
 
@@ -60,7 +60,7 @@ data Paper {
 
 fn Paper.tear_up(edit self, owner: Someone) {
   _ = @slips.swap_remove(owner)
-  for edit item in @items { _ = item.marks.swap_remove(owner) }
+  for edit item in @items { _ = item.instructions.swap_remove(owner) }
 }
 
 fn Paper.open(edit self, number: Int?) {
@@ -68,7 +68,7 @@ fn Paper.open(edit self, number: Int?) {
   for owner in Someone.all {
     named: List<Someone> = [owner] + (@slips.get(owner) else [])
     opened.voters[owner] = named.first_where(person => @here.has(person)) else continue
-    if number is some(put) and @items[put - 1].marks.get(owner) is some(hand) {
+    if number is some(put) and @items[put - 1].instructions.get(owner) is some(hand) {
       opened.instructed[owner] = hand
     }
   }
@@ -94,7 +94,7 @@ fn Paper.count(self) -> List<Int>? {
     if put.voters.get(owner) is some(voter) {
       if @here.has(voter) { column = 3 }
       if put.hands.get(voter) is some(hand) { column = Int(hand) }
-      if put.marked.get(owner) is some(hand) { column = Int(hand) }
+      if put.marks.get(owner) is some(hand) { column = Int(hand) }
       if put.instructed.get(owner) is some(hand) { column = Int(hand) }
     }
 
@@ -124,15 +124,19 @@ fn Paper.make(edit self, move: Move) -> Bool {
 
       @slips[who] = [to]
     }
-    :slip(who, to, mark) if who != to and not @here.has(who) => {
+    :slip(who, to, instruction) if who != to and not @here.has(who) => {
       @tear_up(who)
       @slips[who] = [to]
-      for edit item in @items { item.marks[who] = mark else break }
+      for edit item in @items { item.instructions[who] = instruction else break }
     }
     :withdraw(who) => @tear_up(who)
-    :correct(who, number, mark) if @slips.has(who) and number <= @items.size => {
-      edit marks = @items[number - 1].marks
-      if mark is some(hand) { marks[who] = hand } else { _ = marks.swap_remove(who) }
+    :correct(who, number, instruction) if @slips.has(who) and number <= @items.size => {
+      edit instructions = @items[number - 1].instructions
+      if instruction is some(hand) {
+        instructions[who] = hand
+      } else {
+        _ = instructions.swap_remove(who)
+      }
     }
     :add_item if @vote is none => @items.push(PaperItem {})
     :move_item(number, to) if may_renumber and max(number, to) <= @items.size => {
@@ -159,7 +163,7 @@ fn Paper.make_in_vote(edit self, move: Move) -> Bool {
     :everyone_else(hand) => {
       for who in Someone.all {
         left = put.voters.count((owner, voter) => {
-          voter == who and not put.instructed.has(owner) and not put.marked.has(owner)
+          voter == who and not put.instructed.has(owner) and not put.marks.has(owner)
         })
 
         if @here.has(who) and left > 0 and not put.hands.has(who) { put.hands[who] = hand }
@@ -168,7 +172,7 @@ fn Paper.make_in_vote(edit self, move: Move) -> Bool {
       @vote = put
     }
     :mark(owner, mark) if @can_mark(put, owner) => {
-      if mark is some(hand) { put.marked[owner] = hand } else { _ = put.marked.swap_remove(owner) }
+      if mark is some(hand) { put.marks[owner] = hand } else { _ = put.marks.swap_remove(owner) }
       @vote = put
     }
     :restart => @open(put.number)
@@ -194,17 +198,22 @@ fn step_for(move: Move, desk: Meeting) -> Step? {
     :arrive(who) => :door(:arrive(who.called))
     :leave(who) => :door(:leave(who.called))
     :hand_over(who, to) => :door(:hand_over(who.called, to.called))
-    :slip(who, to, mark) => {
-      var marks = Map<Int, Hand>()
-      for item in desk.agenda.items { marks[item.id] = mark else break }
-      :door(:give_proxy(who.called, to.called, marks))
+    :slip(who, to, instruction) => {
+      var instructions = Map<Int, Hand>()
+      for item in desk.agenda.items { instructions[item.id] = instruction else break }
+      :door(:give_proxy(who.called, to.called, instructions))
     }
     :withdraw(who) => :door(:withdraw_proxy(who.called))
-    :correct(who, number, mark) => {
-      var marks = (try desk.room.slips.get(who.called)).instructions
+    :correct(who, number, instruction) => {
+      var instructions = (try desk.room.slips.get(who.called)).instructions
       id = (try desk.agenda.items.get(number - 1)).id
-      if mark is some(hand) { marks[id] = hand } else { _ = marks.swap_remove(id) }
-      :instruct(who.called, marks)
+      if instruction is some(hand) {
+        instructions[id] = hand
+      } else {
+        _ = instructions.swap_remove(id)
+      }
+
+      :instruct(who.called, instructions)
     }
     :add_item => :plan(:add_items(["Roof"], majority))
     :move_item(number, to) => :plan(:move_item(number, to))

@@ -49,7 +49,7 @@ pub fn tidy(typed: Str) -> Text {
   unicode.words(typed).filter(word => not visible_part(word).is_empty()).join(" ")
 }
 
-// Pasted text often has marks that can't be seen, such as a zero-width space.
+// Pasted text often has characters that can't be seen, such as a zero-width space.
 fn visible_part(text: Str) -> Text {
   unicode.split_where(text, unicode.is_default_ignorable).join("")
 }

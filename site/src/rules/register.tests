@@ -45,9 +45,9 @@ test "every kind of space is just a space" {
 }
 
 test "no unseen character tells two texts apart, or makes a name by itself" {
-  for mark in characters_where(unicode.is_default_ignorable) {
-    expect is_same_text("{mark}Le{mark}\u{301}a {mark} Ruiz{mark}", "léa ruiz")
-    expect not is_same_text("1{mark}2", "1") and tidy(" {mark} ") == ""
+  for unseen in characters_where(unicode.is_default_ignorable) {
+    expect is_same_text("{unseen}Le{unseen}\u{301}a {unseen} Ruiz{unseen}", "léa ruiz")
+    expect not is_same_text("1{unseen}2", "1") and tidy(" {unseen} ") == ""
   }
 }
 

@@ -79,8 +79,8 @@ fn run_on_line(strict_csv: Str, separator: csv.Separator) -> Int? {
 // A first row that could be an apartment with a mistyped share mustn't be skipped as headings.
 fn is_headings(cells: [Text]) -> Bool {
   [label, _, share] = cells else return false
-  unmarked = unicode.trim_where(share, it => not unicode.is_letter(it) and not unicode.is_digit(it))
-  is_number = begins_with_digit(unmarked) or share[0] is '-' | '.'
+  bare = unicode.trim_where(share, it => not unicode.is_letter(it) and not unicode.is_digit(it))
+  is_number = begins_with_digit(bare) or share[0] is '-' | '.'
   not is_number and not label.bytes.any(byte => byte.is_digit())
 }
 

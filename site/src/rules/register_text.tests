@@ -32,7 +32,7 @@ test "no text makes the reader panic" (text: Text) {
   _ = parse(text, []) catch _ { return }
 }
 
-test "an unseen mark doesn't let an apartment be listed twice" {
+test "an unseen character doesn't let an apartment be listed twice" {
   expect listed_in("3A,Ana,40\n3A\u{200b},Ana,40") fails BadLine { number: 2, .. }
 }
 
@@ -51,8 +51,8 @@ fn last_label_in(text: Str) -> Text {
 }
 
 test "a line whose share looks like a number fares the same at the top as further down" {
-  mark = each("", "+", "-", ".", "'", "(", "~", "=", "€", "−", "\u{200e}")
-  line = "Shop;Ana;{mark}{each("40", "４０", "٤٠", "40 shares", "40/1000")}"
+  sign = each("", "+", "-", ".", "'", "(", "~", "=", "€", "−", "\u{200e}")
+  line = "Shop;Ana;{sign}{each("40", "４０", "٤٠", "40 shares", "40/1000")}"
   expect last_label_in(line) == last_label_in("1;Cy;60\n{line}")
 }
 

@@ -43,10 +43,10 @@ test "a label is the same apartment, whichever apostrophe it has" {
 }
 
 test "saved people who differ only by an apostrophe are each reached by their own" {
-  held = meeting_of(apostrophes.map(mark => "Sean O{mark}Neil"))
-  mark = any_apostrophe()
-  own = "Sean O{mark}Neil"
-  expect meanings(held, each(own, " SEAN  o{mark}neil ")) == [own, own, own]
+  held = meeting_of(apostrophes.map(shape => "Sean O{shape}Neil"))
+  shape = any_apostrophe()
+  own = "Sean O{shape}Neil"
+  expect meanings(held, each(own, " SEAN  o{shape}neil ")) == [own, own, own]
 }
 
 test "saved people who differ only by capitals are each reached by their own spelling" {
@@ -56,7 +56,7 @@ test "saved people who differ only by capitals are each reached by their own spe
 
 // The text with something stray in it: unseen characters anywhere, or more space at each space.
 fn with_strays(text: Str, kind: Int) -> Text {
-  (gap, mark) = [
+  (gap, unseen) = [
     (" ", ""),
     ("  ", ""),
     ("\u{a0}", ""),
@@ -69,7 +69,7 @@ fn with_strays(text: Str, kind: Int) -> Text {
 
   var spoiled = if kind == 0 { "" } else { copy gap }
   for letter in text.chars {
-    spoiled.add(if letter == ' ' { gap } else { "{letter}{mark}" })
+    spoiled.add(if letter == ' ' { gap } else { "{letter}{unseen}" })
   }
 
   spoiled

@@ -110,10 +110,12 @@ fn correction_words(listed: Agenda, was: Instructions, corrected: Instructions) 
   for position, item in listed.items {
     (from, to) = (was.get(item.id), corrected.get(item.id))
     if from == to { continue }
-    parts.push("{listed.mention(item, position + 1)} from {mark_words(from)} to {mark_words(to)}")
+    parts.push(
+      "{listed.mention(item, position + 1)} from {choice_words(from)} to {choice_words(to)}"
+    )
   }
 
   parts.join("; ")
 }
 
-fn mark_words(mark: Hand?) -> Text { mark?.label else "the proxy's choice" }
+fn choice_words(instruction: Hand?) -> Text { instruction?.label else "the proxy's choice" }

@@ -3,12 +3,12 @@ import ./register { Register }
 
 test "the journal gives a slip's instructions and each correction, and tells like items apart" {
   var meeting = Meeting("Elm House", Register(), bylaws.usual())
-  marks = Map.of([(3, Hand.abstain), (1, Hand.against)], mark => mark)
-  corrected = Map.of([(2, Hand.in_favor), (3, Hand.abstain)], mark => mark)
+  instructions = Map.of([(3, Hand.abstain), (1, Hand.against)], pair => pair)
+  corrected = Map.of([(2, Hand.in_favor), (3, Hand.abstain)], pair => pair)
   steps: List<Step> = [
     :plan(:add_items(["Accounts", "Roof", "Roof"], bylaws.usual().majorities[0])),
-    :door(:give_proxy("Ana", "Ben", marks)),
-    :instruct("Ana", marks),
+    :door(:give_proxy("Ana", "Ben", instructions)),
+    :instruct("Ana", instructions),
     :instruct("Ana", corrected),
   ]
   for step in steps { meeting.apply(step, Moment.epoch()) }

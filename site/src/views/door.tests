@@ -21,7 +21,7 @@ test "the quorum follows arrivals and departures, to the share" {
   expect legend(tab) == ["In person 385", "By proxy 185", "Not represented 430"]
   expect tab.is_visible("8 people in the room") and tab.is_visible("Quorum: 501")
   expect tab.attribute(css(".part.tone-proxy"), "style") == "width: 18.5%;"
-  expect tab.attribute(css(".mark"), "style") == "left: 50.1%;"
+  expect tab.attribute(css(".goal"), "style") == "left: 50.1%;"
   leave(tab, "Ana Ortega")
   expect verdict(tab) == "No quorum: 84 shares short"
 }

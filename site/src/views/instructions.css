@@ -1,5 +1,5 @@
 .instructions { display: grid; gap: 0.75rem; min-width: 0; }
-.mark { display: grid; gap: 0.25rem; overflow-wrap: anywhere; }
+.instruction { display: grid; gap: 0.25rem; overflow-wrap: anywhere; }
 .every-item { padding-bottom: 0.75rem; border-bottom: 1px solid var(--border); }
 .choices { display: grid; grid-template-columns: repeat(4, minmax(0, 1fr)); gap: 0.25rem; }
 

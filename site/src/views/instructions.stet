@@ -1,48 +1,53 @@
-// Marking what a slip says on each item, and correcting one that's on file.
+// Entering what a slip says on each item, and correcting one that's on file.
 import widgets/dialog { AlertDialog }
 import ../desk
 import ../rules/agenda { Item }
 import ../rules/room { Instructions, Slip }
 import ../rules/vote { Hand }
 
-pub view InstructionFields(items: [Item], marks: Instructions, on.mark: Instructions) {
-  fn mark(marked: [Item], choice: Hand?) {
-    var changed = copy marks
-    for item in marked {
+pub view InstructionFields(items: [Item], instructions: Instructions, on.instruct: Instructions) {
+  fn instruct(chosen: [Item], choice: Hand?) {
+    var changed = copy instructions
+    for item in chosen {
       if choice is some(hand) { changed[item.id] = hand } else { _ = changed.swap_remove(item.id) }
     }
 
-    on.mark(changed)
+    on.instruct(changed)
   }
 
   <fieldset class="instructions">
     <legend>"What the slip says"</legend>
-    <div class="mark every-item">
+    <div class="instruction every-item">
       <strong>"Every item"</strong>
-      <Choices name="Every item" items={items} marks={marks} on.choose={mark(items, value)}/>
+      <Choices
+        name="Every item"
+        items={items}
+        instructions={instructions}
+        on.choose={instruct(items, value)}
+      />
     </div>
     for position, item in items {
-      <div class="mark">
+      <div class="instruction">
         <span>"{position + 1}. {item.motion}"</span>
         <Choices
           name="Item {position + 1}"
           items={[item]}
-          marks={marks}
-          on.choose={mark([item], value)}
+          instructions={instructions}
+          on.choose={instruct([item], value)}
         />
       </div>
     }
   </fieldset>
 }
 
-view Choices(name: Str, items: [Item], marks: Instructions, on.choose: Hand?) {
+view Choices(name: Str, items: [Item], instructions: Instructions, on.choose: Hand?) {
   <div class="choices">
     for hand in Hand.all {
       <button
         type="button"
         class="tone-{hand.name}"
         aria-label="{name}: {hand.label}"
-        aria-pressed={items.all(item => marks.get(item.id) == hand)}
+        aria-pressed={items.all(item => instructions.get(item.id) == hand)}
         on.click={on.choose(hand)}
       >
         {hand.label}
@@ -52,7 +57,7 @@ view Choices(name: Str, items: [Item], marks: Instructions, on.choose: Hand?) {
       type="button"
       class="tone-silent"
       aria-label="{name}: Up to proxy"
-      aria-pressed={items.all(item => not marks.has(item.id))}
+      aria-pressed={items.all(item => not instructions.has(item.id))}
       on.click={on.choose(none)}
     >
       "Up to proxy"
@@ -62,10 +67,10 @@ view Choices(name: Str, items: [Item], marks: Instructions, on.choose: Hand?) {
 
 pub view CorrectionDialog(owner: Str, slip: Slip, on.close) {
   var seen = desk.current
-  var marks = slip.instructions
+  var instructions = slip.instructions
 
   fn save() {
-    if desk.perform_as_seen(@seen, :instruct(owner, @marks)) { on.close() }
+    if desk.perform_as_seen(@seen, :instruct(owner, @instructions)) { on.close() }
   }
 
   <AlertDialog aria-label="Instructions from {owner}" on.close={on.close()}>
@@ -76,7 +81,11 @@ pub view CorrectionDialog(owner: Str, slip: Slip, on.close) {
           "A correction counts in the open vote only if that starts again."
         </p>
       }
-      <InstructionFields items={@seen.agenda.items} marks={@marks} on.mark={@marks = value}/>
+      <InstructionFields
+        items={@seen.agenda.items}
+        instructions={@instructions}
+        on.instruct={@instructions = value}
+      />
       <footer class="in-reach">
         <button type="button" on.click={on.close()}>"Cancel"</button>
         <button class="primary">"Save"</button>
@@ -86,12 +95,12 @@ pub view CorrectionDialog(owner: Str, slip: Slip, on.close) {
 }
 
 // Such as "For on items 1, 3 · Against on item 2", by the items' present numbers.
-pub fn summary(items: [Item], marks: Instructions) -> Text {
+pub fn summary(items: [Item], instructions: Instructions) -> Text {
   var parts = List<Text>()
   for hand in Hand.all {
     var numbers = List<Text>()
     for position, item in items {
-      if marks.get(item.id) == hand { numbers.push("{position + 1}") }
+      if instructions.get(item.id) == hand { numbers.push("{position + 1}") }
     }
 
     noun = if numbers.size == 1 { "item" } else { "items" }

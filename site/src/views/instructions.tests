@@ -8,10 +8,13 @@ import ../helpers {
 
 with test_tabs
 
-test "each slip keeps its own marks, and the next form starts with none" {
+test "each slip keeps its own instructions, and the next form starts with none" {
   tab = open_three_slips()
   expect legend(tab)[..2] == ["In person 25", "By proxy 45"]
-  record_slip(tab, "Finn Ward", "Ana Ruiz", marks: ["Every item: Abstain", "Item 2: Up to proxy"])
+  record_slip(tab, "Finn Ward", "Ana Ruiz", instructions: [
+    "Every item: Abstain",
+    "Item 2: Up to proxy",
+  ])
   tab.reload()
   expect instructions_on_file(tab) == [
     "For on item 2 · Against on item 1",
@@ -25,7 +28,7 @@ test "each slip keeps its own marks, and the next form starts with none" {
   expect tab.screen().contains("This replaces the slip that names Ben Cole, and its instructions.")
   type_and_press(tab, "Proxy", "Ana Ruiz", "tab")
   for button in ["Every item: Against", "Record slip"] { tab.click(button) }
-  expect tab.texts(css(".mark [aria-pressed=true]")) == List.filled(4, "Up to proxy")
+  expect tab.texts(css(".instruction [aria-pressed=true]")) == List.filled(4, "Up to proxy")
 }
 
 test "a correction shows what the slip says, keeps its proxy and substitute, and can be undone" {
@@ -76,18 +79,18 @@ test "a correction doesn't overwrite another tab's, though one to another slip i
   expect instructions_on_file(other)[1] == says
 }
 
-test "a new slip is refused if it was marked before another tab changed the agenda" {
-  is_marked_first = each(false, true)
+test "a new slip is refused if it was given an instruction before another tab changed the agenda" {
+  is_instructed_first = each(false, true)
   tab = open_three_slips()
   open_slips(tab)
   tab.type("Absent owner", "Finn Ward")
   type_and_press(tab, "Proxy", "Ana Ruiz", "tab")
-  if is_marked_first { tab.click("Item 3: For") }
+  if is_instructed_first { tab.click("Item 3: For") }
   change_item(open_tab("/"), 1, "Move down")
   for button in ["Item 1: For", "Record slip"] { tab.click(button) }
-  expect tab.is_visible(refusals.outdated) == is_marked_first
+  expect tab.is_visible(refusals.outdated) == is_instructed_first
   expect tab.texts(css(".slips .says")).get(3)
-    == if is_marked_first { none } else { some("For on item 1") }
+    == if is_instructed_first { none } else { some("For on item 1") }
 }
 
 test "Enter after a new guest's name leaves the slip open for its instructions" {
@@ -120,14 +123,14 @@ test "with an agenda, it's the second Enter that records each slip, however its 
   tab = open_building("1,Ana Ruiz,10\n2,Ben Cole,15\n3,Cy Dorn,14")
   add_items(tab, "Repair the roof", "Simple majority")
   open_slips(tab)
-  for recorded, (owner, mark) in [("Ana Ruiz", "Against"), ("Cy Dorn", "For")] {
+  for recorded, (owner, choice) in [("Ana Ruiz", "Against"), ("Cy Dorn", "For")] {
     type_and_press(tab, "Absent owner", owner, "enter")
     type_and_press(tab, "Proxy", "Zed", "enter")
     tab.type("Proxy", typed)
     if key is some(pressed) { tab.press(pressed) }
     tab.press_in("Proxy", "enter")
     expect tab.count(css(".slips li")) == recorded and tab.value("Proxy") == proxy
-    tab.click("Every item: {mark}")
+    tab.click("Every item: {choice}")
     tab.press_in("Proxy", "enter")
   }
 

@@ -75,7 +75,7 @@ test "someone who can't take the votes is named, and nobody takes them instead" 
   expect tab.is_visible(reason) and tab.is_disabled("Hand over and leave")
 }
 
-test "votes handed to apartment 2 go to its owner, though its label was pasted with an unseen mark" {
+test "votes handed to apartment 2 go to its owner, though its label was pasted with an unseen character" {
   tab = open_building("2\u{200e},Yuri Pak,20\n3,Ben Cole,15\n12,Dov Stern,12")
   for name in ["Yuri Pak", "Ben Cole", "Dov Stern"] { tab.click("Check in {name}") }
   hand_over(tab, "Ben Cole", "2")

@@ -72,7 +72,7 @@ test "the spreadsheet has the same lines" {
   expect sheet.lines()[39] == `2,"Bikes, indoors",Not valid,6A,Ruth Adler,85,Ruth Adler,Owner,For,,`
 }
 
-test "the record marks what was counted by instruction, and an invalid vote decides no item" {
+test "the record says what was counted by instruction, and an invalid vote decides no item" {
   tab = open_three_slips()
   open_item(tab, 2)
   close_with(tab, "Ben Cole")
@@ -241,7 +241,7 @@ test "lines that were counted by instruction print whole, on either sheet" {
     """)
   add_items(tab, "Roof\n{"Llanfairpwllgwyngyll".repeat(9)}", "Two thirds")
   for name in [maria, "Alexandra Wojciechowska-Featherstonehaugh"] { check_in(tab, name) }
-  record_slip(tab, "2", "3", marks: ["Every item: Abstain"])
+  record_slip(tab, "2", "3", instructions: ["Every item: Abstain"])
   hand_over(tab, "Alexandra Wojciechowska-Featherstonehaugh", maria)
   open_item(tab, 1)
   tab.click("Everyone else: For")

@@ -133,11 +133,11 @@ test "the arrow keys reach another suggestion, whether or not the one meant can 
 }
 
 test "an unseen character doesn't move a name in the list, and so to the highlight or off it" {
-  mark = each("", "\u{200b}", "\u{ad}", "\u{3164}")
-  tab = open_building("1,Ann Lee,1\n2,A{mark}nn Kim,1\n3,A{mark}nn Orr,1")
+  unseen = each("", "\u{200b}", "\u{ad}", "\u{3164}")
+  tab = open_building("1,Ann Lee,1\n2,A{unseen}nn Kim,1\n3,A{unseen}nn Orr,1")
   tab.click("Proxy slips (0)")
   type_and_press(tab, "Absent owner", "A", "enter")
-  expect tab.value("Absent owner") == "A{mark}nn Kim"
+  expect tab.value("Absent owner") == "A{unseen}nn Kim"
 }
 
 test "a field with only strays in it is taken as empty" {

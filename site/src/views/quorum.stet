@@ -31,7 +31,7 @@ pub view Quorum() {
         <strong>{represented.with_commas()}</strong>
         " of {wording.shares(found.building)}, {wording.percent(represented, found.building)}"
       </p>
-      <ShareBar parts={parts} mark={found.needed} mark_label="Quorum"/>
+      <ShareBar parts={parts} goal={found.needed} goal_label="Quorum"/>
     </section>
   </aside>
 }

@@ -45,7 +45,7 @@ fn forecast(counted: Tally) -> Text {
   }
 }
 
-// Without a quorum no majority is enough, so the mark is then the quorum's.
+// Without a quorum no majority is enough, so the goal is then the quorum's.
 pub view TallyBar(counted: Tally) {
   parts = Stance.all.map(stance => Part {
     label: stance.label,
@@ -54,10 +54,10 @@ pub view TallyBar(counted: Tally) {
   })
 
   if counted.outcome is :no_quorum {
-    <ShareBar parts={parts} mark={counted.needed_for_quorum} mark_label="Quorum"/>
+    <ShareBar parts={parts} goal={counted.needed_for_quorum} goal_label="Quorum"/>
   } else {
     // A majority of the votes cast has no size until someone has voted.
-    mark: Int? = if counted.base > 0 { counted.needed_to_carry } else { none }
-    <ShareBar parts={parts} mark={mark} mark_label="To carry"/>
+    goal: Int? = if counted.base > 0 { counted.needed_to_carry } else { none }
+    <ShareBar parts={parts} goal={goal} goal_label="To carry"/>
   }
 }

@@ -2,9 +2,9 @@
 .track { display: flex; height: 1rem; overflow: hidden; border-radius: 0.5rem; }
 .part { background: var(--tone); transition: width var(--ease); }
 
-.mark, .mark-label { position: absolute; transition: left var(--ease), translate var(--ease); }
-.mark { bottom: -0.25rem; width: 2px; height: 1.5rem; margin-left: -1px; background: currentColor; }
-.mark-label { top: 0; margin: 0; font-size: 0.8rem; font-weight: 600; white-space: nowrap; }
+.goal, .goal-label { position: absolute; transition: left var(--ease), translate var(--ease); }
+.goal { bottom: -0.25rem; width: 2px; height: 1.5rem; margin-left: -1px; background: currentColor; }
+.goal-label { top: 0; margin: 0; font-size: 0.8rem; font-weight: 600; white-space: nowrap; }
 
 .legend {
   display: flex;

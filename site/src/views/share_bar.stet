@@ -1,11 +1,11 @@
-// The building's shares as one bar in several colors, with a mark to reach and a legend.
+// The building's shares as one bar in several colors, with a goal to reach and a legend.
 
 // What a color stands for, on a bar, a window or a tag. style.css has a class for each.
 pub type Tone = owner | proxy | absent | in_favor | against | abstain | silent
 
 pub data Part { key label: Text, shares: Int, tone: Tone }
 
-pub view ShareBar(parts: [Part], mark: Int?, mark_label: Str) {
+pub view ShareBar(parts: [Part], goal: Int?, goal_label: Str) {
   whole = parts.sum(part => part.shares)
 
   <div class="bar">
@@ -17,12 +17,12 @@ pub view ShareBar(parts: [Part], mark: Int?, mark_label: Str) {
         ></div>
       }
     </div>
-    if mark is some(needed) {
-      mark_at = percent_of(needed, whole)
-      <p class="mark-label" style.left="{mark_at}%" style.translate="{-mark_at}%">
-        "{mark_label}: {needed.with_commas()}"
+    if goal is some(needed) {
+      goal_at = percent_of(needed, whole)
+      <p class="goal-label" style.left="{goal_at}%" style.translate="{-goal_at}%">
+        "{goal_label}: {needed.with_commas()}"
       </p>
-      <div class="mark" style.left="{mark_at}%"></div>
+      <div class="goal" style.left="{goal_at}%"></div>
     }
   </div>
   <ul class="legend">

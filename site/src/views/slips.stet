@@ -9,7 +9,7 @@ import ../rules/room { Instructions, Slip }
 import ../rules/search
 import ../wording
 import ./entries { entry_on }
-import ./instructions { CorrectionDialog, InstructionFields }
+import ./instructions { CorrectionDialog, InstructionFields, summary }
 import ./name_field { NameField }
 
 pub view SlipsDialog(on.close) {
@@ -30,11 +30,11 @@ pub view SlipsDialog(on.close) {
 view SlipForm(on.done) {
   var typed_owner = ""
   var typed_proxy = ""
-  var marks: Instructions = Map()
-  live is_empty = @typed_owner == "" and @typed_proxy == "" and @marks.is_empty()
+  var instructions: Instructions = Map()
+  live is_empty = @typed_owner == "" and @typed_proxy == "" and @instructions.is_empty()
 
   // The instructions are an entry within the slip's, and are begun at their own first tap.
-  live instructing = entry_on(:agenda, @marks.is_empty())
+  live instructing = entry_on(:agenda, @instructions.is_empty())
   live entry = entry_on(:building, @is_empty, follows: @instructing.seen)
 
   live has_agenda = not @entry.seen.agenda.items.is_empty()
@@ -51,10 +51,10 @@ view SlipForm(on.done) {
 
   fn record() {
     person = @owner else return
-    if desk.perform_as_seen(@entry.seen, :door(:give_proxy(person.name, @proxy, @marks))) {
+    if desk.perform_as_seen(@entry.seen, :door(:give_proxy(person.name, @proxy, @instructions))) {
       @typed_owner = ""
       @typed_proxy = ""
-      @marks = Map()
+      @instructions = Map()
       Window.focus("slip-owner")
     }
   }
@@ -76,7 +76,11 @@ view SlipForm(on.done) {
       settles_first={@has_agenda}
     />
     if @has_agenda {
-      <InstructionFields items={@entry.seen.agenda.items} marks={@marks} on.mark={@marks = value}/>
+      <InstructionFields
+        items={@entry.seen.agenda.items}
+        instructions={@instructions}
+        on.instruct={@instructions = value}
+      />
     }
     <footer class.in-reach={@has_agenda}>
       <button type="button" on.click={on.done()}>"Close"</button>
@@ -131,7 +135,7 @@ view SlipsOnFile(on.correct: (Name, Slip)) {
             if slip.substitute is some(substitute) { ", passed on to {substitute}" }
           </small>
           if not @items.is_empty() {
-            <small class="says">{instructions.summary(@items, slip.instructions)}</small>
+            <small class="says">{summary(@items, slip.instructions)}</small>
           }
         </div>
         <div class="slip-buttons">
