@@ -38,6 +38,7 @@ pub spec fn is_fair_at_door(meeting: Meeting, step: DoorStep) -> Bool {
     :leave(leaver) => present.has(leaver)
     :hand_over(leaver, receiver) =>
       leaver != receiver and present.has(leaver) and present.has(receiver)
+    // An absent owner's slip may name anyone else, except a stranger whose name has a digit.
     :give_proxy(owner, proxy, instructions) => owner != proxy
       and is_about(meeting.agenda, instructions)
       and not present.has(owner)

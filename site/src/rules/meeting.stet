@@ -4,7 +4,7 @@ import ./agenda { Agenda, AgendaRefusal, ItemId }
 import ./bylaws { Bylaws, Majority }
 import ./expected
 import ./people
-import ./register { Name, Register, has_digit, is_same_text }
+import ./register { Name, Register, is_same_text }
 import ./room { DoorRefusal, Instructions, Room, Slip, Voter }
 import ./step { AgendaStep, Amendment, DoorStep, FloorStep, Step }
 import ./tally
@@ -178,19 +178,19 @@ pub fn Meeting.apply(edit self, step: Step, now: Moment) {
   claim if succeeds
       and step is :door(_)
         | :floor(:open_vote(_, _) | :open_item(_) | :restart_vote | :cancel_vote | :close_vote) {
-    @journal.size == old @journal.size + 1 and @journal.last()?.at == now
+    gained_one_line(old @journal, @journal, now)
   }
 
   // It never tells of an amendment that changed nothing. Once a vote has closed, it has all others.
   claim if step is :amend(_) and has_same_setup(old self, self) { @journal == old @journal }
   claim if step is :amend(_) and not has_same_setup(old self, self) and @closed_votes.size > 0 {
-    @journal.size == old @journal.size + 1 and @journal.last()?.at == now
+    gained_one_line(old @journal, @journal, now)
   }
 
   // The same goes for changes to the agenda.
   claim if step is :plan(_) and @agenda == old @agenda { @journal == old @journal }
   claim if step is :plan(_) and @agenda != old @agenda and @closed_votes.size > 0 {
-    @journal.size == old @journal.size + 1 and @journal.last()?.at == now
+    gained_one_line(old @journal, @journal, now)
   }
 
   // It has each correction of a slip's instructions, from the start.
@@ -198,7 +198,7 @@ pub fn Meeting.apply(edit self, step: Step, now: Moment) {
     if @room == old @room {
       @journal == old @journal
     } else {
-      @journal.size == old @journal.size + 1 and @journal.last()?.at == now
+      gained_one_line(old @journal, @journal, now)
     }
   }
 
@@ -264,13 +264,6 @@ pub fn Meeting.apply(edit self, step: Step, now: Moment) {
     @room.voter_for(name) == Voter { name, capacity: :owner }
       and not @room.slips.has(name)
       and @open_vote?.hands == (old @open_vote)?.hands
-  }
-
-  // An absent owner's slip may name anyone else, except a stranger whose name has a digit.
-  claim if step is :door(:give_proxy(owner, proxy, instructions))
-      and expected.is_about(old @agenda, instructions) {
-    is_someone = people.names(old self).has(proxy) or not has_digit(proxy)
-    succeeds == (is_someone and proxy != owner and not old @room.present.has(owner))
   }
 
   // A step at the door moves just the people and the slips that it's about.
@@ -424,6 +417,10 @@ pub fn Meeting.apply(edit self, step: Step, now: Moment) {
   }
 
   if line is some(text) { @journal.push(Entry { at: now, text }) }
+}
+
+spec fn gained_one_line(before: [Entry], after: [Entry], now: Moment) -> Bool {
+  after.size == before.size + 1 and after.last()?.at == now
 }
 
 spec fn has_same_terms(before: Vote, after: Vote) -> Bool {
