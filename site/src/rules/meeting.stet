@@ -1,14 +1,15 @@
 // A whole meeting, and the one function that changes it.
 import json { Json }
-import ./agenda { Agenda, AgendaRefusal, ItemId }
-import ./bylaws { Bylaws, Majority }
+import ./agenda { Agenda, AgendaRefusal }
+import ./bylaws { Bylaws }
 import ./expected
 import ./people
+import ./promises { gained_one_line, has_same_setup }
 import ./register { Name, Register, is_same_text }
-import ./room { DoorRefusal, Instructions, Room, Slip, Voter }
+import ./room { DoorRefusal, Instructions, Room }
 import ./step { AgendaStep, Amendment, DoorStep, FloorStep, Step }
 import ./tally
-import ./vote { Question, Vote, stance_of }
+import ./vote { Question, Vote }
 
 pub data Entry { at: Moment, text: Text }
 
@@ -44,7 +45,7 @@ pub type Meeting {
   // Every item has one of the building's majorities, as it stands now.
   // allow(slow-guard): a building has only a few majorities.
   claim every item in @agenda.items { @bylaws.majorities.has(item.majority) }
-  // Every instruction is on an item of the agenda, so none lies in wait for a later one.
+  // Rule 5: every instruction is on an item of the agenda, so none lies in wait for a later one.
   // allow(slow-guard): an agenda has tens of items, and not millions.
   claim every _, slip in @room.slips { expected.is_about(@agenda, slip.instructions) }
   // A vote's number always leads to the item that was put, in the words that were put.
@@ -80,320 +81,196 @@ pub fn Meeting.new(building: Str, register: Register, bylaws: Bylaws) -> Meeting
   }
 }
 
+// The claims are under the headings of README.md, and promises.stet spells out the longer ones.
+// Rules 1, 3 and 8 are about a vote by itself, so theirs are in vote.stet and tally.stet.
 pub fn Meeting.apply(edit self, step: Step, now: Moment) {
-  // Every fair step is taken, and no other.
-  claim if step is :door(door_step) { succeeds == expected.is_fair_at_door(old self, door_step) }
-  claim if step is :floor(floor_step) {
-    succeeds == expected.is_fair_on_floor(old self, floor_step)
+  spec before = old self
+  spec is_restart = step is :floor(:restart_vote)
+  spec opens_vote = step is :floor(:open_vote(_, _) | :open_item(_) | :restart_vote)
+  spec may_open_item = step is :floor(:open_item(_) | :restart_vote)
+
+  // ---- Rule 2: an owner who arrives takes back her proxy for later votes only
+  claim if succeeds and step is :door(:arrive(name)) {
+    promises.speaks_for_herself(@room, name) and @open_vote?.hands == before.open_vote?.hands
+  }
+
+  claim if before.open_vote is some(was) and @open_vote is some(vote) {
+    is_restart or promises.has_same_terms(was, vote)
+  }
+
+  // Closing a vote files it as it stands, and no step changes one that has been filed.
+  claim if succeeds and step is :floor(:close_vote) {
+    before.open_vote is some(vote) and identical(@closed_votes, before.closed_votes + [vote])
+  } else {
+    identical(@closed_votes, before.closed_votes)
+  }
+
+  // ---- Rule 4: an instructed share counts exactly as instructed
+  claim if succeeds and may_open_item and @open_vote is some(vote) {
+    promises.opens_as_instructed(self, vote)
+  }
+
+  claim if before.open_vote is some(was) and @open_vote is some(vote) and not is_restart {
+    promises.stays_as_instructed(was, vote)
+  }
+
+  // ---- Rule 5: an instruction never counts for another item or owner, or after its slip has gone
+  claim if succeeds and may_open_item and @open_vote is some(vote) {
+    promises.binds_only_by_slip(@room, vote)
+  }
+
+  claim if succeeds and step is not :amend(:respell(_, _)) {
+    promises.says_only_what_was_entered(before.room, step, @room)
+  }
+
+  // ---- Rule 6: a marked apartment counts as marked
+  claim if succeeds and step is :floor(:set_mark(label, some(mark))) {
+    before.open_vote is some(was)
+      and @open_vote is some(vote)
+      and promises.counts_as_marked(was, vote, label, mark)
+  }
+
+  claim if before.open_vote is some(was) and @open_vote is some(vote) {
+    step is :floor(:restart_vote | :set_mark(_, _)) or promises.stays_as_marked(was, vote)
+  }
+
+  // ---- Rule 7: marking one apartment changes how no other counts
+  claim if succeeds and step is :floor(:set_mark(label, _)) {
+    before.open_vote is some(was)
+      and @open_vote is some(vote)
+      and promises.counts_others_the_same(was, vote, label)
+  }
+
+  // ---- Steps: every fair one is taken, and no other
+  claim if fails { identical(self, before) }
+  claim if step is :door(door_step) { succeeds == expected.is_fair_at_door(before, door_step) }
+  claim if step is :floor(floor_step) { succeeds == expected.is_fair_on_floor(before, floor_step) }
+  claim if step is :plan(change) { succeeds == expected.is_fair_plan(before, change) }
+  claim if step is :instruct(owner, instructions) {
+    succeeds == (before.room.slips.has(owner) and expected.is_about(before.agenda, instructions))
   }
 
   // The page never asks to correct a name to itself, so that may go either way.
   claim if step is :amend(amendment) {
     (amendment is :respell(name, corrected) and name == corrected)
-      or succeeds == expected.is_fair_amendment(old self, amendment)
+      or succeeds == expected.is_fair_amendment(before, amendment)
   }
 
-  claim if step is :plan(change) { succeeds == expected.is_fair_plan(old self, change) }
-  claim if step is :instruct(owner, instructions) {
-    succeeds == (old @room.slips.has(owner) and expected.is_about(old @agenda, instructions))
+  // ---- The journal
+  claim if succeeds and (opens_vote or step is :door(_) | :floor(:cancel_vote | :close_vote)) {
+    gained_one_line(before, self, now)
   }
 
-  claim if fails { identical(self, old self) }
-
-  // Closing a vote files it as it stands, and no step changes one that has been filed.
-  claim if succeeds and step is :floor(:close_vote) {
-    (old @open_vote) is some(vote) and identical(@closed_votes, old @closed_votes + [vote])
-  } else {
-    identical(@closed_votes, old @closed_votes)
-  }
-
-  // While a vote is open, no step changes its motion, its roll or what it takes to pass.
-  claim if (old @open_vote) is some(before) and @open_vote is some(after) {
-    step is :floor(:restart_vote) or has_same_terms(before, after)
-  }
-
-  // A new vote has no hands or marks, and seats every apartment as the room stands.
-  claim if succeeds and step is :floor(:open_vote(_, _) | :open_item(_) | :restart_vote) {
-    @open_vote is some(vote)
-      and vote.hands.is_empty()
-      and vote.marks.is_empty()
-      and @is_seated_in(vote)
-  }
-
-  claim if succeeds and step is :floor(:open_vote(motion, majority)) {
-    @open_vote?.motion == motion
-      and @open_vote?.majority == majority
-      and @open_vote?.item_number is none
-  }
-
-  // An item is put in its own words, under its own majority.
-  claim if succeeds and step is :floor(:open_item(number)) {
-    @open_vote is some(vote)
-      and vote.item_number == number
-      and vote.motion == @agenda.items[number - 1].motion
-      and vote.majority == @agenda.items[number - 1].majority
-  }
-
-  // From its opening, a share counts as its owner's slip says on that item, if that's carried.
-  claim if succeeds
-      and step is :floor(:open_item(_) | :restart_vote)
-      and @open_vote is some(vote)
-      and vote.item_number is some(number) {
-    every seat in vote.roll {
-      owner = seat.apartment.owner
-      if @room.voter_for(owner) is not none
-          and expected.instruction(@room, owner, @agenda.items[number - 1].id) is some(hand) {
-        seat.instruction == hand and vote.stance(seat) == stance_of(hand)
-      }
-    }
-  }
-
-  // It goes on doing so, whatever is tapped in that vote and whoever comes or goes.
-  claim if (old @open_vote) is some(before)
-      and @open_vote is some(after)
-      and step is not :floor(:restart_vote) {
-    every seat in before.roll {
-      if seat.instruction is some(hand) {
-        after.roll.has(seat) and after.stance(seat) == stance_of(hand)
-      }
-    }
-  }
-
-  // An owner who is in the room when a vote opens, or who has no slip, is bound by no instruction.
-  claim if succeeds and step is :floor(:open_item(_) | :restart_vote) and @open_vote is some(vote) {
-    every seat in vote.roll {
-      owner = seat.apartment.owner
-      if @room.present.has(owner) or not @room.slips.has(owner) { seat.instruction is none }
-    }
-  }
-
-  // A vote that's started again puts the same question.
-  claim if step is :floor(:restart_vote) and (old @open_vote) is some(before) {
-    @open_vote?.motion == before.motion
-      and @open_vote?.majority == before.majority
-      and @open_vote?.item_number == before.item_number
-  }
-
-  // The journal notes every step at the door, and every vote that opens, ends or starts again.
-  claim if succeeds
-      and step is :door(_)
-        | :floor(:open_vote(_, _) | :open_item(_) | :restart_vote | :cancel_vote | :close_vote) {
-    gained_one_line(old @journal, @journal, now)
-  }
-
-  // It never tells of an amendment that changed nothing. Once a vote has closed, it has all others.
-  claim if step is :amend(_) and has_same_setup(old self, self) { @journal == old @journal }
-  claim if step is :amend(_) and not has_same_setup(old self, self) and @closed_votes.size > 0 {
-    gained_one_line(old @journal, @journal, now)
-  }
-
-  // The same goes for changes to the agenda.
-  claim if step is :plan(_) and @agenda == old @agenda { @journal == old @journal }
-  claim if step is :plan(_) and @agenda != old @agenda and @closed_votes.size > 0 {
-    gained_one_line(old @journal, @journal, now)
-  }
-
-  // It has each correction of a slip's instructions, from the start.
+  // It never tells of an edit that changed nothing. It has every other correction of instructions,
+  // and once a vote has closed, every other change to the building or the agenda.
   claim if step is :instruct(_, _) {
-    if @room == old @room {
-      @journal == old @journal
+    if @room == before.room {
+      @journal == before.journal
     } else {
-      gained_one_line(old @journal, @journal, now)
+      gained_one_line(before, self, now)
     }
   }
 
-  // A vote is open from the step that opens it until one that closes or cancels it.
-  claim if succeeds {
-    @open_vote?.opened_at == match step {
-      :floor(:open_vote(_, _) | :open_item(_) | :restart_vote) => some(now)
-      :floor(:cancel_vote | :close_vote) => none
-      else => (old @open_vote)?.opened_at
-    }
+  claim if step is :amend(_) and has_same_setup(before, self) { @journal == before.journal }
+  claim if step is :amend(_) and not has_same_setup(before, self) and @closed_votes.size > 0 {
+    gained_one_line(before, self, now)
   }
 
-  // A hand is recorded as it was tapped, and nothing at the door raises, changes or lowers one.
-  claim if succeeds and (old @open_vote) is some(before) and @open_vote is some(after) {
-    every name: Name {
-      after.hands.get(name) == expected.hand_after(old self, before, step, name)
-    }
+  claim if step is :plan(_) and @agenda == before.agenda { @journal == before.journal }
+  claim if step is :plan(_) and @agenda != before.agenda and @closed_votes.size > 0 {
+    gained_one_line(before, self, now)
   }
 
-  // So is a mark, and no hand, other mark or step at the door touches it.
-  claim if succeeds and (old @open_vote) is some(before) and @open_vote is some(after) {
-    every label: Text {
-      after.marks.get(label) == expected.mark_after(before, step, label)
-    }
-  }
-
-  // An apartment counts as it's marked from that tap, and no other apartment's count moves.
-  claim if succeeds and step is :floor(:set_mark(label, mark)) {
-    (old @open_vote) is some(before) and @open_vote is some(after) and every seat in before.roll {
-      if seat.apartment.label != label {
-        after.stance(seat) == before.stance(seat)
-      } else if mark is some(hand) {
-        after.stance(seat) == stance_of(hand)
-      }
-    }
-  }
-
-  // It goes on counting so, whatever happens to its voter's hand and whoever comes or goes.
-  claim if (old @open_vote) is some(before)
-      and @open_vote is some(after)
-      and step is not :floor(:restart_vote | :set_mark(_, _)) {
-    every seat in before.roll {
-      if before.marks.get(seat.apartment.label) is some(hand) {
-        after.roll.has(seat) and after.stance(seat) == stance_of(hand)
-      }
-    }
-  }
-
-  // A share that has dropped out of a vote comes back into it only when its voter does.
-  claim if (old @open_vote) is some(before) and @open_vote is some(after) {
-    every seat in before.roll {
-      if before.stance(seat) == :absent and after.stance(seat) != :absent {
-        step is :floor(:restart_vote) or (step is :door(:arrive(name)) and seat.voter?.name == name)
-      }
-    }
-  }
-
-  // Nobody is ever turned away at the door.
+  // ---- The door, where nobody is ever turned away
   claim if step is :door(:arrive(name)) { @room.present.has(name) }
-
-  // An owner who arrives speaks for herself from now on, and leaves every raised hand as it was.
-  claim if succeeds and step is :door(:arrive(name)) {
-    @room.voter_for(name) == Voter { name, capacity: :owner }
-      and not @room.slips.has(name)
-      and @open_vote?.hands == (old @open_vote)?.hands
-  }
-
-  // A step at the door moves just the people and the slips that it's about.
-  claim if succeeds and step is :door(door_step) {
-    every name: Name {
-      @room.present.has(name) == expected.is_present_after(old self, door_step, name)
-    }
-  }
-
-  claim if succeeds and step is :door(door_step) {
-    every owner: Name {
-      @room.slips.get(owner) == expected.slip_after(old self, door_step, owner)
-    }
-  }
-
-  claim if step is :floor(_) { identical(@room, old @room) }
-
-  // Nobody gets a proxy that she didn't name herself, so a slip that was taken back stays gone.
-  claim if step is not :amend(:respell(_, _)) {
-    every owner, slip in @room.slips {
-      (old @room.slips).get(owner)?.proxy == slip.proxy
-        or step == :door(:give_proxy(owner, slip.proxy, slip.instructions))
-        or step == :door(:hand_over(owner, slip.proxy))
-    }
-  }
-
-  // Nor does a slip say anything that wasn't entered on it, for that owner and that item.
-  claim if succeeds and step is not :amend(:respell(_, _)) {
-    every owner: Name {
-      every item: ItemId {
-        said = expected.instruction(@room, owner, item)
-        said is none or said == expected.last_entered(old @room, step, owner, item)
-      }
-    }
-  }
-
-  // A correction changes just that slip's instructions.
-  claim if succeeds and step is :instruct(corrected, instructions) {
-    identical(@room.present, old @room.present) and every owner: Name {
-      was = (old @room.slips).get(owner)
-      @room.slips.get(owner)
-        == if owner == corrected { was.map(slip => Slip { ..slip, instructions }) } else { was }
-    }
-  }
-
-  // A change to the agenda leaves the slips as they were, but for what they said on a removed item.
-  claim if step is :plan(_) {
-    identical(@room.present, old @room.present) and every owner: Name {
-      @room.slips.get(owner)?.proxy == (old @room.slips).get(owner)?.proxy
-        and @room.slips.get(owner)?.substitute == (old @room.slips).get(owner)?.substitute
-        and every item in @agenda.items {
-          expected.instruction(@room, owner, item.id)
-            == expected.instruction(old @room, owner, item.id)
-        }
-    }
-  }
-
-  // A handover gives the receiver all that the leaver may pass on, and moves nobody else's vote.
+  claim if succeeds and step is :door(move) { promises.moves_just_its_people(before, move, @room) }
+  claim if succeeds and step is :door(move) { promises.moves_just_its_slips(before, move, @room) }
+  claim if step is :floor(_) { identical(@room, before.room) }
+  claim step is :amend(:respell(_, _)) or promises.has_only_named_proxies(before.room, step, @room)
   claim if succeeds and step is :door(:hand_over(leaver, receiver)) {
-    every apartment in @register.apartments {
-      voter_before = (old @room).voter_for(apartment.owner)?.name
-      voter_now = @room.voter_for(apartment.owner)?.name
-      if voter_before != leaver {
-        voter_now == voter_before
-      } else if apartment.owner == leaver or @bylaws.allows_substitutes {
-        voter_now == receiver
-      } else {
-        voter_now is none
-      }
-    }
+    promises.is_handed_over(before.room, self, leaver, receiver)
   }
 
-  // Only an amendment changes the building, and never during a vote.
-  claim if step is not :amend(_) or (old @open_vote) is not none {
-    @building == old @building and @register == old @register and @bylaws == old @bylaws
-  }
-
-  // An amendment changes what it names, and no other part of the building.
-  claim if succeeds and step is :amend(amendment) {
-    @building == (if amendment is :name_building(name) { name } else { old @building })
-      and expected.is_bylaws_after(old @bylaws, amendment, @bylaws)
-  }
-
-  claim if succeeds and step is :amend(amendment) {
-    expected.is_amended(old @register.apartments, amendment, @register.apartments)
-  }
-
-  // It moves nobody, and drops only a former owner's slip or a forbidden substitute.
-  claim if succeeds and step is :amend(amendment) and amendment is not :respell(_, _) {
-    identical(@room.present, old @room.present) and every owner: Name {
-      @room.slips.get(owner) == expected.kept_slip(old self, self, owner)
-    }
-  }
-
-  // A corrected name keeps its place in the room and its slips.
-  claim if succeeds and step is :amend(:respell(name, corrected)) {
-    @room.present.has(corrected) == old @room.present.has(name) and every other: Name {
-      other == corrected
-        or @room.present.has(other) == (other != name and old @room.present.has(other))
-    }
-  }
-
-  claim if succeeds and step is :amend(:respell(name, corrected)) {
-    every was in old @register.apartments {
-      @room.slips.get(expected.respelled(was.owner, name, corrected))
-        == expected.respelled_slip((old @room.slips).get(was.owner), name, corrected)
-    }
-  }
-
-  // It never makes two people one, and every apartment keeps the voter that it had.
-  claim if succeeds and step is :amend(:respell(name, corrected)) {
-    every other: Name {
-      other == name or not expected.is_known(old self, other) or not is_same_text(other, corrected)
-    }
-  }
-
-  claim if succeeds and step is :amend(:respell(name, corrected)) {
-    every was in old @register.apartments {
-      @room.voter_for(expected.respelled(was.owner, name, corrected))?.name
-        == (old @room).voter_for(was.owner)
-          .map(voter => expected.respelled(voter.name, name, corrected))
-    }
-  }
-
-  // The agenda changes just as a step says, and never during a vote.
+  // ---- The agenda, which changes just as a step says, and never during a vote
   claim if succeeds {
-    expected.is_agenda_after(old @agenda.items, step, @agenda.items)
+    expected.is_agenda_after(before.agenda.items, step, @agenda.items)
   }
 
-  claim if (old @open_vote) is not none { @agenda == old @agenda }
+  claim if before.open_vote is not none { @agenda == before.agenda }
+
+  // ---- Instructions
+  claim if step is :plan(_) { promises.keeps_slips_on_agenda(before.room, self) }
+  claim if succeeds and step is :instruct(owner, instructions) {
+    promises.corrects_just(before.room, @room, owner, instructions)
+  }
+
+  // ---- Opening a vote. Rules 2 and 5 also rest on the first of these.
+  claim if succeeds and opens_vote { promises.opens_afresh(self) }
+  claim if succeeds { promises.is_open_in_turn(before, step, self, now) }
+  claim if succeeds and step is :floor(:open_vote(motion, majority)) {
+    promises.puts(self, none, motion, majority)
+  }
+
+  claim if succeeds and step is :floor(:open_item(number)) {
+    item = @agenda.items[number - 1]
+    promises.puts(self, number, item.motion, item.majority)
+  }
+
+  claim if is_restart and before.open_vote is some(was) {
+    promises.puts(self, was.item_number, was.motion, was.majority)
+  }
+
+  // ---- Hands and marks, which only their own taps change. Rules 2 and 7 also rest on that.
+  claim if succeeds and before.open_vote is some(was) and @open_vote is some(vote) {
+    every name: Name {
+      vote.hands.get(name) == expected.hand_after(before, was, step, name)
+    }
+  }
+
+  claim if succeeds and before.open_vote is some(was) and @open_vote is some(vote) {
+    every label: Text {
+      vote.marks.get(label) == expected.mark_after(was, step, label)
+    }
+  }
+
+  claim if before.open_vote is some(was) and @open_vote is some(vote) {
+    promises.returns_only_with_voter(was, step, vote)
+  }
+
+  // ---- The building, which changes just as an amendment says, and never during a vote
+  claim if step is not :amend(_) or before.open_vote is not none {
+    @building == before.building and @register == before.register and @bylaws == before.bylaws
+  }
+
+  claim if succeeds and step is :amend(amendment) {
+    @building == (if amendment is :name_building(name) { name } else { before.building })
+      and expected.is_bylaws_after(before.bylaws, amendment, @bylaws)
+  }
+
+  claim if succeeds and step is :amend(amendment) {
+    expected.is_amended(before.register.apartments, amendment, @register.apartments)
+  }
+
+  claim if succeeds and step is :amend(amendment) and amendment is not :respell(_, _) {
+    promises.keeps_people_and_slips(before, self)
+  }
+
+  // ---- A corrected name
+  claim if succeeds and step is :amend(:respell(name, corrected)) {
+    promises.keeps_her_place(before.room, @room, name, corrected)
+  }
+
+  claim if succeeds and step is :amend(:respell(name, corrected)) {
+    promises.keeps_every_slip(before, @room, name, corrected)
+  }
+
+  claim if succeeds and step is :amend(:respell(name, corrected)) {
+    promises.keeps_every_voter(before, @room, name, corrected)
+  }
+
+  claim if succeeds and step is :amend(:respell(name, corrected)) {
+    promises.keeps_people_apart(before, name, corrected)
+  }
 
   line = @journal_line(step)
   match step {
@@ -417,35 +294,6 @@ pub fn Meeting.apply(edit self, step: Step, now: Moment) {
   }
 
   if line is some(text) { @journal.push(Entry { at: now, text }) }
-}
-
-spec fn gained_one_line(before: [Entry], after: [Entry], now: Moment) -> Bool {
-  after.size == before.size + 1 and after.last()?.at == now
-}
-
-spec fn has_same_terms(before: Vote, after: Vote) -> Bool {
-  after.item_number == before.item_number
-    and after.motion == before.motion
-    and after.roll == before.roll
-    and after.quorum == before.quorum
-    and after.majority == before.majority
-}
-
-spec fn has_same_setup(before: Meeting, after: Meeting) -> Bool {
-  after.building == before.building
-    and after.register == before.register
-    and after.bylaws == before.bylaws
-    and after.agenda == before.agenda
-    and after.room == before.room
-}
-
-spec fn Meeting.is_seated_in(self, vote: Vote) -> Bool {
-  item = vote.item_number.map(number => @agenda.items[number - 1].id)
-  vote.quorum == @bylaws.quorum
-    and vote.roll.size == @register.apartments.size
-    and every position, apartment in @register.apartments {
-      vote.roll[position] == expected.seat_of(@room, apartment, item)
-    }
 }
 
 fn Meeting.apply_at_door(edit self, step: DoorStep) {

@@ -80,7 +80,7 @@ test "a corrected name keeps its slips, but a new owner doesn't inherit one" {
   meeting.amend(:respell("Ana", "Anna"))
   meeting.amend(:respell("Cy", "Sy"))
   expect meeting.register.owners() == ["Anna", "Ben", "Sy"]
-  expect meeting.room.voter_for("Sy") == Voter { name: "Anna", capacity: :proxy }
+  expect meeting.room.voter_for("Sy") == room.Voter { name: "Anna", capacity: :proxy }
   expect meeting.amend(:respell("Sy", "ben")) fails DoorRefusal.name_taken("ben")
   meeting.amend(:correct_apartment("3", Apartment { label: "3", owner: "Dee", share: 20 }))
   expect meeting.room.slips.is_empty()

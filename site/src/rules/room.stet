@@ -27,7 +27,7 @@ pub type DoorRefusal =
   | no_slip(Name)
 
 pub type Room { pub readonly present: Set<Name>, pub readonly slips: Map<Name, Slip> }
-  // An owner who is in the room has no proxy.
+  // Rule 2: an owner who is in the room has no proxy.
   claim every owner, _ in @slips { not @present.has(owner) }
   // A proxy who is in the room has no substitute.
   claim every _, slip in @slips { slip.substitute is none or not @present.has(slip.proxy) }

@@ -52,11 +52,11 @@ pub spec fn is_valid(vote: Vote) -> Bool {
 pub fn count(vote: Vote) -> Tally {
   claim every stance: Stance { result.shares(stance) == shares_that_are(vote, stance) }
 
-  // Every share is counted exactly once.
+  // Rule 1: every share is counted exactly once.
   claim result.in_favor + result.against + result.abstain + result.silent + result.absent
     == building_shares(vote)
 
-  // A result is valid just when the shares represented reach the quorum.
+  // Rule 3: a result is valid just when the shares represented reach the quorum.
   spec is_quorate = is_valid(vote)
   claim (result.outcome != :no_quorum) == is_quorate
   claim (result.outcome == :carried) == (is_quorate and has_majority(vote))

@@ -46,6 +46,8 @@ pub spec fn meets(part: Int, whole: Int, threshold: Threshold) -> Bool {
 // The fewest shares, out of `whole`, that meet the threshold.
 pub fn Threshold.needed(self, whole: Int) -> Int {
   require whole >= 0
+
+  // Rule 3: no fraction is rounded.
   claim every part: Int { (part >= result) == meets(part, whole, self) }
 
   // A unanimous building can always decide.

@@ -55,14 +55,14 @@ pub type Vote {
   // The people who left while the vote was open, and haven't come back.
   pub readonly gone: Set<Name>,
 }
-  // No apartment has two seats.
+  // Rule 1: no apartment has two seats.
   // allow(slow-guard): a building has hundreds of apartments, and not millions.
   claim every later in 0..@roll.size {
     every earlier in 0..later {
       @roll[earlier].apartment.label != @roll[later].apartment.label
     }
   }
-  // An instruction is no postal vote, and none applies to a motion from the floor.
+  // Rule 5: an instruction is no postal vote, and none applies to a motion from the floor.
   claim every seat in @roll {
     seat.instruction is none or (seat.voter is not none and @item_number is not none)
   }
@@ -192,13 +192,17 @@ pub fn Vote.note_arrival(edit self, name: Str) { _ = @gone.swap_remove(name) }
 // An instruction stands from the opening, and a mark or a hand once it's recorded. Any other share
 // drops out if its voter walks out.
 pub fn Vote.stance(self, seat: Seat) -> Stance {
+  // Rule 1: a share goes where its instruction says, or else its mark, or else its voter's hand.
   claim if seat.voter is none { result == :absent }
+
+  // Rule 4: an instructed share counts as instructed.
   claim if seat.voter is not none and seat.instruction is some(hand) {
     (result == :in_favor) == (hand == :in_favor)
       and (result == :against) == (hand == :against)
       and (result == :abstain) == (hand == :abstain)
   }
 
+  // Rule 6: a marked apartment counts as marked.
   spec mark = @marks.get(seat.apartment.label)
   claim if @roll.has(seat) and mark is some(hand) {
     (result == :in_favor) == (hand == :in_favor)
@@ -206,6 +210,7 @@ pub fn Vote.stance(self, seat: Seat) -> Stance {
       and (result == :abstain) == (hand == :abstain)
   }
 
+  // Rule 8: any other counts by its voter's hand, and drops out if she has left without one.
   claim if seat.voter is some(voter) and seat.instruction is none and mark is none {
     (result == :in_favor) == (@hands.get(voter.name) == Hand.in_favor)
       and (result == :against) == (@hands.get(voter.name) == Hand.against)
