@@ -15,9 +15,10 @@ import widgets/toasts
 import ./refusals
 import ./rules/agenda { AgendaRefusal }
 import ./rules/bylaws
+import ./rules/comparing { without_strays }
 import ./rules/meeting { Meeting, MeetingRefusal }
 import ./rules/people
-import ./rules/register { ListedTwice, Register, without_strays }
+import ./rules/register { ListedTwice, Register }
 import ./rules/room { DoorRefusal }
 import ./rules/step { Step }
 import ./rules/tap { Tap }

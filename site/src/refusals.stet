@@ -1,7 +1,8 @@
 // What the manager is told when the rules refuse a step.
 import ./rules/agenda { AgendaRefusal }
+import ./rules/comparing { has_digit, tidy }
 import ./rules/meeting { MeetingRefusal }
-import ./rules/register { ListedTwice, has_digit, tidy }
+import ./rules/register { ListedTwice }
 import ./rules/room { DoorRefusal }
 import ./rules/vote { HandRefusal }
 

@@ -2,8 +2,9 @@
 // This calls none of the code that takes the steps, or a mistake there would be a mistake here too.
 import ./agenda { Agenda, Item, ItemId }
 import ./bylaws { Bylaws, Majority }
+import ./comparing { has_digit, is_same_text }
 import ./meeting { Meeting }
-import ./register { Apartment, Name, has_digit, is_same_text }
+import ./register { Apartment, Name }
 import ./room { Instructions, Room, Slip }
 import ./step { AgendaStep, Amendment, DoorStep, FloorStep, Step }
 import ./tally

@@ -2,10 +2,11 @@
 import json { Json }
 import ./agenda { Agenda, AgendaRefusal }
 import ./bylaws { Bylaws }
+import ./comparing { is_same_text }
 import ./expected
 import ./people
 import ./promises { gained_one_line, has_same_setup }
-import ./register { Name, Register, is_same_text }
+import ./register { Name, Register }
 import ./room { DoorRefusal, Instructions, Room }
 import ./step { AgendaStep, Amendment, DoorStep, FloorStep, Step }
 import ./tally

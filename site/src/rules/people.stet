@@ -1,7 +1,8 @@
 // A meeting person by person: whose shares each hand carries, and how they add up to a quorum.
+import ./comparing { closest, has_digit, is_same_text, tidy }
 import ./expected
 import ./meeting { Meeting }
-import ./register { Apartment, Name, closest, distinct, has_digit, is_same_text }
+import ./register { Apartment, Name, distinct }
 import ./room { Slip, Voter }
 import ./threshold { meets }
 import ./vote { Hand, Seat }
@@ -175,7 +176,7 @@ pub fn spelling(meeting: Meeting, typed: Str) -> Name {
     or every known in names(meeting) { not is_same_text(known, result) }
 
   if names(meeting).has(typed) { return typed }
-  name = register.tidy(typed)
+  name = tidy(typed)
   closest(names(meeting), name) else name
 }
 

@@ -2,9 +2,10 @@
 // meeting, or its open vote, before a step and after it. `Meeting.apply` says when each holds.
 import ./agenda { ItemId }
 import ./bylaws { Majority }
+import ./comparing { is_same_text }
 import ./expected { instruction, respelled }
 import ./meeting { Meeting }
-import ./register { Name, is_same_text }
+import ./register { Name }
 import ./room { Instructions, Room, Slip, Voter }
 import ./step { DoorStep, Step }
 import ./vote { Hand, Vote, stance_of }

@@ -1,7 +1,7 @@
 // The building's apartments, with their owners and shares.
 import fields
 import json { Json }
-import unicode
+import ./comparing { is_same_text, key_of }
 
 // People are known by their names, so apartments with the same owner's name vote with one hand.
 pub type Name = Text
@@ -44,16 +44,6 @@ pub Register is Json
 
 pub fn Register.new() -> Register { Register { apartments: [] } }
 
-// A typed label or name, without stray spaces.
-pub fn tidy(typed: Str) -> Text {
-  unicode.words(typed).filter(word => not visible_part(word).is_empty()).join(" ")
-}
-
-// Pasted text often has characters that can't be seen, such as a zero-width space.
-fn visible_part(text: Str) -> Text {
-  unicode.split_where(text, unicode.is_default_ignorable).join("")
-}
-
 // Each name once, in the order in which they first appear.
 pub fn distinct(names: [Name]) -> List<Name> {
   claim every name: Name { result.has(name) == names.has(name) }
@@ -62,47 +52,6 @@ pub fn distinct(names: [Name]) -> List<Name> {
   }
 
   Map.of(names, name => (name, true)).keys()
-}
-
-// Whether two labels or names differ only as "3a" and "3A " do, or as O'Neil and O’Neil do.
-pub fn is_same_text(a: Str, b: Str) -> Bool { a == b or key_of(a) == key_of(b) }
-
-pub fn key_of(text: Str) -> Text {
-  key_keeping_apostrophes(text).replace("’", "'").replace("‘", "'").replace("ʼ", "'")
-}
-
-fn key_keeping_apostrophes(text: Str) -> Text { unicode.name_key(without_strays(text)) }
-
-// For comparing, searching and sorting. What's saved is only tidied, since some scripts need an
-// unseen character to be drawn properly.
-pub fn without_strays(text: Str) -> Text { unicode.words(visible_part(text)).join(" ") }
-
-// The known name or label that this text is a spelling of.
-pub fn closest(known: [Text], typed: Str) -> Text? {
-  claim (result is none) == every text in known { not is_same_text(text, typed) }
-  claim if result is some(meant) { known.has(meant) and is_same_text(meant, typed) }
-
-  // A saved meeting may have lookalikes, and each is still reached by her own spelling.
-  claim if known.has(typed) { result == typed }
-
-  // Her own apostrophes are enough for that, whatever the capitals and spaces.
-  claim if any text in known {
-    key_keeping_apostrophes(text) == key_keeping_apostrophes(typed)
-  } {
-    result is some(meant) and key_keeping_apostrophes(meant) == key_keeping_apostrophes(typed)
-  }
-
-  if known.has(typed) { return typed }
-  key = key_of(typed)
-  alike = known.filter(text => key_of(text) == key)
-  alike.first_where(text => key_keeping_apostrophes(text) == key_keeping_apostrophes(typed))
-    else alike.first()
-}
-
-pub fn has_digit(text: Str) -> Bool { text.chars.any(unicode.is_digit) }
-
-pub fn begins_with_digit(text: Str) -> Bool {
-  not unicode.split_prefix_where(text, unicode.is_digit).0.is_empty()
 }
 
 pub fn Register.add(edit self, apartment: Apartment) {

@@ -1,7 +1,8 @@
 // Reads a register from cells that were pasted from a spreadsheet, or from a CSV file.
 import csv
 import unicode
-import ./register { Apartment, Name, Register, Share, begins_with_digit, closest, key_of, tidy }
+import ./comparing { closest, key_of, tidy }
+import ./register { Apartment, Name, Register, Share }
 
 const stray_quote = "a quotation mark is out of place"
 
@@ -82,6 +83,10 @@ fn is_headings(cells: [Text]) -> Bool {
   bare = unicode.trim_where(share, it => not unicode.is_letter(it) and not unicode.is_digit(it))
   is_number = begins_with_digit(bare) or share[0] is '-' | '.'
   not is_number and not label.bytes.any(byte => byte.is_digit())
+}
+
+fn begins_with_digit(text: Str) -> Bool {
+  not unicode.split_prefix_where(text, unicode.is_digit).0.is_empty()
 }
 
 fn apartment_in(cells: [Text], number: Int) -> Apartment fails BadLine {

@@ -1,7 +1,7 @@
 // Whom a typed name or apartment means, and whom else to suggest for it.
 import text_search
+import ./comparing { closest, has_digit, is_same_text, without_strays }
 import ./people { Person }
-import ./register { closest, has_digit, is_same_text, without_strays }
 
 // The person who has this whole name, or else who owns the apartment with this whole label. Give it
 // everyone in the meeting, since a text means the same person whether or not she can be chosen.

@@ -2,8 +2,9 @@
 import widgets/dialog { Dialog }
 import widgets/toasts
 import ../desk
+import ../rules/comparing { tidy }
 import ../rules/people
-import ../rules/register { Apartment, Share, tidy }
+import ../rules/register { Apartment, Share }
 import ./entries { entry_on }
 
 // With no original it adds apartments, and stays open for the next one.

@@ -1,6 +1,6 @@
 // Setting up the building: its apartments and its rules.
 import ../desk
-import ../rules/register { tidy }
+import ../rules/comparing { tidy }
 import ./apartments { Apartments }
 import ./keeping { Keeping }
 import ./thresholds { Thresholds }

@@ -4,8 +4,9 @@ import icons { Icon }
 import widgets/toasts
 import ../desk
 import ../refusals
+import ../rules/comparing { tidy }
 import ../rules/people { Person }
-import ../rules/register { Name, tidy }
+import ../rules/register { Name }
 import ../rules/search { arrival, suggest }
 import ../wording
 import ./facade

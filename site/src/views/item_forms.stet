@@ -3,7 +3,7 @@ import widgets/dialog { AlertDialog, Dialog }
 import ../desk
 import ../rules/agenda { Item }
 import ../rules/bylaws { Majority }
-import ../rules/register { tidy }
+import ../rules/comparing { tidy }
 
 pub view AddItemsDialog(on.close) {
   var seen = desk.current

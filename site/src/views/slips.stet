@@ -3,6 +3,7 @@ import widgets/dialog { Dialog }
 import widgets/toasts
 import ../desk
 import ../refusals
+import ../rules/comparing { tidy }
 import ../rules/people { Person }
 import ../rules/register { Name }
 import ../rules/room { Instructions, Slip }
@@ -41,7 +42,7 @@ view SlipForm(on.done) {
   live absent_owners =
     desk.everyone.filter(person => not person.is_here and not person.owns.is_empty())
   live owner = search.named(desk.everyone, @typed_owner)
-  live proxy = search.named(desk.everyone, @typed_proxy)?.name else register.tidy(@typed_proxy)
+  live proxy = search.named(desk.everyone, @typed_proxy)?.name else tidy(@typed_proxy)
   live is_mistyped = people.is_mistyped_apartment(desk.current, @proxy)
   live is_complete = @owner is some(person)
     and @absent_owners.has(person)
@@ -90,7 +91,7 @@ view SlipForm(on.done) {
 }
 
 fn owner_hint(typed: Str, found: Person?) -> Text {
-  if register.tidy(typed).is_empty() { return "" }
+  if tidy(typed).is_empty() { return "" }
   owner = found else return (refusals.of_unknown(typed) else "Choose an owner from the list.")
   if owner.owns.is_empty() { return "{owner.name} owns no apartment." }
   if owner.is_here {

@@ -3,8 +3,8 @@ import icons { Icon }
 import widgets/dialog { Dialog }
 import ../desk
 import ../rules/bylaws { Base, Bylaws, Majority }
+import ../rules/comparing { is_same_text, tidy }
 import ../rules/meeting { Meeting }
-import ../rules/register { is_same_text, tidy }
 import ../rules/threshold { Threshold }
 import ../wording
 import ./fraction { FractionFields, typed_from }

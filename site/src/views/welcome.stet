@@ -1,7 +1,7 @@
 // The first screen, for a desk with no building on it.
 import ../desk
+import ../rules/comparing { tidy }
 import ../rules/people
-import ../rules/register { tidy }
 import ../sample
 import ./facade { Facade }
 import ./keeping { OpenButton }
