@@ -37,31 +37,43 @@ pub fn parse(text: Str, known: [Name]) -> Imported fails BadLine {
   Imported { register: listed, headings }
 }
 
-// The rows that have something in them, with their line numbers.
-fn filled_rows(text: Str) -> List<(Int, List<Text>)> fails BadLine {
+// A line's number, and its cells.
+type Row = (Int, List<Text>)
+
+// The rows that have something in them.
+fn filled_rows(text: Str) -> List<Row> fails BadLine {
   separator = csv.guess_separator(text)
   repaired = csv.repair(text, separator, leniency: csv.Leniency { quotes: :allow_bare })
-  run_on = run_on_line(repaired, separator)
-  var reader = csv.reader(repaired, separator), rows = List<(Int, List<Text>)>()
-  loop {
-    has_row = reader.next() catch problem {
-      // A cell that has run on is only noticed at the next quotation mark, which may be a good one.
-      number = min(problem.line, run_on else problem.line)
-      fail BadLine { number, reason: stray_quote }
-    }
+  (rows, unreadable) = read_rows(repaired, separator)
+  if quoting_fault(unreadable, run_on_line(repaired, separator)) is some(fault) { fail fault }
+  rows
+}
 
-    if not has_row { break }
+// It stops at a line that can't be read, and gives that line's number too.
+fn read_rows(strict_csv: Str, separator: csv.Separator) -> (List<Row>, Int?) {
+  var reader = csv.reader(strict_csv, separator), rows = List<Row>()
+  loop {
+    has_row = reader.next() catch problem { return (rows, problem.line) }
+    if not has_row { return (rows, none) }
 
     var cells = reader.row.map(cell => tidy(cell))
     while cells.last() == "" { _ = cells.pop() }
     if not cells.is_empty() { rows.push((reader.line, cells)) }
   }
+}
 
-  if run_on is some(number) {
-    fail BadLine { number, reason: "{stray_quote}, or a quoted cell takes in the next line" }
+// The reader only notices a cell that has run on at the next quotation mark, which may be a good
+// one, so the earlier of the two lines is named.
+fn quoting_fault(unreadable: Int?, run_on: Int?) -> BadLine? {
+  match (unreadable, run_on) {
+    (none, none) => none
+    (some(number), none) => BadLine { number, reason: stray_quote }
+    (some(noticed), some(begun)) => BadLine { number: min(noticed, begun), reason: stray_quote }
+    (none, some(number)) => BadLine {
+      number,
+      reason: "{stray_quote}, or a quoted cell takes in the next line",
+    }
   }
-
-  rows
 }
 
 // The first line to begin a quoted cell that has both a line break and the separator in it. Such a
@@ -80,10 +92,18 @@ fn run_on_line(strict_csv: Str, separator: csv.Separator) -> Int? {
 // A first row that could be an apartment with a mistyped share mustn't be skipped as headings.
 fn is_headings(cells: [Text]) -> Bool {
   [label, _, share] = cells else return false
-  bare = unicode.trim_where(share, it => not unicode.is_letter(it) and not unicode.is_digit(it))
-  is_number = begins_with_digit(bare) or share[0] is '-' | '.'
-  not is_number and not label.bytes.any(byte => byte.is_digit())
+  not looks_like_number(share) and not has_plain_digit(label)
 }
+
+// Such as "40 shares", "€40" or "-x". A digit further in won't do, as "Share of 100" is a heading.
+fn looks_like_number(cell: Str) -> Bool {
+  bare = unicode.trim_where(cell, it => not unicode.is_letter(it) and not unicode.is_digit(it))
+  begins_with_digit(bare) or cell[0] is '-' | '.'
+}
+
+// Unlike `comparing.has_digit`, this knows only 0 to 9. Using that one would refuse a list whose
+// first line, such as "Ｂ２,Ana,n/a", is skipped now.
+fn has_plain_digit(text: Str) -> Bool { text.bytes.any(byte => byte.is_digit()) }
 
 fn begins_with_digit(text: Str) -> Bool {
   not unicode.split_prefix_where(text, unicode.is_digit).0.is_empty()

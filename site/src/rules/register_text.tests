@@ -131,3 +131,22 @@ test "a ditto for an owner is refused at its own line, whatever is quoted before
 
   expect refused_at(text) == if before is :on_two_lines { 4 } else { 2 }
 }
+
+test "a cell that runs on is named as the cause only if the rest of the list can be read" {
+  expect parse("1,Ana,10\n2,\",15\n3,\",14", []) fails BadLine {
+    number: 2,
+    reason: "a quotation mark is out of place, or a quoted cell takes in the next line",
+  }
+
+  unreadable = each("1,Ana,10\n2,\",15\n3,Cy,14", "1,Ana,10\n2,\",15\n3,\",14\n4,\",25")
+  expect parse(unreadable, []) fails BadLine {
+    number: 2,
+    reason: "a quotation mark is out of place",
+  }
+}
+
+test "only a digit from 0 to 9 in its label keeps a first line from being headings" {
+  expect parse("B2,Ana,n/a\n1,Cy,60", []) fails BadLine { number: 1, .. }
+  label = each("Ｂ２", "شقة ٤")
+  expect parse("{label},Ana,n/a\n1,Cy,60", []).headings == [label, "Ana", "n/a"]
+}
