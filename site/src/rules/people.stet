@@ -5,7 +5,7 @@ import ./meeting { Meeting }
 import ./register { Apartment, Name, distinct }
 import ./room { Slip, Voter }
 import ./threshold { meets }
-import ./vote { Hand, Seat }
+import ./vote { Hand, Seat, Vote }
 
 // The roll that a vote from the floor would have if it opened now.
 pub fn roll_now(meeting: Meeting) -> List<Seat> {
@@ -24,12 +24,15 @@ pub fn roll_now(meeting: Meeting) -> List<Seat> {
 pub data Load {
   key name: Name,
   seats: List<Seat>,
-  shares: Int,
+  hand_shares: Int,
   marked_shares: Int,
   instructed_shares: Int,
 }
 
 pub fn Load.has_hand(self) -> Bool { @seats.any(seat => seat.instruction is none) }
+
+// Whether shares of hers are waiting for her hand, even if she has left.
+pub fn Load.owes_hand(self, vote: Vote) -> Bool { @hand_shares > 0 and not vote.hands.has(@name) }
 
 type Means = hand | mark | instruction
 
@@ -49,11 +52,11 @@ spec fn carried_by(roll: [Seat], marks: Map<Text, Hand>, name: Str, means: Means
 pub fn load_of(roll: [Seat], marks: Map<Text, Hand>, name: Str) -> Load {
   claim result.name == name
   claim every seat in roll { result.seats.has(seat) == (seat.voter?.name == name) }
-  claim result.shares == carried_by(roll, marks, name, :hand)
+  claim result.hand_shares == carried_by(roll, marks, name, :hand)
   claim result.marked_shares == carried_by(roll, marks, name, :mark)
   claim result.instructed_shares == carried_by(roll, marks, name, :instruction)
 
-  var seats = List<Seat>(), shares = 0, marked_shares = 0, instructed_shares = 0
+  var seats = List<Seat>(), hand_shares = 0, marked_shares = 0, instructed_shares = 0
   for seat in roll {
     if seat.is_voted_by(name) {
       seats.push(seat)
@@ -62,12 +65,12 @@ pub fn load_of(roll: [Seat], marks: Map<Text, Hand>, name: Str) -> Load {
       } else if marks.has(seat.apartment.label) {
         marked_shares += seat.apartment.share
       } else {
-        shares += seat.apartment.share
+        hand_shares += seat.apartment.share
       }
     }
   }
 
-  Load { name, seats, shares, marked_shares, instructed_shares }
+  Load { name, seats, hand_shares, marked_shares, instructed_shares }
 }
 
 // A load for each person who is on the roll.
@@ -85,7 +88,7 @@ pub fn loads(roll: [Seat], marks: Map<Text, Hand>) -> List<Load> {
 
   // Each hand shows the shares that it will count for, apart from those marked or instructed.
   claim every load in result {
-    load.shares == carried_by(roll, marks, load.name, :hand)
+    load.hand_shares == carried_by(roll, marks, load.name, :hand)
       and load.marked_shares == carried_by(roll, marks, load.name, :mark)
       and load.instructed_shares == carried_by(roll, marks, load.name, :instruction)
   }
@@ -196,6 +199,7 @@ pub data Person {
   holds: List<Apartment>,
 }
 
+// All that she speaks for once she's in the room, however a vote may come to count it.
 pub fn Person.shares(self) -> Int { (@owns + @holds).sum(apartment => apartment.share) }
 
 pub fn everyone(meeting: Meeting) -> List<Person> {

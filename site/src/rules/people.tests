@@ -12,7 +12,7 @@ test "the sample has 296 shares in person and 115 by proxy, which is no quorum" 
 
 test "each hand's load is its own apartments and its proxies" {
   found = loads(roll_now(sample.meeting_at(Moment.epoch())), Map())
-  expect found.map(load => "{load.name} {load.shares}")
+  expect found.map(load => "{load.name} {load.hand_shares}")
     == ["Ana Ortega 153", "Dev Patel 86", "Jonas Weber 50", "Liam Byrne 64", "Priya Nair 58"]
 }
 

@@ -16,9 +16,7 @@ import ./tags { InstructionTag }
 
 pub view Hands(vote: Vote) {
   live loads = by_name(people.loads(vote.roll, vote.marks))
-  live waiting = @loads.count(
-    load => load.shares > 0 and not vote.hands.has(load.name) and not vote.gone.has(load.name)
-  )
+  live waiting = @loads.count(load => load.owes_hand(vote) and not vote.gone.has(load.name))
 
   action close() {
     skip if running
@@ -38,7 +36,7 @@ pub view Hands(vote: Vote) {
     }
   }
 
-  action drop_hands(floor_step: FloorStep) {
+  action discard_count(floor_step: FloorStep) {
     skip if running
 
     seen = copy desk.current
@@ -63,9 +61,9 @@ pub view Hands(vote: Vote) {
           " · {vote.majority.name}: {vote.majority.words()}"
         </p>
       </hgroup>
-      <button class="ghost" on.click={drop_hands(:cancel_vote)}>"Cancel the vote"</button>
+      <button class="ghost" on.click={discard_count(:cancel_vote)}>"Cancel the vote"</button>
     </header>
-    <RollNotice vote={vote} on.restart={drop_hands(:restart_vote)}/>
+    <RollNotice vote={vote} on.restart={discard_count(:restart_vote)}/>
     <ul class="voters">
       for load in @loads {
         <VoterCard
@@ -128,7 +126,7 @@ view RollNotice(vote: Vote, on.restart) {
 view VoterCard(load: Load, marks: Map<Text, Hand>, hand: Hand?, is_gone: Bool) {
   apartments = load.seats.filter(seat => seat.instruction is none).map(seat => seat.apartment)
   by_hand = if load.instructed_shares + load.marked_shares > 0 { " by hand" } else { "" }
-  note = departure_note(is_gone and load.shares > 0, hand)
+  note = departure_note(is_gone and load.hand_shares > 0, hand)
 
   <li
     class="person"
@@ -148,7 +146,7 @@ view VoterCard(load: Load, marks: Map<Text, Hand>, hand: Hand?, is_gone: Bool) {
         />
       }
       if load.has_hand() {
-        <small>"{wording.shares(load.shares)}{by_hand}{note}"</small>
+        <small>"{wording.shares(load.hand_shares)}{by_hand}{note}"</small>
       }
       if load.marked_shares > 0 {
         <div class="marked">

@@ -1,4 +1,4 @@
-import test_tabs { css }
+import test_tabs { css, open_tab }
 import ../helpers {
   check_in, close_vote, open_hall_vote, correct, go_to, hand_over, leave, legend, open_item,
   open_quorate_sample, open_three_slips, open_vote, standing, verdict,
@@ -175,4 +175,16 @@ test "a proxy who leaves after voting is counted, and isn't waited for" {
   expect standing(tab, "Ben Cole") == "60 shares, counted: left after voting"
   expect tab.is_visible("Every hand is in")
   expect close_vote(tab) == "Rejected" and tab.is_visible("28 for, 60 against")
+}
+
+test "a leaver's form still warns of her missing hand once another tab has checked her out" {
+  tab = open_hall_vote()
+  go_to(tab, "Door")
+  tab.click("Leave: Ben Cole")
+  other = open_tab("/")
+  go_to(other, "Door")
+  leave(other, "Ben Cole")
+  expect tab.has_text(css("dialog"), "Ben Cole has no hand in the open vote.")
+  go_to(other, "Vote")
+  expect other.is_visible("Everyone else (2):")
 }

@@ -6,6 +6,7 @@ import ../rules/people { Person }
 import ../rules/register { Apartment }
 import ../rules/search
 import ../rules/step { DoorStep }
+import ../rules/vote { Vote }
 import ../wording
 import ./name_field { NameField }
 
@@ -66,18 +67,21 @@ table shares_at_stake(has_instructions: Bool, has_marks: Bool) -> Str {
   true  | true  => "the shares with no instruction or mark"
 }
 
-view Warnings(leaver: Person) {
-  if desk.current.open_vote is some(vote)
-      and not vote.hands.has(leaver.name)
-      and vote.roll.any(seat => seat.is_voted_by(leaver.name) and vote.follows_hand(seat)) {
-    load = people.load_of(vote.roll, vote.marks, leaver.name)
-    at_stake = shares_at_stake(load.instructed_shares > 0, load.marked_shares > 0)
+view MissingHand(vote: Vote, name: Str) {
+  load = people.load_of(vote.roll, vote.marks, name)
 
-    <p class="alert danger">
-      "{leaver.name} has no hand in the open vote. Record it first, or {at_stake} drop out of "
-      "that vote. A handover counts from the next one."
-    </p>
-  }
+  if not load.owes_hand(vote) { return }
+
+  at_stake = shares_at_stake(load.instructed_shares > 0, load.marked_shares > 0)
+
+  <p class="alert danger">
+    "{name} has no hand in the open vote. Record it first, or {at_stake} drop out of "
+    "that vote. A handover counts from the next one."
+  </p>
+}
+
+view Warnings(leaver: Person) {
+  if desk.current.open_vote is some(vote) { <MissingHand vote={vote} name={leaver.name}/> }
 
   remaining = desk.attendance.represented() - leaver.shares()
 
