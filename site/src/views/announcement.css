@@ -35,6 +35,5 @@ h2 {
 .reading { margin: 1.5rem 0; font-size: 1.15rem; }
 .reading p { max-width: none; margin: 0.5rem 0; text-wrap: balance; }
 .announcement button { min-width: 9rem; min-height: 2.75rem; }
-.results button { height: auto; text-align: start; white-space: normal; }
 
 @keyframes stamp { from { opacity: 0; scale: 1.6; } }

@@ -2,7 +2,7 @@
 import ../desk
 import ../rules/agenda { Item }
 import ../rules/tally
-import ./announcement { OutcomeBadge }
+import ./results { OutcomeBadge }
 
 fn put(number: Int) {
   if desk.perform(:floor(:open_item(number))) { Window.scroll_to("top") }

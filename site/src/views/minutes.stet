@@ -9,7 +9,7 @@ import ../rules/record { Line }
 import ../rules/tally
 import ../rules/vote { Stance, Vote }
 import ../wording
-import ./announcement { OutcomeBadge }
+import ./results { OutcomeBadge }
 import ./running_count { TallyBar }
 
 pub view Minutes() {

@@ -1,7 +1,7 @@
 // Putting the next motion to a vote.
 import ../desk
-import ./announcement { ResultsSoFar }
 import ./items { ItemsToPut }
+import ./results { ResultsSoFar }
 
 // These outlast the screen, since someone often comes to the door while a motion is half typed.
 var typed_motion = ""

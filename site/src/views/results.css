@@ -1,0 +1,1 @@
+.results button { height: auto; text-align: start; white-space: normal; }
