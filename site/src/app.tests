@@ -1,8 +1,6 @@
 import test_tabs { css, open_tab }
-import ./helpers {
-  add_items, close_vote, in_correction, open_item, open_slips, open_three_slips, go_to,
-  open_quorate_sample, open_sample, open_vote,
-}
+import ./helpers { add_items, close_vote, go_to, in_correction, open_item, open_slips, open_vote }
+import ./starts { open_quorate_sample, open_sample, open_with_instructed_slips }
 
 with test_tabs
 
@@ -33,7 +31,7 @@ test "every screen fits a phone" {
 
 test "fifteen items fit a phone, with buttons that a finger can hit" {
   set_time_limit(120s)
-  tab = open_three_slips()
+  tab = open_with_instructed_slips()
   long_word = "Grundstücksverwaltungsgesellschaftsvertrag"
   add_items(tab, List.filled_by(12, number => "{long_word} {number}").join("\n"), "Unanimity")
   tab.resize(360, 740)
@@ -93,7 +91,7 @@ test "random tapping never breaks the page" {
 
 test "nor does it with an agenda and instructions" {
   set_time_limit(300s)
-  tab = open_three_slips()
+  tab = open_with_instructed_slips()
   match each("Agenda", "Vote", "slips") {
     "slips" => open_slips(tab)
     screen => go_to(tab, screen)

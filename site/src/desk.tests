@@ -1,9 +1,12 @@
 // Two tabs at one desk.
 import test_tabs { BrowserTab, css, open_tab }
 import ./helpers {
-  add_items, change_item, check_in, correct, open_item, open_three_slips, go_to, legend,
-  open_quorate_sample, open_three_items, open_vote, standing, leave, mark_apartment, notices,
-  open_hall_vote, open_slips, open_two_slips, paste_list, seven_apartments, type_and_press,
+  add_items, change_item, check_in, correct, go_to, leave, legend, mark_apartment, notices,
+  open_item, open_slips, open_vote, paste_list, standing, type_and_press,
+}
+import ./starts {
+  open_during_floor_vote, open_quorate_sample, open_with_agenda, open_with_ben_as_proxy,
+  open_with_instructed_slips, seven_apartments,
 }
 
 with test_tabs
@@ -118,7 +121,7 @@ test "check-ins and hands from two tabs all count, though neither has heard of t
 }
 
 test "so do marks, whether they cross with a hand or with another mark" {
-  tab = open_hall_vote()
+  tab = open_during_floor_vote()
   behind_the_back_of(tab, other => other.click("Ben Cole: For"))
   mark_apartment(tab, "4", "Against")
   behind_the_back_of(tab, other => mark_apartment(other, "G1", "Abstain"))
@@ -145,7 +148,7 @@ test "a mark that's chosen for one motion isn't counted for the next" {
 }
 
 test "a mark is refused if another tab has just checked its voter out" {
-  tab = open_hall_vote()
+  tab = open_during_floor_vote()
   behind_the_back_of(tab, other => {
     go_to(other, "Door")
     leave(other, "Ben Cole")
@@ -157,7 +160,7 @@ test "a mark is refused if another tab has just checked its voter out" {
 
 test "a vote isn't filled in, closed or canceled past a mark that this tab hasn't seen" {
   button = each("Everyone else: For", "Close the vote", "Cancel the vote")
-  tab = open_hall_vote()
+  tab = open_during_floor_vote()
   if button == "Close the vote" { tab.click("Everyone else: Abstain") }
   behind_the_back_of(tab, other => mark_apartment(other, "4", "Against"))
   tab.click(button)
@@ -165,7 +168,7 @@ test "a vote isn't filled in, closed or canceled past a mark that this tab hasn'
 }
 
 test "a tap on one item doesn't open another that has taken its number" {
-  tab = open_three_items()
+  tab = open_with_agenda()
   check_in(tab, "Ana Ruiz")
   go_to(tab, "Vote")
   behind_the_back_of(tab, other => change_item(other, 1, "Move down"))
@@ -175,7 +178,7 @@ test "a tap on one item doesn't open another that has taken its number" {
 
 test "an item isn't put or started again with instructions on it that this tab hasn't seen" {
   (button, corrected) = (each("Open item 1", "Start this vote again"), each(1, 2))
-  tab = open_three_slips()
+  tab = open_with_instructed_slips()
   if button != "Open item 1" { open_item(tab, 1) }
   check_in(tab, "Finn Ward")
   go_to(tab, "Vote")
@@ -186,7 +189,7 @@ test "an item isn't put or started again with instructions on it that this tab h
 }
 
 test "a check-in isn't held up by another tab's change to the agenda" {
-  tab = open_three_slips()
+  tab = open_with_instructed_slips()
   behind_the_back_of(tab, other => change_item(other, 1, "Move down"))
   tab.click("Check in Finn Ward")
   expect standing(tab, "Finn Ward") == "Here, with 18 shares"
@@ -194,7 +197,7 @@ test "a check-in isn't held up by another tab's change to the agenda" {
 
 test "an import that was left open doesn't bring back an owner's old name, and drop his slip" {
   list = seven_apartments.replace("Holm,12", "Holm,13")
-  tab = open_two_slips()
+  tab = open_with_ben_as_proxy()
   paste_list(tab, list)
   other = open_tab("/")
   respell(other, "4", "Dov Stein")
@@ -216,7 +219,7 @@ fn start_slip(tab: BrowserTab) {
 }
 
 test "a half-filled slip doesn't bring back its proxy's old name as a guest" {
-  tab = open_two_slips()
+  tab = open_with_ben_as_proxy()
   start_slip(tab)
   other = open_tab("/")
   respell(other, "2", "Ben Kohl")
@@ -227,7 +230,7 @@ test "a half-filled slip doesn't bring back its proxy's old name as a guest" {
 }
 
 test "a half-filled slip is recorded if another tab has only let someone leave" {
-  tab = open_two_slips()
+  tab = open_with_ben_as_proxy()
   start_slip(tab)
   other = open_tab("/")
   leave(other, "Finn Ward")
@@ -248,7 +251,7 @@ fn start_apartment(tab: BrowserTab) {
 }
 
 test "a half-filled apartment doesn't bring back its owner's old name as another owner" {
-  tab = open_two_slips()
+  tab = open_with_ben_as_proxy()
   start_apartment(tab)
   other = open_tab("/")
   respell(other, "2", "Ben Kohl")
@@ -291,7 +294,7 @@ fn change_building_somehow(tab: BrowserTab) {
 
 test "a form that was left open saves nothing over any change to the building, however often it's tried" {
   set_time_limit(120s)
-  tab = open_two_slips()
+  tab = open_with_ben_as_proxy()
   form = start_any_form(tab)
   behind_the_back_of(tab, change_building_somehow)
   changed = tab.stored(:unsent, "meeting")
@@ -305,7 +308,7 @@ test "a form that was left open saves nothing over any change to the building, h
 
 test "another tab's check-ins refuse no form" {
   set_time_limit(120s)
-  tab = open_two_slips()
+  tab = open_with_ben_as_proxy()
   form = start_any_form(tab)
   check_in(open_tab("/"), "Cy Dorn")
   behind_the_back_of(tab, other => check_in(other, "Dov Stern"))
@@ -315,7 +318,7 @@ test "another tab's check-ins refuse no form" {
 }
 
 test "nor do this tab's own changes, whether they came before the form opened or since" {
-  tab = open_two_slips()
+  tab = open_with_ben_as_proxy()
   start_apartment(tab)
   tab.click("Save")
   fill_apartment(tab, "G3", "Ben Cole", "5")
@@ -331,7 +334,7 @@ test "nor do this tab's own changes, whether they came before the form opened or
 }
 
 test "a slip or an apartment that's begun after another tab's correction is taken" {
-  tab = open_two_slips()
+  tab = open_with_ben_as_proxy()
   other = open_tab("/")
   open_slips(tab)
   respell(other, "1", "Ana Ruis")
@@ -349,7 +352,7 @@ test "a slip or an apartment that's begun after another tab's correction is take
 }
 
 test "a refused slip stays refused under its proxy's new name, until the form has been emptied" {
-  tab = open_two_slips()
+  tab = open_with_ben_as_proxy()
   start_slip(tab)
   respell(open_tab("/"), "2", "Ben Kohl")
   type_and_press(tab, "Proxy", "Ben Kohl", "tab")
@@ -364,7 +367,7 @@ test "a refused slip stays refused under its proxy's new name, until the form ha
 }
 
 test "a refused apartment is taken once its form has been emptied and filled in again" {
-  tab = open_two_slips()
+  tab = open_with_ben_as_proxy()
   go_to(tab, "Building")
   tab.click("Add apartments")
   fill_apartment(tab, "G2", "Dov Stern", "3")
@@ -382,7 +385,7 @@ test "a refused apartment is taken once its form has been emptied and filled in 
 fn items_on_slip(tab: BrowserTab) -> List<Text> { tab.texts(css(".instruction > span")) }
 
 test "a slip's form keeps the agenda that its instructions were entered on, until they're cleared" {
-  tab = open_two_slips()
+  tab = open_with_ben_as_proxy()
   add_items(tab, "Repair the roof\nPaint the hall", "Simple majority")
   start_slip(tab)
   tab.click("Item 1: Against")
@@ -400,7 +403,7 @@ test "a slip's form keeps the agenda that its instructions were entered on, unti
 }
 
 test "a slip's form goes back to how it was begun, for just as long as the building is changed" {
-  tab = open_two_slips()
+  tab = open_with_ben_as_proxy()
   add_items(tab, "Repair the roof\nPaint the hall", "Simple majority")
   start_slip(tab)
   other = open_tab("/")
@@ -416,7 +419,7 @@ test "a slip's form goes back to how it was begun, for just as long as the build
 }
 
 test "a handover follows another tab's corrected name, and a slip that it passed on can be withdrawn" {
-  tab = open_two_slips()
+  tab = open_with_ben_as_proxy()
   tab.click("Leave: Ben Cole")
   type_and_press(tab, "Hand the votes to", "6", "enter")
   expect tab.is_visible("Finn Ward will vote for 2, 3, 4, G1.")
@@ -432,7 +435,7 @@ test "a handover follows another tab's corrected name, and a slip that it passed
 }
 
 test "a slip's form goes back to how it was begun, even if its instructions were overtaken first" {
-  tab = open_two_slips()
+  tab = open_with_ben_as_proxy()
   add_items(tab, "Repair the roof\nPaint the hall", "Simple majority")
   start_slip(tab)
   other = open_tab("/")

@@ -1,5 +1,6 @@
 import test_tabs { BrowserTab, css, wait }
-import ../helpers { go_to, open_quorate_sample, open_sample, open_vote, open_two_slips }
+import ../helpers { go_to, open_vote }
+import ../starts { open_quorate_sample, open_sample, open_with_ben_as_proxy }
 
 with test_tabs
 
@@ -66,7 +67,7 @@ fn is_in_view(tab: BrowserTab, target: Str, screen_height: Int) -> Bool {
 }
 
 fn announce_on(width: Int, height: Int, motion: Str, hand: Str) -> BrowserTab {
-  tab = open_two_slips()
+  tab = open_with_ben_as_proxy()
   tab.resize(width, height)
   open_vote(tab, motion, "Simple majority")
   for button in ["Everyone else: {hand}", "Close the vote"] { tab.click(button) }

@@ -1,7 +1,6 @@
 import test_tabs { BrowserTab, css }
-import ../helpers {
-  go_to, open_building, open_quorate_sample, open_sample, open_vote, standing, verdict,
-}
+import ../helpers { go_to, open_vote, standing, verdict }
+import ../starts { open_building, open_quorate_sample, open_sample }
 
 with test_tabs
 

@@ -1,7 +1,8 @@
 import test_tabs { css }
-import ../helpers {
-  leave, legend, open_building, open_lookalikes, open_sample, open_three_digits, record_slip,
-  standing, type_and_press, verdict, open_two_slips,
+import ../helpers { leave, legend, record_slip, standing, type_and_press, verdict }
+import ../starts {
+  open_building, open_sample, open_with_ben_as_proxy, open_with_long_labels,
+  open_with_overlapping_names,
 }
 
 with test_tabs
@@ -51,7 +52,7 @@ test "Enter checks in a single match, and nobody if there are several" {
 }
 
 test "the owner of a whole label is listed first, and Enter checks in her alone" {
-  tab = open_lookalikes()
+  tab = open_with_overlapping_names()
   tab.type(search_box, "1")
   expect tab.texts(css(".who strong"))
     == ["Zoe Quinn", "Ana Ruiz", "Anne-Mary Lee", "Dov Stern", "Eva Holm"]
@@ -60,7 +61,7 @@ test "the owner of a whole label is listed first, and Enter checks in her alone"
 }
 
 test "a number that's no apartment checks in nobody, though its match can be tapped" {
-  tab = open_three_digits()
+  tab = open_with_long_labels()
   record_slip(tab, "Dov Stern", "Ben Cole")
   type_and_press(tab, search_box, "21", "enter")
   expect legend(tab)[..2] == ["In person 15", "By proxy 30"] and tab.is_visible("Proxy slips (1)")
@@ -70,7 +71,7 @@ test "a number that's no apartment checks in nobody, though its match can be tap
 }
 
 test "Enter checks in by part of a name, or by a name with another apostrophe" {
-  tab = open_three_digits()
+  tab = open_with_long_labels()
   type_and_press(tab, search_box, "holm", "enter")
   expect legend(tab)[0] == "In person 35"
   type_and_press(tab, search_box, each("lia d'amico", "d'am", "D‘AM", "dʼam"), "enter")
@@ -88,7 +89,7 @@ test "a zero-width space in a listed name doesn't leave Enter someone else as th
 }
 
 test "Enter on a name that nobody has checks nobody in, and the page says how a guest is listed" {
-  tab = open_two_slips()
+  tab = open_with_ben_as_proxy()
   type_and_press(tab, search_box, "Gus", "enter")
   expect tab.is_visible("Nobody matches. A guest is listed once a proxy slip names them.")
   expect tab.is_visible("3 people in the room")

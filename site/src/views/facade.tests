@@ -1,5 +1,5 @@
 import test_tabs { css }
-import ../helpers { open_sample }
+import ../starts { open_sample }
 
 with test_tabs
 

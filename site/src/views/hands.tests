@@ -1,8 +1,9 @@
 import test_tabs { css, open_tab }
 import ../helpers {
-  check_in, close_vote, open_hall_vote, correct, go_to, hand_over, leave, legend, open_item,
-  open_quorate_sample, open_three_slips, open_vote, standing, verdict,
+  check_in, close_vote, correct, go_to, hand_over, leave, legend, open_item, open_vote, standing,
+  verdict,
 }
+import ../starts { open_during_floor_vote, open_quorate_sample, open_with_instructed_slips }
 
 with test_tabs
 
@@ -118,7 +119,7 @@ test "a hand is refused if another tab has just checked its person out" {
 }
 
 test "a row shows what the hand carries, and which way each instructed apartment goes" {
-  tab = open_three_slips()
+  tab = open_with_instructed_slips()
   check_in(tab, "Gus Hale")
   correct(tab, "Dov Stern", "Item 1: Abstain")
   open_item(tab, 1)
@@ -135,7 +136,7 @@ test "a row shows what the hand carries, and which way each instructed apartment
 }
 
 test "a leaver is warned only about shares that need her hand" {
-  tab = open_three_slips()
+  tab = open_with_instructed_slips()
   check_in(tab, "Gus Hale")
   open_item(tab, 1)
   go_to(tab, "Door")
@@ -151,7 +152,7 @@ test "a leaver is warned only about shares that need her hand" {
 }
 
 test "a correction during a vote counts once that starts again" {
-  tab = open_three_slips()
+  tab = open_with_instructed_slips()
   open_item(tab, 1)
   correct(tab, "Dov Stern", "Item 2: For")
   go_to(tab, "Vote")
@@ -165,7 +166,7 @@ test "a correction during a vote counts once that starts again" {
 }
 
 test "a proxy who leaves after voting is counted, and isn't waited for" {
-  tab = open_hall_vote()
+  tab = open_during_floor_vote()
   tab.click("Ben Cole: Against")
   go_to(tab, "Door")
   expect tab.is_visible("A vote is open. Arrivals and new proxies count from the next one.")
@@ -178,7 +179,7 @@ test "a proxy who leaves after voting is counted, and isn't waited for" {
 }
 
 test "a leaver's form still warns of her missing hand once another tab has checked her out" {
-  tab = open_hall_vote()
+  tab = open_during_floor_vote()
   go_to(tab, "Door")
   tab.click("Leave: Ben Cole")
   other = open_tab("/")

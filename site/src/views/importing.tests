@@ -1,5 +1,6 @@
 import test_tabs { css }
-import ../helpers { go_to, open_sample, open_two_slips, paste_list, standing }
+import ../helpers { go_to, paste_list, standing }
+import ../starts { open_sample, open_with_ben_as_proxy }
 
 with test_tabs
 
@@ -60,7 +61,7 @@ test "the preview quotes a line that it skips as headings, even if that's the on
 
 test "a list with ditto marks is refused at the first of them, however many there are" {
   rest = each(`2,",15|3,",14|4,Dov Stern,25`, `2,",15|3,Cy Dorn,14|4,",25`, `2,",15|3,Cy Dorn,14`)
-  tab = open_two_slips()
+  tab = open_with_ben_as_proxy()
   paste_list(tab, "1,Ana Ruiz,10|{rest}".replace("|", "\n").replace(",", each(",", "\t")))
   expect tab.has_text(css("dialog .alert"), "Line 2: a quotation mark is out of place")
   expect tab.is_disabled("Use this list")
@@ -69,7 +70,7 @@ test "a list with ditto marks is refused at the first of them, however many ther
 }
 
 test "a quoted cell may have a line break, the separator or a quotation mark" {
-  tab = open_two_slips()
+  tab = open_with_ben_as_proxy()
   paste_list(tab, "1,\"Ana Ruiz\nLeo Ruiz\",10\n2,\"Cole, Ben\",15\n4,\"Dov \"\"D\"\" Stern\",25")
   expect tab.is_visible("3 apartments, 3 owners and 50 shares.")
   tab.click("Use this list")
@@ -77,7 +78,7 @@ test "a quoted cell may have a line break, the separator or a quotation mark" {
 }
 
 test "a dropped file in Latin-1 is refused, and its accents aren't guessed" {
-  tab = open_two_slips()
+  tab = open_with_ben_as_proxy()
   go_to(tab, "Building")
   tab.click("Import a list")
   tab.add_file("flats.csv", "text/csv", concat(["1,L", [0xe9], "a,10"]))

@@ -1,15 +1,15 @@
 import test_tabs { css, open_tab, role }
 import ../refusals
 import ../helpers {
-  agenda_of, change_item, correct, hand_over, in_correction, instructions_on_file, legend,
-  open_slips, open_three_slips, record_slip, standing, type_and_press, add_items, check_in,
-  open_item, open_two_slips, open_building,
+  add_items, agenda_of, change_item, check_in, correct, hand_over, in_correction,
+  instructions_on_file, legend, open_item, open_slips, record_slip, standing, type_and_press,
 }
+import ../starts { open_building, open_with_ben_as_proxy, open_with_instructed_slips }
 
 with test_tabs
 
 test "each slip keeps its own instructions, and the next form starts with none" {
-  tab = open_three_slips()
+  tab = open_with_instructed_slips()
   expect legend(tab)[..2] == ["In person 25", "By proxy 45"]
   record_slip(tab, "Finn Ward", "Ana Ruiz", instructions: [
     "Every item: Abstain",
@@ -32,7 +32,7 @@ test "each slip keeps its own instructions, and the next form starts with none" 
 }
 
 test "a correction shows what the slip says, keeps its proxy and substitute, and can be undone" {
-  tab = open_three_slips()
+  tab = open_with_instructed_slips()
   hand_over(tab, "Ben Cole", "Ana Ruiz")
   open_slips(tab)
   tab.click("Instructions from Cy Dorn")
@@ -49,7 +49,7 @@ test "a correction shows what the slip says, keeps its proxy and substitute, and
 }
 
 test "removing an item that has instructions asks first, and takes only its own" {
-  tab = open_three_slips()
+  tab = open_with_instructed_slips()
   change_item(tab, 3, "Remove")
   expect tab.is_visible("1 slip has instructions on it, which go with it.")
   tab.click("Cancel")
@@ -59,7 +59,7 @@ test "removing an item that has instructions asks first, and takes only its own"
 }
 
 test "a yes doesn't remove instructions that another tab has entered since the question" {
-  tab = open_three_slips()
+  tab = open_with_instructed_slips()
   change_item(tab, 3, "Remove")
   correct(open_tab("/"), "Dov Stern", "Item 3: For")
   tab.click("Remove the item")
@@ -69,7 +69,7 @@ test "a yes doesn't remove instructions that another tab has entered since the q
 test "a correction doesn't overwrite another tab's, though one to another slip is no obstacle" {
   (corrected, says) =
     each(("Dov Stern", "For on item 3 · Against on item 1"), ("Cy Dorn", "For on item 1"))
-  tab = open_three_slips()
+  tab = open_with_instructed_slips()
   open_slips(tab)
   tab.click("Instructions from Dov Stern")
   tab.click(in_correction("Item 1: For"))
@@ -81,7 +81,7 @@ test "a correction doesn't overwrite another tab's, though one to another slip i
 
 test "a new slip is refused if it was given an instruction before another tab changed the agenda" {
   is_instructed_first = each(false, true)
-  tab = open_three_slips()
+  tab = open_with_instructed_slips()
   open_slips(tab)
   tab.type("Absent owner", "Finn Ward")
   type_and_press(tab, "Proxy", "Ana Ruiz", "tab")
@@ -94,7 +94,7 @@ test "a new slip is refused if it was given an instruction before another tab ch
 }
 
 test "Enter after a new guest's name leaves the slip open for its instructions" {
-  tab = open_two_slips()
+  tab = open_with_ben_as_proxy()
   add_items(tab, "Repair the roof", "Simple majority")
   open_slips(tab)
   type_and_press(tab, "Absent owner", "5", "enter")

@@ -1,8 +1,8 @@
 import test_tabs { BrowserTab, css, open_tab }
 import ../helpers {
-  add_items, agenda_of, change_item, check_in, close_vote, go_to, open_item, open_three_items,
-  open_vote,
+  add_items, agenda_of, change_item, check_in, close_vote, go_to, open_item, open_vote,
 }
+import ../starts { open_with_agenda }
 
 with test_tabs
 
@@ -13,7 +13,7 @@ fn pass_item(tab: BrowserTab, number: Int) -> ignorable Text {
 }
 
 test "an item can be put again after a canceled or invalid vote, until a valid one decides it" {
-  tab = open_three_items()
+  tab = open_with_agenda()
   go_to(tab, "Vote")
   expect tab.is_disabled("Open item 2")
   check_in(tab, "Dov Stern")
@@ -35,7 +35,7 @@ test "an item can be put again after a canceled or invalid vote, until a valid o
 }
 
 test "even an invalid vote fixes its item and the numbering, but others are still edited and added" {
-  tab = open_three_items()
+  tab = open_with_agenda()
   check_in(tab, "Dov Stern")
   pass_item(tab, 1)
   add_items(tab, "Lift", "Unanimity")
@@ -49,7 +49,7 @@ test "even an invalid vote fixes its item and the numbering, but others are stil
 }
 
 test "the floor can't have an item's words until that's decided" {
-  tab = open_three_items()
+  tab = open_with_agenda()
   for name in ["Cy Dorn", "Dov Stern", "Finn Ward"] { check_in(tab, name) }
   open_vote(tab, " repair  the\u{200b} ROOF", "Simple majority")
   expect tab.is_visible("That's item 2 on the agenda. Open its vote from there.")
@@ -59,7 +59,7 @@ test "the floor can't have an item's words until that's decided" {
 }
 
 test "an item that another tab has put meanwhile isn't edited" {
-  tab = open_three_items()
+  tab = open_with_agenda()
   check_in(tab, "Dov Stern")
   change_item(tab, 1, "Edit the item")
   tab.type("Motion", "Reject the accounts")
@@ -69,7 +69,7 @@ test "an item that another tab has put meanwhile isn't edited" {
 }
 
 test "a double tap on an item doesn't raise the hand that appears under it" {
-  tab = open_three_items()
+  tab = open_with_agenda()
   for name in ["Ana Ruiz", "Ben Cole", "Cy Dorn", "Dov Stern"] { check_in(tab, name) }
   go_to(tab, "Vote")
   corner = test_tabs.BoundingBox { ..tab.bounding_box("Open item 1"), width: 8.0, height: 8.0 }

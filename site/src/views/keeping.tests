@@ -1,8 +1,6 @@
 import test_tabs { BrowserTab, css, open_tab }
-import ../helpers {
-  go_to, legend, open_lookalikes, open_quorate_sample, open_sample, open_vote, standing,
-  type_and_press, verdict,
-}
+import ../helpers { go_to, legend, open_vote, standing, type_and_press, verdict }
+import ../starts { open_quorate_sample, open_sample, open_with_overlapping_names }
 
 with test_tabs
 
@@ -45,7 +43,7 @@ test "the next meeting keeps the building, and nothing is erased without a yes" 
 
 test "a saved meeting with a guest called 21 or B1 opens, and that guest can still be named" {
   guest = each("21", "B1")
-  tab = open_lookalikes()
+  tab = open_with_overlapping_names()
   tab.click("Proxy slips (0)")
   type_and_press(tab, "Absent owner", "Eva Holm", "enter")
   type_and_press(tab, "Proxy", "Gus", "enter")

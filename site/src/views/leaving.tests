@@ -1,8 +1,6 @@
 import test_tabs
-import ../helpers {
-  hand_over, legend, open_building, open_lookalikes, open_sample, open_three_digits, standing,
-  type_and_press,
-}
+import ../helpers { hand_over, legend, standing, type_and_press }
+import ../starts { open_building, open_sample, open_with_long_labels, open_with_overlapping_names }
 
 with test_tabs
 
@@ -50,7 +48,7 @@ test "a guest who hands over passes on his slips, and leaves none of his own" {
 }
 
 test "votes handed to apartment 2 go to its owner, and not to the owner of 12" {
-  tab = open_lookalikes()
+  tab = open_with_overlapping_names()
   tab.click("Check in Yuri Pak")
   tab.click("Check in Dov Stern")
   tab.click("Leave: Ben Cole")
@@ -64,7 +62,7 @@ test "votes handed to apartment 2 go to its owner, and not to the owner of 12" {
 test "someone who can't take the votes is named, and nobody takes them instead" {
   (typed, reason) =
     each(("2", "Yuri Pak isn't in the room."), ("3", "Ben Cole is the one who is leaving."))
-  tab = open_lookalikes()
+  tab = open_with_overlapping_names()
   tab.click("Check in Dov Stern")
   if typed == "3" { tab.click("Check in Eva Holm") }
   tab.click("Leave: Ben Cole")
@@ -83,7 +81,7 @@ test "votes handed to apartment 2 go to its owner, though its label was pasted w
 }
 
 test "votes handed to a number that's no apartment stay with the leaver" {
-  tab = open_three_digits()
+  tab = open_with_long_labels()
   tab.click("Check in Dov Stern")
   tab.click("Leave: Ben Cole")
   type_and_press(tab, "Hand the votes to", "21", "enter")

@@ -1,13 +1,13 @@
 import test_tabs { css, role }
 import ../helpers {
-  check_in, go_to, leave, legend, mark_apartment, open_building, open_hall_vote, open_item,
-  open_three_slips, open_vote, record_slip, standing,
+  check_in, go_to, leave, legend, mark_apartment, open_item, open_vote, record_slip, standing,
 }
+import ../starts { open_building, open_during_floor_vote, open_with_instructed_slips }
 
 with test_tabs
 
 test "a row shows each mark, and what the hand still carries" {
-  tab = open_hall_vote()
+  tab = open_during_floor_vote()
   expect tab.texts(css(".apartment")) == ["1", "2", "3 by proxy", "4 by proxy", "G1 by proxy", "6"]
   mark_apartment(tab, "4", "Against")
   mark_apartment(tab, "2", "Abstain")
@@ -20,7 +20,7 @@ test "a row shows each mark, and what the hand still carries" {
 }
 
 test "the menu says whose apartment it is and how it's marked, and Escape changes nothing" {
-  tab = open_hall_vote()
+  tab = open_during_floor_vote()
   tab.click("Mark apartment 4")
   expect tab.is_visible("4: Dov Stern, 25 shares") and tab.is_disabled("Take the mark off")
   tab.click(css("[role=menu] button", text: "Abstain"))
@@ -31,7 +31,7 @@ test "the menu says whose apartment it is and how it's marked, and Escape change
 }
 
 test "a hand that marks leave nothing to carry counts once one comes off" {
-  tab = open_hall_vote()
+  tab = open_during_floor_vote()
   mark_apartment(tab, "1", "Against")
   tab.click("Ana Ruiz: For")
   expect legend(tab)[..2] == ["For 0", "Against 10"]
@@ -40,7 +40,7 @@ test "a hand that marks leave nothing to carry counts once one comes off" {
 }
 
 test "a leaver's marks are shown as counted, and can't be changed until she's back" {
-  tab = open_hall_vote()
+  tab = open_during_floor_vote()
   for label in ["1", "4"] { mark_apartment(tab, label, "For") }
   go_to(tab, "Door")
   for name in ["Ana Ruiz", "Ben Cole"] { leave(tab, name) }
@@ -57,7 +57,7 @@ test "a leaver's marks are shown as counted, and can't be changed until she's ba
 }
 
 test "on an item, only the apartments with no instruction can be marked" {
-  tab = open_three_slips()
+  tab = open_with_instructed_slips()
   open_item(tab, 2)
   expect tab.texts(css(".apartment")) == ["1", "2", "4 by proxy"]
   mark_apartment(tab, "4", "Against")
@@ -69,7 +69,7 @@ test "on an item, only the apartments with no instruction can be marked" {
 }
 
 test "a leaver is warned only about the shares that her hand still carries" {
-  tab = open_three_slips()
+  tab = open_with_instructed_slips()
   number = each(2, 3)
   open_item(tab, number)
   for label in ["1", "4"] { mark_apartment(tab, label, "For") }
@@ -84,7 +84,7 @@ test "a leaver is warned only about the shares that her hand still carries" {
 }
 
 test "pointing at a voter outlines no window that's marked or instructed" {
-  tab = open_three_slips()
+  tab = open_with_instructed_slips()
   open_item(tab, 2)
   mark_apartment(tab, "4", "Against")
   tab.hover(css(".who strong", text: "Ben Cole"))
@@ -92,7 +92,7 @@ test "pointing at a voter outlines no window that's marked or instructed" {
 }
 
 test "a mark isn't discarded without asking, unless it has been taken off" {
-  tab = open_hall_vote()
+  tab = open_during_floor_vote()
   mark_apartment(tab, "4", "Against")
   if each(false, true) {
     mark_apartment(tab, "4", "Take the mark off")

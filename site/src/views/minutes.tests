@@ -1,7 +1,9 @@
 import test_tabs { BrowserTab, css }
 import ../helpers {
-  add_items, check_in, close_vote, go_to, hand_over, leave, open_building, open_item,
-  open_lookalikes, open_quorate_sample, open_three_slips, open_vote, record_slip,
+  add_items, check_in, close_vote, go_to, hand_over, leave, open_item, open_vote, record_slip,
+}
+import ../starts {
+  open_building, open_quorate_sample, open_with_instructed_slips, open_with_overlapping_names,
 }
 
 with test_tabs
@@ -73,7 +75,7 @@ test "the spreadsheet has the same lines" {
 }
 
 test "the record says what was counted by instruction, and an invalid vote decides no item" {
-  tab = open_three_slips()
+  tab = open_with_instructed_slips()
   open_item(tab, 2)
   close_with(tab, "Ben Cole")
   open_item(tab, 1)
@@ -128,7 +130,7 @@ test "a large building's minutes have every apartment" {
 
 test "a share has thousands commas in the minutes, and plain digits in the spreadsheet" {
   (digits, shown) = each(("1250", "1,250"), ("1000000000", "1,000,000,000"))
-  tab = open_lookalikes()
+  tab = open_with_overlapping_names()
   go_to(tab, "Building")
   tab.click("Change 3")
   tab.click("Edit the apartment")

@@ -1,5 +1,6 @@
 import test_tabs { BrowserTab, css, open_tab }
-import ../helpers { go_to, open_quorate_sample }
+import ../helpers { go_to }
+import ../starts { open_quorate_sample }
 
 with test_tabs
 

@@ -1,6 +1,7 @@
 import test_tabs { BrowserTab, css, open_tab, role }
 import unicode
-import ../helpers { leave, open_building, open_lookalikes, type_and_press }
+import ../helpers { leave, type_and_press }
+import ../starts { open_building, open_with_overlapping_names }
 
 with test_tabs
 
@@ -116,7 +117,7 @@ fn highlighted(tab: BrowserTab) -> List<Text> {
 }
 
 test "the arrow keys reach another suggestion, whether or not the one meant can be chosen" {
-  tab = open_lookalikes()
+  tab = open_with_overlapping_names()
   tab.click("Proxy slips (0)")
   tab.type("Absent owner", "2")
   expect tab.texts(role(:option)) == ["Yuri Pak 2", "Dov Stern 12"]
@@ -151,7 +152,7 @@ test "a field with only strays in it is taken as empty" {
 }
 
 test "a highlight doesn't outlast more typing" {
-  tab = open_lookalikes()
+  tab = open_with_overlapping_names()
   tab.click("Check in Mary Lee")
   tab.click("Proxy slips (0)")
   type_and_press(tab, "Absent owner", "Mary Le", "down")
@@ -161,7 +162,7 @@ test "a highlight doesn't outlast more typing" {
 }
 
 test "a list that's opened again highlights the person in the field" {
-  tab = open_lookalikes()
+  tab = open_with_overlapping_names()
   tab.click("Proxy slips (0)")
   type_and_press(tab, "Absent owner", "mary", "down")
   tab.press("enter")
@@ -174,7 +175,7 @@ test "a list that's opened again highlights the person in the field" {
 }
 
 test "the highlight doesn't pass to someone else when another tab checks her out" {
-  tab = open_lookalikes()
+  tab = open_with_overlapping_names()
   tab.click("Check in Yuri Pak")
   tab.click("Check in Dov Stern")
   second = open_tab("/")
@@ -196,7 +197,7 @@ test "the suggestions leave the field's sentence readable, in every field and wi
   set_time_limit(120s)
   field = each(Field.owner, Field.proxy, Field.receiver)
   (width, height) = each((1280, 800), (360, 740), (740, 360))
-  tab = open_lookalikes()
+  tab = open_with_overlapping_names()
   tab.resize(width, height)
   for name in ["Ana Ruiz", "Dov Stern", "Anne-Mary Lee"] { tab.click("Check in {name}") }
   tab.click(if field is :receiver { "Leave: Ben Cole" } else { "Proxy slips (0)" })

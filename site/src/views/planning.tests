@@ -1,9 +1,7 @@
 import test_tabs { css, open_tab }
 import ../refusals
-import ../helpers {
-  add_items, agenda_of, change_item, go_to, open_quorate_sample, open_sample, open_three_items,
-  open_vote,
-}
+import ../helpers { add_items, agenda_of, change_item, go_to, open_vote }
+import ../starts { open_quorate_sample, open_sample, open_with_agenda }
 
 with test_tabs
 
@@ -18,7 +16,7 @@ test "each pasted line becomes an item, and one Undo takes them all back" {
 }
 
 test "items are edited, moved and removed, and outlast a reload" {
-  tab = open_three_items()
+  tab = open_with_agenda()
   change_item(tab, 1, "Move down")
   change_item(tab, 3, "Move up")
   expect agenda_of(tab) == ["1. Repair the roof", "2. Paint the hall", "3. Approve the accounts"]
@@ -34,7 +32,7 @@ test "items are edited, moved and removed, and outlast a reload" {
 }
 
 test "an item is moved by its handle" {
-  tab = open_three_items()
+  tab = open_with_agenda()
   (keys, order) = each(
     (
       ["space", "up", "space"],
@@ -51,7 +49,7 @@ test "an item is moved by its handle" {
 }
 
 test "an item follows a renamed majority, which can't be removed while it's used" {
-  tab = open_three_items()
+  tab = open_with_agenda()
   go_to(tab, "Building")
   tab.click("Edit Two thirds")
   tab.type("Name", "Works")
@@ -77,7 +75,7 @@ test "the agenda is locked during a vote, and the next meeting starts without it
 }
 
 test "a form that was left open doesn't edit whichever item has its number now" {
-  tab = open_three_items()
+  tab = open_with_agenda()
   change_item(tab, 1, "Edit the item")
   tab.type("Motion", "Approve the 2026 accounts")
   other = open_tab("/")

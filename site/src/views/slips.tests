@@ -1,7 +1,9 @@
 import test_tabs { BrowserTab, css, role }
 import ../helpers {
-  go_to, legend, open_lookalikes, open_vote, record_slip, open_sample, open_three_digits, standing,
-  type_and_press, verdict, open_slips, open_two_slips,
+  go_to, legend, open_slips, open_vote, record_slip, standing, type_and_press, verdict,
+}
+import ../starts {
+  open_sample, open_with_ben_as_proxy, open_with_long_labels, open_with_overlapping_names,
 }
 
 with test_tabs
@@ -60,7 +62,7 @@ test "a slip that can't be right says why, and isn't taken" {
 }
 
 test "a slip from apartment 1 is its owner's, and not that of the owner of 10" {
-  tab = open_lookalikes()
+  tab = open_with_overlapping_names()
   tab.click("Proxy slips (0)")
   type_and_press(tab, "Absent owner", "1", "enter")
   type_and_press(tab, "Proxy", "3", "enter")
@@ -73,7 +75,7 @@ test "a slip from apartment 1 is its owner's, and not that of the owner of 10" {
 
 test "Enter and Tab agree on a whole name that's inside another" {
   key = each("enter", "tab")
-  tab = open_lookalikes()
+  tab = open_with_overlapping_names()
   tab.click("Proxy slips (0)")
   type_and_press(tab, "Absent owner", "mary lee", key)
   expect tab.is_visible("The owner is Mary Lee. The slip covers 4.")
@@ -83,7 +85,7 @@ test "Enter and Tab agree on a whole name that's inside another" {
 }
 
 test "an owner who is in the room doesn't become another, but another can be tapped" {
-  tab = open_lookalikes()
+  tab = open_with_overlapping_names()
   tab.click("Proxy slips (0)")
   type_and_press(tab, "Proxy", "Yuri Pak", "enter")
   type_and_press(tab, "Absent owner", "3", "enter")
@@ -96,7 +98,7 @@ test "an owner who is in the room doesn't become another, but another can be tap
 }
 
 test "with part of a name, Enter takes the suggestion and Tab keeps what was typed" {
-  tab = open_lookalikes()
+  tab = open_with_overlapping_names()
   tab.click("Proxy slips (0)")
   type_and_press(tab, "Absent owner", "holm", "enter")
   type_and_press(tab, "Proxy", "Ana Ru", "tab")
@@ -107,7 +109,7 @@ test "with part of a name, Enter takes the suggestion and Tab keeps what was typ
 }
 
 test "a mistyped apartment is refused, and doesn't become a guest" {
-  tab = open_lookalikes()
+  tab = open_with_overlapping_names()
   tab.click("Proxy slips (0)")
   type_and_press(tab, "Absent owner", "holm", "enter")
   type_and_press(tab, "Proxy", each("21", " 21 "), each("enter", "tab"))
@@ -118,7 +120,7 @@ test "a mistyped apartment is refused, and doesn't become a guest" {
 }
 
 test "part of a label fills in no owner or proxy until she's picked, and adds no guest" {
-  tab = open_three_digits()
+  tab = open_with_long_labels()
   tab.click("Proxy slips (0)")
   type_and_press(tab, "Absent owner", "20", "enter")
   expect tab.value("Absent owner") == "20" and tab.is_visible("There's no such apartment as “20”.")
@@ -138,7 +140,7 @@ test "part of a label fills in no owner or proxy until she's picked, and adds no
 }
 
 test "a slip to Sean O’Neil counts for Sean O'Neil, who keeps his spelling" {
-  tab = open_three_digits()
+  tab = open_with_long_labels()
   tab.click("Check in Sean O'Neil")
   record_slip(tab, "Dov Stern", "Sean O’Neil")
   expect legend(tab)[..2] == ["In person 35", "By proxy 30"] and verdict(tab) == "Quorum reached"
@@ -153,7 +155,7 @@ test "a slip to Sean O’Neil counts for Sean O'Neil, who keeps his spelling" {
 }
 
 test "two spaces in part of a name pick the same person as one, on a slip and in a handover" {
-  tab = open_two_slips()
+  tab = open_with_ben_as_proxy()
   open_slips(tab)
   type_and_press(tab, "Absent owner", "5", "enter")
   type_and_press(tab, "Proxy", "Ben  C", "enter")
@@ -167,7 +169,7 @@ test "two spaces in part of a name pick the same person as one, on a slip and in
 }
 
 test "a slip's form says whether its proxy is a new guest, is still to come or is in the room" {
-  tab = open_two_slips()
+  tab = open_with_ben_as_proxy()
   open_slips(tab)
   for (proxy, hint) in [
     ("Gus Hale", "“Gus Hale” will be added as a guest, to check in."),

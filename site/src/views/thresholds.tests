@@ -1,7 +1,6 @@
 import test_tabs { css }
-import ../helpers {
-  go_to, hand_over, open_quorate_sample, open_sample, open_vote, standing, verdict,
-}
+import ../helpers { go_to, hand_over, open_vote, standing, verdict }
+import ../starts { open_quorate_sample, open_sample }
 
 with test_tabs
 

@@ -1,5 +1,6 @@
 import test_tabs { css, open_tab }
-import ../helpers { legend, open_quorate_sample, open_sample, open_two_slips, open_vote, standing }
+import ../helpers { legend, open_vote, standing }
+import ../starts { open_quorate_sample, open_sample, open_with_ben_as_proxy }
 
 with test_tabs
 
@@ -58,7 +59,7 @@ test "nor can Redo" {
 }
 
 test "Ctrl+Shift+Z redoes what Ctrl+Z undid, and says so" {
-  tab = open_two_slips()
+  tab = open_with_ben_as_proxy()
   tab.click("Check in Eva Holm")
   tab.press("ctrl+z")
   expect legend(tab)[0] == "In person 43"

@@ -1,5 +1,6 @@
 import test_tabs { BrowserTab, css, open_tab }
-import ../helpers { go_to, open_sample, verdict }
+import ../helpers { go_to, verdict }
+import ../starts { open_sample }
 
 with test_tabs
 

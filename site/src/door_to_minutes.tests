@@ -3,9 +3,10 @@ import test_tabs { BrowserTab, css, open_tab }
 import ./refusals
 import ./helpers {
   agenda_of, change_item, check_in, close_vote, correct, go_to, hand_over, in_correction,
-  instructions_on_file, leave, legend, open_item, open_slips, open_three_slips, open_vote,
-  record_slip, standing, mark_apartment, open_hall_vote,
+  instructions_on_file, leave, legend, mark_apartment, open_item, open_slips, open_vote,
+  record_slip, standing,
 }
+import ./starts { open_during_floor_vote, open_with_instructed_slips }
 
 with test_tabs
 
@@ -22,7 +23,7 @@ fn line_for(tab: BrowserTab, position: Int) -> Text {
 }
 
 test "instructed shares reject an item that every hand is for, and the record says so" {
-  tab = open_three_slips()
+  tab = open_with_instructed_slips()
   expect legend(tab)[..2] == ["In person 25", "By proxy 45"]
   open_item(tab, 1)
   expect count(tab) == "0 45 0 25 30" and standing(tab, "Ben Cole") == "15 shares by hand"
@@ -47,7 +48,7 @@ test "instructed shares reject an item that every hand is for, and the record sa
 }
 
 test "a guest who carries only instructed shares has no hand, and isn't missed at the close" {
-  tab = open_three_slips()
+  tab = open_with_instructed_slips()
   check_in(tab, "Gus Hale")
   open_item(tab, 2)
   expect count(tab) == "32 0 0 50 18" and standing(tab, "Ben Cole") == "40 shares by hand"
@@ -61,7 +62,7 @@ test "a guest who carries only instructed shares has no hand, and isn't missed a
 }
 
 test "an owner's arrival ends her instructions once the vote starts again, and for good" {
-  tab = open_three_slips()
+  tab = open_with_instructed_slips()
   open_item(tab, 1)
   check_in(tab, "Dov Stern")
   expect count(tab) == "0 45 0 25 30"
@@ -75,7 +76,7 @@ test "an owner's arrival ends her instructions once the vote starts again, and f
 }
 
 test "instructed shares stand when the proxy walks out, and count again when the item is put again" {
-  tab = open_three_slips()
+  tab = open_with_instructed_slips()
   open_item(tab, 2)
   go_to(tab, "Door")
   leave(tab, "Ben Cole")
@@ -88,7 +89,7 @@ test "instructed shares stand when the proxy walks out, and count again when the
 }
 
 test "instructions bind a substitute, even as corrected after the handover" {
-  tab = open_three_slips()
+  tab = open_with_instructed_slips()
   hand_over(tab, "Ben Cole", "Ana Ruiz")
   correct(tab, "Dov Stern", "Item 1: Abstain")
   open_item(tab, 1)
@@ -104,7 +105,7 @@ test "instructions bind a substitute, even as corrected after the handover" {
 }
 
 test "a correction counts from the next vote, and a new slip drops the old one's instructions" {
-  tab = open_three_slips()
+  tab = open_with_instructed_slips()
   open_item(tab, 1)
   correct(tab, "Dov Stern", "Item 1: For")
   expect count(tab) == "0 45 0 25 30"
@@ -123,7 +124,7 @@ fn save_as(tab: BrowserTab, field: Str, text: Str) {
 }
 
 test "instructions stay with their item and owner through moves, new names and a reload" {
-  tab = open_three_slips()
+  tab = open_with_instructed_slips()
   for number in [3, 2] { change_item(tab, number, "Move up") }
   change_item(tab, 3, "Edit the item")
   save_as(tab, "Motion", "Repair the roof in May")
@@ -149,7 +150,7 @@ test "instructions stay with their item and owner through moves, new names and a
 }
 
 test "the floor has no instructions, and a correction is refused once another tab moves an item" {
-  tab = open_three_slips()
+  tab = open_with_instructed_slips()
   open_vote(tab, "repair the ROOF", "Simple majority")
   expect tab.is_visible("That's item 2 on the agenda. Open its vote from there.")
   open_vote(tab, "Repair the roof next year", "Simple majority")
@@ -168,7 +169,7 @@ test "the floor has no instructions, and a correction is refused once another ta
 }
 
 test "an apartment that's marked against its proxy's hand counts so, in that vote alone" {
-  tab = open_hall_vote()
+  tab = open_during_floor_vote()
   expect count(tab) == "0 0 0 88 12"
   tab.click("Ben Cole: For")
   mark_apartment(tab, "4", "Against")
@@ -186,7 +187,7 @@ test "an apartment that's marked against its proxy's hand counts so, in that vot
 }
 
 test "a mark is left alone when its voter's hand is given, changed or cleared" {
-  tab = open_hall_vote()
+  tab = open_during_floor_vote()
   mark_apartment(tab, "G1", "Abstain")
   tab.click("Everyone else: For")
   expect count(tab) == "82 0 6 0 12"
@@ -197,7 +198,7 @@ test "a mark is left alone when its voter's hand is given, changed or cleared" {
 }
 
 test "a mark can be changed and taken off, and Undo brings it back past a reload" {
-  tab = open_hall_vote()
+  tab = open_during_floor_vote()
   tab.click("Ben Cole: For")
   for choice in ["Against", "Abstain"] { mark_apartment(tab, "4", choice) }
   expect count(tab) == "35 0 25 28 12" and tab.is_visible("Apartment 4 was marked “Abstain”")
@@ -210,7 +211,7 @@ test "a mark can be changed and taken off, and Undo brings it back past a reload
 }
 
 test "a voter whose only apartment is marked is skipped, and isn't missed at the close" {
-  tab = open_hall_vote()
+  tab = open_during_floor_vote()
   mark_apartment(tab, "1", "Against")
   expect tab.is_visible("Everyone else (2):")
   tab.click("Everyone else: For")
@@ -222,7 +223,7 @@ test "a voter whose only apartment is marked is skipped, and isn't missed at the
 }
 
 test "a mark stands when its proxy walks out with no hand, and his other shares drop out" {
-  tab = open_hall_vote()
+  tab = open_during_floor_vote()
   mark_apartment(tab, "4", "For")
   go_to(tab, "Door")
   leave(tab, "Ben Cole")
@@ -239,7 +240,7 @@ test "a mark stands when its proxy walks out with no hand, and his other shares 
 }
 
 test "a vote with a mark and no hands asks before it's canceled or started again" {
-  tab = open_hall_vote()
+  tab = open_during_floor_vote()
   mark_apartment(tab, "2", "Against")
   for button in ["Cancel the vote", "Keep counting"] { tab.click(button) }
   expect count(tab) == "0 15 0 73 12"
@@ -250,7 +251,7 @@ test "a vote with a mark and no hands asks before it's canceled or started again
 }
 
 test "an owner's two apartments can differ" {
-  tab = open_hall_vote()
+  tab = open_during_floor_vote()
   tab.click("Cancel the vote")
   check_in(tab, "Cy Dorn")
   open_vote(tab, "Paint the hall", "Simple majority")
@@ -264,7 +265,7 @@ test "an owner's two apartments can differ" {
 }
 
 test "a mark in one tab and a hand in another show in both" {
-  tab = open_hall_vote()
+  tab = open_during_floor_vote()
   other = open_tab("/")
   mark_apartment(tab, "4", "Against")
   other.click("Ben Cole: For")
