@@ -1,8 +1,8 @@
 // Two tabs at one desk.
 import test_tabs { BrowserTab, css, open_tab }
 import ./helpers {
-  add_items, change_item, check_in, correct, go_to, leave, legend, mark_apartment, notices,
-  open_item, open_slips, open_vote, paste_list, standing, type_and_press,
+  add_items, change_item, check_in, correct, fill_apartment, fill_slip, go_to, leave, legend,
+  mark_apartment, notices, open_item, open_slips, open_vote, paste_list, standing, type_and_press,
 }
 import ./starts {
   open_during_floor_vote, open_quorate_sample, open_with_agenda, open_with_ben_as_proxy,
@@ -212,15 +212,10 @@ test "an import that was left open doesn't bring back an owner's old name, and d
   expect tab.is_visible("7 apartments with 101 shares") and legend(other)[1] == "By proxy 45"
 }
 
-fn start_slip(tab: BrowserTab) {
-  open_slips(tab)
-  type_and_press(tab, "Absent owner", "5", "enter")
-  type_and_press(tab, "Proxy", "Ben Cole", "enter")
-}
-
 test "a half-filled slip doesn't bring back its proxy's old name as a guest" {
   tab = open_with_ben_as_proxy()
-  start_slip(tab)
+  open_slips(tab)
+  fill_slip(tab, "5", "Ben Cole", key: "enter")
   other = open_tab("/")
   respell(other, "2", "Ben Kohl")
   tab.click("Record slip")
@@ -231,17 +226,12 @@ test "a half-filled slip doesn't bring back its proxy's old name as a guest" {
 
 test "a half-filled slip is recorded if another tab has only let someone leave" {
   tab = open_with_ben_as_proxy()
-  start_slip(tab)
+  open_slips(tab)
+  fill_slip(tab, "5", "Ben Cole", key: "enter")
   other = open_tab("/")
   leave(other, "Finn Ward")
   tab.click("Record slip")
   expect legend(other)[..2] == ["In person 25", "By proxy 57"]
-}
-
-fn fill_apartment(tab: BrowserTab, label: Str, owner: Str, share: Str) {
-  tab.type("Number or label", label)
-  tab.type("Owner's name", owner)
-  tab.type("Share, as a whole number", share)
 }
 
 fn start_apartment(tab: BrowserTab) {
@@ -270,7 +260,10 @@ fn start_any_form(tab: BrowserTab) -> Form {
   form = Form.all[each(0..Form.all.size)]
   match form {
     :list => paste_list(tab, seven_apartments.replace("Holm,12", "Holm,13"))
-    :slip => start_slip(tab)
+    :slip => {
+      open_slips(tab)
+      fill_slip(tab, "5", "Ben Cole", key: "enter")
+    }
     :apartment => start_apartment(tab)
   }
 
@@ -325,10 +318,10 @@ test "nor do this tab's own changes, whether they came before the form opened or
   for button in ["Save", "Close"] { tab.click(button) }
   expect tab.is_visible("9 apartments with 110 shares")
 
-  start_slip(tab)
+  open_slips(tab)
+  fill_slip(tab, "5", "Ben Cole", key: "enter")
   tab.click("Record slip")
-  type_and_press(tab, "Absent owner", "Eva Holm", "enter")
-  type_and_press(tab, "Proxy", "Ana Ruiz", "enter")
+  fill_slip(tab, "Eva Holm", "Ana Ruiz", key: "enter")
   for button in ["Withdraw the slip from Eva Holm", "Record slip"] { tab.click(button) }
   expect tab.texts(css(".slips span"))[2] == "Eva Holm → Ana Ruiz"
 }
@@ -338,8 +331,7 @@ test "a slip or an apartment that's begun after another tab's correction is take
   other = open_tab("/")
   open_slips(tab)
   respell(other, "1", "Ana Ruis")
-  type_and_press(tab, "Absent owner", "5", "enter")
-  type_and_press(tab, "Proxy", "Ana Ruis", "enter")
+  fill_slip(tab, "5", "Ana Ruis", key: "enter")
   for button in ["Record slip", "Close"] { tab.click(button) }
   expect legend(tab)[1] == "By proxy 57"
 
@@ -353,7 +345,8 @@ test "a slip or an apartment that's begun after another tab's correction is take
 
 test "a refused slip stays refused under its proxy's new name, until the form has been emptied" {
   tab = open_with_ben_as_proxy()
-  start_slip(tab)
+  open_slips(tab)
+  fill_slip(tab, "5", "Ben Cole", key: "enter")
   respell(open_tab("/"), "2", "Ben Kohl")
   type_and_press(tab, "Proxy", "Ben Kohl", "tab")
   tab.click("Record slip")
@@ -387,7 +380,8 @@ fn items_on_slip(tab: BrowserTab) -> List<Text> { tab.texts(css(".instruction > 
 test "a slip's form keeps the agenda that its instructions were entered on, until they're cleared" {
   tab = open_with_ben_as_proxy()
   add_items(tab, "Repair the roof\nPaint the hall", "Simple majority")
-  start_slip(tab)
+  open_slips(tab)
+  fill_slip(tab, "5", "Ben Cole", key: "enter")
   tab.click("Item 1: Against")
   change_item(open_tab("/"), 1, "Move down")
   tab.click("Record slip")
@@ -405,7 +399,8 @@ test "a slip's form keeps the agenda that its instructions were entered on, unti
 test "a slip's form goes back to how it was begun, for just as long as the building is changed" {
   tab = open_with_ben_as_proxy()
   add_items(tab, "Repair the roof\nPaint the hall", "Simple majority")
-  start_slip(tab)
+  open_slips(tab)
+  fill_slip(tab, "5", "Ben Cole", key: "enter")
   other = open_tab("/")
   change_item(other, 1, "Move down")
   tab.click("Item 1: Against")
@@ -437,7 +432,8 @@ test "a handover follows another tab's corrected name, and a slip that it passed
 test "a slip's form goes back to how it was begun, even if its instructions were overtaken first" {
   tab = open_with_ben_as_proxy()
   add_items(tab, "Repair the roof\nPaint the hall", "Simple majority")
-  start_slip(tab)
+  open_slips(tab)
+  fill_slip(tab, "5", "Ben Cole", key: "enter")
   other = open_tab("/")
   change_item(other, 1, "Move down")
   tab.click("Item 1: Against")

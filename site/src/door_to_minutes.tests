@@ -3,7 +3,7 @@ import test_tabs { BrowserTab, css, open_tab }
 import ./refusals
 import ./helpers {
   agenda_of, change_item, check_in, close_vote, correct, go_to, hand_over, in_correction,
-  instructions_on_file, leave, legend, mark_apartment, open_item, open_slips, open_vote,
+  instructions_on_file, leave, legend, lines_for, mark_apartment, open_item, open_slips, open_vote,
   record_slip, standing,
 }
 import ./starts { open_during_floor_vote, open_with_instructed_slips }
@@ -17,10 +17,6 @@ fn count(tab: BrowserTab) -> Text {
 }
 
 fn results(tab: BrowserTab) -> List<Text> { tab.texts(css(".results small")) }
-
-fn line_for(tab: BrowserTab, position: Int) -> Text {
-  tab.texts(css("tbody tr:nth-child({position}) td")).join("|")
-}
 
 test "instructed shares reject an item that every hand is for, and the record says so" {
   tab = open_with_instructed_slips()
@@ -97,8 +93,8 @@ test "instructions bind a substitute, even as corrected after the handover" {
   tab.click("Ana Ruiz: For")
   expect close_vote(tab) == "Carried" and results(tab) == ["Item 1 · 25 for, 20 against"]
   go_to(tab, "Minutes")
-  expect line_for(tab, 4)
-    == "4|Dov Stern|25|Ana Ruiz|Substitute for Ben Cole|Abstained, by instruction"
+  expect lines_for(tab, "4")
+    == ["Dov Stern|25|Ana Ruiz|Substitute for Ben Cole|Abstained, by instruction"]
   expect tab.texts(css(".journal span")).has(
     "The instructions from Dov Stern were corrected: “Approve the accounts” from Against to Abstain"
   )
@@ -232,9 +228,9 @@ test "a mark stands when its proxy walks out with no hand, and his other shares 
   expect close_vote(tab) == "Carried"
   go_to(tab, "Minutes")
   expect tab.has_text(css(".result > p"), "With 53 of 100 shares represented")
-  expect line_for(tab, 4) == "4|Dov Stern|25|Ben Cole|Proxy|For"
-  for position in [2, 3, 7] {
-    expect line_for(tab, position)
+  expect lines_for(tab, "4") == ["Dov Stern|25|Ben Cole|Proxy|For"]
+  for label in ["2", "3", "G1"] {
+    expect lines_for(tab, label)[0]
       .ends_with("|Nobody: Ben Cole left without voting||Not represented")
   }
 }
@@ -260,8 +256,9 @@ test "an owner's two apartments can differ" {
   tab.click("Everyone else: For")
   expect close_vote(tab) == "Carried" and results(tab) == ["82 for, 6 against"]
   go_to(tab, "Minutes")
-  expect line_for(tab, 3) == "3|Cy Dorn|14|Cy Dorn|Owner|For"
-  expect line_for(tab, 7) == "G1|Cy Dorn|6|Cy Dorn|Owner|Against"
+  expect tab.texts(css("tbody td:first-child")) == ["1", "2", "3", "4", "5", "6", "G1"]
+  expect lines_for(tab, "3") == ["Cy Dorn|14|Cy Dorn|Owner|For"]
+  expect lines_for(tab, "G1") == ["Cy Dorn|6|Cy Dorn|Owner|Against"]
 }
 
 test "a mark in one tab and a hand in another show in both" {

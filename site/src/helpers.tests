@@ -34,6 +34,12 @@ pub fn paste_list(tab: BrowserTab, list: Str) {
   tab.type("Apartment, owner, share", list)
 }
 
+pub fn fill_apartment(tab: BrowserTab, label: Str, owner: Str, share: Str) {
+  tab.type("Number or label", label)
+  tab.type("Owner's name", owner)
+  tab.type("Share, as a whole number", share)
+}
+
 // ---- The agenda
 
 pub fn add_items(tab: BrowserTab, motions: Str, majority: Str) {
@@ -81,10 +87,15 @@ pub fn open_slips(tab: BrowserTab) {
   tab.click(css("button", showing: "Proxy slips"))
 }
 
+// The key is pressed in each field. Tab keeps what was typed, and Enter takes a suggestion.
+pub fn fill_slip(tab: BrowserTab, owner: Str, proxy: Str, key: Str = "tab") {
+  type_and_press(tab, "Absent owner", owner, key)
+  type_and_press(tab, "Proxy", proxy, key)
+}
+
 pub fn record_slip(tab: BrowserTab, owner: Str, proxy: Str, instructions: [Str] = []) {
-  tab.click(css("button", showing: "Proxy slips"))
-  tab.type("Absent owner", owner)
-  type_and_press(tab, "Proxy", proxy, "tab")
+  open_slips(tab)
+  fill_slip(tab, owner, proxy)
   for instruction in instructions { tab.click(instruction) }
   tab.click("Record slip")
   tab.click("Close")
@@ -135,4 +146,16 @@ pub fn close_vote(tab: BrowserTab) -> ignorable Text {
   outcome = tab.texts(css(".outcome")).join("|")
   tab.click("Done")
   outcome
+}
+
+// ---- The minutes
+
+// An apartment's line at each vote.
+pub fn lines_for(tab: BrowserTab, label: Str) -> List<Text> {
+  var found = List<Text>()
+  for cells in tab.texts(css("tbody td")).chunks(6) {
+    if cells[0] == label { found.push(cells[1..].join("|")) }
+  }
+
+  found
 }

@@ -1,14 +1,8 @@
 import test_tabs { BrowserTab, css }
-import ../helpers { go_to, open_vote, standing, verdict }
+import ../helpers { fill_apartment, go_to, open_vote, standing, verdict }
 import ../starts { open_building, open_quorate_sample, open_sample }
 
 with test_tabs
-
-fn fill_apartment(tab: BrowserTab, label: Str, owner: Str, share: Str) {
-  tab.type("Number or label", label)
-  tab.type("Owner's name", owner)
-  tab.type("Share, as a whole number", share)
-}
 
 test "an added apartment joins its owner's hand, and moves the quorum" {
   tab = open_sample()

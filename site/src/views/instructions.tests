@@ -1,7 +1,7 @@
 import test_tabs { css, open_tab, role }
 import ../refusals
 import ../helpers {
-  add_items, agenda_of, change_item, check_in, correct, hand_over, in_correction,
+  add_items, agenda_of, change_item, check_in, correct, fill_slip, hand_over, in_correction,
   instructions_on_file, legend, open_item, open_slips, record_slip, standing, type_and_press,
 }
 import ../starts { open_building, open_with_ben_as_proxy, open_with_instructed_slips }
@@ -83,8 +83,7 @@ test "a new slip is refused if it was given an instruction before another tab ch
   is_instructed_first = each(false, true)
   tab = open_with_instructed_slips()
   open_slips(tab)
-  tab.type("Absent owner", "Finn Ward")
-  type_and_press(tab, "Proxy", "Ana Ruiz", "tab")
+  fill_slip(tab, "Finn Ward", "Ana Ruiz")
   if is_instructed_first { tab.click("Item 3: For") }
   change_item(open_tab("/"), 1, "Move down")
   for button in ["Item 1: For", "Record slip"] { tab.click(button) }
@@ -97,8 +96,7 @@ test "Enter after a new guest's name leaves the slip open for its instructions" 
   tab = open_with_ben_as_proxy()
   add_items(tab, "Repair the roof", "Simple majority")
   open_slips(tab)
-  type_and_press(tab, "Absent owner", "5", "enter")
-  type_and_press(tab, "Proxy", "Gus Hale", "enter")
+  fill_slip(tab, "5", "Gus Hale", key: "enter")
   expect tab.count(css(".slips li")) == 2
   expect tab.value("Absent owner") == "Eva Holm" and tab.value("Proxy") == "Gus Hale"
   for button in ["Item 1: Against", "Record slip", "Close"] { tab.click(button) }
@@ -124,8 +122,7 @@ test "with an agenda, it's the second Enter that records each slip, however its 
   add_items(tab, "Repair the roof", "Simple majority")
   open_slips(tab)
   for recorded, (owner, choice) in [("Ana Ruiz", "Against"), ("Cy Dorn", "For")] {
-    type_and_press(tab, "Absent owner", owner, "enter")
-    type_and_press(tab, "Proxy", "Zed", "enter")
+    fill_slip(tab, owner, "Zed", key: "enter")
     tab.type("Proxy", typed)
     if key is some(pressed) { tab.press(pressed) }
     tab.press_in("Proxy", "enter")
@@ -141,8 +138,7 @@ test "with an agenda, it's the second Enter that records each slip, however its 
 test "Enter records a slip whose proxy was tapped, or with no agenda, one to a new guest" {
   tab = open_building("1,Ana Ruiz,10\n2,Ben Cole,15\n3,Cy Dorn,14")
   open_slips(tab)
-  type_and_press(tab, "Absent owner", "1", "enter")
-  type_and_press(tab, "Proxy", "Gus Hale", "enter")
+  fill_slip(tab, "1", "Gus Hale", key: "enter")
   expect tab.texts(css(".slips span")) == ["Ana Ruiz → Gus Hale"]
   tab.click("Close")
 

@@ -1,5 +1,5 @@
 import test_tabs { BrowserTab, css, open_tab }
-import ../helpers { go_to, legend, open_vote, standing, type_and_press, verdict }
+import ../helpers { fill_slip, go_to, legend, open_vote, standing, type_and_press, verdict }
 import ../starts { open_quorate_sample, open_sample, open_with_overlapping_names }
 
 with test_tabs
@@ -45,8 +45,7 @@ test "a saved meeting with a guest called 21 or B1 opens, and that guest can sti
   guest = each("21", "B1")
   tab = open_with_overlapping_names()
   tab.click("Proxy slips (0)")
-  type_and_press(tab, "Absent owner", "Eva Holm", "enter")
-  type_and_press(tab, "Proxy", "Gus", "enter")
+  fill_slip(tab, "Eva Holm", "Gus", key: "enter")
   tab.click("Close")
   go_to(tab, "Building")
   tab.click("Save a copy")

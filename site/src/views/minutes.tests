@@ -1,6 +1,7 @@
 import test_tabs { BrowserTab, css }
 import ../helpers {
-  add_items, check_in, close_vote, go_to, hand_over, leave, open_item, open_vote, record_slip,
+  add_items, check_in, close_vote, go_to, hand_over, leave, lines_for, open_item, open_vote,
+  record_slip,
 }
 import ../starts {
   open_building, open_quorate_sample, open_with_instructed_slips, open_with_overlapping_names,
@@ -14,16 +15,6 @@ fn close_with(tab: BrowserTab, dissenter: Str) {
   tab.click("Everyone else: For")
   tab.click("Close the vote")
   tab.click("Done")
-}
-
-// An apartment's line at each vote.
-fn lines_for(tab: BrowserTab, label: Str) -> List<Text> {
-  var found = List<Text>()
-  for cells in tab.texts(css("tbody td")).chunks(6) {
-    if cells[0] == label { found.push(cells[1..].join("|")) }
-  }
-
-  found
 }
 
 // Ruth arrives during the first vote. Ana then hands over, and Priya walks out of the second.

@@ -1,18 +1,12 @@
 import test_tabs { BrowserTab, css, role }
 import ../helpers {
-  go_to, legend, open_slips, open_vote, record_slip, standing, type_and_press, verdict,
+  fill_slip, go_to, legend, open_slips, open_vote, record_slip, standing, type_and_press, verdict,
 }
 import ../starts {
   open_sample, open_with_ben_as_proxy, open_with_long_labels, open_with_overlapping_names,
 }
 
 with test_tabs
-
-fn fill_slip(tab: BrowserTab, owner: Str, proxy: Str) {
-  tab.type("Absent owner", owner)
-  tab.type("Proxy", proxy)
-  tab.press("tab")
-}
 
 test "a slip covers all of its owner's apartments, until it's withdrawn" {
   tab = open_sample()
@@ -64,8 +58,7 @@ test "a slip that can't be right says why, and isn't taken" {
 test "a slip from apartment 1 is its owner's, and not that of the owner of 10" {
   tab = open_with_overlapping_names()
   tab.click("Proxy slips (0)")
-  type_and_press(tab, "Absent owner", "1", "enter")
-  type_and_press(tab, "Proxy", "3", "enter")
+  fill_slip(tab, "1", "3", key: "enter")
   tab.click("Record slip")
   expect tab.texts(css(".slips span")) == ["Zoe Quinn → Ben Cole"]
   tab.click("Close")
@@ -157,8 +150,7 @@ test "a slip to Sean O’Neil counts for Sean O'Neil, who keeps his spelling" {
 test "two spaces in part of a name pick the same person as one, on a slip and in a handover" {
   tab = open_with_ben_as_proxy()
   open_slips(tab)
-  type_and_press(tab, "Absent owner", "5", "enter")
-  type_and_press(tab, "Proxy", "Ben  C", "enter")
+  fill_slip(tab, "5", "Ben  C", key: "enter")
   expect tab.value("Proxy") == "Ben Cole"
   for button in ["Record slip", "Close"] { tab.click(button) }
   expect legend(tab)[1] == "By proxy 57" and tab.count(css(".person")) == 6
