@@ -21,8 +21,7 @@ test "every screen fits a phone" {
   open_vote(tab, "Roof", "Simple majority")
   tab.click("Everyone else: For")
   expect not tab.overflows_horizontally(css("html, [role=tablist]"))
-  tab.click("Close the vote")
-  tab.click("Done")
+  close_vote(tab)
   for screen in ["Door", "Vote", "Minutes", "Agenda", "Building"] {
     go_to(tab, screen)
     expect not tab.overflows_horizontally(css("html"))

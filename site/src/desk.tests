@@ -1,8 +1,9 @@
 // Two tabs at one desk.
 import test_tabs { BrowserTab, css, open_tab }
 import ./helpers {
-  add_items, change_item, check_in, correct, fill_apartment, fill_slip, go_to, leave, legend,
-  mark_apartment, notices, open_item, open_slips, open_vote, paste_list, standing, type_and_press,
+  add_items, behind_the_back_of, change_item, check_in, close_vote, correct, fill_apartment,
+  fill_slip, go_to, import_list, leave, legend, lower_quorum, mark_apartment, notices, open_item,
+  open_slips, open_vote, paste_list, rename_building, respell, standing, type_and_press,
 }
 import ./starts {
   open_during_floor_vote, open_quorate_sample, open_with_agenda, open_with_ben_as_proxy,
@@ -11,39 +12,14 @@ import ./starts {
 
 with test_tabs
 
-// The meeting moves on elsewhere, and this tab doesn't hear of it, as a frozen tab wouldn't.
-fn behind_the_back_of(tab: BrowserTab, work: fn(BrowserTab)) {
-  other = open_tab("/", browser: "other")
-  other.store(:unsent, "meeting", tab.stored(:unsent, "meeting"))
-  other.reload()
-  work(other)
-  tab.store(:unsent, "meeting", other.stored(:unsent, "meeting"), is_heard: false)
-}
-
 fn move_on_to_lift(tab: BrowserTab) {
   tab.click("Everyone else: Against")
-  tab.click("Close the vote")
-  tab.click("Done")
+  close_vote(tab)
   open_vote(tab, "Lift", "Simple majority")
   tab.click("Dev Patel: For")
 }
 
-fn respell(tab: BrowserTab, label: Str, corrected: Str) {
-  go_to(tab, "Building")
-  tab.click("Change {label}")
-  tab.click("Correct the owner's name")
-  tab.type("Name", corrected)
-  tab.click("Save")
-}
-
 fn respell_ruth(tab: BrowserTab) { respell(tab, "6A", "Ruth Alder") }
-
-fn lower_quorum(tab: BrowserTab) {
-  go_to(tab, "Building")
-  tab.click("Edit Quorum")
-  tab.type("Denominator", "4")
-  tab.click("Save")
-}
 
 test "a yes to closing one vote doesn't close the next" {
   tab = open_quorate_sample()
@@ -207,8 +183,7 @@ test "an import that was left open doesn't bring back an owner's old name, and d
   expect legend(other) == ["In person 43", "By proxy 45", "Not represented 12"]
 
   tab.click("Cancel")
-  paste_list(tab, list.replace("Stern", "Stein"))
-  tab.click("Use this list")
+  import_list(tab, list.replace("Stern", "Stein"))
   expect tab.is_visible("7 apartments with 101 shares") and legend(other)[1] == "By proxy 45"
 }
 
@@ -281,7 +256,7 @@ fn change_building_somehow(tab: BrowserTab) {
     }
     "removal" => for button in ["Change G1", "Remove"] { tab.click(button) }
     "rules" => lower_quorum(tab)
-    else => type_and_press(tab, "Building's name", "Oak House", "enter")
+    else => rename_building(tab, "Oak House")
   }
 }
 

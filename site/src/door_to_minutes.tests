@@ -4,7 +4,7 @@ import ./refusals
 import ./helpers {
   agenda_of, change_item, check_in, close_vote, correct, go_to, hand_over, in_correction,
   instructions_on_file, leave, legend, lines_for, mark_apartment, open_item, open_slips, open_vote,
-  record_slip, standing,
+  record_slip, rename_majority, respell, standing,
 }
 import ./starts { open_during_floor_vote, open_with_instructed_slips }
 
@@ -114,21 +114,14 @@ test "a correction counts from the next vote, and a new slip drops the old one's
     and standing(tab, "Ben Cole") == "15 shares by hand"
 }
 
-fn save_as(tab: BrowserTab, field: Str, text: Str) {
-  tab.type(field, text)
-  tab.click("Save")
-}
-
 test "instructions stay with their item and owner through moves, new names and a reload" {
   tab = open_with_instructed_slips()
   for number in [3, 2] { change_item(tab, number, "Move up") }
   change_item(tab, 3, "Edit the item")
-  save_as(tab, "Motion", "Repair the roof in May")
-  go_to(tab, "Building")
-  tab.click("Edit Two thirds")
-  save_as(tab, "Name", "Works")
-  for button in ["Change 3", "Correct the owner's name"] { tab.click(button) }
-  save_as(tab, "Name", "Cyril Dorn")
+  tab.type("Motion", "Repair the roof in May")
+  tab.click("Save")
+  rename_majority(tab, "Two thirds", "Works")
+  respell(tab, "3", "Cyril Dorn")
   tab.reload()
 
   go_to(tab, "Building")

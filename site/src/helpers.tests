@@ -1,6 +1,6 @@
 // The taps and readings that the page's tests share. The meetings to start from are in
 // starts.tests.
-import test_tabs { BrowserTab, css, role }
+import test_tabs { BrowserTab, css, open_tab, role }
 
 // ---- Any screen
 
@@ -26,18 +26,63 @@ pub fn standing(tab: BrowserTab, name: Str) -> Text {
   tab.texts(css(".who small"))[position]
 }
 
+// The meeting moves on elsewhere, and this tab doesn't hear of it, as a frozen tab wouldn't.
+pub fn behind_the_back_of(tab: BrowserTab, work: fn(BrowserTab)) {
+  other = open_tab("/", browser: "other")
+  other.store(:unsent, "meeting", tab.stored(:unsent, "meeting"))
+  other.reload()
+  work(other)
+  tab.store(:unsent, "meeting", other.stored(:unsent, "meeting"), is_heard: false)
+}
+
 // ---- The building
 
-pub fn paste_list(tab: BrowserTab, list: Str) {
+pub fn open_import(tab: BrowserTab) {
   go_to(tab, "Building")
   tab.click("Import a list")
+}
+
+pub fn paste_list(tab: BrowserTab, list: Str) {
+  open_import(tab)
   tab.type("Apartment, owner, share", list)
+}
+
+pub fn import_list(tab: BrowserTab, list: Str) {
+  paste_list(tab, list)
+  tab.click("Use this list")
 }
 
 pub fn fill_apartment(tab: BrowserTab, label: Str, owner: Str, share: Str) {
   tab.type("Number or label", label)
   tab.type("Owner's name", owner)
   tab.type("Share, as a whole number", share)
+}
+
+pub fn respell(tab: BrowserTab, label: Str, corrected: Str) {
+  go_to(tab, "Building")
+  tab.click("Change {label}")
+  tab.click("Correct the owner's name")
+  tab.type("Name", corrected)
+  tab.click("Save")
+}
+
+pub fn rename_building(tab: BrowserTab, name: Str) {
+  go_to(tab, "Building")
+  type_and_press(tab, "Building's name", name, "enter")
+}
+
+pub fn rename_majority(tab: BrowserTab, majority: Str, name: Str) {
+  go_to(tab, "Building")
+  tab.click("Edit {majority}")
+  tab.type("Name", name)
+  tab.click("Save")
+}
+
+pub fn lower_quorum(tab: BrowserTab) {
+  go_to(tab, "Building")
+  tab.click("Edit Quorum")
+  tab.type("Denominator", "4")
+  tab.click("Save")
 }
 
 // ---- The agenda

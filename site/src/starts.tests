@@ -1,6 +1,6 @@
 // The meetings that the page's tests start from. Each opens a tab, and returns it.
 import test_tabs { BrowserTab, open_tab }
-import ./helpers { add_items, check_in, go_to, open_vote, record_slip }
+import ./helpers { add_items, check_in, go_to, import_list, open_vote, record_slip }
 
 pub fn open_sample() -> BrowserTab {
   tab = open_tab("/")
@@ -19,9 +19,7 @@ pub fn open_building(list: Str, browser: Str = "tab") -> BrowserTab {
   tab = open_tab("/", browser: browser)
   tab.type("Your building's name", "Elm House")
   tab.press("enter")
-  tab.click("Import a list")
-  tab.type("Apartment, owner, share", list)
-  tab.click("Use this list")
+  import_list(tab, list)
   go_to(tab, "Door")
   tab
 }

@@ -1,5 +1,5 @@
 import test_tabs { BrowserTab, css, wait }
-import ../helpers { go_to, open_vote }
+import ../helpers { check_in, close_vote, go_to, open_vote }
 import ../starts { open_quorate_sample, open_sample, open_with_ben_as_proxy }
 
 with test_tabs
@@ -47,8 +47,7 @@ test "a vote that opens without a quorum isn't valid, even if more owners come i
   go_to(tab, "Vote")
   expect tab.screen().contains("A vote that opens now is recorded, but can't be valid.")
   open_vote(tab, "Roof", "Simple majority")
-  go_to(tab, "Door")
-  tab.click("Check in Elena Rossi")
+  check_in(tab, "Elena Rossi")
   go_to(tab, "Vote")
   tab.click("Everyone else: For")
   tab.click("Close the vote")
@@ -98,7 +97,8 @@ test "every announcement opens with its result in view, on any screen, and Enter
   tab = open_sample()
   motion = "Paint the hall.".repeat(each(1, 8, 20, 200))
   open_vote(tab, motion, "Simple majority")
-  for button in ["Everyone else: For", "Close the vote", "Done"] { tab.click(button) }
+  tab.click("Everyone else: For")
+  close_vote(tab)
   for (width, height) in [(568, 260), (667, 375), (844, 390), (360, 740), (1280, 800)] {
     tab.resize(width, height)
     tab.press_in(css(".results button"), "enter")

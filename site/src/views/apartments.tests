@@ -1,5 +1,5 @@
 import test_tabs { BrowserTab, css }
-import ../helpers { fill_apartment, go_to, open_vote, standing, verdict }
+import ../helpers { fill_apartment, go_to, open_vote, respell, standing, verdict }
 import ../starts { open_building, open_quorate_sample, open_sample }
 
 with test_tabs
@@ -33,11 +33,7 @@ test "a repeated apartment, or a share that isn't a whole number, isn't saved" {
 
 test "apartments are edited and removed, and a respelled owner stays in the room" {
   tab = open_sample()
-  go_to(tab, "Building")
-  tab.click("Change 1A")
-  tab.click("Correct the owner's name")
-  tab.type("Name", "Anna Ortega")
-  tab.click("Save")
+  respell(tab, "1A", "Anna Ortega")
   tab.click("Change 6A")
   tab.click("Edit the apartment")
   tab.type("Share, as a whole number", "100")
@@ -99,11 +95,7 @@ test "an apartment takes a new label and owner, who doesn't inherit the slip" {
 
 test "a name can't be corrected to someone else's" {
   tab = open_sample()
-  go_to(tab, "Building")
-  tab.click("Change 1B")
-  tab.click("Correct the owner's name")
-  tab.type("Name", "ana ortega")
-  tab.click("Save")
+  respell(tab, "1B", "ana ortega")
   expect tab.is_visible("Someone else is already called ana ortega.")
 }
 

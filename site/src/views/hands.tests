@@ -1,7 +1,7 @@
 import test_tabs { css, open_tab }
 import ../helpers {
-  check_in, close_vote, correct, go_to, hand_over, leave, legend, open_item, open_vote, standing,
-  verdict,
+  behind_the_back_of, check_in, close_vote, correct, go_to, hand_over, leave, legend, open_item,
+  open_vote, standing, verdict,
 }
 import ../starts { open_during_floor_vote, open_quorate_sample, open_with_instructed_slips }
 
@@ -33,8 +33,7 @@ test "each hand carries its person's shares once, however often it's tapped" {
 test "an owner who arrives during a vote has no hand in it, unless it starts again" {
   tab = open_quorate_sample()
   open_vote(tab, "Roof", "Simple majority")
-  go_to(tab, "Door")
-  tab.click("Check in Ruth Adler")
+  check_in(tab, "Ruth Adler")
   go_to(tab, "Vote")
   tab.click("Ana Ortega: For")
   expect legend(tab)[0] == "For 153" and not tab.is_visible("Ruth Adler: For")
@@ -106,12 +105,11 @@ test "each button for everyone else gives its own hand, and none to someone who 
 test "a hand is refused if another tab has just checked its person out" {
   tab = open_quorate_sample()
   open_vote(tab, "Roof", "Simple majority")
-  go_to(tab, "Door")
-  leave(tab, "Jonas Weber")
-  without_jonas = tab.stored(:unsent, "meeting") else panic("the meeting is saved")
-  tab.click("Undo")
-  go_to(tab, "Vote")
-  tab.store(:unsent, "meeting", without_jonas, is_heard: false)
+  behind_the_back_of(tab, other => {
+    go_to(other, "Door")
+    leave(other, "Jonas Weber")
+  })
+
   tab.click("Jonas Weber: For")
   expect tab.is_visible("Jonas Weber has left the room.")
   expect legend(tab)[0] == "For 0" and verdict(tab) == "No quorum: 46 shares short"

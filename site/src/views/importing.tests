@@ -1,13 +1,12 @@
 import test_tabs { css }
-import ../helpers { go_to, paste_list, standing }
+import ../helpers { go_to, import_list, open_import, paste_list, standing }
 import ../starts { open_sample, open_with_ben_as_proxy }
 
 with test_tabs
 
 test "a pasted list is checked before it replaces the register, which can be undone" {
   tab = open_sample()
-  go_to(tab, "Building")
-  tab.click("Import a list")
+  open_import(tab)
   expect tab.is_disabled("Use this list")
   tab.type("Apartment, owner, share", "1,Ana,60\n1,Ben,40")
   expect tab.is_visible("Line 2: apartment 1 is listed twice.") and tab.is_disabled("Use this list")
@@ -21,8 +20,7 @@ test "a pasted list is checked before it replaces the register, which can be und
 
 test "a dropped file is read" {
   tab = open_sample()
-  go_to(tab, "Building")
-  tab.click("Import a list")
+  open_import(tab)
   tab.add_file("flats.csv", "text/csv", "Flat;Owner;Share\n1;Ana;60".bytes)
   tab.drop_files(css(".drop-zone"), ["flats.csv"])
   expect tab.is_visible(
@@ -32,28 +30,21 @@ test "a dropped file is read" {
 
 test "people in a new list keep their check-ins and slips, whatever their capitals" {
   tab = open_sample()
-  go_to(tab, "Building")
-  tab.click("Import a list")
-  tab.type("Apartment, owner, share", "1,ANA ORTEGA,60\n2,ruth adler,30\n3,Zoe Quinn,10")
-  tab.click("Use this list")
+  import_list(tab, "1,ANA ORTEGA,60\n2,ruth adler,30\n3,Zoe Quinn,10")
   go_to(tab, "Door")
   expect standing(tab, "Ana Ortega") == "Here, with 90 shares" and tab.is_visible("Proxy slips (1)")
 }
 
 test "an owner who is listed with two kinds of apostrophe is one owner" {
   tab = open_sample()
-  go_to(tab, "Building")
-  tab.click("Import a list")
-  tab.type("Apartment, owner, share", "1,Sean O'Neil,10\n2,Sean O’Neil,15")
+  paste_list(tab, "1,Sean O'Neil,10\n2,Sean O’Neil,15")
   expect tab.is_visible("2 apartments, 1 owner and 25 shares.")
 }
 
 test "the preview quotes a line that it skips as headings, even if that's the only one" {
   note = "The first line is taken as headings: “Shop”, “Ana Ruiz”, “n/a”."
   tab = open_sample()
-  go_to(tab, "Building")
-  tab.click("Import a list")
-  tab.type("Apartment, owner, share", "Shop,Ana Ruiz,n/a")
+  paste_list(tab, "Shop,Ana Ruiz,n/a")
   expect tab.is_visible(note) and tab.is_disabled("Use this list")
   tab.type("Apartment, owner, share", "Shop,Ana Ruiz,n/a\n1,Sean O'Neil,10\n2,Sean O’Neil,15")
   expect tab.is_visible("2 apartments, 1 owner and 25 shares. {note}")
@@ -79,8 +70,7 @@ test "a quoted cell may have a line break, the separator or a quotation mark" {
 
 test "a dropped file in Latin-1 is refused, and its accents aren't guessed" {
   tab = open_with_ben_as_proxy()
-  go_to(tab, "Building")
-  tab.click("Import a list")
+  open_import(tab)
   tab.add_file("flats.csv", "text/csv", concat(["1,L", [0xe9], "a,10"]))
   tab.drop_files(css(".drop-zone"), ["flats.csv"])
   expect tab.is_visible("That file isn't UTF-8 text. Try pasting its cells instead.")

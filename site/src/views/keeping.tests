@@ -1,8 +1,15 @@
 import test_tabs { BrowserTab, css, open_tab }
-import ../helpers { fill_slip, go_to, legend, open_vote, standing, type_and_press, verdict }
+import ../helpers {
+  fill_slip, go_to, legend, open_slips, open_vote, standing, type_and_press, verdict,
+}
 import ../starts { open_quorate_sample, open_sample, open_with_overlapping_names }
 
 with test_tabs
+
+fn open_file(tab: BrowserTab, text: Str) {
+  tab.add_file("copy.json", "application/json", text.bytes)
+  tab.type(css("input[type=file]"), "copy.json")
+}
 
 test "a copy saved in the middle of a vote goes on in another browser" {
   tab = open_quorate_sample()
@@ -12,8 +19,7 @@ test "a copy saved in the middle of a vote goes on in another browser" {
   tab.click("Save a copy")
 
   other = open_tab("/", browser: "phone")
-  other.add_file("copy.json", "application/json", tab.downloads()[0].body)
-  other.type(css("input[type=file]"), "copy.json")
+  open_file(other, tab.downloads()[0].text())
   other.click("Dev Patel: For")
   expect legend(other)[0] == "For 239"
 }
@@ -21,8 +27,7 @@ test "a copy saved in the middle of a vote goes on in another browser" {
 test "a file that isn't a meeting leaves the desk as it was" {
   tab = open_sample()
   go_to(tab, "Building")
-  tab.add_file("other.json", "application/json", `{"building": "Elm"}`.bytes)
-  tab.type(css("input[type=file]"), "other.json")
+  open_file(tab, `{"building": "Elm"}`)
   expect tab.is_visible("That isn't a saved meeting, or it's damaged.")
   expect tab.is_visible("20 apartments with 1,000 shares")
 }
@@ -44,22 +49,18 @@ test "the next meeting keeps the building, and nothing is erased without a yes" 
 test "a saved meeting with a guest called 21 or B1 opens, and that guest can still be named" {
   guest = each("21", "B1")
   tab = open_with_overlapping_names()
-  tab.click("Proxy slips (0)")
+  open_slips(tab)
   fill_slip(tab, "Eva Holm", "Gus", key: "enter")
   tab.click("Close")
   go_to(tab, "Building")
   tab.click("Save a copy")
 
   other = open_tab("/", browser: "phone")
-  other.add_file(
-    "old.json",
-    "application/json",
-    tab.downloads()[0].text().replace("Gus", guest).bytes,
-  )
-  other.type(css("input[type=file]"), "old.json")
+  open_file(other, tab.downloads()[0].text().replace("Gus", guest))
   other.reload()
   type_and_press(other, "Find a name or an apartment", guest, "enter")
-  other.click("Proxy slips (1)")
+  expect other.is_visible("Proxy slips (1)")
+  open_slips(other)
   type_and_press(other, "Absent owner", "1", "enter")
   type_and_press(other, "Proxy", guest, "tab")
   other.click("Record slip")
@@ -67,11 +68,6 @@ test "a saved meeting with a guest called 21 or B1 opens, and that guest can sti
 }
 
 const elm_house: Str = embed "../rules/golden/mid_vote.json"
-
-fn open_file(tab: BrowserTab, text: Str) {
-  tab.add_file("copy.json", "application/json", text.bytes)
-  tab.type(css("input[type=file]"), "copy.json")
-}
 
 fn begin_in_each_way(tab: BrowserTab) {
   match each("sample", "own building", "copy") {

@@ -1,7 +1,7 @@
 import test_tabs { BrowserTab, css }
 import ../helpers {
-  add_items, check_in, close_vote, go_to, hand_over, leave, lines_for, open_item, open_vote,
-  record_slip,
+  add_items, check_in, close_vote, go_to, hand_over, import_list, leave, lines_for, open_item,
+  open_vote, record_slip,
 }
 import ../starts {
   open_building, open_quorate_sample, open_with_instructed_slips, open_with_overlapping_names,
@@ -13,16 +13,14 @@ fn close_with(tab: BrowserTab, dissenter: Str) {
   go_to(tab, "Vote")
   tab.click("{dissenter}: Against")
   tab.click("Everyone else: For")
-  tab.click("Close the vote")
-  tab.click("Done")
+  close_vote(tab)
 }
 
 // Ruth arrives during the first vote. Ana then hands over, and Priya walks out of the second.
 fn hold_two_votes() -> BrowserTab {
   tab = open_quorate_sample()
   open_vote(tab, "Roof", "Simple majority")
-  go_to(tab, "Door")
-  tab.click("Check in Ruth Adler")
+  check_in(tab, "Ruth Adler")
   close_with(tab, "Ana Ortega")
   go_to(tab, "Door")
   hand_over(tab, "Ana Ortega", "Dev Patel")
@@ -104,17 +102,10 @@ test "a vote that's still open isn't in the minutes" {
 test "a large building's minutes have every apartment" {
   set_time_limit(300s)
   tab = open_quorate_sample()
-  go_to(tab, "Building")
-  tab.click("Import a list")
-  tab.type(
-    "Apartment, owner, share",
-    List.filled_by(150, number => "{number},Ana Ortega,7").join("\n"),
-  )
-  tab.click("Use this list")
+  import_list(tab, List.filled_by(150, number => "{number},Ana Ortega,7").join("\n"))
   open_vote(tab, "Roof", "Unanimity")
   tab.click("Ana Ortega: For")
-  tab.click("Close the vote")
-  tab.click("Done")
+  close_vote(tab)
   go_to(tab, "Minutes")
   expect tab.count(css("tbody tr")) == 150 and tab.texts(css(".result .badge")) == ["Carried"]
 }
@@ -129,8 +120,7 @@ test "a share has thousands commas in the minutes, and plain digits in the sprea
   tab.click("Save")
   open_vote(tab, "Roof", "Simple majority")
   tab.click("Ben Cole: For")
-  tab.click("Close the vote")
-  tab.click("Done")
+  close_vote(tab)
   go_to(tab, "Minutes")
   expect lines_for(tab, "3") == ["Ben Cole|{shown}|Ben Cole|Owner|For"]
   tab.click("Spreadsheet")
@@ -157,7 +147,8 @@ const letter_width = 740
 
 fn print_a_vote(tab: BrowserTab, width: Int) {
   open_vote(tab, "Roof", "Simple majority")
-  for button in ["Everyone else: For", "Close the vote", "Done"] { tab.click(button) }
+  tab.click("Everyone else: For")
+  close_vote(tab)
   print_minutes(tab, width)
 }
 

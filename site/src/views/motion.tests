@@ -1,5 +1,5 @@
 import test_tabs { BrowserTab, css, open_tab }
-import ../helpers { go_to }
+import ../helpers { go_to, rename_majority }
 import ../starts { open_quorate_sample }
 
 with test_tabs
@@ -10,17 +10,10 @@ fn draft_motion(tab: BrowserTab, majority: Str) {
   tab.click(majority)
 }
 
-fn rename(tab: BrowserTab, majority: Str, name: Str) {
-  go_to(tab, "Building")
-  tab.click("Edit {majority}")
-  tab.type("Name", name)
-  tab.click("Save")
-}
-
 test "renaming a motion's majority doesn't turn it into a simple one" {
   tab = open_quorate_sample()
   draft_motion(tab, "Two thirds")
-  rename(tab, "Two thirds", "Article 26")
+  rename_majority(tab, "Two thirds", "Article 26")
   go_to(tab, "Vote")
   expect not tab.is_checked("Simple majority")
 }
@@ -30,7 +23,7 @@ test "whatever happens to the rules, a motion opens under its chosen majority or
   tab = open_quorate_sample()
   draft_motion(tab, chosen)
   editor = if each(false, true) { open_tab("/") } else { tab }
-  rename(editor, changed, "Article 26")
+  rename_majority(editor, changed, "Article 26")
   if each(false, true) {
     editor.click("Edit Article 26")
     editor.click("Remove")

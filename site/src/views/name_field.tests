@@ -1,6 +1,6 @@
 import test_tabs { BrowserTab, css, open_tab, role }
 import unicode
-import ../helpers { leave, type_and_press }
+import ../helpers { leave, open_slips, type_and_press }
 import ../starts { open_building, open_with_overlapping_names }
 
 with test_tabs
@@ -118,7 +118,7 @@ fn highlighted(tab: BrowserTab) -> List<Text> {
 
 test "the arrow keys reach another suggestion, whether or not the one meant can be chosen" {
   tab = open_with_overlapping_names()
-  tab.click("Proxy slips (0)")
+  open_slips(tab)
   tab.type("Absent owner", "2")
   expect tab.texts(role(:option)) == ["Yuri Pak 2", "Dov Stern 12"]
   expect highlighted(tab) == ["Yuri Pak 2"]
@@ -136,7 +136,7 @@ test "the arrow keys reach another suggestion, whether or not the one meant can 
 test "an unseen character doesn't move a name in the list, and so to the highlight or off it" {
   unseen = each("", "\u{200b}", "\u{ad}", "\u{3164}")
   tab = open_building("1,Ann Lee,1\n2,A{unseen}nn Kim,1\n3,A{unseen}nn Orr,1")
-  tab.click("Proxy slips (0)")
+  open_slips(tab)
   type_and_press(tab, "Absent owner", "A", "enter")
   expect tab.value("Absent owner") == "A{unseen}nn Kim"
 }
@@ -146,7 +146,7 @@ test "a field with only strays in it is taken as empty" {
   tab = open_building("1,Ann Lee,1")
   type_and_press(tab, Field.search.label, strays, "enter")
   expect tab.count(css(".person")) == 1 and tab.is_visible("0 people in the room")
-  tab.click("Proxy slips (0)")
+  open_slips(tab)
   tab.type("Absent owner", strays)
   expect tab.texts(css("#slip-owner-field .hint")).join("") == ""
 }
@@ -154,7 +154,7 @@ test "a field with only strays in it is taken as empty" {
 test "a highlight doesn't outlast more typing" {
   tab = open_with_overlapping_names()
   tab.click("Check in Mary Lee")
-  tab.click("Proxy slips (0)")
+  open_slips(tab)
   type_and_press(tab, "Absent owner", "Mary Le", "down")
   expect highlighted(tab) == ["Anne-Mary Lee 14"]
   type_and_press(tab, "Absent owner", "Mary Lee", "enter")
@@ -163,7 +163,7 @@ test "a highlight doesn't outlast more typing" {
 
 test "a list that's opened again highlights the person in the field" {
   tab = open_with_overlapping_names()
-  tab.click("Proxy slips (0)")
+  open_slips(tab)
   type_and_press(tab, "Absent owner", "mary", "down")
   tab.press("enter")
   tab.click("Absent owner")

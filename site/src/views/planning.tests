@@ -1,6 +1,6 @@
 import test_tabs { css, open_tab }
 import ../refusals
-import ../helpers { add_items, agenda_of, change_item, go_to, open_vote }
+import ../helpers { add_items, agenda_of, change_item, go_to, open_vote, rename_majority }
 import ../starts { open_quorate_sample, open_sample, open_with_agenda }
 
 with test_tabs
@@ -50,10 +50,7 @@ test "an item is moved by its handle" {
 
 test "an item follows a renamed majority, which can't be removed while it's used" {
   tab = open_with_agenda()
-  go_to(tab, "Building")
-  tab.click("Edit Two thirds")
-  tab.type("Name", "Works")
-  tab.click("Save")
+  rename_majority(tab, "Two thirds", "Works")
   tab.click("Edit Works")
   tab.click("Remove")
   expect tab.is_visible("Works can't be removed, since the item “Repair the roof” uses it.")

@@ -1,6 +1,7 @@
 import test_tabs { BrowserTab, css, role }
 import ../helpers {
-  fill_slip, go_to, legend, open_slips, open_vote, record_slip, standing, type_and_press, verdict,
+  close_vote, fill_slip, go_to, legend, open_slips, open_vote, record_slip, standing,
+  type_and_press, verdict,
 }
 import ../starts {
   open_sample, open_with_ben_as_proxy, open_with_long_labels, open_with_overlapping_names,
@@ -10,7 +11,7 @@ with test_tabs
 
 test "a slip covers all of its owner's apartments, until it's withdrawn" {
   tab = open_sample()
-  tab.click("Proxy slips (4)")
+  open_slips(tab)
   tab.type("Absent owner", "5b")
   tab.click(role(:option))
   tab.type("Proxy", "liam")
@@ -21,7 +22,8 @@ test "a slip covers all of its owner's apartments, until it's withdrawn" {
   tab.click("Close")
   expect standing(tab, "Liam Byrne") == "Here, with 140 shares"
 
-  tab.click("Proxy slips (5)")
+  expect tab.is_visible("Proxy slips (5)")
+  open_slips(tab)
   tab.click("Withdraw the slip from Mei Chen")
   tab.click("Close")
   expect standing(tab, "Liam Byrne") == "Here, with 64 shares"
@@ -29,7 +31,7 @@ test "a slip covers all of its owner's apartments, until it's withdrawn" {
 
 test "a second slip replaces the first, and a new guest counts once checked in" {
   tab = open_sample()
-  tab.click("Proxy slips (4)")
+  open_slips(tab)
   fill_slip(tab, "Ruth Adler", "Zoe Quinn")
   expect tab.is_visible("The owner is Ruth Adler. This replaces the slip that names Ana Ortega.")
   tab.click("Record slip")
@@ -41,7 +43,7 @@ test "a second slip replaces the first, and a new guest counts once checked in" 
 
 test "a slip that can't be right says why, and isn't taken" {
   tab = open_sample()
-  tab.click("Proxy slips (4)")
+  open_slips(tab)
   for (owner, proxy, reason) in [
     ("Nobody", "Ana Ortega", "Choose an owner from the list."),
     ("Dev Patel", "Ana Ortega", "Dev Patel is in the room, and can hand over on leaving."),
@@ -57,7 +59,7 @@ test "a slip that can't be right says why, and isn't taken" {
 
 test "a slip from apartment 1 is its owner's, and not that of the owner of 10" {
   tab = open_with_overlapping_names()
-  tab.click("Proxy slips (0)")
+  open_slips(tab)
   fill_slip(tab, "1", "3", key: "enter")
   tab.click("Record slip")
   expect tab.texts(css(".slips span")) == ["Zoe Quinn → Ben Cole"]
@@ -69,7 +71,7 @@ test "a slip from apartment 1 is its owner's, and not that of the owner of 10" {
 test "Enter and Tab agree on a whole name that's inside another" {
   key = each("enter", "tab")
   tab = open_with_overlapping_names()
-  tab.click("Proxy slips (0)")
+  open_slips(tab)
   type_and_press(tab, "Absent owner", "mary lee", key)
   expect tab.is_visible("The owner is Mary Lee. The slip covers 4.")
   type_and_press(tab, "Proxy", "2", key)
@@ -79,7 +81,7 @@ test "Enter and Tab agree on a whole name that's inside another" {
 
 test "an owner who is in the room doesn't become another, but another can be tapped" {
   tab = open_with_overlapping_names()
-  tab.click("Proxy slips (0)")
+  open_slips(tab)
   type_and_press(tab, "Proxy", "Yuri Pak", "enter")
   type_and_press(tab, "Absent owner", "3", "enter")
   expect tab.value("Absent owner") == "3"
@@ -92,7 +94,7 @@ test "an owner who is in the room doesn't become another, but another can be tap
 
 test "with part of a name, Enter takes the suggestion and Tab keeps what was typed" {
   tab = open_with_overlapping_names()
-  tab.click("Proxy slips (0)")
+  open_slips(tab)
   type_and_press(tab, "Absent owner", "holm", "enter")
   type_and_press(tab, "Proxy", "Ana Ru", "tab")
   tab.click("Record slip")
@@ -103,7 +105,7 @@ test "with part of a name, Enter takes the suggestion and Tab keeps what was typ
 
 test "a mistyped apartment is refused, and doesn't become a guest" {
   tab = open_with_overlapping_names()
-  tab.click("Proxy slips (0)")
+  open_slips(tab)
   type_and_press(tab, "Absent owner", "holm", "enter")
   type_and_press(tab, "Proxy", each("21", " 21 "), each("enter", "tab"))
   expect tab.texts(css(".slips span")) == []
@@ -114,7 +116,7 @@ test "a mistyped apartment is refused, and doesn't become a guest" {
 
 test "part of a label fills in no owner or proxy until she's picked, and adds no guest" {
   tab = open_with_long_labels()
-  tab.click("Proxy slips (0)")
+  open_slips(tab)
   type_and_press(tab, "Absent owner", "20", "enter")
   expect tab.value("Absent owner") == "20" and tab.is_visible("There's no such apartment as “20”.")
   tab.press("down")
@@ -141,7 +143,8 @@ test "a slip to Sean O’Neil counts for Sean O'Neil, who keeps his spelling" {
 
   open_vote(tab, "Roof", "Simple majority")
   expect standing(tab, "Sean O'Neil") == "50 shares"
-  for button in ["Everyone else: For", "Close the vote", "Done"] { tab.click(button) }
+  tab.click("Everyone else: For")
+  close_vote(tab)
   go_to(tab, "Minutes")
   expect tab.texts(css("tbody td"))[12..16] == ["121", "Dov Stern", "30", "Sean O'Neil"]
   expect not tab.screen().contains("O’Neil")

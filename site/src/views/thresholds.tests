@@ -1,5 +1,5 @@
 import test_tabs { css }
-import ../helpers { go_to, hand_over, open_vote, standing, verdict }
+import ../helpers { close_vote, go_to, hand_over, lower_quorum, open_vote, standing, verdict }
 import ../starts { open_quorate_sample, open_sample }
 
 with test_tabs
@@ -30,8 +30,7 @@ test "a new majority decides a vote, and changing or removing it leaves that res
   open_vote(tab, "Lift", "Works")
   tab.click("Everyone else: For")
   expect tab.is_visible("To carry: 750")
-  tab.click("Close the vote")
-  tab.click("Done")
+  close_vote(tab)
 
   go_to(tab, "Building")
   tab.click("Edit Works")
@@ -78,10 +77,7 @@ test "substitutes can be allowed again" {
 
 test "the next meeting keeps the building's own quorum" {
   tab = open_sample()
-  go_to(tab, "Building")
-  tab.click("Edit Quorum")
-  tab.type("Denominator", "4")
-  tab.click("Save")
+  lower_quorum(tab)
   tab.click("Start the next meeting")
   tab.click("Clear")
   expect verdict(tab) == "No quorum: 251 shares short"

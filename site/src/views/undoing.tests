@@ -1,5 +1,5 @@
 import test_tabs { css, open_tab }
-import ../helpers { legend, open_vote, standing }
+import ../helpers { behind_the_back_of, close_vote, legend, open_vote, rename_building, standing }
 import ../starts { open_quorate_sample, open_sample, open_with_ben_as_proxy }
 
 with test_tabs
@@ -20,8 +20,7 @@ test "a result is withdrawn only after asking, and a double tap is one step" {
   open_vote(tab, "Roof", "Simple majority")
   tab.double_click("Ana Ortega: Against")
   tab.click("Everyone else: For")
-  tab.click("Close the vote")
-  tab.click("Done")
+  close_vote(tab)
   tab.click("Undo")
   tab.click("Cancel")
   expect tab.count(css(".results li")) == 1
@@ -41,20 +40,18 @@ test "Undo can't erase what another tab has done" {
 
 test "nor can it erase a change that this tab hasn't heard of yet" {
   tab = open_quorate_sample()
-  saved = tab.stored(:unsent, "meeting") else panic("the meeting is saved")
-  tab.store(:unsent, "meeting", saved.replace("Linden", "Maple"), is_heard: false)
+  behind_the_back_of(tab, other => rename_building(other, "Maple Court"))
   tab.click("Undo")
-  expect tab.texts(css("h1")) == ["Maple Court (sample)"]
+  expect tab.texts(css("h1")) == ["Maple Court"]
   expect standing(tab, "Elena Rossi") == "Here, with 94 shares"
 }
 
 test "nor can Redo" {
   tab = open_quorate_sample()
   tab.click("Undo")
-  saved = tab.stored(:unsent, "meeting") else panic("the meeting is saved")
-  tab.store(:unsent, "meeting", saved.replace("Linden", "Maple"), is_heard: false)
+  behind_the_back_of(tab, other => rename_building(other, "Maple Court"))
   tab.click("Redo")
-  expect tab.texts(css("h1")) == ["Maple Court (sample)"]
+  expect tab.texts(css("h1")) == ["Maple Court"]
   expect standing(tab, "Elena Rossi") == "Not here"
 }
 

@@ -1,5 +1,5 @@
 import test_tabs { BrowserTab, css, open_tab }
-import ../helpers { go_to, verdict }
+import ../helpers { go_to, import_list, verdict }
 import ../starts { open_sample }
 
 with test_tabs
@@ -12,9 +12,8 @@ test "a new building goes from its name to its first check-in" {
   expect tab.texts(css("h1")) == ["Elm House"] and tab.is_visible("0 apartments with 0 shares")
   go_to(tab, "Door")
   tab.click("List the apartments")
-  tab.click("Import a list")
-  tab.type("Apartment, owner, share", "1,Ana,60\n2,Ben,40")
-  tab.click("Use this list")
+  expect tab.is_visible("Import a list")
+  import_list(tab, "1,Ana,60\n2,Ben,40")
   go_to(tab, "Door")
   expect verdict(tab) == "No quorum: 51 shares short"
   tab.click("Check in Ana")
