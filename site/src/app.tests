@@ -88,7 +88,7 @@ test "random tapping never breaks the page" {
   tab.run_random_steps(80)
 }
 
-test "nor does it with an agenda and instructions" {
+test "random tapping never breaks a page that has an agenda and instructions" {
   set_time_limit(300s)
   tab = open_with_instructed_slips()
   match each("Agenda", "Vote", "slips") {

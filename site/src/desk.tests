@@ -96,7 +96,7 @@ test "check-ins and hands from two tabs all count, though neither has heard of t
   expect legend(tab)[..2] == ["For 76", "Against 60"]
 }
 
-test "so do marks, whether they cross with a hand or with another mark" {
+test "marks from two tabs all count, whether they cross with a hand or with another mark" {
   tab = open_during_floor_vote()
   behind_the_back_of(tab, other => other.click("Ben Cole: For"))
   mark_apartment(tab, "4", "Against")
@@ -285,7 +285,7 @@ test "another tab's check-ins refuse no form" {
   expect tab.stored(:unsent, "meeting") != before and not tab.is_visible(refusals.outdated)
 }
 
-test "nor do this tab's own changes, whether they came before the form opened or since" {
+test "a tab's own changes refuse none of its forms, whether they came before one opened or since" {
   tab = open_with_ben_as_proxy()
   start_apartment(tab)
   tab.click("Save")

@@ -293,7 +293,7 @@ table AgendaDamage       | sound: Str                      | damaged: Str {
   instructed_floor_vote  | `"item_number":2,`              | ""
 }
 
-test "nor can one whose agenda disagrees with its rules, slips or votes" {
+test "a saved meeting can't be read if its agenda disagrees with its rules, slips or votes" {
   damage = each(AgendaDamage.all)
   var meeting = instructed_meeting()
   meeting.floor(:open_item(2))
@@ -303,7 +303,7 @@ test "nor can one whose agenda disagrees with its rules, slips or votes" {
   expect json.try_decode<Meeting>(saved.replace(damage.sound, damage.damaged)) is none
 }
 
-test "nor can one with a mark on an apartment that's instructed, unrepresented or not listed" {
+test "a saved meeting can't be read if it marks an instructed, unrepresented or unlisted apartment" {
   var meeting = instructed_meeting()
   meeting.door(:leave("Cy"))
   meeting.floor(:open_item(2))

@@ -267,7 +267,7 @@ table move_for(tap: Tap) -> Move {
   :arrive(who)         => :arrive(who)
 }
 
-test "so it does through a vote with many marks, and once they're taken off" (
+test "the desk agrees with the paper through a vote with many marks, and once they're taken off" (
   put: Number?,
   taps: List<Tap>,
 ) {

@@ -59,7 +59,7 @@ test "a line whose share looks like a number fares the same at the top as furthe
 expect begins_with_digit(each("21", "0", "9b", "3 A", "２１"))
 expect not begins_with_digit(each("", "Ana", "B7", "Émile 2"))
 
-test "headings are still recognized, even with a number in them" {
+test "an import's headings are recognized, even with a number in them" {
   heading = each("Share", "Tantièmes /1000", "%", "‰", "# of shares", "(share of 100)", "持分")
   expect parse("Lot;Owner;{heading}\n1;Cy;60", []).headings == ["Lot", "Owner", heading]
 }

@@ -54,7 +54,7 @@ test "the minutes say who represented each apartment at every vote" {
   ]
 }
 
-test "the spreadsheet has the same lines" {
+test "the spreadsheet says who represented each apartment at every vote" {
   tab = hold_two_votes()
   tab.click("Spreadsheet")
   sheet = tab.downloads()[0].text()

@@ -101,7 +101,7 @@ test "a whole name or label gives nobody if she can't be chosen, in every field 
 }
 
 // These are part of one label, part of two, and part of none.
-test "other text with a digit gives nobody and adds no guest, in every field and by every key" {
+test "text with a digit that's no whole label gives nobody and adds no guest, in any field by any key" {
   set_time_limit(120s)
   (field, key) = ways[each(0..ways.size)]
   tab = open_for(field)

@@ -38,7 +38,7 @@ test "Undo can't erase what another tab has done" {
   expect tab.is_disabled("Undo")
 }
 
-test "nor can it erase a change that this tab hasn't heard of yet" {
+test "Undo can't erase another tab's change that this tab hasn't heard of yet" {
   tab = open_quorate_sample()
   behind_the_back_of(tab, other => rename_building(other, "Maple Court"))
   tab.click("Undo")
@@ -46,7 +46,7 @@ test "nor can it erase a change that this tab hasn't heard of yet" {
   expect standing(tab, "Elena Rossi") == "Here, with 94 shares"
 }
 
-test "nor can Redo" {
+test "Redo can't erase another tab's change that this tab hasn't heard of yet" {
   tab = open_quorate_sample()
   tab.click("Undo")
   behind_the_back_of(tab, other => rename_building(other, "Maple Court"))
