@@ -82,7 +82,7 @@ pub fn Meeting.new(building: Str, register: Register, bylaws: Bylaws) -> Meeting
   }
 }
 
-// The claims are under the headings of README.md, and promises.stet spells out the longer ones.
+// The claims for README.md's numbered rules come first. promises.stet spells out the longer claims.
 // Rules 1, 3 and 8 are about a vote by itself, so theirs are in vote.stet and tally.stet.
 pub fn Meeting.apply(edit self, step: Step, now: Moment) {
   spec before = old self
