@@ -387,6 +387,10 @@ fn Meeting.amend(edit self, amendment: Amendment) {
     }
   }
 
+  claim if succeeds and amendment is :respell(name, corrected) {
+    promises.keeps_people_apart(old self, name, corrected)
+  }
+
   if @open_vote is not none { fail MeetingRefusal.vote_is_open }
 
   match amendment {
